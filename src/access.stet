@@ -4,3 +4,4 @@ import server/backend { User }
 import ./roles { Role }
 
 pub fn is_keeper(user: User) -> Bool { user.role >= Role.keeper.rank() }
+pub fn is_admin(user: User) -> Bool { user.role >= Role.admin.rank() }

@@ -1,13 +1,12 @@
 // The first screen, which lists the runs that are coming up.
 import ../../src/runs
-import ./layout { Layout }
+import ./layout { Shell }
 
-view RunsScreen() at "/" in Layout {
+view RunsScreen() at "/" in Shell {
   live upcoming = await Server.runs.upcoming()
 
   <header>
     <h1>"Truck runs"</h1>
-    <button on.click={Server.sign_out("/")}>"Sign out"</button>
   </header>
   <ul class="list">
     for run in @upcoming { <li><h2>{run.details.name}</h2></li> }
