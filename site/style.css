@@ -19,3 +19,19 @@
 .sign-in-again::backdrop { background: var(--background) }
 fieldset[name=code] { display: contents }
 .short-form { max-width: 28rem }
+.field-pair { display: grid; grid-template-columns: repeat(2, minmax(0, 1fr)); gap: 1rem }
+
+/* A dialog may be drawn inside a table's cell, whose text styles it would inherit. */
+.form-dialog { width: 30rem; font-size: 1rem; text-align: start; white-space: normal }
+
+/* A station's mark, as it's stencilled on a crate. */
+.mark {
+  display: inline-block;
+  min-width: 2.75rem;
+  padding: 0.1rem 0.3rem;
+  border: 1.5px solid currentColor;
+  border-radius: 4px;
+  font: 700 0.8rem/1.3 ui-monospace, monospace;
+  text-align: center;
+  text-transform: uppercase;
+}

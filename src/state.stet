@@ -3,10 +3,12 @@
 part rules
 
 import time
+import unicode
 import server/members
 import server/saved_state
 import server/store
 import ../share/run { RunDetails }
+import ../share/station { StationDetails }
 import ./roles { Role }
 
 // A form shows the message that follows each `where`.
@@ -21,10 +23,21 @@ pub RunIndexes is store.Indexes<Text, Run> {
   fn add_keys(edit self, _id: Text, run: Run) { @day.add(run.details.day) }
 }
 
+pub data Station { details: StationDetails }
+pub data StationIndexes { name: store.Index<Text>, mark: store.Index<Text> }
+
+pub StationIndexes is store.Indexes<Text, Station> {
+  fn add_keys(edit self, _id: Text, station: Station) {
+    @name.add_unique(unicode.name_key(station.details.name))
+    @mark.add_unique(unicode.name_key(station.details.mark))
+  }
+}
+
 pub type State {
   // By user id. Show these to others, and not email addresses.
   pub names: store.Table<Text, UserName> = store.Table(),
-  pub runs: store.Table<Text, Run, store.InMemory, RunIndexes> = store.Table(),  // by id
+  pub stations: store.Table<Text, Station, store.InMemory, StationIndexes> = store.Table(),
+  pub runs: store.Table<Text, Run, store.InMemory, RunIndexes> = store.Table(),
 }
 
 pub State is store.Tables

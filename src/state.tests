@@ -30,3 +30,9 @@ test "only a keeper posts or changes a run" {
   expect broken_by("keeper", db => db.runs.put(id, run)) == ""
   expect broken_by("ann", db => db.runs.put(id, run)).contains("only a keeper posts")
 }
+
+test "only a keeper changes the list of stations" {
+  station = Station { details: StationDetails { name: "Dingo Well", mark: "DW", km: 9 } }
+  expect broken_by("keeper", db => db.stations.put("dingo", station)) == ""
+  expect broken_by("ann", db => db.stations.put("dingo", station)).contains("list of stations")
+}

@@ -49,6 +49,9 @@ view Sections(me: Me) {
       <Icon name={icons.calendar_days}/>"Runs"
     </a>
     if me.is_keeper {
+      <a href="/stations" aria-current={if @section == "stations" { "page" }}>
+        <Icon name={icons.fence}/>"Stations"
+      </a>
       <a href="/people" aria-current={if @section == "people" { "page" }}>
         <Icon name={icons.users}/>"People"
       </a>
@@ -71,3 +74,10 @@ view AccountMenu(name: Str) {
 // An input and its label. If what's typed is refused, Stet puts the reason after the label, inside
 // the div.
 pub view Field(label: Str, ...input) {<div><label>{label} <input .../></label></div>}
+
+pub view FormButtons(submit: Str, on.cancel) {
+  <footer>
+    <button class="primary">{submit}</button>
+    <button type="button" on.click={on.cancel()}>"Cancel"</button>
+  </footer>
+}

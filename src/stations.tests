@@ -1,0 +1,52 @@
+import test_tabs { BrowserTab, css }
+import server/scenarios
+import ./account { joined, signed_in }
+import ./main { play }
+
+pub fn mulga() -> StationDetails { StationDetails { name: "Mulga Downs", mark: "MUL", km: 40 } }
+
+pub fn brolga() -> StationDetails {
+  StationDetails { name: "Brolga Creek", mark: "BRO", km: 180, contact: "UHF 12" }
+}
+
+// The texts in one column of the page's table, counting from 1.
+pub fn column(tab: BrowserTab, number: Int) -> List<Text> {
+  tab.texts(css("tbody tr > :nth-child({number})"))
+}
+
+test "a keeper adds, edits and removes a station" with scenarios, test_tabs {
+  play(() => {
+    keeper = signed_in("admin")
+    _ = keeper.send(Server.stations.add(brolga()))
+    tab = keeper.open_tab("/stations")
+    tab.click("Add a station")
+    tab.type("Station name", "Mulga Downs")
+    tab.type("Mark on its crates", "bro")
+    tab.type("Km from the roadhouse", "40")
+    tab.click("Add station")
+    expect tab.is_visible("Brolga Creek already has that mark.")
+    tab.type("Mark on its crates", "MUL")
+    tab.click("Add station")
+    expect column(tab, 1) == ["Mulga Downs", "Brolga Creek"] and column(tab, 2) == ["MUL", "BRO"]
+
+    tab.click("Edit Mulga Downs")
+    tab.type("Km from the roadhouse", "240")
+    tab.click("Save")
+    expect column(tab, 4) == ["180 km", "240 km"]
+
+    tab.click("Remove Brolga Creek")
+    tab.click("Remove it")
+    expect column(tab, 1) == ["Mulga Downs"]
+  })
+}
+
+test "no two stations have the same name, whatever its capitals" with scenarios {
+  play(() => {
+    keeper = signed_in("admin")
+    _ = keeper.send(Server.stations.add(mulga()))
+    id = keeper.send(Server.stations.add(brolga()))
+    renamed = StationDetails { ..brolga(), name: " mulga DOWNS" }
+    expect keeper.send(Server.stations.change(id, Edit.of(brolga(), renamed))) fails e
+      and e.message == "Mulga Downs is already in the book."
+  })
+}
