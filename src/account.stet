@@ -10,11 +10,16 @@ pub type UserName = state.UserName
 
 pub fn name_of(db: State, user_id: Str) -> Text { db.names.get(user_id) else "" }
 
-pub data Me { name: Text, is_keeper: Bool, is_admin: Bool }
+pub fn station_name_of(db: State, user_id: Str) -> Text? {
+  db.stations.get(try db.homes.get(user_id))?.details.name
+}
+
+pub data Me { name: Text, station_name: Text?, is_keeper: Bool, is_admin: Bool }
 
 export query me(user: User, db: State) -> Me {
   Me {
     name: name_of(db, user.id),
+    station_name: station_name_of(db, user.id),
     is_keeper: access.is_keeper(user),
     is_admin: access.is_admin(user),
   }

@@ -1,15 +1,17 @@
+import calls { Seen }
 import test_tabs { open_tab }
 import server/scenarios { TestClient, anonymous, checkpoint }
-import ./account { mailed_code, signed_in }
+import ./account { joined, mailed_code, signed_in }
 import ./main { play }
 import ./people
 import ./reset
 import ./roles { Role }
+import ./stations { column, mulga }
 
 // Returns someone whom the admin has invited, and their account's id.
-pub fn invited(name: Str, role: Role = :member) -> (TestClient, Text) {
+pub fn invited(name: Str, role: Role = :member, station_id: Text? = none) -> (TestClient, Text) {
   (admin, since) = (signed_in("admin"), checkpoint())
-  admin.send(Server.people.invite(name, "{name}@example.com", role))
+  admin.send(Server.people.invite(name, "{name}@example.com", role, station_id))
   anonymous().send(Server.reset.set_password(mailed_code(name, since), "a-password"))
   (signed_in(name), id_of(admin, name))
 }
@@ -19,11 +21,12 @@ fn id_of(staff: TestClient, name: Str) -> Text {
   copy (everyone.first_where(it => it.email == "{name}@example.com") else panic("not listed")).id
 }
 
-test "an admin invites someone as staff, demotes them, and disables them"
+test "an admin invites someone as a keeper, demotes them, and disables them"
     with scenarios, test_tabs {
   play(() => {
     (office, since) = (signed_in("admin").open_tab("/account"), checkpoint())
     office.click("People")
+    office.click("Invite someone")
     office.type("Their name", "ann")
     office.type("Their email", "ann@example.com")
     office.type("Their role", "keeper")
@@ -32,17 +35,19 @@ test "an admin invites someone as staff, demotes them, and disables them"
 
     ann = signed_in("ann")
     expect ann.send(Server.people.list()).size == 2
-    office.click("Make ann@example.com member")
+    office.click("Change ann@example.com")
+    office.click("Make member")
     expect ann.send(Server.people.list()) fails e and e.kind is :forbidden
-    office.click("Disable ann@example.com")
+    office.click("Change ann@example.com")
+    office.click("Disable")
     expect ann.send(Server.people.list()) fails e and e.kind is :signed_out
   })
 }
 
-test "staff can't give a role, or change their equals or an admin" with scenarios {
+test "a keeper can't give a role, or change their equals or an admin" with scenarios {
   play(() => {
     ((ann, _), _) = (invited("ann", :keeper), invited("bo", :keeper))
-    inviting = Server.people.invite("cy", "cy@example.com", :keeper)
+    inviting = Server.people.invite("cy", "cy@example.com", :keeper, none)
     expect ann.send(inviting) fails e and e.kind is :forbidden
     for person in ann.send(Server.people.list()) {
       expect ann.send(Server.people.set_disabled(person.id, true)) fails e and e.kind is :forbidden
@@ -56,5 +61,33 @@ test "an admin can disable another, even the first, but not themselves" with sce
     ann.send(Server.people.set_disabled(id_of(ann, "admin"), true))
     expect first.send(Server.people.list()) fails e and e.kind is :signed_out
     expect ann.send(Server.people.set_disabled(ann_id, true)) fails e and e.kind is :forbidden
+  })
+}
+
+test "a keeper links a newcomer to a station, which then can't be removed"
+    with scenarios, test_tabs {
+  play(() => {
+    (keeper, ann) = (signed_in("admin"), joined("ann"))
+    _ = keeper.send(Server.stations.add(mulga()))
+    tab = keeper.open_tab("/people")
+    expect column(tab, 1) == ["ann", "Admin"] and tab.is_visible("Needs a station")
+
+    tab.click("Station of ann@example.com")
+    tab.click("Mulga Downs")
+    expect ann.send(Server.account.me()).station_name == "Mulga Downs"
+    expect column(tab, 4) == ["No station", "Mulga Downs"] and not tab.is_visible("Needs a station")
+
+    removal = Server.stations.remove(Seen.of(keeper.send(Server.stations.list())[0]))
+    expect keeper.send(removal) fails e and e.message.contains("still has people")
+  })
+}
+
+test "nobody links themselves, and only a real person and station can be linked" with scenarios {
+  play(() => {
+    (keeper, (ann, ann_id)) = (signed_in("admin"), invited("ann"))
+    id = keeper.send(Server.stations.add(mulga()))
+    expect ann.send(Server.people.set_station(ann_id, id)) fails e and e.kind is :forbidden
+    expect keeper.send(Server.people.set_station(ann_id, "gone")) fails e and e.kind is :not_found
+    expect keeper.send(Server.people.set_station("gone", id)) fails e and e.kind is :not_found
   })
 }

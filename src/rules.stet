@@ -8,7 +8,7 @@ pub State is saved_state.Stored {
   staff_role = Role.keeper.rank()  // The lowest rank for an export that takes `Staff`.
 
   fn rules(before: State, after: State, edit tx: saved_state.Tx) {
-    State { names, stations, runs } = after
+    State { names, stations, homes, runs } = after
     is_keeper = tx.role >= Role.keeper.rank()
 
     only_own_name = names.all_changes(before.names, (member_id, _, _) => member_id == tx.user_id)
@@ -18,6 +18,10 @@ pub State is saved_state.Stored {
     kept_stations =
       tx.keeps_rule("only a keeper changes the list of stations", keeper_lists_stations)
     proved require kept_stations
+
+    keeper_links_people = homes.all_changes(before.homes, (_, _, _) => is_keeper)
+    kept_homes = tx.keeps_rule("only a keeper links people to stations", keeper_links_people)
+    proved require kept_homes
 
     by_keeper = runs.all_changes(before.runs, (_, _, _) => is_keeper)
     kept_by_keeper = tx.keeps_rule("only a keeper posts or changes a run", by_keeper)

@@ -33,10 +33,19 @@ pub StationIndexes is store.Indexes<Text, Station> {
   }
 }
 
+pub data HomeIndexes { station: store.Index<Text> }
+
+pub HomeIndexes is store.Indexes<Text, Text> {
+  fn add_keys(edit self, _user_id: Text, station_id: Text) { @station.add(station_id) }
+}
+
 pub type State {
   // By user id. Show these to others, and not email addresses.
   pub names: store.Table<Text, UserName> = store.Table(),
   pub stations: store.Table<Text, Station, store.InMemory, StationIndexes> = store.Table(),
+
+  // The id of each person's station, by user id.
+  pub homes: store.Table<Text, Text, store.InMemory, HomeIndexes> = store.Table(),
   pub runs: store.Table<Text, Run, store.InMemory, RunIndexes> = store.Table(),
 }
 

@@ -36,3 +36,8 @@ test "only a keeper changes the list of stations" {
   expect broken_by("keeper", db => db.stations.put("dingo", station)) == ""
   expect broken_by("ann", db => db.stations.put("dingo", station)).contains("list of stations")
 }
+
+test "only a keeper links people to stations" {
+  expect broken_by("keeper", db => db.homes.put("cy", "mulga")) == ""
+  expect broken_by(each("ann", "cy"), db => db.homes.put("cy", "mulga")).contains("links people")
+}

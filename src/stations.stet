@@ -39,6 +39,10 @@ export mutation change(
 export mutation remove(_: Staff, edit db: State, seen: Seen<ListedStation>) {
   id = seen.value.id
   seen.check_unchanged(ListedStation { id, details: find(db, id) })
+  if db.homes.count_by(it => it.station, id) > 0 {
+    fail calls.invalid("That station still has people. Unlink them on the People screen first.")
+  }
+
   db.stations.remove(id)
 }
 
