@@ -32,6 +32,14 @@ pub fn Load.count(self, kind: Kind) -> CrateCount {
 
 pub fn Load.total(self) -> Int { @chilled + @dry }
 
+// What's left when `part` is taken off, or none if there's more in that than in this.
+pub fn Load.without(self, part: Load) -> Load? {
+  Load {
+    chilled: try CrateCount.of(@chilled - part.chilled),
+    dry: try CrateCount.of(@dry - part.dry),
+  }
+}
+
 // What it means for crates to fit, with no rounding: the wall has a place with room for the chilled
 // ones in front of it, and for the dry ones behind it. The claims below measure the code by this.
 pub spec fn Truck.has_wall_for(self, chilled: Int, dry: Int) -> Bool {

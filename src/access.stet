@@ -1,7 +1,58 @@
 // Who may see and do what. An export that takes `Staff` is only for keepers, and every other test
-// of who the user is goes here.
-import server/backend { User }
-import ./roles { Role }
+// of who the user is goes here. The table of reservations is private to this module, so these
+// functions are the only way to it.
+part of state
 
 pub fn is_keeper(user: User) -> Bool { user.role >= Role.keeper.rank() }
 pub fn is_admin(user: User) -> Bool { user.role >= Role.admin.rank() }
+
+pub fn State.home_of(self, user: User) -> Text? { @homes.get(user.id) }
+
+fn State.may_act_for(self, user: User, station_id: Str) -> Bool {
+  is_keeper(user) or @home_of(user) == station_id
+}
+
+// Returns none if there's no such reservation, or if the user may not see it.
+pub fn State.reservation(self, user: User, run_id: Str, station_id: Str) -> Reservation? {
+  claim if user.role >= Role.keeper.rank() or @homes.get(user.id) == station_id {
+    result == @reservations.get((run_id, station_id))
+  } else {
+    result is none
+  }
+
+  if @may_act_for(user, station_id) { @reservations.get((run_id, station_id)) } else { none }
+}
+
+// Those of a run's reservations that the user may see, by station id.
+pub fn State.reservations_on(self, user: User, run_id: Str) -> Map<Text, Reservation> {
+  var found = Map<Text, Reservation>()
+  for (_, station_id) in @reservations.all().under(run_id).keys() {
+    found[station_id] = @reservation(user, run_id, station_id) else continue
+  }
+
+  found
+}
+
+// This refuses before it looks, so that nobody can learn which other stations have reserved.
+pub fn State.order_to_change(self, user: User, run_id: Str, station_id: Str) -> Order {
+  if not @may_act_for(user, station_id) {
+    fail calls.forbidden("You can only reserve for a station that the keeper has linked you to.")
+  }
+
+  saved = @reservation(user, run_id, station_id) else return Order {}
+  if saved.run_id != run_id { panic("a reservation is filed under its own run") }
+  saved.order
+}
+
+pub fn State.has_reservations(self, _: Staff, station_id: Str) -> Bool {
+  @reservations.count_by(it => it.station, station_id) > 0
+}
+
+// Writing needs no test here, since the rules refuse a change by the wrong person.
+pub fn State.put_reservation(edit self, station_id: Str, reservation: Reservation) {
+  @reservations.put((reservation.run_id, station_id), reservation)
+}
+
+pub fn State.remove_reservation(edit self, run_id: Str, station_id: Str) {
+  @reservations.remove((run_id, station_id))
+}

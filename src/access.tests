@@ -1,10 +1,16 @@
+import calls { Edit, Seen }
 import server/access_test { Customer }
-import server/scenarios { anonymous }
+import server/scenarios { TestClient, anonymous }
 import server/two_worlds
+import ../share/order { Order }
+import ../share/station { StationDetails }
 import ./account { joined, signed_in }
 import ./keeping { tanami_run }
 import ./main { play }
-import ./people { invited }
+import ./outback { Outback, crates }
+import ./people { id_of, invited }
+import ./stations { mulga }
+import ./reservations
 
 // This fails if a user can see or change what's another's, or use what's only for staff. It finds
 // each export by itself. What the app is meant to share is listed here.
@@ -13,24 +19,55 @@ test "each route keeps users apart" with scenarios {
   access_test.run(play, set_up_users, [
     :shared("/_calls/account/join"),
     :shared("/_calls/reset/*"),
-    :shared("/_calls/runs/upcoming"),
+    :shared("/_calls/runs/*"),
+    // Every station reserves on the same runs.
+    :shared_input("POST /_calls/reservations/*", "run_id"),
   ])
 }
 
-// The test above lets a `:shared` route send anything. This one plays a scene twice, changing only
-// a secret, and fails if any route then sends an outsider something different. Copy it for each
-// thing that your app hides, such as a private title or a bid.
-test "only staff can tell what a member's email address is" with scenarios {
+// The test above lets a `:shared` route send anything. These play a scene twice, changing only a
+// secret, and fail if any route then sends an outsider something different.
+test "only keepers can tell what a member's email address is" with scenarios {
   set_time_limit(5m)
   two_worlds.run(play, worlds => {
-    (admin, (bo, _)) = (signed_in("admin"), invited("bo"))
+    out = Outback()
     _ = worlds.secretly_either(
-      owner: admin,
-      outsiders: [bo, anonymous()],
-      () => admin.post_call(Server.people.invite("Ann", "ann@example.com", :member, none)),
-      () => admin.post_call(Server.people.invite("Ann", "amy@example.com", :member, none)),
+      owner: out.keeper,
+      outsiders: [out.bo, anonymous()],
+      () => out.keeper.post_call(Server.people.invite("Cy", "cy@example.com", :member, none)),
+      () => out.keeper.post_call(Server.people.invite("Cy", "si@example.com", :member, none)),
     )
+    pry(out, out.bo)
   })
+}
+
+test "nobody else can tell which station has reserved, or what its note says" with scenarios {
+  set_time_limit(5m)
+  two_worlds.run(play, worlds => {
+    (out, newcomer) = (Outback(), joined("mal"))
+    dingo = out.keeper.send(Server.stations.add(StationDetails {
+      name: "Dingo Well",
+      mark: "DW",
+      km: 300,
+    }))
+
+    _ = worlds.secretly_either(
+      owner: out.keeper,
+      outsiders: [out.bo, newcomer, anonymous()],
+      () => out.keeper.post_call(out.reserve(out.mulga, crates(5, 3, "Insulin"))),
+      () => out.keeper.post_call(out.reserve(dingo, crates(5, 3, "Rum"))),
+    )
+    pry(out, out.bo)
+    pry(out, newcomer)
+  })
+}
+
+// Sends the calls whose arguments two_worlds can't make up, so that it compares their replies too.
+fn pry(out: Outback, outsider: TestClient) {
+  _ = outsider.post_call(out.reserve(out.mulga, crates(1, 0), was: crates(5, 3, "Insulin")))
+  _ = outsider.post_call(out.reserve(out.brolga, crates(1, 0)))
+  _ = outsider.post_call(Server.stations.change(out.mulga, Edit.of(mulga(), mulga())))
+  _ = outsider.post_call(Server.people.withdraw(id_of(out.keeper, "ann")))
 }
 
 // List what a lower role may use after `except`, so that a route that's added later is refused too.
@@ -46,7 +83,7 @@ fn set_up_users(name: Str) -> Customer {
   expect signed_out.post("/_calls/sign_out", "").status() == 204
   ((clerk, _), (leaver, leaver_id)) =
     (invited("clerk-{name}", :keeper), invited("left-{name}", :keeper))
-  _ = leaver.send(Server.keeping.post(tanami_run()))
+  reserve_for_own_station(user, name, admin)
   Customer {
     people: [user],
     staff: [copy admin, copy clerk],  // They may see every user's data.
@@ -54,4 +91,17 @@ fn set_up_users(name: Str) -> Customer {
     refused: [(signed_out, "/_calls/account/me"), (clerk, only_for_admins)],
     leavers: [(leaver, admin.new_call(Server.people.set_disabled(leaver_id, true)))],
   }
+}
+
+fn reserve_for_own_station(user: TestClient, name: Str, keeper: TestClient) {
+  details = StationDetails { name: "{name} Downs", mark: name.first_bytes(3), km: 40 }
+  station_id = keeper.send(Server.stations.add(details))
+  keeper.send(Server.people.set_station(id_of(keeper, name), station_id))
+  keeper.send(Server.people.invite("Cook", "cook-{name}@example.com", :member, station_id))
+
+  run_id = keeper.send(Server.keeping.post(tanami_run()))
+  wanted = crates(2, 3, "Medicine for {name}")
+  _ = user.send(Server.reservations.save(run_id, station_id, Edit.of(Order {}, wanted)))
+  user.send(Server.reservations.give_up(run_id, station_id, Seen.of(wanted)))
+  _ = user.send(Server.reservations.save(run_id, station_id, Edit.of(Order {}, wanted)))
 }

@@ -2,7 +2,6 @@
 import calls
 import server/backend { Password, Session, User }
 import ../share/joining { anyone_may_join }
-import ./access
 import ./account_mail
 import ./state { database, State }
 
@@ -20,8 +19,8 @@ export query me(user: User, db: State) -> Me {
   Me {
     name: name_of(db, user.id),
     station_name: station_name_of(db, user.id),
-    is_keeper: access.is_keeper(user),
-    is_admin: access.is_admin(user),
+    is_keeper: state.is_keeper(user),
+    is_admin: state.is_admin(user),
   }
 }
 

@@ -5,6 +5,7 @@ import ./account
 import ./account_mail
 import ./keeping
 import ./people
+import ./reservations
 import ./reset
 import ./runs
 import ./state { database }
@@ -22,6 +23,7 @@ pub fn add(edit router: backend.Router) {
   account.add_routes(edit router)
   keeping.add_routes(edit router)
   people.add_routes(edit router)
+  reservations.add_routes(edit router)
   reset.add_routes(edit router)
   runs.add_routes(edit router)
   stations.add_routes(edit router)

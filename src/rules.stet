@@ -8,23 +8,70 @@ pub State is saved_state.Stored {
   staff_role = Role.keeper.rank()  // The lowest rank for an export that takes `Staff`.
 
   fn rules(before: State, after: State, edit tx: saved_state.Tx) {
-    State { names, stations, homes, runs } = after
-    is_keeper = tx.role >= Role.keeper.rank()
+    State { names, stations, homes, runs, reservations } = after
+    by_keeper = tx.role >= Role.keeper.rank()
 
     only_own_name = names.all_changes(before.names, (member_id, _, _) => member_id == tx.user_id)
-    tx.guard_rule("only a keeper can set someone else's name", only_own_name or is_keeper)
+    tx.guard_rule("only a keeper can set someone else's name", only_own_name or by_keeper)
 
-    keeper_lists_stations = stations.all_changes(before.stations, (_, _, _) => is_keeper)
+    keeper_lists_stations = stations.all_changes(before.stations, (_, _, _) => by_keeper)
     kept_stations =
       tx.keeps_rule("only a keeper changes the list of stations", keeper_lists_stations)
     proved require kept_stations
 
-    keeper_links_people = homes.all_changes(before.homes, (_, _, _) => is_keeper)
+    keeper_links_people = homes.all_changes(before.homes, (_, _, _) => by_keeper)
     kept_homes = tx.keeps_rule("only a keeper links people to stations", keeper_links_people)
     proved require kept_homes
 
-    by_keeper = runs.all_changes(before.runs, (_, _, _) => is_keeper)
-    kept_by_keeper = tx.keeps_rule("only a keeper posts or changes a run", by_keeper)
-    proved require kept_by_keeper
+    // A reservation changes its run's load, and nothing else about it.
+    keeper_posts = runs.all_changes(before.runs, (_, old_run, new_run) => {
+      by_keeper
+        or (old_run is some(was) and new_run is some(run) and run == Run { ..was, load: run.load })
+    })
+
+    kept_runs = tx.keeps_rule("only a keeper posts or changes a run", keeper_posts)
+    proved require kept_runs
+
+    is_own = reservations.all_changes(before.reservations, (key, _, _) => {
+      by_keeper or before.homes.get(tx.user_id) == key.1
+    })
+
+    kept_own = tx.keeps_rule("only its own people or a keeper reserve for a station", is_own)
+    proved require kept_own
   }
+
+  // These are also tested on the rows that a new release starts with.
+  fn invariants(before: State, after: State, edit checks: saved_state.Checks) {
+    State { runs, reservations, .. } = after
+
+    all_fit = runs.all_new_values(
+      before.runs,
+      run => (run.details.truck, run.load),
+      ((truck, load)) => truck.fits(load),
+    )
+    kept_fit = checks.keeps_rule("a run's load fits its truck", all_fit)
+    proved require kept_fit
+
+    adds_up = load_adds_up(before, after, :chilled) and load_adds_up(before, after, :dry)
+    kept_sum = checks.keeps_rule("a run's load is the sum of its reservations", adds_up)
+    proved require kept_sum
+
+    is_filed = reservations.all_changes(before.reservations, (key, _, row) => {
+      row is none or row?.run_id == key.0
+    })
+
+    kept_filed = checks.keeps_rule("a reservation is filed under its own run", is_filed)
+    proved require kept_filed
+  }
+}
+
+inline fn load_adds_up(before: State, after: State, kind: Kind) -> Bool {
+  after.reservations.totals_match(
+    before.reservations,
+    key: row => row.run_id,
+    amount: row => row.order.load.count(kind),
+    totals: after.runs,
+    totals_before: before.runs,
+    total: run => run.load.count(kind),
+  )
 }

@@ -1,13 +1,61 @@
 // The runs, as anyone who has joined sees them.
+import calls
+import fields
 import server/backend { Now, User }
+import ../share/order { Order }
 import ../share/run { RunDetails }
+import ../share/station { StationDetails }
+import ../share/truck { Load }
+import ./account
 import ./calendar
-import ./state { State }
+import ./state { Run, State }
+import ./stations
 
-pub data RunSummary { key id: Text, details: RunDetails }
+pub data RunSummary { id: Text, details: RunDetails, load: Load }
+
+// One station's reservation. `saved_by` is a person's name.
+pub data Entry {
+  key station_id: Text,
+  station: StationDetails,
+  order: Order,
+  saved_by: Text,
+  saved_at: Moment,
+}
+
+pub Entry is fields.Fields
+
+// A run, with those of its reservations that the user may see, in the order that they're loaded.
+pub data RunSheet { run: RunSummary, entries: List<Entry> }
 
 // The runs from today on, with the soonest first.
 export query upcoming(_: User, db: State, now: Now) -> List<RunSummary> {
   from_today = db.runs.all_by(it => it.day).from(calendar.today(now))
-  from_today.map(row => RunSummary { id: row.key(), details: row.value().details })
+  from_today.map(row => summary(row.key(), row.value()))
+}
+
+export query sheet(user: User, db: State, id: Text) -> RunSheet {
+  RunSheet { run: summary(id, find(db, id)), entries: entries(db, user, id) }
+}
+
+pub fn find(db: State, id: Str) -> Run {
+  db.runs.get(id) else fail calls.not_found("That run isn't in the book.")
+}
+
+fn summary(id: Str, run: Run) -> RunSummary {
+  RunSummary { id, details: run.details, load: run.load }
+}
+
+fn entries(db: State, user: User, run_id: Str) -> List<Entry> {
+  var found = List<Entry>()
+  for station_id, reservation in db.reservations_on(user, run_id) {
+    found.push(Entry {
+      station_id,
+      station: stations.find(db, station_id),
+      order: reservation.order,
+      saved_by: account.name_of(db, reservation.saved_by),
+      saved_at: reservation.saved_at,
+    })
+  }
+
+  found.sorted_by(entry => -entry.station.km)
 }

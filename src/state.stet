@@ -1,26 +1,45 @@
 // What the server saves. Rows are held in memory, and each change is synced to a log on disk before
 // the reply is sent. rules.stet says how they may change.
+part access
 part rules
 
+import calls
 import time
 import unicode
+import server/backend { Staff, User }
 import server/members
 import server/saved_state
 import server/store
+import ../share/order { Order }
 import ../share/run { RunDetails }
 import ../share/station { StationDetails }
+import ../share/truck { Kind, Load }
 import ./roles { Role }
 
 // A form shows the message that follows each `where`.
 pub type UserName = Text
   where not it.is_blank() and it.char_count() <= 100, "Enter a name of up to 100 characters."
 
-pub data Run { details: RunDetails }
+// `load` is the sum of the run's reservations. Everyone may see that, but not who has what share.
+pub data Run { details: RunDetails, load: Load = Load {} }
 
 pub data RunIndexes { day: store.Index<time.Date> }
 
 pub RunIndexes is store.Indexes<Text, Run> {
   fn add_keys(edit self, _id: Text, run: Run) { @day.add(run.details.day) }
+}
+
+// `saved_by` is the id of whoever last changed it.
+pub data Reservation { run_id: Text, order: Order, saved_by: Text, saved_at: Moment }
+  where order.load.total() > 0
+
+// A run's id and a station's, so a station can't have two reservations on one run.
+pub type ReservationKey = (Text, Text)
+
+pub data ReservationIndexes { station: store.Index<Text> }
+
+pub ReservationIndexes is store.Indexes<ReservationKey, Reservation> {
+  fn add_keys(edit self, key: ReservationKey, _row: Reservation) { @station.add(key.1) }
 }
 
 pub data Station { details: StationDetails }
@@ -47,6 +66,10 @@ pub type State {
   // The id of each person's station, by user id.
   pub homes: store.Table<Text, Text, store.InMemory, HomeIndexes> = store.Table(),
   pub runs: store.Table<Text, Run, store.InMemory, RunIndexes> = store.Table(),
+
+  // Other modules can't read this, or even its keys, which say who has reserved. See access.stet.
+  reservations: store.Table<ReservationKey, Reservation, store.InMemory, ReservationIndexes> =
+    store.Table(),
 }
 
 pub State is store.Tables

@@ -1,11 +1,34 @@
 // These tests break each rule in rules.stet on purpose. The mutations never do, so nothing else
 // would notice if a rule were weakened or removed.
 import ./keeping { tanami_run }
+import ./outback { crates }
 
+// Ann is from Mulga Downs, and Bo is from Brolga Creek, which has 5 chilled and 3 dry crates on a
+// run.
 fn sample_state() -> State {
   var sample = State {}
-  sample.runs.insert("open", Run { details: tanami_run() })
+  sample.homes.insert("ann", "mulga")
+  sample.homes.insert("bo", "brolga")
+  for id in ["open", "empty"] { sample.runs.insert(id, Run { details: tanami_run() }) }
+  force(edit sample, "open", "brolga", crates(5, 3))
   sample
+}
+
+fn row_for(run_id: Str, wanted: Order) -> Reservation {
+  Reservation { run_id, order: wanted, saved_by: "", saved_at: Moment.epoch() }
+}
+
+// Adds a reservation without any of the mutation's checks.
+fn force(edit db: State, run_id: Str, station_id: Str, wanted: Order) {
+  db.reservations.insert((run_id, station_id), row_for(run_id, wanted))
+  _ = db.runs.update(run_id, run => {
+    run.load.chilled += wanted.load.chilled
+    run.load.dry += wanted.load.dry
+  })
+}
+
+fn alter(edit db: State, run_id: Str, change: fn(edit Run)) {
+  expect db.runs.update(run_id, change)
 }
 
 // Returns the name of the first rule that this person's edit breaks, or "" if it's allowed.
@@ -25,10 +48,13 @@ test "only a keeper can set someone else's name" {
 }
 
 test "only a keeper posts or changes a run" {
-  run = Run { details: RunDetails { ..tanami_run(), name: "Mine" } }
-  id = each("open", "new")
-  expect broken_by("keeper", db => db.runs.put(id, run)) == ""
-  expect broken_by("ann", db => db.runs.put(id, run)).contains("only a keeper posts")
+  run = Run { details: tanami_run() }
+  expect broken_by("keeper", db => db.runs.put("new", run)) == ""
+  expect broken_by("ann", db => db.runs.put("new", run)).contains("only a keeper posts")
+  expect broken_by("keeper", db => alter(edit db, "open", it => { it.details.truck.rows = 9 }))
+    == ""
+  expect broken_by("ann", db => alter(edit db, "open", it => { it.details.truck.rows = 9 }))
+    .contains("only a keeper posts")
 }
 
 test "only a keeper changes the list of stations" {
@@ -40,4 +66,32 @@ test "only a keeper changes the list of stations" {
 test "only a keeper links people to stations" {
   expect broken_by("keeper", db => db.homes.put("cy", "mulga")) == ""
   expect broken_by(each("ann", "cy"), db => db.homes.put("cy", "mulga")).contains("links people")
+}
+
+test "only its own people or a keeper reserve for a station" {
+  expect broken_by(each("ann", "keeper"), db => force(edit db, "open", "mulga", crates(1, 1))) == ""
+  expect broken_by(each("bo", "cy"), db => force(edit db, "open", "mulga", crates(1, 1)))
+    .contains("its own people")
+}
+
+test "a run's load fits its truck" {
+  expect broken_by("ann", db => force(edit db, "open", "mulga", crates(4, 6))).contains("fits")
+  expect broken_by("keeper", db => alter(edit db, "open", it => { it.details.truck.rows = 2 }))
+    .contains("fits")
+}
+
+test "a run's load is the sum of its reservations" {
+  load = each(Load { chilled: 4, dry: 3 }, Load { chilled: 5, dry: 4 })
+  expect broken_by("bo", db => alter(edit db, "open", it => { it.load = load })).contains("sum")
+  expect broken_by("bo", db => db.reservations.remove(("open", "brolga"))).contains("sum")
+  expect broken_by("keeper", db => db.runs.remove("open")).contains("sum")
+}
+
+test "a reservation is filed under its own run" {
+  broken = broken_by("bo", db => {
+    db.reservations.remove(("open", "brolga"))
+    db.reservations.insert(("empty", "brolga"), row_for("open", crates(5, 3)))
+  })
+
+  expect broken.contains("filed")
 }

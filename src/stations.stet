@@ -36,9 +36,13 @@ export mutation change(
   details
 }
 
-export mutation remove(_: Staff, edit db: State, seen: Seen<ListedStation>) {
+export mutation remove(staff: Staff, edit db: State, seen: Seen<ListedStation>) {
   id = seen.value.id
   seen.check_unchanged(ListedStation { id, details: find(db, id) })
+  if db.has_reservations(staff, id) {
+    fail calls.invalid("That station has reservations in the book, so it has to stay.")
+  }
+
   if db.homes.count_by(it => it.station, id) > 0 {
     fail calls.invalid("That station still has people. Unlink them on the People screen first.")
   }

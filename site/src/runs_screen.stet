@@ -9,6 +9,6 @@ view RunsScreen() at "/" in Shell {
     <h1>"Truck runs"</h1>
   </header>
   <ul class="list">
-    for run in @upcoming { <li><h2>{run.details.name}</h2></li> }
+    for run in @upcoming key run.id { <li><h2>{run.details.name}</h2></li> }
   </ul>
 }

@@ -1,0 +1,54 @@
+// The people, stations and run that most scenes start from.
+import calls { Edit, ExportCall }
+import server/scenarios { TestClient }
+import ../share/order { Order }
+import ../share/truck { Load }
+import ./account { signed_in }
+import ./keeping { tanami_run }
+import ./people { invited }
+import ./reservations
+import ./runs
+import ./stations { brolga, mulga }
+
+pub data Outback {
+  keeper: TestClient,
+  ann: TestClient,  // from Mulga Downs, which is 40 km out
+  bo: TestClient,   // from Brolga Creek, which is 180 km out
+  mulga: Text,
+  brolga: Text,
+  run: Text,  // the Tanami run, with nothing reserved
+}
+
+pub fn Outback.new() -> Outback {
+  keeper = signed_in("admin")
+  mulga_id = keeper.send(Server.stations.add(mulga()))
+  brolga_id = keeper.send(Server.stations.add(brolga()))
+  Outback {
+    ann: invited("ann", station_id: mulga_id).0,
+    bo: invited("bo", station_id: brolga_id).0,
+    mulga: mulga_id,
+    brolga: brolga_id,
+    run: keeper.send(Server.keeping.post(tanami_run())),
+    keeper,
+  }
+}
+
+pub fn crates(chilled: Int, dry: Int, note: Str = "") -> Order {
+  Order { load: Load { chilled, dry }, note }
+}
+
+// The call that saves a station's reservation, from a screen that showed `was`.
+pub fn Outback.reserve(
+  self,
+  station_id: Str,
+  wanted: Order,
+  was: Order = Order {},
+) -> ExportCall<Order> {
+  Server.reservations.save(@run, station_id, Edit.of(was, wanted))
+}
+
+// The run's chilled and dry crates.
+pub fn Outback.load(self) -> (Int, Int) {
+  load = @keeper.send(Server.runs.sheet(@run)).run.load
+  (load.chilled, load.dry)
+}

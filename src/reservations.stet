@@ -1,0 +1,59 @@
+// Making, changing and giving up a station's reservation on a run.
+import calls { Edit, Seen }
+import server/backend { Tx, User }
+import ../share/order { Order, explain_misfit }
+import ../share/truck { Load }
+import ./runs
+import ./state { Reservation, Run, State }
+import ./stations
+
+// A new reservation is an edit of the empty order. So if two of a station's people both make one,
+// the second is shown the first's, and doesn't overwrite it.
+export mutation save(
+  user: User,
+  edit db: State,
+  edit tx: Tx,
+  run_id: Text,
+  station_id: Text,
+  change: Edit<Order>,
+) -> Order {
+  saved = db.order_to_change(user, run_id, station_id)
+  run = runs.find(db, run_id)
+  _ = stations.find(db, station_id)
+
+  wanted = change.over(saved)
+  if wanted.load.total() == 0 {
+    fail calls.invalid("A reservation needs at least one crate.")
+  }
+
+  others = load_besides(run, saved)
+  load = run.details.truck.add(others, wanted.load)
+    else fail calls.invalid(explain_misfit(run.details.truck, others, wanted.load))
+
+  reservation = Reservation { run_id, order: wanted, saved_by: tx.user_id, saved_at: tx.now }
+  db.put_reservation(station_id, reservation)
+  db.runs.put(run_id, Run { ..run, load })
+  wanted
+}
+
+export mutation give_up(
+  user: User,
+  edit db: State,
+  run_id: Text,
+  station_id: Text,
+  seen: Seen<Order>,
+) {
+  saved = db.order_to_change(user, run_id, station_id)
+  run = runs.find(db, run_id)
+  if saved.load.total() == 0 { return }
+
+  seen.check_unchanged(saved)
+  db.remove_reservation(run_id, station_id)
+  db.runs.put(run_id, Run { ..run, load: load_besides(run, saved) })
+}
+
+// The other stations' crates. The invariants rule out both panics, but a proof doesn't assume them.
+fn load_besides(run: Run, saved: Order) -> Load {
+  if not run.details.truck.fits(run.load) { panic("a run's load fits its truck") }
+  run.load.without(saved.load) else panic("a run's load is the sum of its reservations")
+}
