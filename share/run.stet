@@ -1,4 +1,4 @@
-// What the keeper says about a run.
+// What the keeper says about a run, and how far along it is.
 import time
 import ./truck { Truck }
 
@@ -8,3 +8,18 @@ pub type RunName = Text
 pub type Note = Text where it.char_count() <= 300, "Keep the note to 300 characters."
 
 pub data RunDetails { name: RunName, day: time.Date, truck: Truck, note: Note = "" }
+
+// Why a run was called off.
+pub type Reason = Text
+  where not it.is_blank() and it.char_count() <= 300, "Say why, in up to 300 characters."
+
+// A run has lapsed if its day has passed and the keeper never closed it.
+pub type Stage = open | lapsed | closed | called_off(reason: Text)
+
+// Why reservations can't change at this stage, or none if they can.
+pub table Stage.refusal(self) -> Str? {
+  :open          => none
+  :lapsed        => "This run's day has passed, so its reservations can't change."
+  :closed        => "The keeper has closed this run, so its reservations can't change."
+  :called_off(_) => "This run has been called off, so its reservations can't change."
+}

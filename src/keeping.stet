@@ -1,9 +1,10 @@
 // What a keeper does with runs.
-import calls
+import calls { Seen }
 import time
-import server/backend { Staff, Tx }
-import ../share/run { RunDetails }
+import server/backend { Staff, Tx, User }
+import ../share/run { Reason, RunDetails }
 import ./calendar
+import ./runs { RunSheet }
 import ./state { Run, State }
 
 export mutation post(_: Staff, edit db: State, edit tx: Tx, details: RunDetails) -> Text {
@@ -11,6 +12,29 @@ export mutation post(_: Staff, edit db: State, edit tx: Tx, details: RunDetails)
   id = tx.new_id()
   db.runs.insert(id, Run { details })
   id
+}
+
+// Closing is final, so it's refused if anything has changed since the keeper looked.
+export mutation close(staff: Staff, edit db: State, edit tx: Tx, seen: Seen<RunSheet>) {
+  id = seen.value.run.id
+  run = run_to_change(db, id)
+  if run.status is :closed { fail calls.invalid("This run is already closed.") }
+
+  sheet = runs.sheet_for(db, User.of_staff(staff), id, tx.now)
+  seen.check_unchanged(sheet)
+  loading_order = sheet.entries.map(entry => entry.station_id)
+  db.runs.put(id, Run { ..run, status: :closed, loading_order })
+}
+
+export mutation call_off(_: Staff, edit db: State, id: Text, reason: Reason) {
+  run = run_to_change(db, id)
+  db.runs.put(id, Run { ..run, status: :called_off(reason) })
+}
+
+fn run_to_change(db: State, id: Str) -> Run {
+  run = runs.find(db, id)
+  if run.status is :called_off(_) { fail calls.invalid("This run has already been called off.") }
+  run
 }
 
 fn check_not_past(day: time.Date, now: Moment) {

@@ -1,8 +1,14 @@
+import calls { Edit }
+import tasks
 import test_tabs { css }
-import server/scenarios { TestClient }
+import server/scenarios { wait }
+import ../share/station { StationDetails }
 import ../share/truck { Truck }
 import ./account { joined, signed_in }
 import ./main { play }
+import ./outback { Outback, crates }
+import ./reservations
+import ./stations { mulga }
 
 // A scene starts on the evening of Monday 1 March 2027, by the roadhouse's clock.
 pub fn march(day: Int) -> time.Date { time.Date.of(2027, 3, day) else never }
@@ -32,5 +38,73 @@ test "a run can't be posted for a day that has passed, or by a member" with scen
     expect signed_in("admin").send(Server.keeping.post(yesterday)) fails e
       and e.message == "That day has already passed."
     expect joined("ann").send(Server.keeping.post(tanami_run())) fails e and e.kind is :forbidden
+  })
+}
+
+// Neither Ann nor the keeper can change or give up her 2 and 2 crates, and Bo can't add any.
+fn expect_frozen(out: Outback, why: Str) {
+  for person in [copy out.ann, copy out.keeper] {
+    change = out.reserve(out.mulga, crates(2, 2, "Only a note"), was: crates(2, 2))
+    giving_up = Server.reservations.give_up(out.run, out.mulga, Seen.of(crates(2, 2)))
+    expect person.send(change) fails e and e.message.contains(why)
+    expect person.send(giving_up) fails e and e.message.contains(why)
+  }
+
+  expect out.bo.send(out.reserve(out.brolga, crates(1, 0))) fails e and e.message.contains(why)
+  expect out.load() == (2, 2)
+}
+
+test "nobody can change a reservation once its run is closed or called off" with scenarios {
+  play(() => {
+    out = Outback()
+    _ = out.ann.send(out.reserve(out.mulga, crates(2, 2)))
+    out.keeper.send(out.closing())
+    expect_frozen(out, "has closed this run")
+    out.keeper.send(Server.keeping.call_off(out.run, "The creek is up."))
+    expect_frozen(out, "called off")
+    expect out.keeper.send(out.closing()) fails e and e.message.contains("called off")
+  })
+}
+
+test "a run takes reservations to the end of its own day" with scenarios {
+  play(() => {
+    out = Outback()
+    wait(77h)  // It's now half past eleven on Thursday night at the roadhouse.
+    _ = out.ann.send(out.reserve(out.mulga, crates(2, 2)))
+    expect out.ann.send(Server.runs.upcoming()).size == 1
+    wait(1h)
+    expect_frozen(out, "day has passed")
+    expect out.ann.send(Server.runs.upcoming()).is_empty()
+  })
+}
+
+test "a reservation that races the closing is either refused or stops it" with scenarios {
+  play(() => {
+    out = Outback()
+    (closing, late) = (out.closing(), out.reserve(out.mulga, crates(2, 2)))
+    simulate(only: [], () => {
+      replies = tasks.map_index(2, i => if i == 0 {
+        out.keeper.post_call(closing)
+      } else {
+        out.ann.post_call(late)
+      })
+
+      expect replies.count(reply => reply.status() == 200) == 1
+      sheet = out.keeper.send(Server.runs.sheet(out.run))
+      expect (sheet.run.stage is :closed) == sheet.entries.is_empty()
+    })
+  })
+}
+
+test "a closed run keeps its loading order, even if a distance is corrected" with scenarios {
+  play(() => {
+    out = Outback()
+    _ = out.ann.send(out.reserve(out.mulga, crates(2, 2)))
+    _ = out.bo.send(out.reserve(out.brolga, crates(1, 1)))
+    out.keeper.send(out.closing())
+    farther = Edit.of(mulga(), StationDetails { ..mulga(), km: 400 })
+    _ = out.keeper.send(Server.stations.change(out.mulga, farther))
+    entries = out.keeper.send(Server.runs.sheet(out.run)).entries
+    expect entries.map(entry => entry.station.km) == [180, 400]
   })
 }

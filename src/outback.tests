@@ -1,5 +1,5 @@
 // The people, stations and run that most scenes start from.
-import calls { Edit, ExportCall }
+import calls { Edit, ExportCall, Seen }
 import server/scenarios { TestClient }
 import ../share/order { Order }
 import ../share/truck { Load }
@@ -51,4 +51,9 @@ pub fn Outback.reserve(
 pub fn Outback.load(self) -> (Int, Int) {
   load = @keeper.send(Server.runs.sheet(@run)).run.load
   (load.chilled, load.dry)
+}
+
+// The call that closes the run as it stands now.
+pub fn Outback.closing(self) -> ExportCall<()> {
+  Server.keeping.close(Seen.of(@keeper.send(Server.runs.sheet(@run))))
 }

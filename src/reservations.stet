@@ -18,7 +18,7 @@ export mutation save(
   change: Edit<Order>,
 ) -> Order {
   saved = db.order_to_change(user, run_id, station_id)
-  run = runs.find(db, run_id)
+  run = open_run(db, run_id, tx.now)
   _ = stations.find(db, station_id)
 
   wanted = change.over(saved)
@@ -39,17 +39,24 @@ export mutation save(
 export mutation give_up(
   user: User,
   edit db: State,
+  edit tx: Tx,
   run_id: Text,
   station_id: Text,
   seen: Seen<Order>,
 ) {
   saved = db.order_to_change(user, run_id, station_id)
-  run = runs.find(db, run_id)
+  run = open_run(db, run_id, tx.now)
   if saved.load.total() == 0 { return }
 
   seen.check_unchanged(saved)
   db.remove_reservation(run_id, station_id)
   db.runs.put(run_id, Run { ..run, load: load_besides(run, saved) })
+}
+
+fn open_run(db: State, id: Str, now: Moment) -> Run {
+  run = runs.find(db, id)
+  if runs.stage(run, now).refusal() is some(why) { fail calls.invalid(why) }
+  run
 }
 
 // The other stations' crates. The invariants rule out both panics, but a proof doesn't assume them.

@@ -38,6 +38,22 @@ pub State is saved_state.Stored {
 
     kept_own = tx.keeps_rule("only its own people or a keeper reserve for a station", is_own)
     proved require kept_own
+
+    is_in_time = reservations.all_changes(before.reservations, (key, _, _) => {
+      before.runs.get(key.0) is some(run)
+        and run.status is :open
+        and run.details.day >= calendar.today(tx.now)
+    })
+
+    kept_in_time = tx.keeps_rule("reservations only change while their run is open", is_in_time)
+    proved require kept_in_time
+
+    is_final = runs.all_changes(
+      before.runs,
+      (_, old_run, new_run) => stays_final(old_run else return true, new_run),
+    )
+    kept_final = tx.keeps_rule("closing a run or calling it off is final", is_final)
+    proved require kept_final
   }
 
   // These are also tested on the rows that a new release starts with.
@@ -62,6 +78,18 @@ pub State is saved_state.Stored {
 
     kept_filed = checks.keeps_rule("a reservation is filed under its own run", is_filed)
     proved require kept_filed
+  }
+}
+
+fn stays_final(was: Run, now: Run?) -> Bool {
+  match was.status {
+    :open => true
+    :closed => now is some(run)
+      and run.status is not :open
+      and run.details.truck == was.details.truck
+      and run.load == was.load
+      and run.loading_order == was.loading_order
+    :called_off(_) => now == was
   }
 }
 

@@ -3,7 +3,7 @@ import calls
 import fields
 import server/backend { Now, User }
 import ../share/order { Order }
-import ../share/run { RunDetails }
+import ../share/run { RunDetails, Stage }
 import ../share/station { StationDetails }
 import ../share/truck { Load }
 import ./account
@@ -11,7 +11,7 @@ import ./calendar
 import ./state { Run, State }
 import ./stations
 
-pub data RunSummary { id: Text, details: RunDetails, load: Load }
+pub data RunSummary { id: Text, details: RunDetails, stage: Stage, load: Load }
 
 // One station's reservation. `saved_by` is a person's name.
 pub data Entry {
@@ -30,19 +30,36 @@ pub data RunSheet { run: RunSummary, entries: List<Entry> }
 // The runs from today on, with the soonest first.
 export query upcoming(_: User, db: State, now: Now) -> List<RunSummary> {
   from_today = db.runs.all_by(it => it.day).from(calendar.today(now))
-  from_today.map(row => summary(row.key(), row.value()))
+  from_today.map(row => summary(row.key(), row.value(), now))
 }
 
-export query sheet(user: User, db: State, id: Text) -> RunSheet {
-  RunSheet { run: summary(id, find(db, id)), entries: entries(db, user, id) }
+export query sheet(user: User, db: State, now: Now, id: Text) -> RunSheet {
+  sheet_for(db, user, id, now)
+}
+
+pub fn sheet_for(db: State, user: User, id: Str, now: Moment) -> RunSheet {
+  run = find(db, id)
+
+  // Until closing fixes the order, the farthest station comes first.
+  in_order = entries(db, user, id)
+    .sorted_by(entry => (run.loading_order.find(entry.station_id) else 0, -entry.station.km))
+  RunSheet { run: summary(id, run, now), entries: in_order }
 }
 
 pub fn find(db: State, id: Str) -> Run {
   db.runs.get(id) else fail calls.not_found("That run isn't in the book.")
 }
 
-fn summary(id: Str, run: Run) -> RunSummary {
-  RunSummary { id, details: run.details, load: run.load }
+pub fn stage(run: Run, now: Moment) -> Stage {
+  match run.status {
+    :open => if run.details.day < calendar.today(now) { :lapsed } else { :open }
+    :closed => :closed
+    :called_off(reason) => :called_off(reason)
+  }
+}
+
+fn summary(id: Str, run: Run, now: Moment) -> RunSummary {
+  RunSummary { id, details: run.details, stage: stage(run, now), load: run.load }
 }
 
 fn entries(db: State, user: User, run_id: Str) -> List<Entry> {
@@ -57,5 +74,5 @@ fn entries(db: State, user: User, run_id: Str) -> List<Entry> {
     })
   }
 
-  found.sorted_by(entry => -entry.station.km)
+  found
 }

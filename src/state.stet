@@ -11,17 +11,28 @@ import server/members
 import server/saved_state
 import server/store
 import ../share/order { Order }
-import ../share/run { RunDetails }
+import ../share/run { Reason, RunDetails }
 import ../share/station { StationDetails }
 import ../share/truck { Kind, Load }
+import ./calendar
 import ./roles { Role }
 
 // A form shows the message that follows each `where`.
 pub type UserName = Text
   where not it.is_blank() and it.char_count() <= 100, "Enter a name of up to 100 characters."
 
-// `load` is the sum of the run's reservations. Everyone may see that, but not who has what share.
-pub data Run { details: RunDetails, load: Load = Load {} }
+pub type Status = open | closed | called_off(reason: Reason)
+
+pub data Run {
+  details: RunDetails,
+  status: Status = :open,
+
+  // The sum of its reservations. Everyone may see that, but not who has what share.
+  load: Load = Load {},
+
+  // The stations' ids, as they stood at closing. Editing a distance can't then reshuffle the truck.
+  loading_order: List<Text> = [],
+}
 
 pub data RunIndexes { day: store.Index<time.Date> }
 

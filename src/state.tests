@@ -1,6 +1,6 @@
 // These tests break each rule in rules.stet on purpose. The mutations never do, so nothing else
 // would notice if a rule were weakened or removed.
-import ./keeping { tanami_run }
+import ./keeping { march, tanami_run }
 import ./outback { crates }
 
 // Ann is from Mulga Downs, and Bo is from Brolga Creek, which has 5 chilled and 3 dry crates on a
@@ -11,6 +11,9 @@ fn sample_state() -> State {
   sample.homes.insert("bo", "brolga")
   for id in ["open", "empty"] { sample.runs.insert(id, Run { details: tanami_run() }) }
   force(edit sample, "open", "brolga", crates(5, 3))
+  sample.runs.insert("closed", Run { details: tanami_run(), status: :closed })
+  sample.runs.insert("off", Run { details: tanami_run(), status: :called_off("Rain") })
+  sample.runs.insert("lapsed", Run { details: RunDetails { ..tanami_run(), day: march(3) } })
   sample
 }
 
@@ -94,4 +97,21 @@ test "a reservation is filed under its own run" {
   })
 
   expect broken.contains("filed")
+}
+
+test "reservations only change while their run is open" {
+  run_id = each("closed", "off", "lapsed")
+  broken = broken_by(each("ann", "keeper"), db => force(edit db, run_id, "mulga", crates(1, 1)))
+  expect broken.contains("while their run is open")
+}
+
+test "closing a run or calling it off is final" {
+  id = each("closed", "off")
+  expect broken_by("keeper", db => alter(edit db, id, it => { it.status = :open }))
+    .contains("final")
+  expect broken_by("keeper", db => alter(edit db, id, it => { it.details.truck.rows = 9 }))
+    .contains("final")
+  expect broken_by("keeper", db => alter(edit db, id, it => it.loading_order.push("mulga")))
+    .contains("final")
+  expect broken_by("keeper", db => db.runs.remove(id)).contains("final")
 }
