@@ -6,7 +6,24 @@
 :root {
   --font-heading: Rockwell, "Roboto Slab", Georgia, "DejaVu Serif", serif;
   --font-size: 16px;
+  --cab: #b4481f;
+  --steel: light-dark(#4a423d, #8f857d);
 }
+
+/* Whatever is drawn for one kind of goods takes its colors from these. */
+.chilled {
+  --goods: #62b5e5;
+  --goods-tint: light-dark(#e2f2fb, #14303f);
+  --goods-text: light-dark(#0b5380, #a5d8f5);
+}
+
+.dry {
+  --goods: #e3ab4e;
+  --goods-tint: light-dark(#fbefd8, #3a2c12);
+  --goods-text: light-dark(#74490a, #f2cf8f);
+}
+
+main { overflow-wrap: break-word }
 
 .shell > header { border-top: 4px solid var(--primary) }
 .brand { font-family: var(--font-heading) }

@@ -27,10 +27,13 @@ pub Entry is fields.Fields
 // A run, with those of its reservations that the user may see, in the order that they're loaded.
 pub data RunSheet { run: RunSummary, entries: List<Entry> }
 
+// `own` is what the user's station has reserved.
+pub data ListedRun { run: RunSummary, own: Load? }
+
 // The runs from today on, with the soonest first.
-export query upcoming(_: User, db: State, now: Now) -> List<RunSummary> {
+export query upcoming(user: User, db: State, now: Now) -> List<ListedRun> {
   from_today = db.runs.all_by(it => it.day).from(calendar.today(now))
-  from_today.map(row => summary(row.key(), row.value(), now))
+  from_today.map(row => listed(db, user, summary(row.key(), row.value(), now)))
 }
 
 export query sheet(user: User, db: State, now: Now, id: Text) -> RunSheet {
@@ -60,6 +63,11 @@ pub fn stage(run: Run, now: Moment) -> Stage {
 
 fn summary(id: Str, run: Run, now: Moment) -> RunSummary {
   RunSummary { id, details: run.details, stage: stage(run, now), load: run.load }
+}
+
+fn listed(db: State, user: User, run: RunSummary) -> ListedRun {
+  home = db.home_of(user) else return ListedRun { run, own: none }
+  ListedRun { run, own: db.reservation(user, run.id, home)?.order.load }
 }
 
 fn entries(db: State, user: User, run_id: Str) -> List<Entry> {

@@ -1,14 +1,72 @@
 // The first screen, which lists the runs that are coming up.
-import ../../src/runs
+import icons { Icon }
+import ../../src/account
+import ../../src/people
+import ../../src/runs { ListedRun }
 import ./layout { Shell }
+import ./run_parts { RoomLeft, StageBadge, load_text, long_day }
+import ./truck_picture { TruckPicture }
 
 view RunsScreen() at "/" in Shell {
+  live me = await Server.account.me()
   live upcoming = await Server.runs.upcoming()
 
   <header>
-    <h1>"Truck runs"</h1>
+    <hgroup>
+      <h1>"Truck runs"</h1>
+      if @me.station_name is some(station) { <p>"You're reserving for {station}."</p> }
+    </hgroup>
   </header>
-  <ul class="list">
-    for run in @upcoming key run.id { <li><h2>{run.details.name}</h2></li> }
+  if @me.is_keeper { <Newcomers/> } else if @me.station_name is none { <NotLinked/> }
+  if @upcoming.is_empty() {
+    <p class="empty">"No runs are coming up. They'll show here as the keeper posts them."</p>
+  }
+  <ul class="runs">
+    for listed in @upcoming key listed.run.id { <RunCard listed={listed}/> }
   </ul>
+}
+
+view Newcomers() {
+  live waiting = Server.people.waiting_count()
+
+  if @waiting is some(count) and count > 0 {
+    <p class="alert warning">
+      <a href="/people">
+        "{count.with_noun("person is", "people are")} waiting to be linked to a station."
+      </a>
+    </p>
+  }
+}
+
+pub view NotLinked() {
+  <p class="alert warning">
+    "You can reserve once the keeper has linked you to your station. Give the roadhouse a ring if you're in a hurry."
+  </p>
+}
+
+view RunCard(listed: ListedRun) {
+  live run = listed.run
+
+  <li class="card stack">
+    <div class="heading">
+      <hgroup>
+        <h2><a href="/runs/{@run.id}">{@run.details.name}</a></h2>
+        <p>{long_day(@run.details.day)}</p>
+      </hgroup>
+      <StageBadge stage={@run.stage}/>
+    </div>
+    <div class.faded={@run.stage is :called_off(_)}>
+      <TruckPicture truck={@run.details.truck} load={@run.load}/>
+    </div>
+    match @run.stage {
+      :open => <RoomLeft truck={@run.details.truck} load={@run.load}/>
+      :called_off(reason) => <p class="alert danger">{reason}</p>
+      else => <p class="alert">
+        "The load is final, at {@run.load.total().with_noun("crate", "crates")}."
+      </p>
+    }
+    if listed.own is some(own) and @run.stage is not :called_off(_) {
+      <p class="own"><Icon name={icons.circle_check}/>"Your station has {load_text(own)}."</p>
+    }
+  </li>
 }

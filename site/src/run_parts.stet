@@ -1,0 +1,52 @@
+// Small pieces that several screens use to describe a run.
+import icons { Icon }
+import time
+import zone
+import ../../share/run { Stage }
+import ../../share/truck { Kind, Load, Truck }
+
+pub fn long_day(day: time.Date) -> Text { zone.format("%A %-d %B %Y", day.start_of_day()) }
+
+pub fn truck_size(truck: Truck) -> Text {
+  "{truck.rows.with_noun("row", "rows")} of {truck.crates_per_row.with_noun("crate", "crates")}"
+}
+
+pub fn load_text(load: Load) -> Text {
+  Kind.all
+    .filter(kind => load.count(kind) > 0)
+    .map(kind => "{load.count(kind)} {kind.name}")
+    .join(" and ")
+}
+
+pub view StageBadge(stage: Stage) {
+  match stage {
+    :open => <span class="badge success">"Open"</span>
+    :lapsed => <span class="badge warning">"Never closed"</span>
+    :closed => <span class="badge"><Icon name={icons.lock}/>"Closed"</span>
+    :called_off(_) => <span class="badge danger">"Called off"</span>
+  }
+}
+
+pub view KindIcon(kind: Kind) {
+  match kind {
+    :chilled => <Icon name={icons.snowflake}/>
+    :dry => <Icon name={icons.package}/>
+  }
+}
+
+// Both kinds can claim the same spare rows, so with any of those it's one figure or the other.
+pub view RoomLeft(truck: Truck, load: Load) {
+  <div class="room">
+    <RoomFor kind={:chilled} crates={truck.room(load, :chilled)}/>
+    <span class="muted">
+      if truck.spare_rows(load) > 0 { "or" } else { "and" }
+    </span>
+    <RoomFor kind={:dry} crates={truck.room(load, :dry)}/>
+  </div>
+}
+
+view RoomFor(kind: Kind, crates: Int) {
+  <p class={kind.name}>
+    <KindIcon kind={kind}/><strong>"{crates}"</strong><span>" more {kind.name}"</span>
+  </p>
+}
