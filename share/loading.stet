@@ -35,3 +35,25 @@ pub fn fill_rows(truck: Truck, load: Load) -> List<Row> {
 
   rows
 }
+
+// Each of a row's crates is given as the position of the share that it belongs to.
+pub data StowedRow { kind: Kind?, owners: List<Int> }
+
+// Fills the rows with the shares in order, so that each station's crates of a kind stay together.
+pub fn stow(truck: Truck, shares: [Load]) -> List<StowedRow> {
+  (chilled, dry) = (line_up(shares, :chilled), line_up(shares, :dry))
+  queue = chilled + dry
+  var stowed = List<StowedRow>(), next = 0
+  for row in fill_rows(truck, Load { chilled: chilled.size, dry: dry.size }) {
+    stowed.push(StowedRow { kind: row.kind, owners: queue[next..next + row.crates] })
+    next += row.crates
+  }
+
+  stowed
+}
+
+fn line_up(shares: [Load], kind: Kind) -> List<Int> {
+  var owners = List<Int>()
+  for owner, share in shares { owners.grow_by(share.count(kind), owner) }
+  owners
+}

@@ -52,3 +52,15 @@ fieldset[name=code] { display: contents }
   text-align: center;
   text-transform: uppercase;
 }
+
+/* A run's figures and reservations, beside its diagram. */
+.run-sheet { display: grid; grid-template-columns: minmax(0, 1fr); gap: 2rem 2.5rem; align-items: start }
+.centered { text-align: center }
+
+@media (min-width: 60rem) {
+  .run-sheet { grid-template-columns: minmax(0, 1fr) 22rem }
+}
+
+@media print {
+  .screen-only { display: none }
+}

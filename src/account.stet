@@ -9,16 +9,21 @@ pub type UserName = state.UserName
 
 pub fn name_of(db: State, user_id: Str) -> Text { db.names.get(user_id) else "" }
 
-pub fn station_name_of(db: State, user_id: Str) -> Text? {
-  db.stations.get(try db.homes.get(user_id))?.details.name
+// The station that a person belongs to.
+pub data Home { id: Text, name: Text, mark: Text }
+
+pub fn home_of(db: State, user_id: Str) -> Home? {
+  id = try db.homes.get(user_id)
+  station = try db.stations.get(id)
+  Home { id, name: station.details.name, mark: station.details.mark }
 }
 
-pub data Me { name: Text, station_name: Text?, is_keeper: Bool, is_admin: Bool }
+pub data Me { name: Text, home: Home?, is_keeper: Bool, is_admin: Bool }
 
 export query me(user: User, db: State) -> Me {
   Me {
     name: name_of(db, user.id),
-    station_name: station_name_of(db, user.id),
+    home: home_of(db, user.id),
     is_keeper: state.is_keeper(user),
     is_admin: state.is_admin(user),
   }

@@ -51,7 +51,7 @@ export query list(staff: Staff) -> List<Person> {
     name: account.name_of(database.state(), member.id),
     email: member.name,
     role: roles.with_rank(member.role),
-    station_name: account.station_name_of(database.state(), member.id),
+    station_name: account.home_of(database.state(), member.id)?.name,
     is_waiting: is_waiting(database.state(), member),
     is_invited: member.invited,
     is_disabled: member.disabled,

@@ -74,7 +74,7 @@ test "a keeper links a newcomer to a station, which then can't be removed"
 
     tab.click("Station of ann@example.com")
     tab.click("Mulga Downs")
-    expect ann.send(Server.account.me()).station_name == "Mulga Downs"
+    expect ann.send(Server.account.me()).home?.name == "Mulga Downs"
     expect column(tab, 4) == ["No station", "Mulga Downs"] and not tab.is_visible("Needs a station")
 
     removal = Server.stations.remove(Seen.of(keeper.send(Server.stations.list())[0]))

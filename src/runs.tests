@@ -1,5 +1,5 @@
-// What the lists of runs show.
-import test_tabs { css }
+// What the screens show of a run. Each figure here was worked out by hand, for five rows of four.
+import test_tabs { BrowserTab, css }
 import server/scenarios
 import ./account { joined }
 import ./keeping { march, tanami_run }
@@ -50,5 +50,53 @@ test "a newcomer is told to wait for the keeper, who is told about them" with te
     out = Outback()
     expect joined("cy").open_tab("/").has_text(css(".alert"), "once the keeper has linked you")
     expect out.keeper.open_tab("/").is_visible("1 person is waiting to be linked to a station.")
+  })
+}
+
+// The diagram from front to back, with each row's number and the marks on its crates.
+pub fn diagram(tab: BrowserTab) -> List<Text> { tab.texts(css(".hold > *")) }
+
+test "the keeper's diagram has every crate, with the farthest station's first" with test_tabs {
+  play(() => {
+    out = Outback()
+    _ = out.ann.send(out.reserve(out.mulga, crates(2, 4)))
+    _ = out.bo.send(out.reserve(out.brolga, crates(3, 3)))
+    tab = out.keeper.open_tab("/")
+    tab.click("Tanami run")
+    expect diagram(tab)
+      == ["1 BRO BRO BRO MUL", "2 MUL", "Insulated wall", "3 BRO BRO BRO MUL", "4 MUL MUL MUL", "5"]
+    expect tab.count(css(".chilled .crate")) == 5 and tab.count(css(".dry .crate")) == 7
+    expect tab.count(css(".vacant")) == 8
+    expect tab.name_of(css(".cargo-row:first-child"))
+      == "Row 1: 3 chilled for Brolga Creek, 1 chilled for Mulga Downs"
+    expect tab.texts(css("dd"))
+      == ["5 crates in 2 rows", "7 crates in 2 rows", "between rows 2 and 3"]
+    expect tab.texts(css(".room > *")) == ["7 more chilled", "or", "5 more dry"]
+    expect tab.has_text(css(".spare-rows"), "One row is empty.")
+  })
+}
+
+test "a station's diagram marks only its own crates" with test_tabs {
+  play(() => {
+    out = Outback()
+    _ = out.ann.send(out.reserve(out.mulga, crates(2, 1)))
+    _ = out.bo.send(out.reserve(out.brolga, crates(3, 2)))
+    tab = out.ann.open_tab("/runs/{out.run}")
+    expect diagram(tab) == ["1 MUL MUL", "2", "Insulated wall", "3 MUL", "4", "5"]
+    expect tab.count(css(".chilled .faint")) == 3 and tab.count(css(".dry .faint")) == 2
+    expect tab.has_text(css(".spare-rows"), "2 rows are empty.")
+    expect not tab.screen().contains("Brolga")
+  })
+}
+
+test "the wall is stowed at one end when the truck is empty or all chilled" with test_tabs {
+  play(() => {
+    out = Outback()
+    tab = out.bo.open_tab("/runs/{out.run}")
+    expect diagram(tab)[0] == "Wall, against the front" and tab.is_visible("against the front")
+    _ = out.ann.send(out.reserve(out.mulga, crates(20, 0)))
+    tab.reload()
+    expect diagram(tab)[5] == "Insulated wall" and tab.is_visible("against the doors")
+    expect tab.is_visible("The truck is full.")
   })
 }

@@ -2,8 +2,10 @@
 import icons { Icon }
 import time
 import zone
+import ../../share/order { Order }
 import ../../share/run { Stage }
 import ../../share/truck { Kind, Load, Truck }
+import ../../src/runs { Entry, RunSheet }
 
 pub fn long_day(day: time.Date) -> Text { zone.format("%A %-d %B %Y", day.start_of_day()) }
 
@@ -16,6 +18,20 @@ pub fn load_text(load: Load) -> Text {
     .filter(kind => load.count(kind) > 0)
     .map(kind => "{load.count(kind)} {kind.name}")
     .join(" and ")
+}
+
+pub fn entry_of(sheet: RunSheet, station_id: Str) -> Entry? {
+  sheet.entries.first_where(entry => entry.station_id == station_id)
+}
+
+pub fn order_of(sheet: RunSheet, station_id: Str) -> Order {
+  entry_of(sheet, station_id)?.order else Order {}
+}
+
+// The crates of every station but this one.
+pub fn load_besides(sheet: RunSheet, station_id: Str) -> Load {
+  sheet.run.load.without(order_of(sheet, station_id).load)
+    else panic("a run's load is the sum of its reservations")
 }
 
 pub view StageBadge(stage: Stage) {

@@ -14,10 +14,10 @@ view RunsScreen() at "/" in Shell {
   <header>
     <hgroup>
       <h1>"Truck runs"</h1>
-      if @me.station_name is some(station) { <p>"You're reserving for {station}."</p> }
+      if @me.home is some(home) { <p>"You're reserving for {home.name}."</p> }
     </hgroup>
   </header>
-  if @me.is_keeper { <Newcomers/> } else if @me.station_name is none { <NotLinked/> }
+  if @me.is_keeper { <Newcomers/> } else if @me.home is none { <NotLinked/> }
   if @upcoming.is_empty() {
     <p class="empty">"No runs are coming up. They'll show here as the keeper posts them."</p>
   }

@@ -1,0 +1,22 @@
+// A run as the keeper sees it.
+import ../../src/runs { RunSheet }
+import ./load_summary { LoadSummary }
+import ./loading_diagram { LoadingDiagram, Share }
+
+pub view KeeperSheet(sheet: RunSheet) {
+  live shares = sheet.entries.map(entry => Share {
+    name: entry.station.name,
+    mark: entry.station.mark,
+    load: entry.order.load,
+  })
+
+  <div class="run-sheet">
+    <div class="stack">
+      <LoadSummary run={sheet.run}/>
+    </div>
+    <div class="stack">
+      <h2 class="centered">"Loading diagram"</h2>
+      <LoadingDiagram truck={sheet.run.details.truck} shares={@shares}/>
+    </div>
+  </div>
+}

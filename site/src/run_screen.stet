@@ -1,0 +1,33 @@
+// One run. A keeper sees all that's on it, and anyone else sees their own station's share.
+import ../../src/account
+import ../../src/runs
+import ./keeper_sheet { KeeperSheet }
+import ./layout { Shell }
+import ./run_parts { StageBadge, long_day, truck_size }
+import ./station_sheet { StationSheet }
+
+view RunScreen(id: Text) at "/runs/{id}" in Shell {
+  live me = await Server.account.me()
+  live sheet = await Server.runs.sheet(id)
+  live details = @sheet.run.details
+
+  <title>"{@details.name}, {long_day(@details.day)}"</title>
+  <header>
+    <hgroup>
+      <h1>{@details.name}</h1>
+      <p class="row">
+        <StageBadge stage={@sheet.run.stage}/>
+        <span>"{long_day(@details.day)} · {truck_size(@details.truck)}"</span>
+      </p>
+    </hgroup>
+  </header>
+  if @sheet.run.stage is :called_off(reason) {
+    <p class="alert danger">"This run won't go. {reason}"</p>
+  }
+  if not @details.note.is_blank() { <p class="alert">{@details.note}</p> }
+  if @me.is_keeper {
+    <KeeperSheet sheet={@sheet}/>
+  } else {
+    <StationSheet sheet={@sheet} home={@me.home}/>
+  }
+}
