@@ -4,7 +4,7 @@ import ../../src/runs
 import ./keeper_sheet { KeeperSheet }
 import ./layout { Shell }
 import ./run_parts { StageBadge, long_day, truck_size }
-import ./station_sheet { StationSheet }
+import ./station_sheet { NewcomerSheet, StationSheet }
 
 view RunScreen(id: Text) at "/runs/{id}" in Shell {
   live me = await Server.account.me()
@@ -27,7 +27,9 @@ view RunScreen(id: Text) at "/runs/{id}" in Shell {
   if not @details.note.is_blank() { <p class="alert">{@details.note}</p> }
   if @me.is_keeper {
     <KeeperSheet sheet={@sheet}/>
+  } else if @me.home is some(home) {
+    <StationSheet sheet={@sheet} home={home}/>
   } else {
-    <StationSheet sheet={@sheet} home={@me.home}/>
+    <NewcomerSheet sheet={@sheet}/>
   }
 }

@@ -1,31 +1,99 @@
 // A run as a station's people see it.
+import editing { Draft }
+import locale
+import widgets/toasts
 import ../../share/truck { Load, Truck }
 import ../../src/account { Home }
-import ../../src/runs { RunSheet }
+import ../../src/reservations
+import ../../src/runs { Entry, RunSheet }
+import ./give_up_button { GiveUpButton }
 import ./load_summary { LoadSummary }
 import ./loading_diagram { LoadingDiagram, Share }
-import ./run_parts { load_besides, order_of }
+import ./order_form { OrderFields }
+import ./run_parts { entry_of, load_besides, load_text, order_of }
+import ./runs_screen { NotLinked }
 
-pub view StationSheet(sheet: RunSheet, home: Home?) {
-  live station_id = home?.id else ""
-  live own = Share {
-    name: "your station",
-    mark: home?.mark else "",
-    load: order_of(sheet, @station_id).load,
+pub view NewcomerSheet(sheet: RunSheet) {
+  <NotLinked/>
+  <LoadSummary run={sheet.run}/>
+}
+
+pub view StationSheet(sheet: RunSheet, home: Home) {
+  live truck = sheet.run.details.truck
+  live entry = entry_of(sheet, home.id)
+  live saved = order_of(sheet, home.id)
+  live others = load_besides(sheet, home.id)
+  var draft = Draft.of(@saved)
+
+  // The diagram follows the form for as long as what's typed would fit.
+  live shown = if sheet.run.stage is :open
+      and @draft.load.value() is some(typed)
+      and @truck.add(@others, typed) is not none {
+    typed
+  } else {
+    @saved.load
   }
 
   <div class="run-sheet">
     <div class="stack">
+      <div class="card stack">
+        <Standing station={home.name} entry={@entry}/>
+        if sheet.run.stage.refusal() is some(why) {
+          if @entry is some(entry) and not entry.order.note.is_blank() {
+            <p>"“{entry.order.note}”"</p>
+          }
+          <p class="alert">{why}</p>
+        } else {
+          <form
+            edits={edit @draft}
+            key={home.id}
+            on.submit={
+              await Server.reservations.save(sheet.run.id, home.id, form)
+              toasts.show("Your space is reserved.", kind: :success)
+            }
+          >
+            <OrderFields draft={edit @draft} truck={@truck} others={@others} saved={@saved.load}/>
+            <footer>
+              <button class="primary">
+                if @entry is none { "Reserve space" } else { "Save changes" }
+              </button>
+              if @entry is some(entry) {
+                <GiveUpButton run_id={sheet.run.id} entry={entry}>
+                  "Give up this space"
+                </GiveUpButton>
+              }
+            </footer>
+          </form>
+        }
+      </div>
       <LoadSummary run={sheet.run}/>
     </div>
-    <OwnShare truck={sheet.run.details.truck} own={@own} others={load_besides(sheet, @station_id)}/>
+    <OwnShare
+      truck={@truck}
+      own={Share { name: home.name, mark: home.mark, load: @shown }}
+      others={@others}
+      is_preview={@shown != @saved.load}
+    />
   </div>
 }
 
+view Standing(station: Str, entry: Entry?) {
+  <hgroup class="standing">
+    if entry is some(held) {
+      <h2>"{station} has {load_text(held.order.load)}"</h2>
+      <p>"Saved by {held.saved_by}, {locale.date_time(held.saved_at)}"</p>
+    } else {
+      <h2>"{station} has nothing on this run"</h2>
+    }
+  </hgroup>
+}
+
 // The station's crates are drawn first, since their real places would say who else has reserved.
-view OwnShare(truck: Truck, own: Share, others: Load) {
+view OwnShare(truck: Truck, own: Share, others: Load, is_preview: Bool) {
   <div class="stack">
-    <h2 class="centered">"Your share of the truck"</h2>
+    <h2 class="centered">
+      if is_preview { "If you save this" } else { "Your share of the truck" }
+    </h2>
     <LoadingDiagram
       truck={truck}
       shares={[own, Share { name: "other stations", mark: "", load: others }]}
