@@ -2,6 +2,7 @@
 import ../../src/runs { RunSheet }
 import ./load_summary { LoadSummary }
 import ./loading_diagram { LoadingDiagram, Share }
+import ./manifest { Manifest }
 
 pub view KeeperSheet(sheet: RunSheet) {
   live shares = sheet.entries.map(entry => Share {
@@ -13,6 +14,7 @@ pub view KeeperSheet(sheet: RunSheet) {
   <div class="run-sheet">
     <div class="stack">
       <LoadSummary run={sheet.run}/>
+      <Manifest sheet={sheet}/>
     </div>
     <div class="stack">
       <h2 class="centered">"Loading diagram"</h2>

@@ -3,6 +3,7 @@ import ../../src/account
 import ../../src/runs
 import ./keeper_sheet { KeeperSheet }
 import ./layout { Shell }
+import ./run_actions { RunActions }
 import ./run_parts { StageBadge, long_day, truck_size }
 import ./station_sheet { NewcomerSheet, StationSheet }
 
@@ -20,6 +21,7 @@ view RunScreen(id: Text) at "/runs/{id}" in Shell {
         <span>"{long_day(@details.day)} · {truck_size(@details.truck)}"</span>
       </p>
     </hgroup>
+    if @me.is_keeper { <RunActions sheet={@sheet}/> }
   </header>
   if @sheet.run.stage is :called_off(reason) {
     <p class="alert danger">"This run won't go. {reason}"</p>

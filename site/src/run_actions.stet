@@ -1,0 +1,68 @@
+// What a keeper can do with the run that's on the screen.
+import calls
+import icons { Icon }
+import widgets/dialog
+import widgets/menus
+import ../../src/keeping
+import ../../src/runs { RunSheet, RunSummary }
+import ./layout { Field, FormButtons }
+import ./load_summary { wall_place }
+import ./run_parts { load_text }
+
+pub view RunActions(sheet: RunSheet) {
+  live run = sheet.run
+  live decision = calls.deciding_on(sheet)
+  var is_calling_off = false
+
+  <div class="row screen-only">
+    <button class="ghost" on.click={Window.print()}><Icon name={icons.printer}/>"Print"</button>
+    if @run.stage is not :called_off(_) {
+      <menus.Menu class="ghost">
+        view label() { "More"<Icon name={icons.chevron_down}/> }
+        <menus.MenuItem on.click={@is_calling_off = true}>"Call off the run"</menus.MenuItem>
+      </menus.Menu>
+    }
+    if @run.stage is :open | :lapsed {
+      <button
+        class="primary"
+        on.click={
+          if await dialog.confirm(
+            "Close this run for good?",
+            detail: closing_terms(@run),
+            accept: "Close it",
+            decline: "Not yet",
+          ) {
+            await Server.keeping.close(@decision.seen)
+          }
+        }
+      >
+        <Icon name={icons.lock}/>"Close the run"
+      </button>
+    }
+  </div>
+  if @is_calling_off {
+    <CallOffDialog run_id={@run.id} on.close={@is_calling_off = false}/>
+  }
+}
+
+fn closing_terms(run: RunSummary) -> Text {
+  warning = "Nobody can change a reservation afterward, not even you."
+  if run.load.total() == 0 { return "The truck is empty. {warning}" }
+  "It carries {load_text(run.load)}, with the wall {wall_place(run.details.truck, run.load)}. {warning}"
+}
+
+view CallOffDialog(run_id: Text, on.close) {
+  <dialog.Dialog class="form-dialog" aria-label="Calling off" on.close={on.close()}>
+    <form
+      on.submit={
+        await Server.keeping.call_off(run_id, form)
+        on.close()
+      }
+    >
+      <h2>"Call off this run?"</h2>
+      <p>"This can't be undone. If the truck is only delayed, edit the run's day instead."</p>
+      <Field label="What should the stations be told?" name="reason" required autofocus/>
+      <FormButtons submit="Call it off" on.cancel={on.close()}/>
+    </form>
+  </dialog.Dialog>
+}
