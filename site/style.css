@@ -35,6 +35,7 @@ main { overflow-wrap: break-word }
 .sign-in-again > .row { order: -1 }
 .sign-in-again::backdrop { background: var(--background) }
 fieldset[name=code] { display: contents }
+.run-form { width: 100%; max-width: 34rem; margin-inline: auto }
 .short-form { max-width: 28rem }
 .field-pair { display: grid; grid-template-columns: repeat(2, minmax(0, 1fr)); gap: 1rem }
 

@@ -72,3 +72,40 @@ test "a station's open screen shows that the keeper has called the run off" with
     expect not homestead.is_visible("Reserve space")
   })
 }
+
+test "a new run starts from the last one's truck, and can be deleted while it's empty"
+    with test_tabs {
+  play(() => {
+    tab = Outback().keeper.open_tab("/")
+    tab.click("Post a run")
+    expect tab.value("Cargo rows") == "5" and tab.value("Crates in a row") == "4"
+    tab.type("Cargo rows", "8")
+    expect tab.is_visible("It holds up to 32 crates.")
+    tab.type("Day it goes", "2027-02-28")
+    tab.click("Post it")
+    expect tab.is_visible("That day has already passed.")
+    tab.type("Day it goes", "2027-03-11")
+    tab.click("Post it")
+    expect tab.is_visible("Thursday 11 March 2027 · 8 rows of 4 crates")
+
+    tab.click("More")
+    tab.click("Delete the run")
+    tab.click("Delete it")
+    expect tab.address() == "/" and tab.count(css(".runs > li")) == 1
+  })
+}
+
+test "the truck can be swapped, but only for one that holds what's reserved" with test_tabs {
+  play(() => {
+    out = Outback()
+    _ = out.ann.send(out.reserve(out.mulga, crates(5, 5)))
+    tab = out.keeper.open_tab("/runs/{out.run}/edit")
+    tab.type("Cargo rows", "3")
+    expect tab.is_visible("What's reserved would need 4 rows of that size.")
+    tab.click("Save")
+    expect tab.is_visible("That truck is too small for what's already reserved.")
+    tab.type("Crates in a row", "5")
+    tab.click("Save")
+    expect tab.is_visible("between rows 1 and 2")
+  })
+}

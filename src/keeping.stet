@@ -1,17 +1,55 @@
 // What a keeper does with runs.
-import calls { Seen }
+import calls { Edit, Seen }
 import time
-import server/backend { Staff, Tx, User }
+import server/backend { Now, Staff, Tx, User }
 import ../share/run { Reason, RunDetails }
+import ../share/truck { Truck }
 import ./calendar
-import ./runs { RunSheet }
+import ./runs { RunSheet, RunSummary }
 import ./state { Run, State }
+
+export query last_posted(_: Staff, db: State) -> RunDetails? {
+  db.runs.all().reversed().limit(1).values().first()?.details
+}
+
+export query to_edit(_: Staff, db: State, now: Now, id: Text) -> RunSummary {
+  runs.summary(id, run_to_change(db, id), now)
+}
 
 export mutation post(_: Staff, edit db: State, edit tx: Tx, details: RunDetails) -> Text {
   check_not_past(details.day, tx.now)
   id = tx.new_id()
   db.runs.insert(id, Run { details })
   id
+}
+
+export mutation change(
+  _: Staff,
+  edit db: State,
+  edit tx: Tx,
+  id: Text,
+  change: Edit<RunDetails>,
+) -> RunDetails {
+  run = run_to_change(db, id)
+  details = change.over(run.details)
+  if details.day != run.details.day { check_not_past(details.day, tx.now) }
+  if details.truck != run.details.truck { check_can_swap(run, details.truck) }
+  db.runs.put(id, Run { ..run, details })
+  details
+}
+
+// This is for a run that was posted by mistake.
+export mutation delete(_: Staff, edit db: State, edit tx: Tx, seen: Seen<RunSummary>) {
+  id = seen.value.id
+  run = run_to_change(db, id)
+  if run.status is :closed or run.load.total() > 0 {
+    fail calls.invalid(
+      "A run that's closed or has reservations can't be deleted. Call it off instead."
+    )
+  }
+
+  seen.check_unchanged(runs.summary(id, run, tx.now))
+  db.runs.remove(id)
 }
 
 // Closing is final, so it's refused if anything has changed since the keeper looked.
@@ -35,6 +73,16 @@ fn run_to_change(db: State, id: Str) -> Run {
   run = runs.find(db, id)
   if run.status is :called_off(_) { fail calls.invalid("This run has already been called off.") }
   run
+}
+
+fn check_can_swap(run: Run, truck: Truck) {
+  if run.status is :closed {
+    fail calls.invalid("This run is closed, so its truck can't change.")
+  }
+
+  if not truck.fits(run.load) {
+    fail calls.invalid("That truck is too small for what's already reserved.")
+  }
 }
 
 fn check_not_past(day: time.Date, now: Moment) {

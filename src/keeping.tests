@@ -108,3 +108,54 @@ test "a closed run keeps its loading order, even if a distance is corrected" wit
     expect entries.map(entry => entry.station.km) == [180, 400]
   })
 }
+
+fn moving(out: Outback, to: RunDetails) -> calls.ExportCall<RunDetails> {
+  Server.keeping.change(out.run, Edit.of(tanami_run(), to))
+}
+
+test "a lapsed run takes reservations again once it's given a new day" with scenarios {
+  play(() => {
+    out = Outback()
+    wait(120h)
+    expect out.keeper.send(moving(out, RunDetails { ..tanami_run(), day: march(5) })) fails e
+      and e.message == "That day has already passed."
+    _ = out.keeper.send(moving(out, RunDetails { ..tanami_run(), day: march(9) }))
+    _ = out.ann.send(out.reserve(out.mulga, crates(2, 2)))
+  })
+}
+
+test "a closed run can be delayed, but stays closed and keeps its truck" with scenarios {
+  play(() => {
+    out = Outback()
+    _ = out.ann.send(out.reserve(out.mulga, crates(2, 2)))
+    out.keeper.send(out.closing())
+    bigger = RunDetails { ..tanami_run(), truck: Truck { rows: 9, crates_per_row: 4 } }
+    expect out.keeper.send(moving(out, bigger)) fails e and e.message.contains("truck can't change")
+    _ = out.keeper.send(moving(out, RunDetails { ..tanami_run(), day: march(9) }))
+    expect_frozen(out, "has closed this run")
+  })
+}
+
+test "neither a run nor a station is deleted from under a reservation" with scenarios {
+  play(() => {
+    out = Outback()
+    while_empty = out.keeper.send(Server.runs.sheet(out.run)).run
+    _ = out.ann.send(out.reserve(out.mulga, crates(0, 1)))
+    expect out.keeper.send(Server.keeping.delete(Seen.of(while_empty))) fails e
+      and e.message.contains("Call it off instead.")
+    removal = Server.stations.remove(Seen.of(out.keeper.send(Server.stations.list())[0]))
+    expect out.keeper.send(removal) fails e and e.message.contains("has reservations")
+  })
+}
+
+test "a station's people can't change, close, call off or delete a run" with scenarios {
+  play(() => {
+    out = Outback()
+    shown = out.ann.send(Server.runs.sheet(out.run)).run
+    expect out.ann.post_call(moving(out, RunDetails { ..tanami_run(), name: "Mine" })).status()
+      == 403
+    expect out.ann.post_call(out.closing()).status() == 403
+    expect out.ann.post_call(Server.keeping.call_off(out.run, "Ha")).status() == 403
+    expect out.ann.post_call(Server.keeping.delete(Seen.of(shown))).status() == 403
+  })
+}

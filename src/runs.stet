@@ -61,7 +61,7 @@ pub fn stage(run: Run, now: Moment) -> Stage {
   }
 }
 
-fn summary(id: Str, run: Run, now: Moment) -> RunSummary {
+pub fn summary(id: Str, run: Run, now: Moment) -> RunSummary {
   RunSummary { id, details: run.details, stage: stage(run, now), load: run.load }
 }
 

@@ -6,6 +6,7 @@ import ./layout { Layout }
 import ./account_screen
 import ./people_screen
 import ./reset_screens
+import ./run_form_screens
 import ./run_screen
 import ./runs_screen
 import ./sign_in { SignInForm }

@@ -1,6 +1,7 @@
 // What a keeper can do with the run that's on the screen.
 import calls
 import icons { Icon }
+import router
 import widgets/dialog
 import widgets/menus
 import ../../src/keeping
@@ -10,39 +11,52 @@ import ./load_summary { wall_place }
 import ./run_parts { load_text }
 
 pub view RunActions(sheet: RunSheet) {
-  live run = sheet.run
-  live decision = calls.deciding_on(sheet)
-  var is_calling_off = false
-
   <div class="row screen-only">
     <button class="ghost" on.click={Window.print()}><Icon name={icons.printer}/>"Print"</button>
-    if @run.stage is not :called_off(_) {
-      <menus.Menu class="ghost">
-        view label() { "More"<Icon name={icons.chevron_down}/> }
-        <menus.MenuItem on.click={@is_calling_off = true}>"Call off the run"</menus.MenuItem>
-      </menus.Menu>
-    }
-    if @run.stage is :open | :lapsed {
-      <button
-        class="primary"
-        on.click={
-          if await dialog.confirm(
-            "Close this run for good?",
-            detail: closing_terms(@run),
-            accept: "Close it",
-            decline: "Not yet",
-          ) {
-            await Server.keeping.close(@decision.seen)
-          }
-        }
-      >
-        <Icon name={icons.lock}/>"Close the run"
-      </button>
-    }
+    if sheet.run.stage is not :called_off(_) { <MoreMenu run={sheet.run}/> }
+    if sheet.run.stage is :open | :lapsed { <CloseButton sheet={sheet}/> }
   </div>
-  if @is_calling_off {
-    <CallOffDialog run_id={@run.id} on.close={@is_calling_off = false}/>
+}
+
+view MoreMenu(run: RunSummary) {
+  live decision = calls.deciding_on(run)
+  var is_calling_off = false
+
+  action delete() {
+    skip if running
+
+    if await dialog.confirm("Delete this run?", accept: "Delete it", is_destructive: true) {
+      await Server.keeping.delete(@decision.seen)
+      router.replace("/")
+    }
   }
+
+  <menus.Menu class="ghost">
+    view label() { "More"<Icon name={icons.chevron_down}/> }
+    <menus.MenuLink href="/runs/{run.id}/edit">"Edit the run"</menus.MenuLink>
+    <menus.MenuItem on.click={@is_calling_off = true}>"Call off the run"</menus.MenuItem>
+    if run.stage is not :closed and run.load.total() == 0 {
+      <menus.MenuItem on.click={delete()}>"Delete the run"</menus.MenuItem>
+    }
+  </menus.Menu>
+  if @is_calling_off {
+    <CallOffDialog run_id={run.id} on.close={@is_calling_off = false}/>
+  }
+}
+
+view CloseButton(sheet: RunSheet) {
+  live decision = calls.deciding_on(sheet)
+
+  action close() {
+    skip if running
+
+    terms = closing_terms(sheet.run)
+    if await dialog.confirm("Close this run for good?", detail: terms, accept: "Close it") {
+      await Server.keeping.close(@decision.seen)
+    }
+  }
+
+  <button class="primary" on.click={close()}><Icon name={icons.lock}/>"Close the run"</button>
 }
 
 fn closing_terms(run: RunSummary) -> Text {

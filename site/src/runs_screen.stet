@@ -16,6 +16,9 @@ view RunsScreen() at "/" in Shell {
       <h1>"Truck runs"</h1>
       if @me.home is some(home) { <p>"You're reserving for {home.name}."</p> }
     </hgroup>
+    if @me.is_keeper {
+      <a class="button primary" href="/runs/new"><Icon name={icons.plus}/>"Post a run"</a>
+    }
   </header>
   if @me.is_keeper { <Newcomers/> } else if @me.home is none { <NotLinked/> }
   if @upcoming.is_empty() {
