@@ -30,10 +30,18 @@ pub data RunSheet { run: RunSummary, entries: List<Entry> }
 // `own` is what the user's station has reserved.
 pub data ListedRun { run: RunSummary, own: Load? }
 
+pub ListedRun is fields.Fields
+
 // The runs from today on, with the soonest first.
 export query upcoming(user: User, db: State, now: Now) -> List<ListedRun> {
   from_today = db.runs.all_by(it => it.day).from(calendar.today(now))
   from_today.map(row => listed(db, user, summary(row.key(), row.value(), now)))
+}
+
+// The runs before today, with the latest first.
+export query past(user: User, db: State, now: Now) -> List<ListedRun> {
+  before_today = db.runs.all_by(it => it.day).before(calendar.today(now)).reversed()
+  before_today.map(row => listed(db, user, summary(row.key(), row.value(), now)))
 }
 
 export query sheet(user: User, db: State, now: Now, id: Text) -> RunSheet {

@@ -1,6 +1,7 @@
 // What the screens show of a run. Each figure here was worked out by hand, for five rows of four.
 import test_tabs { BrowserTab, css }
 import server/scenarios
+import ../share/run { RunDetails }
 import ./account { joined }
 import ./keeping { march, tanami_run }
 import ./main { play }
@@ -98,5 +99,23 @@ test "the wall is stowed at one end when the truck is empty or all chilled" with
     tab.reload()
     expect diagram(tab)[5] == "Insulated wall" and tab.is_visible("against the doors")
     expect tab.is_visible("The truck is full.")
+  })
+}
+
+test "past runs are listed with the latest first, and today's isn't among them" with test_tabs {
+  play(() => {
+    out = Outback()
+    _ = out.ann.send(out.reserve(out.mulga, crates(0, 2)))
+    _ = out.bo.send(out.reserve(out.brolga, crates(4, 3)))
+    out.keeper.send(out.closing())
+    for day in [2, 5] {
+      _ = out.keeper.send(Server.keeping.post(RunDetails { ..tanami_run(), day: march(day) }))
+    }
+
+    scenarios.wait(96h)
+    expect out.ann.open_tab("/past").texts(css("tbody tr")) == [
+      "Thursday 4 March 2027 Tanami run 4 chilled and 5 dry 2 dry Closed",
+      "Tuesday 2 March 2027 Tanami run Nothing Nothing Never closed",
+    ]
   })
 }

@@ -50,6 +50,9 @@ view Sections(me: Me) {
     <a href="/" aria-current={if @section == "runs" { "page" }}>
       <Icon name={icons.calendar_days}/>"Runs"
     </a>
+    <a href="/past" aria-current={if @section == "past" { "page" }}>
+      <Icon name={icons.book_open}/>"Past runs"
+    </a>
     if me.is_keeper {
       <a href="/stations" aria-current={if @section == "stations" { "page" }}>
         <Icon name={icons.fence}/>"Stations"
