@@ -24,9 +24,10 @@
 }
 
 main { overflow-wrap: break-word }
+main > .alert { max-width: none }
 
 .shell > header { border-top: 4px solid var(--primary) }
-.brand { font-family: var(--font-heading) }
+.brand { font-family: var(--font-heading); font-size: clamp(0.8rem, 3.7vw, 1.05rem) }
 
 .sign-in { width: 100%; max-width: 24rem; margin-inline: auto }
 .signed-out { visibility: hidden }
@@ -63,5 +64,6 @@ fieldset[name=code] { display: contents }
 }
 
 @media print {
-  .screen-only { display: none }
+  .screen-only, .shell > header { display: none }
+  .run-sheet { grid-template-columns: minmax(0, 1fr) 17rem; gap: 1.5rem }
 }

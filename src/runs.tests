@@ -2,7 +2,7 @@
 import test_tabs { BrowserTab, css }
 import server/scenarios
 import ../share/run { RunDetails }
-import ./account { joined }
+import ./account { joined, signed_in }
 import ./keeping { march, tanami_run }
 import ./main { play }
 import ./outback { Outback, crates }
@@ -117,5 +117,23 @@ test "past runs are listed with the latest first, and today's isn't among them" 
       "Thursday 4 March 2027 Tanami run 4 chilled and 5 dry 2 dry Closed",
       "Tuesday 2 March 2027 Tanami run Nothing Nothing Never closed",
     ]
+  })
+}
+
+test "neighbours differ in shade, even if a station between them has nothing chilled"
+    with test_tabs {
+  play(() => {
+    out = Outback()
+    dingo = out.keeper.send(Server.stations.add(stations.dingo()))
+    _ = out.bo.send(out.reserve(out.brolga, crates(1, 1)))
+    _ = out.keeper.send(out.reserve(dingo, crates(0, 1)))
+    _ = out.ann.send(out.reserve(out.mulga, crates(1, 1)))
+    expect out.keeper.open_tab("/runs/{out.run}").texts(css(".alternate")) == ["MUL", "DW"]
+  })
+}
+
+test "a new roadhouse's keeper is told where to begin" with test_tabs {
+  play(() => {
+    expect signed_in("admin").open_tab("/").has_text(css(".empty"), "Add your stations")
   })
 }

@@ -2,6 +2,7 @@
 // would notice if a rule were weakened or removed.
 import ./keeping { march, tanami_run }
 import ./outback { crates }
+import ./stations { dingo }
 
 // Ann is from Mulga Downs, and Bo is from Brolga Creek, which has 5 chilled and 3 dry crates on a
 // run.
@@ -61,7 +62,7 @@ test "only a keeper posts or changes a run" {
 }
 
 test "only a keeper changes the list of stations" {
-  station = Station { details: StationDetails { name: "Dingo Well", mark: "DW", km: 9 } }
+  station = Station { details: dingo() }
   expect broken_by("keeper", db => db.stations.put("dingo", station)) == ""
   expect broken_by("ann", db => db.stations.put("dingo", station)).contains("list of stations")
 }

@@ -5,6 +5,8 @@ import ./main { play }
 
 pub fn mulga() -> StationDetails { StationDetails { name: "Mulga Downs", mark: "MUL", km: 40 } }
 
+pub fn dingo() -> StationDetails { StationDetails { name: "Dingo Well", mark: "DW", km: 90 } }
+
 pub fn brolga() -> StationDetails {
   StationDetails { name: "Brolga Creek", mark: "BRO", km: 180, contact: "UHF 12" }
 }

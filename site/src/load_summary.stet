@@ -22,6 +22,7 @@ pub view LoadSummary(run: RunSummary) {
     </dl>
     if run.stage is :open {
       <div class="stack screen-only">
+        <h3>"There's room for"</h3>
         <RoomLeft truck={@truck} load={run.load}/>
         <small class="spare-rows">{explain_spare_rows(@truck, run.load)}</small>
       </div>

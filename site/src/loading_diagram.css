@@ -44,7 +44,7 @@
 
 .cargo-row {
   display: grid;
-  grid-template-columns: 2.4rem 1fr;
+  grid-template-columns: 2.5rem 1fr;
   align-items: center;
   padding: 4px;
   border-radius: 5px;
@@ -54,7 +54,7 @@
 }
 
 .cargo-row small { grid-column: 2; color: inherit }
-.row-label { display: flex; gap: 2px; align-items: center; font-size: 0.8rem; font-weight: 600 }
+.row-label { display: flex; gap: 4px; align-items: center; font-size: 0.8rem; font-weight: 600 }
 .places { display: grid; gap: 3px }
 .crate, .vacant { height: 1.9rem; border-radius: 4px }
 .vacant { border: 1px dashed color-mix(in srgb, currentColor 45%, transparent) }
@@ -70,7 +70,7 @@
   text-transform: uppercase;
 }
 
-/* Stations take turns with two shades, to show where one ends and the next begins. */
+/* The second shade shows where one station ends and the next begins. */
 .crate.alternate { background: color-mix(in srgb, var(--goods) 60%, #fff) }
 .crate.faint { opacity: 0.45 }
 

@@ -52,7 +52,7 @@ view CargoRow(number: Int, row: StowedRow, size: Int, shares: List<Share>) {
           share = shares[owner]
           <span
             class="crate"
-            class.alternate={owner % 2 == 1}
+            class.alternate={is_alternate(row, shares, owner)}
             class.faint={share.mark.is_empty()}
             data-tip={share.name}
           >
@@ -65,6 +65,12 @@ view CargoRow(number: Int, row: StowedRow, size: Int, shares: List<Share>) {
     </div>
     if size > max_across and row.kind is not none { <small>{@contents}</small> }
   </div>
+}
+
+// Stations take turns with two shades, but one that has nothing of this kind doesn't use up a turn.
+fn is_alternate(row: StowedRow, shares: [Share], owner: Int) -> Bool {
+  kind = row.kind else return false
+  shares[..owner].count(share => share.load.count(kind) > 0) % 2 == 1
 }
 
 fn describe(row: StowedRow, shares: [Share]) -> Text {

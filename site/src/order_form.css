@@ -10,7 +10,8 @@
 }
 
 .stepper label { display: flex; grid-column: 1 / -1; gap: 0.4rem; align-items: center; color: var(--goods-text) }
-.stepper input { font-size: 1.2rem; font-weight: 700; text-align: center }
+.stepper button { width: 2.75rem; height: 2.75rem; background: var(--card) }
+.stepper input { height: 2.75rem; font-size: 1.2rem; font-weight: 700; text-align: center }
 .stepper :global(.field-error) { grid-column: 1 / -1; order: 1 }
 .verdict p { display: flex; gap: 0.5rem; align-items: center }
 

@@ -53,14 +53,16 @@ view PeopleScreen() at "/people" in Shell {
 }
 
 view Standing(person: Person) {
-  "{person.role.name} "
-  if person.is_disabled {
-    <span class="badge danger">"Disabled"</span>
-  } else if person.is_invited {
-    <span class="badge">"Invited"</span>
-  } else if person.is_waiting {
-    <span class="badge warning">"Needs a station"</span>
-  }
+  <div class="row">
+    <span>{person.role.name}</span>
+    if person.is_disabled {
+      <span class="badge danger">"Disabled"</span>
+    } else if person.is_invited {
+      <span class="badge">"Invited"</span>
+    } else if person.is_waiting {
+      <span class="badge warning">"Needs a station"</span>
+    }
+  </div>
 }
 
 view StationMenu(person: Person, choices: List<ListedStation>) {

@@ -6,6 +6,7 @@
   gap: 0 0.4rem;
   align-items: center;
   justify-content: center;
+  margin: 0;
   padding: 0.6rem;
   border-radius: var(--radius);
   background: var(--goods-tint);

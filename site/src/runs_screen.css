@@ -11,6 +11,7 @@
 .runs > li:hover { border-color: var(--primary) }
 h2 a { color: inherit; text-decoration: none }
 h2 a::after { content: ""; position: absolute; inset: 0; z-index: 1 }
+.runs .button { z-index: 2 }
 
 .heading { display: grid; grid-template-columns: minmax(0, 1fr) auto; gap: 0.5rem; align-items: start }
 .faded { opacity: 0.4; filter: grayscale(1) }

@@ -21,12 +21,30 @@ view RunsScreen() at "/" in Shell {
     }
   </header>
   if @me.is_keeper { <Newcomers/> } else if @me.home is none { <NotLinked/> }
-  if @upcoming.is_empty() {
-    <p class="empty">"No runs are coming up. They'll show here as the keeper posts them."</p>
-  }
+  if @upcoming.is_empty() { <NoRuns is_keeper={@me.is_keeper}/> }
   <ul class="runs">
-    for listed in @upcoming key listed.run.id { <RunCard listed={listed}/> }
+    for listed in @upcoming key listed.run.id {
+      <RunCard listed={listed} has_station={@me.home is not none}/>
+    }
   </ul>
+}
+
+view NoRuns(is_keeper: Bool) {
+  <div class="empty">
+    <Icon name={icons.truck}/>
+    <h2>"No runs are coming up"</h2>
+    if is_keeper {
+      <p>
+        "Add your "
+        <a href="/stations">"stations"</a>
+        ", link their "
+        <a href="/people">"people"</a>
+        ", and then post a run."
+      </p>
+    } else {
+      <p>"They'll show here as the keeper posts them."</p>
+    }
+  </div>
 }
 
 view Newcomers() {
@@ -47,7 +65,7 @@ pub view NotLinked() {
   </p>
 }
 
-view RunCard(listed: ListedRun) {
+view RunCard(listed: ListedRun, has_station: Bool) {
   live run = listed.run
 
   <li class="card stack">
@@ -70,6 +88,8 @@ view RunCard(listed: ListedRun) {
     }
     if listed.own is some(own) and @run.stage is not :called_off(_) {
       <p class="own"><Icon name={icons.circle_check}/>"Your station has {load_text(own)}."</p>
+    } else if has_station and @run.stage is :open {
+      <a class="button" href="/runs/{@run.id}">"Reserve space"</a>
     }
   </li>
 }

@@ -99,7 +99,7 @@ view OwnShare(truck: Truck, own: Share, others: Load, is_preview: Bool) {
       shares={[own, Share { name: "other stations", mark: "", load: others }]}
     />
     <small class="centered">
-      "Pale crates are other stations'. The keeper may load them in another order."
+      "Unmarked crates are other stations'. The keeper may load them in another order."
     </small>
   </div>
 }
