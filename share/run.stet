@@ -1,5 +1,6 @@
 // What the keeper says about a run, and how far along it is.
 import time
+import zone
 import ./truck { Truck }
 
 pub type RunName = Text
@@ -8,6 +9,8 @@ pub type RunName = Text
 pub type Note = Text where it.char_count() <= 300, "Keep the note to 300 characters."
 
 pub data RunDetails { name: RunName, day: time.Date, truck: Truck, note: Note = "" }
+
+pub fn long_day(day: time.Date) -> Text { zone.format("%A %-d %B %Y", day.start_of_day()) }
 
 // Why a run was called off.
 pub type Reason = Text

@@ -5,6 +5,7 @@ import server/backend { Now, Staff, Tx, User }
 import ../share/run { Reason, RunDetails }
 import ../share/truck { Truck }
 import ./calendar
+import ./run_mail
 import ./runs { RunSheet, RunSummary }
 import ./state { Run, State }
 
@@ -24,7 +25,7 @@ export mutation post(_: Staff, edit db: State, edit tx: Tx, details: RunDetails)
 }
 
 export mutation change(
-  _: Staff,
+  staff: Staff,
   edit db: State,
   edit tx: Tx,
   id: Text,
@@ -32,8 +33,12 @@ export mutation change(
 ) -> RunDetails {
   run = run_to_change(db, id)
   details = change.over(run.details)
-  if details.day != run.details.day { check_not_past(details.day, tx.now) }
   if details.truck != run.details.truck { check_can_swap(run, details.truck) }
+  if details.day != run.details.day {
+    check_not_past(details.day, tx.now)
+    run_mail.tell_stations(db, edit tx, staff, id)
+  }
+
   db.runs.put(id, Run { ..run, details })
   details
 }
@@ -64,9 +69,10 @@ export mutation close(staff: Staff, edit db: State, edit tx: Tx, seen: Seen<RunS
   db.runs.put(id, Run { ..run, status: :closed, loading_order })
 }
 
-export mutation call_off(_: Staff, edit db: State, id: Text, reason: Reason) {
+export mutation call_off(staff: Staff, edit db: State, edit tx: Tx, id: Text, reason: Reason) {
   run = run_to_change(db, id)
   db.runs.put(id, Run { ..run, status: :called_off(reason) })
+  run_mail.tell_stations(db, edit tx, staff, id)
 }
 
 fn run_to_change(db: State, id: Str) -> Run {

@@ -7,6 +7,7 @@ import ./keeping
 import ./people
 import ./reservations
 import ./reset
+import ./run_mail
 import ./runs
 import ./state { database }
 import ./stations
@@ -30,6 +31,7 @@ pub fn add(edit router: backend.Router) {
   backend.add_sign_out(edit router, database)
   router.background(() => account_mail.send_codes(database))
   router.background(() => account_mail.send_links(database))
+  router.background(() => run_mail.send_notices())
 }
 
 // Says who sent each request.

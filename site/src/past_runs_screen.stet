@@ -1,10 +1,11 @@
 // The book's earlier pages.
 import extra/data_table
+import ../../share/run { long_day }
 import ../../share/truck { Load }
 import ../../src/account
 import ../../src/runs
 import ./layout { Shell }
-import ./run_parts { StageBadge, load_text, long_day }
+import ./run_parts { StageBadge, load_text }
 
 view PastRunsScreen() at "/past" in Shell {
   live me = await Server.account.me()

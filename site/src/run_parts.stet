@@ -1,13 +1,9 @@
 // Small pieces that several screens use to describe a run.
 import icons { Icon }
-import time
-import zone
 import ../../share/order { Order }
 import ../../share/run { Stage }
 import ../../share/truck { Kind, Load, Truck }
 import ../../src/runs { Entry, RunSheet }
-
-pub fn long_day(day: time.Date) -> Text { zone.format("%A %-d %B %Y", day.start_of_day()) }
 
 pub fn truck_size(truck: Truck) -> Text {
   "{truck.rows.with_noun("row", "rows")} of {truck.crates_per_row.with_noun("crate", "crates")}"

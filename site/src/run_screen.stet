@@ -1,10 +1,11 @@
 // One run. A keeper sees all that's on it, and anyone else sees their own station's share.
+import ../../share/run { long_day }
 import ../../src/account
 import ../../src/runs
 import ./keeper_sheet { KeeperSheet }
 import ./layout { Shell }
 import ./run_actions { RunActions }
-import ./run_parts { StageBadge, long_day, truck_size }
+import ./run_parts { StageBadge, truck_size }
 import ./station_sheet { NewcomerSheet, StationSheet }
 
 view RunScreen(id: Text) at "/runs/{id}" in Shell {

@@ -1,10 +1,11 @@
 // The first screen, which lists the runs that are coming up.
 import icons { Icon }
+import ../../share/run { long_day }
 import ../../src/account
 import ../../src/people
 import ../../src/runs { ListedRun }
 import ./layout { Shell }
-import ./run_parts { RoomLeft, StageBadge, load_text, long_day }
+import ./run_parts { RoomLeft, StageBadge, load_text }
 import ./truck_picture { TruckPicture }
 
 view RunsScreen() at "/" in Shell {
