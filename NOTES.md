@@ -42,4 +42,5 @@ The brief doesn't settle these. Each says what the app does for now.
 - A truck has 1 to 40 rows of 1 to 60 crates, which is as much as the diagram can draw.
 - No two stations have the same name or crate mark, whatever their capitals.
 - A station can be removed only if it has no people and no reservations.
+- Anyone can change their own name. A reservation shows who last saved it.
 - A person belongs to one station at most. If they leave it, their reservations stay with the station.
