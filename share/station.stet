@@ -5,7 +5,7 @@ pub type StationName = Text
 
 // What's chalked on a station's crates. It has to fit on one in the diagram.
 pub type Mark = Text
-  where not it.is_blank() and it.char_count() <= 3, "Enter up to three letters or digits."
+  where not it.is_blank() and it.char_count() <= 3, "Enter a mark of up to three characters."
 
 pub type Kilometres = Int where 0 <= it <= 9_999, "Enter from 0 to 9,999 km."
 pub type Contact = Text where it.char_count() <= 60, "Keep that to 60 characters."

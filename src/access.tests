@@ -1,5 +1,6 @@
 import calls { Edit, Seen }
 import server/access_test { Customer }
+import server/request_search
 import server/scenarios { TestClient, anonymous }
 import server/two_worlds
 import ../share/order { Order }
@@ -11,6 +12,7 @@ import ./outback { Outback, crates }
 import ./people { id_of, invited }
 import ./stations { mulga }
 import ./reservations
+import ./runs
 
 // This fails if a user can see or change what's another's, or use what's only for staff. It finds
 // each export by itself. What the app is meant to share is listed here.
@@ -70,6 +72,12 @@ fn pry(out: Outback, outsider: TestClient) {
   _ = outsider.post_call(Server.people.withdraw(id_of(out.keeper, "ann")))
 }
 
+// This sends generated requests, and fails if one breaks a rule or panics instead of being refused.
+test "no request breaks a rule" (seed: request_search.Seed) with scenarios {
+  set_time_limit(5m)
+  request_search.run(play, seed, set_up_users)
+}
+
 // List what a lower role may use after `except`, so that a route that's added later is refused too.
 const only_for_admins = """
   /_calls/people/* except /_calls/people/list /_calls/people/invite /_calls/people/withdraw
@@ -83,6 +91,7 @@ fn set_up_users(name: Str) -> Customer {
   expect signed_out.post("/_calls/sign_out", "").status() == 204
   ((clerk, _), (leaver, leaver_id)) =
     (invited("clerk-{name}", :keeper), invited("left-{name}", :keeper))
+  close_and_delete_runs(admin)
   reserve_for_own_station(user, name, admin)
   Customer {
     people: [user],
@@ -104,4 +113,12 @@ fn reserve_for_own_station(user: TestClient, name: Str, keeper: TestClient) {
   _ = user.send(Server.reservations.save(run_id, station_id, Edit.of(Order {}, wanted)))
   user.send(Server.reservations.give_up(run_id, station_id, Seen.of(wanted)))
   _ = user.send(Server.reservations.save(run_id, station_id, Edit.of(Order {}, wanted)))
+}
+
+// These take what the keeper saw, which the search can't make up.
+fn close_and_delete_runs(keeper: TestClient) {
+  closed = keeper.send(Server.keeping.post(tanami_run()))
+  keeper.send(Server.keeping.close(Seen.of(keeper.send(Server.runs.sheet(closed)))))
+  deleted = keeper.send(Server.keeping.post(tanami_run()))
+  keeper.send(Server.keeping.delete(Seen.of(keeper.send(Server.runs.sheet(deleted)).run)))
 }

@@ -26,10 +26,7 @@ export mutation save(
     fail calls.invalid("A reservation needs at least one crate.")
   }
 
-  others = load_besides(run, saved)
-  load = run.details.truck.add(others, wanted.load)
-    else fail calls.invalid(explain_misfit(run.details.truck, others, wanted.load))
-
+  load = load_with(run, saved, wanted)
   reservation = Reservation { run_id, order: wanted, saved_by: tx.user_id, saved_at: tx.now }
   db.put_reservation(station_id, reservation)
   db.runs.put(run_id, Run { ..run, load })
@@ -57,6 +54,18 @@ fn open_run(db: State, id: Str, now: Moment) -> Run {
   run = runs.find(db, id)
   if runs.stage(run, now).refusal() is some(why) { fail calls.invalid(why) }
   run
+}
+
+// The run's load once `wanted` has taken the place of `saved`.
+fn load_with(run: Run, saved: Order, wanted: Order) -> Load {
+  // The rules would all hold if every order were refused, so this says exactly when one is taken.
+  claim succeeds == run.details.truck.has_wall_for(
+    run.load.chilled - saved.load.chilled + wanted.load.chilled,
+    run.load.dry - saved.load.dry + wanted.load.dry,
+  )
+
+  (truck, others) = (run.details.truck, load_besides(run, saved))
+  truck.add(others, wanted.load) else fail calls.invalid(explain_misfit(truck, others, wanted.load))
 }
 
 // The other stations' crates. The invariants rule out both panics, but a proof doesn't assume them.

@@ -58,7 +58,7 @@ pub State is saved_state.Stored {
 
   // These are also tested on the rows that a new release starts with.
   fn invariants(before: State, after: State, edit checks: saved_state.Checks) {
-    State { runs, reservations, .. } = after
+    State { stations, runs, reservations, .. } = after
 
     all_fit = runs.all_new_values(
       before.runs,
@@ -78,6 +78,18 @@ pub State is saved_state.Stored {
 
     kept_filed = checks.keeps_rule("a reservation is filed under its own run", is_filed)
     proved require kept_filed
+
+    has_station = reservations.all_changes(
+      before.reservations,
+      (key, _, row) => row is none or stations.has(key.1),
+    )
+    none_stranded = stations.all_changes(before.stations, (id, _, _) => {
+      stations.has(id) or reservations.count_by(it => it.station, id) == 0
+    })
+
+    kept_station =
+      checks.keeps_rule("a reservation's station is in the book", has_station and none_stranded)
+    proved require kept_station
   }
 }
 

@@ -2,12 +2,14 @@
 // would notice if a rule were weakened or removed.
 import ./keeping { march, tanami_run }
 import ./outback { crates }
-import ./stations { dingo }
+import ./stations { brolga, dingo, mulga }
 
 // Ann is from Mulga Downs, and Bo is from Brolga Creek, which has 5 chilled and 3 dry crates on a
 // run.
 fn sample_state() -> State {
   var sample = State {}
+  sample.stations.insert("mulga", Station { details: mulga() })
+  sample.stations.insert("brolga", Station { details: brolga() })
   sample.homes.insert("ann", "mulga")
   sample.homes.insert("bo", "brolga")
   for id in ["open", "empty"] { sample.runs.insert(id, Run { details: tanami_run() }) }
@@ -115,4 +117,10 @@ test "closing a run or calling it off is final" {
   expect broken_by("keeper", db => alter(edit db, id, it => it.loading_order.push("mulga")))
     .contains("final")
   expect broken_by("keeper", db => db.runs.remove(id)).contains("final")
+}
+
+test "a reservation's station is in the book" {
+  expect broken_by("keeper", db => db.stations.remove("brolga")).contains("in the book")
+  expect broken_by("keeper", db => force(edit db, "open", "gone", crates(1, 0)))
+    .contains("in the book")
 }
