@@ -64,6 +64,7 @@ fieldset[name=code] { display: contents }
 }
 
 @media print {
+  :root { --font-size: 13px }
   .screen-only, .shell > header { display: none }
   .run-sheet { grid-template-columns: minmax(0, 1fr) 17rem; gap: 1.5rem }
 }

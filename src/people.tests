@@ -70,12 +70,13 @@ test "a keeper links a newcomer to a station, which then can't be removed"
     (keeper, ann) = (signed_in("admin"), joined("ann"))
     _ = keeper.send(Server.stations.add(mulga()))
     tab = keeper.open_tab("/people")
-    expect column(tab, 1) == ["ann", "Admin"] and tab.is_visible("Needs a station")
+    expect column(tab, 1) == ["ann ann@example.com", "Admin admin@example.com"]
+    expect tab.is_visible("Needs a station")
 
     tab.click("Station of ann@example.com")
     tab.click("Mulga Downs")
     expect ann.send(Server.account.me()).home?.name == "Mulga Downs"
-    expect column(tab, 4) == ["No station", "Mulga Downs"] and not tab.is_visible("Needs a station")
+    expect column(tab, 3) == ["No station", "Mulga Downs"] and not tab.is_visible("Needs a station")
 
     removal = Server.stations.remove(Seen.of(keeper.send(Server.stations.list())[0]))
     expect keeper.send(removal) fails e and e.message.contains("still has people")

@@ -2,6 +2,7 @@
 import test_tabs { BrowserTab, css }
 import server/scenarios
 import ../share/run { RunDetails }
+import ../share/truck { Truck }
 import ./account { joined, signed_in }
 import ./keeping { march, tanami_run }
 import ./main { play }
@@ -135,5 +136,19 @@ test "neighbours differ in shade, even if a station between them has nothing chi
 test "a new roadhouse's keeper is told where to begin" with test_tabs {
   play(() => {
     expect signed_in("admin").open_tab("/").has_text(css(".empty"), "Add your stations")
+  })
+}
+
+test "the largest truck is drawn in full, with a count under each wide row" with test_tabs {
+  set_time_limit(120s)
+  play(() => {
+    var out = Outback()
+    road_train = RunDetails { ..tanami_run(), truck: Truck { rows: 40, crates_per_row: 60 } }
+    out.run = out.keeper.send(Server.keeping.post(road_train))
+    _ = out.ann.send(out.reserve(out.mulga, crates(25, 2340)))
+    _ = out.bo.send(out.reserve(out.brolga, crates(35, 0)))
+    tab = out.keeper.open_tab("/runs/{out.run}")
+    expect tab.count(css(".crate")) == 2400
+    expect tab.is_visible("35 chilled for Brolga Creek, 25 chilled for Mulga Downs")
   })
 }

@@ -13,8 +13,8 @@ import ./runs_screen
 import ./stations_screen
 import ./welcome { Welcome }
 
-// The page's settings, which an ordinary app leaves as they are.
-const config = site.Config {}
+// Drawing in the browser gives Australian dates without a catalog of translations.
+const config = site.Config { render: :in_browser }
 
 // This takes a screen's place if there's no such address, or if a query that the screen awaits is
 // refused.

@@ -14,8 +14,7 @@ view PeopleScreen() at "/people" in Shell {
   live all_stations = await Server.stations.list()
   live me = await Server.account.me()
   live columns = [
-    data_table.column("name", "Name", cell_class: "wrap"),
-    data_table.column("email", "Email"),
+    data_table.column("name", "Name", cell_class: "wrap", also_shows: ["email"]),
     data_table.column("role", "Role"),
     data_table.column("station_name", "Station"),
     data_table.actions_column("Actions"),
@@ -36,6 +35,7 @@ view PeopleScreen() at "/people" in Shell {
   <data_table.DataTable table={@table} label="People">
     view cell(person, field) {
       match field {
+        "name" => <div class="person"><span>{person.name}</span><small>{person.email}</small></div>
         "role" => <Standing person={person}/>
         "station_name" => <StationMenu person={person} choices={@all_stations}/>
         "actions" => if person.may_change { <PersonMenu person={person} is_admin={@me.is_admin}/> }

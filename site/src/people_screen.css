@@ -1,0 +1,2 @@
+.person { display: grid; overflow-wrap: anywhere }
+.person small { font-weight: 400 }
