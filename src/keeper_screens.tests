@@ -28,6 +28,7 @@ test "the keeper reserves for a station that has radioed in, changes that, and t
 
     tab.click("Change Brolga Creek")
     tab.type("Dry crates", "8")
+    expect tab.is_visible("That fits, with the wall between rows 2 and 3.")
     tab.click("Save")
     expect column(tab, 3) == ["8", "4"]
 
@@ -76,7 +77,8 @@ test "a station's open screen shows that the keeper has called the run off" with
 test "a new run starts from the last one's truck, and can be deleted while it's empty"
     with test_tabs {
   play(() => {
-    tab = Outback().keeper.open_tab("/")
+    keeper = Outback().keeper
+    tab = keeper.open_tab("/")
     tab.click("Post a run")
     expect tab.value("Cargo rows") == "5" and tab.value("Crates in a row") == "4"
     tab.type("Cargo rows", "8")
@@ -85,8 +87,11 @@ test "a new run starts from the last one's truck, and can be deleted while it's 
     tab.click("Post it")
     expect tab.is_visible("That day has already passed.")
     tab.type("Day it goes", "2027-03-11")
+    tab.type("Note for the stations", "Bring your empties.")
     tab.click("Post it")
     expect tab.is_visible("Thursday 11 March 2027 · 8 rows of 4 crates")
+    expect tab.is_visible("Bring your empties.")
+    expect keeper.open_tab("/runs/new").value("Cargo rows") == "8"
 
     tab.click("More")
     tab.click("Delete the run")

@@ -4,6 +4,7 @@ import ../share/run { RunDetails }
 import ./keeping { march, tanami_run }
 import ./main { play }
 import ./outback { Outback, crates }
+import ./people { invited }
 
 // The first line of the latest mail to this person, or "" if they've had none.
 fn news_for(name: Str, since: Checkpoint) -> Text {
@@ -16,6 +17,8 @@ test "only the stations with space on a run hear that it's moved or called off" 
   play(() => {
     out = Outback()
     _ = out.ann.send(out.reserve(out.mulga, crates(2, 2)))
+    (_, leaver_id) = invited("cy", station_id: out.mulga)
+    out.keeper.send(Server.people.set_disabled(leaver_id, true))
     since = checkpoint()
 
     noted = RunDetails { ..tanami_run(), note: "Bring your empties." }
@@ -28,6 +31,6 @@ test "only the stations with space on a run hear that it's moved or called off" 
 
     out.keeper.send(Server.keeping.call_off(out.run, "The creek is up."))
     expect news_for("ann", since) == "Tanami run won't go on Tuesday 9 March 2027. The creek is up."
-    expect news_for("bo", since) == ""
+    expect news_for("bo", since) == "" and news_for("cy", since) == ""
   })
 }

@@ -7,6 +7,7 @@ import ./account { joined, signed_in }
 import ./keeping { march, tanami_run }
 import ./main { play }
 import ./outback { Outback, crates }
+import ./people { id_of }
 
 with scenarios
 
@@ -22,6 +23,7 @@ test "a run's card shows the room that's left, and the station's own share" with
     // A row is 62 wide and 62 high, and the first starts at 82.
     expect tab.count(css(".cargo.chilled")) == 2 and tab.count(css(".bay")) == 5
     expect tab.attribute(css(".cargo.dry"), "height") == "46.5"
+    expect tab.attribute(css(".cargo.dry"), "y") == "25.5"
     expect tab.attribute(css(".wall"), "x") == "204"
 
     // With no spare row to compete for, both figures can be had at once.
@@ -52,6 +54,8 @@ test "a newcomer is told to wait for the keeper, who is told about them" with te
     out = Outback()
     expect joined("cy").open_tab("/").has_text(css(".alert"), "once the keeper has linked you")
     expect out.keeper.open_tab("/").is_visible("1 person is waiting to be linked to a station.")
+    out.keeper.send(Server.people.set_disabled(id_of(out.keeper, "cy"), true))
+    expect out.keeper.open_tab("/").count(css(".alert")) == 0
   })
 }
 
@@ -87,6 +91,8 @@ test "a station's diagram marks only its own crates" with test_tabs {
     expect diagram(tab) == ["1 MUL MUL", "2", "Insulated wall", "3 MUL", "4", "5"]
     expect tab.count(css(".chilled .faint")) == 3 and tab.count(css(".dry .faint")) == 2
     expect tab.has_text(css(".spare-rows"), "2 rows are empty.")
+    expect tab.texts(css("dd"))
+      == ["5 crates in 2 rows", "3 crates in 1 row", "between rows 2 and 3"]
     expect not tab.screen().contains("Brolga")
   })
 }
