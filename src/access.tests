@@ -1,7 +1,7 @@
 import calls { Edit, Seen }
 import server/access_test { Customer }
 import server/request_search
-import server/scenarios { TestClient, anonymous }
+import server/scenarios { TestClient, anonymous, wait }
 import server/two_worlds
 import ../share/order { Order }
 import ../share/station { StationDetails }
@@ -10,7 +10,7 @@ import ./keeping { tanami_run }
 import ./main { play }
 import ./outback { Outback, crates }
 import ./people { id_of, invited }
-import ./stations { mulga }
+import ./stations { dingo, mulga }
 import ./reservations
 import ./runs
 
@@ -43,33 +43,76 @@ test "only keepers can tell what a member's email address is" with scenarios {
   })
 }
 
-test "nobody else can tell which station has reserved, or what its note says" with scenarios {
+// What becomes of the run once the secret is in the book.
+type Fate = stays_open | closed | called_off | closed_and_called_off | lapsed | closed_and_gone
+
+test "nobody else can tell which station has reserved, or its note, whatever becomes of the run"
+    with scenarios {
   set_time_limit(5m)
+  fate = Fate.all[each(0..Fate.all.size)]
   two_worlds.run(play, worlds => {
     (out, newcomer) = (Outback(), joined("mal"))
-    dingo = out.keeper.send(Server.stations.add(StationDetails {
-      name: "Dingo Well",
-      mark: "DW",
-      km: 300,
-    }))
+    dingo_id = out.keeper.send(Server.stations.add(StationDetails { ..dingo(), km: 300 }))
 
+    // Bo's station lies between the other two, so his own place in the loading order is a secret.
+    _ = out.bo.send(out.reserve(out.brolga, crates(1, 1)))
     _ = worlds.secretly_either(
       owner: out.keeper,
       outsiders: [out.bo, newcomer, anonymous()],
       () => out.keeper.post_call(out.reserve(out.mulga, crates(5, 3, "Insulin"))),
-      () => out.keeper.post_call(out.reserve(dingo, crates(5, 3, "Rum"))),
+      () => out.keeper.post_call(out.reserve(dingo_id, crates(5, 3, "Rum"))),
     )
+    bring_about(out, fate)
     pry(out, out.bo)
     pry(out, newcomer)
   })
 }
 
+test "nobody else can tell how many stations share a load, or how it's split" with scenarios {
+  set_time_limit(5m)
+  fate = each(Fate.stays_open, Fate.closed)
+  two_worlds.run(play, worlds => {
+    (out, newcomer) = (Outback(), joined("mal"))
+    dingo_id = out.keeper.send(Server.stations.add(dingo()))
+    _ = worlds.secretly_either(
+      owner: out.keeper,
+      outsiders: [out.bo, newcomer, anonymous()],
+      () => out.keeper.post_call(out.reserve(out.mulga, crates(5, 3))),
+      () => {
+        _ = out.keeper.send(out.reserve(dingo_id, crates(4, 1)))
+        out.keeper.post_call(out.reserve(out.mulga, crates(1, 2)))
+      },
+    )
+    bring_about(out, fate)
+    pry(out, out.bo)
+    pry(out, newcomer)
+  })
+}
+
+fn bring_about(out: Outback, fate: Fate) {
+  if fate is :closed | :closed_and_called_off | :closed_and_gone { out.keeper.send(out.closing()) }
+  if fate is :called_off | :closed_and_called_off {
+    out.keeper.send(Server.keeping.call_off(out.run, "The creek is up."))
+  }
+
+  if fate is :lapsed | :closed_and_gone { wait(96h) }
+}
+
 // Sends the calls whose arguments two_worlds can't make up, so that it compares their replies too.
 fn pry(out: Outback, outsider: TestClient) {
   _ = outsider.post_call(out.reserve(out.mulga, crates(1, 0), was: crates(5, 3, "Insulin")))
+  _ = outsider.post_call(Server.reservations.give_up(out.run, out.mulga, Seen.of(crates(1, 1))))
   _ = outsider.post_call(out.reserve(out.brolga, crates(1, 0)))
+
+  // This is too much, so the reply says what would fit.
+  _ = outsider.post_call(out.reserve(out.brolga, crates(20, 0), was: crates(1, 1)))
+  _ = outsider.post_call(out.reserve(out.brolga, crates(1, 0), was: crates(1, 1)))
   _ = outsider.post_call(Server.stations.change(out.mulga, Edit.of(mulga(), mulga())))
   _ = outsider.post_call(Server.people.withdraw(id_of(out.keeper, "ann")))
+
+  sheet = outsider.send(Server.runs.sheet(out.run))
+  _ = outsider.post_call(Server.keeping.delete(Seen.of(sheet.run)))
+  _ = outsider.post_call(Server.keeping.close(Seen.of(sheet)))
 }
 
 // This sends generated requests, and fails if one breaks a rule or panics instead of being refused.
