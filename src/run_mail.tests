@@ -1,10 +1,11 @@
 import calls { Edit }
-import server/scenarios { Checkpoint, checkpoint, last_as_reply, wait }
+import server/scenarios { Checkpoint, checkpoint, kill, last_as_reply, start, wait }
 import ../share/run { RunDetails }
 import ./keeping { march, tanami_run }
 import ./main { play }
 import ./outback { Outback, crates }
 import ./people { invited }
+import ./stations { dingo }
 
 // The first line of the latest mail to this person, or "" if they've had none.
 fn news_for(name: Str, since: Checkpoint) -> Text {
@@ -32,5 +33,88 @@ test "only the stations with space on a run hear that it's moved or called off" 
     out.keeper.send(Server.keeping.call_off(out.run, "The creek is up."))
     expect news_for("ann", since) == "Tanami run won't go on Tuesday 9 March 2027. The creek is up."
     expect news_for("bo", since) == "" and news_for("cy", since) == ""
+  })
+}
+
+// Ann and Cy are from Mulga Downs, and Bo and Di from Brolga Creek, which both have space on the
+// run. Ed's station only has space on another run, and Flo has no station.
+fn crowded_outback() -> Outback {
+  out = Outback()
+  dingo_id = out.keeper.send(Server.stations.add(dingo()))
+  for (name, home) in [("cy", copy out.mulga), ("di", copy out.brolga), ("ed", copy dingo_id)] {
+    _ = invited(name, station_id: home)
+  }
+
+  _ = invited("flo")
+  _ = out.ann.send(out.reserve(out.mulga, crates(2, 0, "Insulin")))
+  _ = out.keeper.send(out.reserve(out.brolga, crates(0, 1, "Rum")))
+  elsewhere = Outback { ..out, run: out.keeper.send(Server.keeping.post(tanami_run())) }
+  _ = out.keeper.send(elsewhere.reserve(dingo_id, crates(1, 1)))
+  out
+}
+
+// A name for each mail that's been sent.
+fn mailed(since: Checkpoint) -> Text {
+  wait(30s)
+  names = ["admin", "ann", "bo", "cy", "di", "ed", "flo"].flat_map(
+    name => since.outgoing_calls("MAIL {name}@example.com").map(_ => Text(name))
+  )
+  expect since.outgoing_calls("MAIL").size == names.size
+  names.join(" ")
+}
+
+fn move_to(out: Outback, day: Int) -> calls.ExportCall<RunDetails> {
+  Server.keeping.change(out.run, Edit.of(tanami_run(), RunDetails {
+    ..tanami_run(),
+    day: march(day),
+  }))
+}
+
+test "all the people of each station with space get one mail, even if the run is closed or past"
+    with scenarios {
+  (is_closed, is_past, is_moved) = (each(false, true), each(false, true), each(false, true))
+  play(() => {
+    out = crowded_outback()
+    since = checkpoint()
+    if is_closed { out.keeper.send(out.closing()) }
+    if is_past { wait(96h) }
+    expect mailed(since) == ""
+
+    (subject, news) = if is_moved {
+      _ = out.keeper.send(move_to(out, 9))
+      ("A truck run has a new day", "Tanami run now goes on Tuesday 9 March 2027.")
+    } else {
+      out.keeper.send(Server.keeping.call_off(out.run, "Rain."))
+      ("A truck run has been called off", "Tanami run won't go on Thursday 4 March 2027. Rain.")
+    }
+
+    expect mailed(since) == "ann bo cy di"
+
+    // This is the whole text, so it names no other station.
+    mail = last_as_reply(since.outgoing_calls("MAIL di@example.com"))
+    expect mail.header("subject") == subject
+    expect mail.body.lines()
+      == [news, "", "Your station has reserved space on it: https://app.example/runs/{out.run}"]
+  })
+}
+
+test "a run that's brought forward is news too, but a change that's refused isn't" with scenarios {
+  play(() => {
+    (out, since) = (crowded_outback(), checkpoint())
+    wait(24h)
+    expect out.keeper.send(move_to(out, 1)) fails e and e.message.contains("already passed")
+    expect mailed(since) == ""
+    _ = out.keeper.send(move_to(out, 2))
+    expect mailed(since) == "ann bo cy di"
+  })
+}
+
+test "the mail still goes out if the server crashes as soon as it has replied" with scenarios {
+  play(() => {
+    (out, since) = (crowded_outback(), checkpoint())
+    out.keeper.send(Server.keeping.call_off(out.run, "Rain."))
+    kill()
+    start([])
+    for name in ["ann", "bo", "cy", "di"] { expect news_for(name, since).ends_with("Rain.") }
   })
 }
