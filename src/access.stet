@@ -12,6 +12,11 @@ fn State.may_act_for(self, user: User, station_id: Str) -> Bool {
   is_keeper(user) or @home_of(user) == station_id
 }
 
+// What's in the book, whoever is asking. Only a claim can call this.
+pub spec fn State.booked(self, run_id: Str, station_id: Str) -> Reservation? {
+  @reservations.row((run_id, station_id))
+}
+
 // Returns none if there's no such reservation, or if the user may not see it.
 pub fn State.reservation(self, user: User, run_id: Str, station_id: Str) -> Reservation? {
   claim if user.role >= Role.keeper.rank() or @homes.get(user.id) == station_id {
@@ -25,8 +30,22 @@ pub fn State.reservation(self, user: User, run_id: Str, station_id: Str) -> Rese
 
 // Those of a run's reservations that the user may see, by station id.
 pub fn State.reservations_on(self, user: User, run_id: Str) -> Map<Text, Reservation> {
+  claim every id: Text {
+    if user.role >= Role.keeper.rank() or @homes.row(user.id) == id {
+      result.get(id) == @booked(run_id, id)
+    } else {
+      not result.has(id)
+    }
+  }
+
   var found = Map<Text, Reservation>()
-  for (_, station_id) in @reservations.all().under(run_id).keys() {
+  keys = @reservations.keys_in(:under(run_id))
+  for done, (_, station_id) in keys {
+    invariant every id: Text {
+      found.get(id)
+        == if keys[..done].has((run_id, id)) { @reservation(user, run_id, id) } else { none }
+    }
+
     found[station_id] = @reservation(user, run_id, station_id) else continue
   }
 

@@ -31,6 +31,12 @@ export mutation change(
   id: Text,
   change: Edit<RunDetails>,
 ) -> RunDetails {
+  // The stations are told just when the day changes, whether or not the run is closed.
+  claim if succeeds {
+    (run_mail.tell_stations(run_id: id) called)
+      == (db.runs.row(id)?.details.day != (old db).runs.row(id)?.details.day)
+  }
+
   run = run_to_change(db, id)
   details = change.over(run.details)
   if details.truck != run.details.truck { check_can_swap(run, details.truck) }
@@ -70,6 +76,8 @@ export mutation close(staff: Staff, edit db: State, edit tx: Tx, seen: Seen<RunS
 }
 
 export mutation call_off(staff: Staff, edit db: State, edit tx: Tx, id: Text, reason: Reason) {
+  claim if succeeds { run_mail.tell_stations(run_id: id) called }
+
   run = run_to_change(db, id)
   db.runs.put(id, Run { ..run, status: :called_off(reason) })
   run_mail.tell_stations(db, edit tx, staff, id)

@@ -7,6 +7,7 @@ import server/jobs
 import server/mail
 import ../share/run { long_day }
 import ./mail_settings { Mailer }
+import ./roles { Role }
 import ./state { database, Run, State }
 
 // The run is read when the mail is sent, so a mail that's held up never brings old news.
@@ -21,13 +22,49 @@ Notices is jobs.Queue {
   Value = Notice
 }
 
+spec fn has_space(db: State, user_id: Str, run_id: Str) -> Bool {
+  db.homes.row(user_id) is some(home) and db.booked(run_id, home) is not none
+}
+
 // Queues a mail to everyone whose station has space on the run.
 pub fn tell_stations(db: State, edit tx: Tx, staff: Staff, run_id: Str) {
-  for station_id, _ in db.reservations_on(User.of_staff(staff), run_id) {
-    for user_id in db.homes.all_with_key(it => it.station, station_id).keys() {
-      Notices {}.add(edit tx, run_id, Notice { user_id, run_id })
+  claim before queue(_, user_id, about) { about == run_id and has_space(db, user_id, run_id) }
+  claim if staff.role >= Role.keeper.rank() {
+    every user_id: Text {
+      if has_space(db, user_id, run_id) { queue(_, user_id, run_id) called }
     }
   }
+
+  people = people_with_space(db, User.of_staff(staff), run_id)
+  for done, user_id in people {
+    invariant every i in 0..done { queue(_, people[i], run_id) called }
+
+    queue(edit tx, user_id, run_id)
+  }
+}
+
+fn queue(edit tx: Tx, user_id: Str, run_id: Str) {
+  Notices {}.add(edit tx, run_id, Notice { user_id, run_id })
+}
+
+fn people_with_space(db: State, user: User, run_id: Str) -> List<Text> {
+  claim every user_id in result { has_space(db, user_id, run_id) }
+  claim if state.is_keeper(user) {
+    every user_id: Text { result.has(user_id) == has_space(db, user_id, run_id) }
+  }
+
+  var people = List<Text>()
+  reserved = db.reservations_on(user, run_id)
+  for station_id, _ in reserved {
+    invariant every user_id: Text {
+      people.has(user_id)
+        == (db.homes.row(user_id) is some(home) and reserved.has(home) and not _rest.has(home))
+    }
+
+    people.append(db.homes.all_with_key(it => it.station, station_id).keys())
+  }
+
+  people
 }
 
 // Runs until the server stops. account_mail logs what's wrong with the settings.
