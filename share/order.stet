@@ -1,23 +1,80 @@
 // What a station asks for, and what it's told if that doesn't fit.
 import ./run { Note }
-import ./truck { Kind, Load, Truck }
+import ./truck { Kind, Load, Truck, room_is_exact }
 
 // A station that has no reservation has the empty order.
 pub data Order { load: Load = Load {}, note: Note = "" }
 
-// Says why `wanted` can't go on beside the other stations' crates, and what would fit instead.
-pub fn explain_misfit(truck: Truck, others: Load, wanted: Load) -> Text {
+// What would fit, in place of an order that doesn't.
+type Offer =
+  | fewer(kind: Kind, room: Int)    // This many of one kind, beside all that's wanted of the other.
+  | either(chilled: Int, dry: Int)  // This many of one kind, and none of the other.
+
+// These crates would fit beside the others, but not with one more of `kind`.
+spec fn is_most(truck: Truck, others: Load, kind: Kind, count: Int, alongside: Int) -> Bool {
+  count >= 0
+    and would_fit(truck, others, kind, count, alongside)
+    and not would_fit(truck, others, kind, count + 1, alongside)
+}
+
+spec fn would_fit(truck: Truck, others: Load, kind: Kind, count: Int, alongside: Int) -> Bool {
+  match kind {
+    :chilled => truck.has_wall_for(others.chilled + count, others.dry + alongside)
+    :dry => truck.has_wall_for(others.chilled + alongside, others.dry + count)
+  }
+}
+
+proof fn room_is_most(truck: Truck, load: Load, kind: Kind) {
+  claim if truck.fits(load) { is_most(truck, load, kind, truck.room(load, kind), 0) }
+
+  if truck.fits(load) {
+    room_is_exact(truck, load, truck.room(load, kind))
+    room_is_exact(truck, load, truck.room(load, kind) + 1)
+  }
+}
+
+fn offer(truck: Truck, others: Load, wanted: Load) -> Offer {
+  // What's offered would fit, and one crate more wouldn't.
+  claim if truck.fits(others) {
+    match result {
+      :fewer(kind, room) => is_most(truck, others, kind, room, wanted.count(kind.other()))
+      :either(chilled, dry) =>
+        is_most(truck, others, :chilled, chilled, 0) and is_most(truck, others, :dry, dry, 0)
+    }
+  }
+
+  // Nobody is refused, and then told that there's room for as many as they asked for.
+  claim if truck.fits(others)
+      and not would_fit(truck, others, :chilled, wanted.chilled, wanted.dry) {
+    match result {
+      :fewer(kind, room) => room < wanted.count(kind)
+      :either(chilled, dry) => chilled < wanted.chilled and dry < wanted.dry
+    }
+  }
+
   if truck.add(others, Load { dry: wanted.dry }) is some(with_dry) {
-    return suggest(:chilled, truck.room(with_dry, :chilled), wanted)
+    proof room_is_most(truck, with_dry, :chilled)
+    return :fewer(:chilled, truck.room(with_dry, :chilled))
   }
 
   if truck.add(others, Load { chilled: wanted.chilled }) is some(with_chilled) {
-    return suggest(:dry, truck.room(with_chilled, :dry), wanted)
+    proof room_is_most(truck, with_chilled, :dry)
+    return :fewer(:dry, truck.room(with_chilled, :dry))
   }
 
-  (chilled, dry) = (truck.room(others, :chilled), truck.room(others, :dry))
-  if chilled == 0 and dry == 0 { return "That won't fit. The truck is full." }
-  "That won't fit. There's room for {crates(chilled, :chilled)} or {crates(dry, :dry)} at most."
+  proof room_is_most(truck, others, :chilled)
+  proof room_is_most(truck, others, :dry)
+  :either(truck.room(others, :chilled), truck.room(others, :dry))
+}
+
+// Says why `wanted` can't go on beside the other stations' crates, and what would fit instead.
+pub fn explain_misfit(truck: Truck, others: Load, wanted: Load) -> Text {
+  match offer(truck, others, wanted) {
+    :fewer(kind, room) => suggest(kind, room, wanted)
+    :either(0, 0) => "That won't fit. The truck is full."
+    :either(chilled, dry) =>
+      "That won't fit. There's room for {crates(chilled, :chilled)} or {crates(dry, :dry)} at most."
+  }
 }
 
 fn suggest(kind: Kind, room: Int, wanted: Load) -> Text {

@@ -14,3 +14,69 @@ test "a refusal says what would fit instead" {
   expect explained(Load { dry: 17 }, 1, 0) == "There's no room for chilled crates."
   expect explained(Load { chilled: 8, dry: 12 }, 1, 1) == "The truck is full."
 }
+
+// Whether the wall has a place that suits these crates. This shares nothing with truck.stet.
+fn can_pack(truck: Truck, chilled: Int, dry: Int) -> Bool {
+  for wall in 0..=truck.rows {
+    (front, back) = (wall * truck.crates_per_row, (truck.rows - wall) * truck.crates_per_row)
+    if chilled <= front and dry <= back { return true }
+  }
+
+  false
+}
+
+// The number in "room for 3 chilled crates" or "or 9 dry crates", or 0 for "no room for dry
+// crates".
+fn offered(message: Str, kind: Kind) -> Int? {
+  if message.contains("no room for {kind.name}") or message.contains("is full") { return 0 }
+  words = message.replace(",", "").words().list().map(word => Text(word))
+  for i in 2..words.size {
+    if words[i] == kind.name and (words[i - 2] == "for" or words[i - 2] == "or") {
+      return words[i - 1].to_int()
+    }
+  }
+
+  none
+}
+
+// Reads the refusal as a person would, and tries what it offers.
+fn expect_true_refusal(truck: Truck, others: Load, wanted: Load) {
+  if not can_pack(truck, others.chilled, others.dry) { return }
+  if can_pack(truck, others.chilled + wanted.chilled, others.dry + wanted.dry) { return }
+
+  message = explain_misfit(truck, others, wanted)
+  expect Kind.all.any(kind => offered(message, kind) is not none)
+  beside = message.cut_text("Beside ").1?.replace(",", "").cut(' ').0.to_int() else 0
+  if offered(message, :chilled) is some(count) {
+    (chilled, dry) = (others.chilled + count, others.dry + beside)
+    expect 0 <= count < wanted.chilled
+    expect can_pack(truck, chilled, dry) and not can_pack(truck, chilled + 1, dry)
+  }
+
+  if offered(message, :dry) is some(count) {
+    (chilled, dry) = (others.chilled + beside, others.dry + count)
+    expect 0 <= count < wanted.dry
+    expect can_pack(truck, chilled, dry) and not can_pack(truck, chilled, dry + 1)
+  }
+}
+
+fn loads_up_to(most: Int) -> List<Load> {
+  var loads = List<Load>()
+  for chilled in 0..=most {
+    for dry in 0..=most { loads.push(Load { chilled, dry }) }
+  }
+
+  loads
+}
+
+test "on every small truck, what a refusal's words offer would fit, and one crate more wouldn't" {
+  truck = Truck { rows: each(1..4), crates_per_row: each(1..4) }
+  loads = loads_up_to(truck.rows * truck.crates_per_row + 1)
+  for others in loads {
+    for wanted in loads { expect_true_refusal(truck, others, wanted) }
+  }
+}
+
+test "a refusal's words are true of the largest truck too" (others: Load, wanted: Load) {
+  expect_true_refusal(Truck { rows: 40, crates_per_row: 60 }, others, wanted)
+}

@@ -90,7 +90,7 @@ pub fn Truck.room(self, load: Load, kind: Kind) -> Int {
 }
 
 // The room that's shown can all be reserved, and not one crate more.
-pub proof fn room_is_exact(truck: Truck, load: Load, more: CrateCount) {
+pub proof fn room_is_exact(truck: Truck, load: Load, more: Size) {
   claim (more <= truck.room(load, :chilled)) == truck.has_wall_for(load.chilled + more, load.dry)
   claim (more <= truck.room(load, :dry)) == truck.has_wall_for(load.chilled, load.dry + more)
 
