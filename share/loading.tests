@@ -15,7 +15,7 @@ test "stations may share a row, but the two kinds never do" {
 
 type Few = Int where 0 <= it <= 30
 
-test "every station's crates are all stowed, each in a row of its kind" (
+test "every station's crates are all stowed, in turn, and each in a row of its kind" (
   truck: Truck,
   asked: List<(Few, Few)>,
 ) {
@@ -27,6 +27,7 @@ test "every station's crates are all stowed, each in a row of its kind" (
 
   for kind in Kind.all {
     owners = stow(truck, shares).filter(row => row.kind == kind).flat_map(row => row.owners)
+    expect owners == owners.sorted()
     for i, share in shares {
       expect owners.count(owner => owner == i) == share.count(kind)
     }
