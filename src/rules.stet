@@ -90,7 +90,27 @@ pub State is saved_state.Stored {
     kept_station =
       checks.keeps_rule("a reservation's station is in the book", has_station and none_stranded)
     proved require kept_station
+
+    // Once a run is closed, `rules` keeps both its loading order and its reservations as they are.
+    all_are_loaded = runs.all_changes(before.runs, (id, old_run, new_run) => {
+      run = new_run else return true
+      run.status is not :closed
+        or old_run?.status == Status.closed
+        or after.has_just_these(id, run.loading_order)
+    })
+
+    kept_order = checks.keeps_rule(
+      "a closed run's loading order has each station that reserved, once",
+      all_are_loaded,
+    )
+    proved require kept_order
   }
+}
+
+fn State.has_just_these(self, run_id: Str, station_ids: [Text]) -> Bool {
+  (every i, id in station_ids { not station_ids[..i].has(id) })
+    and station_ids.all(id => @reservations.has((run_id, id)))
+    and @reservations.keys_in(:under(run_id)).all(key => station_ids.has(key.1))
 }
 
 fn stays_final(was: Run, now: Run?) -> Bool {

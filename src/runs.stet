@@ -48,7 +48,21 @@ export query sheet(user: User, db: State, now: Now, id: Text) -> RunSheet {
   sheet_for(db, user, id, now)
 }
 
+// There's one entry for each reservation that the user may see, with its own station and order.
+spec fn has_all_visible(listed: [Entry], db: State, user: User, run_id: Str) -> Bool {
+  listed.all_distinct(entry => entry.station_id)
+    and (every entry in listed {
+      db.reservation(user, run_id, entry.station_id)?.order == entry.order
+        and db.stations.row(entry.station_id)?.details == entry.station
+    })
+    and every id: Text {
+      db.reservation(user, run_id, id) is none or listed.any(entry => entry.station_id == id)
+    }
+}
+
 pub fn sheet_for(db: State, user: User, id: Str, now: Moment) -> RunSheet {
+  claim if succeeds { has_all_visible(result.entries, db, user, id) }
+
   run = find(db, id)
 
   // Until closing fixes the order, the farthest station comes first.
@@ -79,8 +93,19 @@ fn listed(db: State, user: User, run: RunSummary) -> ListedRun {
 }
 
 fn entries(db: State, user: User, run_id: Str) -> List<Entry> {
+  claim if succeeds { has_all_visible(result, db, user, run_id) }
+
   var found = List<Entry>()
-  for station_id, reservation in db.reservations_on(user, run_id) {
+  visible = db.reservations_on(user, run_id)
+  for station_id, reservation in visible {
+    invariant found.all_distinct(entry => entry.station_id)
+    invariant every entry in found {
+      not _rest.has(entry.station_id)
+        and visible.get(entry.station_id)?.order == entry.order
+        and db.stations.row(entry.station_id)?.details == entry.station
+    }
+    invariant every id, _ in visible { _rest.has(id) or found.any(entry => entry.station_id == id) }
+
     found.push(Entry {
       station_id,
       station: stations.find(db, station_id),

@@ -119,6 +119,30 @@ test "closing a run or calling it off is final" {
   expect broken_by("keeper", db => db.runs.remove(id)).contains("final")
 }
 
+// Gives Mulga Downs a reservation beside Brolga Creek's, and closes the run.
+fn close_with(edit db: State, loading_order: [Text]) {
+  force(edit db, "open", "mulga", crates(1, 1))
+  alter(edit db, "open", it => {
+    it.status = :closed
+    it.loading_order = loading_order
+  })
+}
+
+test "a closed run's loading order has each station that reserved, once" {
+  expect broken_by("keeper", db => close_with(edit db, ["brolga", "mulga"])) == ""
+  wrong: List<List<Text>> = [
+    [],
+    ["brolga"],
+    ["brolga", "brolga"],
+    ["brolga", "dingo"],
+    ["brolga", "mulga", "brolga"],
+    ["brolga", "mulga", "dingo"],
+  ]
+  for ids in wrong {
+    expect broken_by("keeper", db => close_with(edit db, ids)).contains("loading order")
+  }
+}
+
 test "a reservation's station is in the book" {
   expect broken_by("keeper", db => db.stations.remove("brolga")).contains("in the book")
   expect broken_by("keeper", db => force(edit db, "open", "gone", crates(1, 0)))
