@@ -65,6 +65,20 @@ export mutation delete(_: Staff, edit db: State, edit tx: Tx, seen: Seen<RunSumm
 
 // Closing is final, so it's refused if anything has changed since the keeper looked.
 export mutation close(staff: Staff, edit db: State, edit tx: Tx, seen: Seen<RunSheet>) {
+  // The truck is loaded in the order that the keeper saw, with just the crates that they saw.
+  claim if succeeds {
+    db.runs.row(seen.value.run.id) is some(closed)
+      and closed.status is :closed
+      and closed.load == seen.value.run.load
+      and closed.loading_order == seen.value.entries.map(entry => entry.station_id)
+  }
+
+  claim if succeeds {
+    every entry in seen.value.entries {
+      db.booked(seen.value.run.id, entry.station_id)?.order == entry.order
+    }
+  }
+
   id = seen.value.run.id
   run = run_to_change(db, id)
   if run.status is :closed { fail calls.invalid("This run is already closed.") }

@@ -60,8 +60,21 @@ spec fn has_all_visible(listed: [Entry], db: State, user: User, run_id: Str) -> 
     }
 }
 
+spec fn is_loaded_before(loading_order: [Text], first: Entry, next: Entry) -> Bool {
+  match (loading_order.find(first.station_id), loading_order.find(next.station_id)) {
+    (some(place), some(next_place)) => place <= next_place
+    (none, none) => first.station.km >= next.station.km
+    else => true  // A loading order is empty or has every station, so this doesn't happen.
+  }
+}
+
 pub fn sheet_for(db: State, user: User, id: Str, now: Moment) -> RunSheet {
   claim if succeeds { has_all_visible(result.entries, db, user, id) }
+  claim if succeeds and db.runs.row(id) is some(saved) {
+    every i in 1..result.entries.size {
+      is_loaded_before(saved.loading_order, result.entries[i - 1], result.entries[i])
+    }
+  }
 
   run = find(db, id)
 
@@ -104,6 +117,7 @@ fn entries(db: State, user: User, run_id: Str) -> List<Entry> {
         and visible.get(entry.station_id)?.order == entry.order
         and db.stations.row(entry.station_id)?.details == entry.station
     }
+
     invariant every id, _ in visible { _rest.has(id) or found.any(entry => entry.station_id == id) }
 
     found.push(Entry {
