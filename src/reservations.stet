@@ -3,9 +3,38 @@ import calls { Edit, Seen }
 import server/backend { Tx, User }
 import ../share/order { Order, explain_misfit }
 import ../share/truck { Load }
+import ./calendar
+import ./roles { Role }
 import ./runs
 import ./state { Reservation, Run, State }
 import ./stations
+
+spec fn order_in(db: State, run_id: Str, station_id: Str) -> Order {
+  db.booked(run_id, station_id)?.order else Order {}
+}
+
+spec fn may_change(db: State, user: User, now: Moment, run_id: Str, station_id: Str) -> Bool {
+  (user.role >= Role.keeper.rank() or db.homes.row(user.id) == station_id)
+    and db.runs.row(run_id) is some(run)
+    and run.status is :open
+    and run.details.day >= calendar.today(now)
+}
+
+spec fn has_room(db: State, run_id: Str, was: Order, asked: Order) -> Bool {
+  db.runs.row(run_id) is some(run)
+    and run.details.truck.has_wall_for(
+      run.load.chilled - was.load.chilled + asked.load.chilled,
+      run.load.dry - was.load.dry + asked.load.dry,
+    )
+}
+
+// Nobody is bumped to make room, not even by a keeper.
+spec fn others_are_unchanged(before: State, after: State, run_id: Str, station_id: Str) -> Bool {
+  every key: (Text, Text) {
+    (key.0 == run_id and key.1 == station_id)
+      or after.booked(key.0, key.1) == before.booked(key.0, key.1)
+  }
+}
 
 // A new reservation is an edit of the empty order. So if two of a station's people both make one,
 // the second is shown the first's, and doesn't overwrite it.
@@ -17,6 +46,26 @@ export mutation save(
   station_id: Text,
   change: Edit<Order>,
 ) -> Order {
+  // The rules would all hold if every order were refused, or if some other order were saved. So
+  // this says exactly when one is taken, from a screen that's up to date.
+  spec was = order_in(old db, run_id, station_id)
+  claim every asked: Order {
+    if identical(change, Edit.of(was, asked)) {
+      succeeds
+          == (may_change(old db, user, old tx.now, run_id, station_id)
+            and (old db).stations.row(station_id) is not none
+            and asked.load.total() > 0
+            and has_room(old db, run_id, was, asked))
+        and if succeeds { result == asked }
+    }
+  }
+
+  claim if succeeds {
+    db.booked(run_id, station_id)
+        == Reservation { run_id, order: result, saved_by: tx.user_id, saved_at: tx.now }
+      and others_are_unchanged(old db, db, run_id, station_id)
+  }
+
   saved = db.order_to_change(user, run_id, station_id)
   run = open_run(db, run_id, tx.now)
   _ = stations.find(db, station_id)
@@ -41,6 +90,14 @@ export mutation give_up(
   station_id: Text,
   seen: Seen<Order>,
 ) {
+  claim if identical(seen, Seen.of(order_in(old db, run_id, station_id))) {
+    succeeds == may_change(old db, user, old tx.now, run_id, station_id)
+  }
+
+  claim if succeeds {
+    db.booked(run_id, station_id) is none and others_are_unchanged(old db, db, run_id, station_id)
+  }
+
   saved = db.order_to_change(user, run_id, station_id)
   run = open_run(db, run_id, tx.now)
   if saved.load.total() == 0 { return }
@@ -58,7 +115,6 @@ fn open_run(db: State, id: Str, now: Moment) -> Run {
 
 // The run's load once `wanted` has taken the place of `saved`.
 fn load_with(run: Run, saved: Order, wanted: Order) -> Load {
-  // The rules would all hold if every order were refused, so this says exactly when one is taken.
   claim succeeds == run.details.truck.has_wall_for(
     run.load.chilled - saved.load.chilled + wanted.load.chilled,
     run.load.dry - saved.load.dry + wanted.load.dry,
