@@ -54,11 +54,16 @@ pub State is saved_state.Stored {
     )
     kept_final = tx.keeps_rule("closing a run or calling it off is final", is_final)
     proved require kept_final
+
+    is_to_come =
+      runs.all_new_values(before.runs, run => run.details.day, day => day >= calendar.today(tx.now))
+    kept_to_come = tx.keeps_rule("a run isn't given a day that has passed", is_to_come)
+    proved require kept_to_come
   }
 
   // These are also tested on the rows that a new release starts with.
   fn invariants(before: State, after: State, edit checks: saved_state.Checks) {
-    State { stations, runs, reservations, .. } = after
+    State { stations, homes, runs, reservations, .. } = after
 
     all_fit = runs.all_new_values(
       before.runs,
@@ -90,6 +95,14 @@ pub State is saved_state.Stored {
     kept_station =
       checks.keeps_rule("a reservation's station is in the book", has_station and none_stranded)
     proved require kept_station
+
+    has_home = homes.all_new_values(before.homes, id => id, id => stations.has(id))
+    none_homeless = stations.all_changes(before.stations, (id, _, _) => {
+      stations.has(id) or homes.count_by(it => it.station, id) == 0
+    })
+
+    kept_home = checks.keeps_rule("a person's station is in the book", has_home and none_homeless)
+    proved require kept_home
 
     // Once a run is closed, `rules` keeps both its loading order and its reservations as they are.
     all_are_loaded = runs.all_changes(before.runs, (id, old_run, new_run) => {

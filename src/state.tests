@@ -144,7 +144,40 @@ test "a closed run's loading order has each station that reserved, once" {
 }
 
 test "a reservation's station is in the book" {
-  expect broken_by("keeper", db => db.stations.remove("brolga")).contains("in the book")
+  removed = broken_by("keeper", db => {
+    db.homes.remove("bo")
+    db.stations.remove("brolga")
+  })
+
+  expect removed.contains("a reservation's station")
   expect broken_by("keeper", db => force(edit db, "open", "gone", crates(1, 0)))
-    .contains("in the book")
+    .contains("a reservation's station")
+}
+
+test "a person's station is in the book" {
+  expect broken_by("keeper", db => db.stations.remove("mulga")).contains("a person's station")
+  expect broken_by("keeper", db => db.homes.put(each("ann", "cy"), "gone"))
+    .contains("a person's station")
+}
+
+test "a run isn't given a day that has passed" {
+  late = Run { details: RunDetails { ..tanami_run(), day: march(3) } }
+  expect broken_by("keeper", db => db.runs.put(each("new", "empty"), late)).contains("has passed")
+  expect broken_by("keeper", db => alter(edit db, "lapsed", it => { it.details.note = "Late" }))
+    == ""
+  expect broken_by("keeper", db => alter(edit db, "lapsed", it => { it.details.day = march(4) }))
+    == ""
+}
+
+test "a closed run's name, day and note can change, but nothing of one that's called off" {
+  details = each(
+    RunDetails { ..tanami_run(), name: "Wet run" },
+    RunDetails { ..tanami_run(), day: march(9) },
+    RunDetails { ..tanami_run(), note: "Late" },
+  )
+  expect broken_by("keeper", db => alter(edit db, "closed", it => { it.details = details })) == ""
+  expect broken_by("keeper", db => alter(edit db, "off", it => { it.details = details }))
+    .contains("final")
+  expect broken_by("keeper", db => alter(edit db, "off", it => { it.status = :closed }))
+    .contains("final")
 }
