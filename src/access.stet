@@ -38,6 +38,10 @@ pub fn State.reservations_on(self, user: User, run_id: Str) -> Map<Text, Reserva
     }
   }
 
+  claim if not is_keeper(user) { identical(result, @own_reservation_on(user, run_id)) }
+
+  if not is_keeper(user) { return @own_reservation_on(user, run_id) }
+
   var found = Map<Text, Reservation>()
   keys = @reservations.keys_in(:under(run_id))
   for done, (_, station_id) in keys {
@@ -47,6 +51,16 @@ pub fn State.reservations_on(self, user: User, run_id: Str) -> Map<Text, Reserva
     }
 
     found[station_id] = @reservation(user, run_id, station_id) else continue
+  }
+
+  found
+}
+
+// This reads no other station's row, which is what privacy.stet's proof rests on.
+fn State.own_reservation_on(self, user: User, run_id: Str) -> Map<Text, Reservation> {
+  var found = Map<Text, Reservation>()
+  if @home_of(user) is some(home) and @reservation(user, run_id, home) is some(own) {
+    found[home] = own
   }
 
   found

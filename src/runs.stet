@@ -35,13 +35,13 @@ pub ListedRun is fields.Fields
 // The runs from today on, with the soonest first.
 export query upcoming(user: User, db: State, now: Now) -> List<ListedRun> {
   from_today = db.runs.all_by(it => it.day).from(calendar.today(now))
-  from_today.map(row => listed(db, user, summary(row.key(), row.value(), now)))
+  from_today.map(row => summary(row.key(), row.value(), now)).map(run => listed(db, user, run))
 }
 
 // The runs before today, with the latest first.
 export query past(user: User, db: State, now: Now) -> List<ListedRun> {
   before_today = db.runs.all_by(it => it.day).before(calendar.today(now)).reversed()
-  before_today.map(row => listed(db, user, summary(row.key(), row.value(), now)))
+  before_today.map(row => summary(row.key(), row.value(), now)).map(run => listed(db, user, run))
 }
 
 export query sheet(user: User, db: State, now: Now, id: Text) -> RunSheet {
@@ -108,26 +108,11 @@ fn listed(db: State, user: User, run: RunSummary) -> ListedRun {
 fn entries(db: State, user: User, run_id: Str) -> List<Entry> {
   claim if succeeds { has_all_visible(result, db, user, run_id) }
 
-  var found = List<Entry>()
-  visible = db.reservations_on(user, run_id)
-  for station_id, reservation in visible {
-    invariant found.all_distinct(entry => entry.station_id)
-    invariant every entry in found {
-      not _rest.has(entry.station_id)
-        and visible.get(entry.station_id)?.order == entry.order
-        and db.stations.row(entry.station_id)?.details == entry.station
-    }
-
-    invariant every id, _ in visible { _rest.has(id) or found.any(entry => entry.station_id == id) }
-
-    found.push(Entry {
-      station_id,
-      station: stations.find(db, station_id),
-      order: reservation.order,
-      saved_by: account.name_of(db, reservation.saved_by),
-      saved_at: reservation.saved_at,
-    })
-  }
-
-  found
+  db.reservations_on(user, run_id).map((station_id, reservation) => Entry {
+    station_id,
+    station: stations.find(db, station_id),
+    order: reservation.order,
+    saved_by: account.name_of(db, reservation.saved_by),
+    saved_at: reservation.saved_at,
+  })
 }
