@@ -1,0 +1,315 @@
+// Plays generated steps on the real server and on a plain book that's written from NOTES.md, and
+// compares what each person then sees. The book uses none of the server's code.
+import calls { Edit, Seen }
+import server/scenarios { Checkpoint, Reply, TestClient, checkpoint, kill, start, wait }
+import ../share/order { Order }
+import ../share/run { RunDetails }
+import ../share/station { StationDetails }
+import ../share/truck { Load, Truck }
+import ./keeping { march, tanami_run }
+import ./main { play }
+import ./outback { Outback, crates }
+import ./people { id_of }
+import ./reservations
+import ./runs
+import ./stations { brolga, mulga }
+
+type Person = keeper | ann | bo
+type Place = mulga | brolga
+type Trip = first | second
+type Few = Int where 0 <= it <= 9
+type Small = Int where 1 <= it <= 5
+
+type Step =
+  | reserve(Person, Trip, Place, chilled: Few, dry: Few)
+  | give_up(Person, Trip, Place)
+  | close(Trip)
+  | call_off(Trip)
+  | move(Trip, day: Small)
+  | swap_truck(Trip, rows: Small, width: Small)
+  | link(Person, Place?)
+  | swap_distances
+  | wait_two_days
+  | crash
+
+type Steps = List<Step> where it.size <= 16
+
+// Days are days of March.
+data Page {
+  day: Int = 4,
+  rows: Int = 5,
+  width: Int = 4,
+  orders: Map<Place, (Int, Int)> = Map(),
+  closed_as: List<Place>? = none,
+  is_called_off: Bool = false,
+}
+
+data Book {
+  today: Int = 1,
+  pages: List<Page> = [Page {}, Page {}],
+  homes: List<Place?> = [none, Place.mulga, Place.brolga],  // by Person
+  mails: List<Int> = [0, 0, 0],                             // by Person
+  farthest_first: List<Place> = [:brolga, :mulga],
+}
+
+fn Page.load(self) -> (Int, Int) {
+  (@orders.values().sum(order => order.0), @orders.values().sum(order => order.1))
+}
+
+fn Page.fits(self) -> Bool {
+  @load().0.ceil_div(@width) + @load().1.ceil_div(@width) <= @rows
+}
+
+fn Book.stage(self, trip: Trip) -> Text {
+  page = @pages[Int(trip)]
+  if page.is_called_off { return "called off" }
+  if page.closed_as is not none { return "closed" }
+  if page.day < @today { "lapsed" } else { "open" }
+}
+
+fn Book.may_see(self, person: Person, place: Place) -> Bool {
+  person is :keeper or @homes[Int(person)] == place
+}
+
+fn Book.loading_order(self, trip: Trip) -> List<Place> {
+  page = @pages[Int(trip)]
+  page.closed_as else @farthest_first.filter(place => page.orders.has(place))
+}
+
+fn Book.send_mail(edit self, trip: Trip) {
+  for i in 0..@homes.size {
+    if @homes[i] is some(home) and @pages[Int(trip)].orders.has(home) { @mails[i] += 1 }
+  }
+}
+
+// Returns false if the step is refused, and the book is then thrown away.
+fn Book.take_step(edit self, step: Step) -> Bool {
+  match step {
+    :reserve(person, trip, place, chilled, dry) => {
+      @pages[Int(trip)].orders[place] = (chilled, dry)
+      @may_see(person, place)
+        and @stage(trip) == "open"
+        and chilled + dry > 0
+        and @pages[Int(trip)].fits()
+    }
+    :give_up(person, trip, place) => {
+      _ = @pages[Int(trip)].orders.swap_remove(place)
+      @may_see(person, place) and @stage(trip) == "open"
+    }
+    :close(trip) => {
+      if @stage(trip) is "closed" | "called off" { return false }
+      @pages[Int(trip)].closed_as = @loading_order(trip)
+      true
+    }
+    :call_off(trip) => {
+      @send_mail(trip)
+      not replace(edit @pages[Int(trip)].is_called_off, true)
+    }
+    :move(trip, day) => {
+      is_moved = replace(edit @pages[Int(trip)].day, day) != day
+      if is_moved { @send_mail(trip) }
+      @stage(trip) != "called off" and (day >= @today or not is_moved)
+    }
+    :swap_truck(trip, rows, width) => {
+      edit page = @pages[Int(trip)]
+      is_same = page.rows == rows and page.width == width
+      page.rows = rows
+      page.width = width
+      not page.is_called_off and (is_same or (page.closed_as is none and page.fits()))
+    }
+    :link(person, home) => {
+      @homes[Int(person)] = home
+      true
+    }
+    :swap_distances => {
+      @farthest_first.reverse()
+      true
+    }
+    :wait_two_days => {
+      @today += 2
+      true
+    }
+    :crash => true
+  }
+}
+
+// Each list is in the order of its variant's cases.
+data Roadhouse {
+  people: List<TestClient>,
+  station_ids: List<Text>,
+  run_ids: List<Text>,
+  opened: Checkpoint,
+}
+
+const names: List<Text> = ["admin", "ann", "bo"]
+
+fn Roadhouse.new() -> Roadhouse {
+  out = Outback()
+  Roadhouse {
+    run_ids: [out.run, out.keeper.send(Server.keeping.post(tanami_run()))],
+    station_ids: [out.mulga, out.brolga],
+    people: [out.keeper, out.ann, out.bo],
+    opened: checkpoint(),
+  }
+}
+
+fn Page.details(self) -> RunDetails {
+  RunDetails {
+    ..tanami_run(),
+    day: march(@day),
+    truck: Truck { rows: @rows, crates_per_row: @width },
+  }
+}
+
+fn Page.order(self, place: Place) -> Order {
+  (chilled, dry) = @orders.get(place) else (0, 0)
+  crates(chilled, dry)
+}
+
+// Takes the step from a screen that shows `book`, and returns false if it's refused.
+fn Roadhouse.take_step(self, book: Book, step: Step) -> Bool {
+  keeper = @people[0]
+  reply = match step {
+    :reserve(person, trip, place, chilled, dry) => @people[Int(person)].post_call(
+      Server.reservations.save(
+        @run_ids[Int(trip)],
+        @station_ids[Int(place)],
+        Edit.of(book.pages[Int(trip)].order(place), crates(chilled, dry)),
+      )
+    )
+    :give_up(person, trip, place) => @people[Int(person)].post_call(
+      Server.reservations.give_up(
+        @run_ids[Int(trip)],
+        @station_ids[Int(place)],
+        Seen.of(book.pages[Int(trip)].order(place)),
+      )
+    )
+    :close(trip) => keeper.post_call(
+      Server.keeping.close(Seen.of(keeper.send(Server.runs.sheet(@run_ids[Int(trip)]))))
+    )
+    :call_off(trip) => keeper.post_call(Server.keeping.call_off(@run_ids[Int(trip)], "Rain."))
+    :move(trip, day) => @change_run(book, trip, Page { ..book.pages[Int(trip)], day })
+    :swap_truck(trip, rows, width) =>
+      @change_run(book, trip, Page { ..book.pages[Int(trip)], rows, width })
+    :link(person, home) => keeper.post_call(
+      Server.people.set_station(
+        id_of(keeper, names[Int(person)]),
+        home.map(place => copy @station_ids[Int(place)]),
+      )
+    )
+    :swap_distances => {
+      (near, far) = (mulga(), StationDetails { ..mulga(), km: brolga().km + 1 })
+      change = if book.farthest_first[0] is :mulga {
+        Edit.of(far, near)
+      } else {
+        Edit.of(near, far)
+      }
+
+      keeper.post_call(Server.stations.change(@station_ids[0], change))
+    }
+    :wait_two_days => {
+      wait(48h)
+      return true
+    }
+    :crash => {
+      kill()
+      start([])
+      return true
+    }
+  }
+
+  // A 500 would mean that only a rule had stopped it.
+  expect reply.status() < 500
+  reply.status() == 200
+}
+
+fn Roadhouse.change_run(self, book: Book, trip: Trip, to: Page) -> Reply {
+  change = Edit.of(book.pages[Int(trip)].details(), to.details())
+  @people[0].post_call(Server.keeping.change(@run_ids[Int(trip)], change))
+}
+
+fn Roadhouse.expect_shows(self, book: Book, person: Person, trip: Trip) {
+  (client, page, id) = (@people[Int(person)], book.pages[Int(trip)], @run_ids[Int(trip)])
+  sheet = client.send(Server.runs.sheet(id))
+  stage = match sheet.run.stage {
+    :open => "open"
+    :lapsed => "lapsed"
+    :closed => "closed"
+    :called_off(_) => "called off"
+  }
+
+  expect stage == book.stage(trip) and sheet.run.details == page.details()
+  expect (Int(sheet.run.load.chilled), Int(sheet.run.load.dry)) == page.load()
+  visible = book.loading_order(trip).filter(place => book.may_see(person, place))
+  expect sheet.entries.map(entry => (copy entry.station_id, copy entry.order))
+    == visible.map(place => (copy @station_ids[Int(place)], page.order(place)))
+
+  (upcoming, past) = (client.send(Server.runs.upcoming()), client.send(Server.runs.past()))
+  (listing, other) = if page.day < book.today { (past, upcoming) } else { (upcoming, past) }
+  own = if book.homes[Int(person)] is some(home) and page.orders.has(home) {
+    some(page.order(home).load)
+  } else {
+    none
+  }
+
+  expect listing.filter(it => it.run.id == id).map(it => it.own) == [own]
+  expect not other.any(it => it.run.id == id)
+}
+
+fn expect_agreement(steps: [Step]) {
+  play(() => {
+    roadhouse = Roadhouse()
+    var book = Book {}
+    for step in steps {
+      var next = copy book
+      is_taken = next.take_step(step)
+      expect roadhouse.take_step(book, step) == is_taken
+      if is_taken { book = next }
+
+      wait(5s)  // for the mail
+      for person in Person.all {
+        for trip in Trip.all { roadhouse.expect_shows(book, person, trip) }
+        mails = roadhouse.opened.outgoing_calls("MAIL {names[Int(person)]}@example.com")
+        expect mails.size == book.mails[Int(person)]
+      }
+    }
+  })
+}
+
+test "the server agrees with a plain book" (steps: Steps) with scenarios {
+  set_time_limit(2m)
+
+  // Few generated steps would fill a truck before closing it, so they start from a busy one.
+  busy: List<Step> = [:reserve(:ann, :first, :mulga, 2, 5), :reserve(:bo, :first, :brolga, 3, 1)]
+  expect_agreement(busy + steps)
+}
+
+test "the server agrees with a plain book through a wet week" with scenarios {
+  expect_agreement([
+    :reserve(:ann, :first, :mulga, 2, 5),
+    :reserve(:bo, :first, :brolga, 9, 1),
+    :reserve(:bo, :second, :brolga, 1, 1),
+    :swap_truck(:first, 4, 4),
+    :swap_truck(:first, 5, 3),
+    :swap_distances,
+    :close(:first),
+    :swap_distances,
+    :close(:first),
+    :link(:bo, Place.mulga),
+    :give_up(:bo, :second, :brolga),
+    :link(:keeper, Place.brolga),
+    :move(:first, 5),
+    :wait_two_days,
+    :wait_two_days,
+    :reserve(:ann, :second, :mulga, 1, 0),
+    :swap_truck(:second, 2, 1),
+    :move(:second, 5),
+    :crash,
+    :give_up(:keeper, :second, :brolga),
+    :call_off(:first),
+    :call_off(:first),
+    :move(:first, 5),
+    :wait_two_days,
+    :close(:second),
+  ])
+}
