@@ -10,7 +10,7 @@ import ./keeping { tanami_run }
 import ./main { play }
 import ./outback { Outback, crates }
 import ./people { id_of, invited }
-import ./stations { dingo, mulga }
+import ./stations { ListedStation, dingo, mulga }
 import ./reservations
 import ./runs
 
@@ -136,6 +136,7 @@ fn set_up_users(name: Str) -> Customer {
     (invited("clerk-{name}", :keeper), invited("left-{name}", :keeper))
   close_and_delete_runs(admin)
   reserve_for_own_station(user, name, admin)
+  undo_mistakes(admin, name)
   Customer {
     people: [user],
     staff: [copy admin, copy clerk],  // They may see every user's data.
@@ -164,4 +165,14 @@ fn close_and_delete_runs(keeper: TestClient) {
   keeper.send(Server.keeping.close(Seen.of(keeper.send(Server.runs.sheet(closed)))))
   deleted = keeper.send(Server.keeping.post(tanami_run()))
   keeper.send(Server.keeping.delete(Seen.of(keeper.send(Server.runs.sheet(deleted)).run)))
+}
+
+// Only a station that's unused can be removed, and only someone who hasn't accepted be withdrawn.
+fn undo_mistakes(keeper: TestClient, name: Str) {
+  keeper.send(Server.people.invite("Temp", "temp-{name}@example.com", :member, none))
+  keeper.send(Server.people.withdraw(id_of(keeper, "temp-{name}")))
+
+  details = StationDetails { name: "{name} Bore", mark: "{name.first_bytes(2)}2", km: 10 }
+  id = keeper.send(Server.stations.add(details))
+  keeper.send(Server.stations.remove(Seen.of(ListedStation { id, details })))
 }
