@@ -26,3 +26,8 @@ test "crates are added entirely or not at all" {
   expect five_by_four.add(load, Load { chilled: 4, dry: 6 }) is none
   expect five_by_four.add(load, Load { chilled: 2400 }) is none
 }
+
+test "a truck has 1 to 40 rows of 1 to 60 crates" {
+  expect [0, 1, 40, 41].filter(rows => RowCount.of(rows) is not none) == [1, 40]
+  expect [0, 1, 60, 61].filter(crates => RowSize.of(crates) is not none) == [1, 60]
+}

@@ -1,6 +1,10 @@
 // A keeper looks after runs through the page.
 import test_tabs { css }
 import server/scenarios { wait }
+import ../share/run { RunDetails }
+import ../share/station { StationDetails }
+import ../share/truck { Truck }
+import ./keeping { tanami_run }
 import ./main { play }
 import ./outback { Outback, crates }
 import ./reserving { ask_for }
@@ -112,5 +116,47 @@ test "the truck can be swapped, but only for one that holds what's reserved" wit
     tab.type("Crates in a row", "5")
     tab.click("Save")
     expect tab.is_visible("between rows 1 and 2")
+  })
+}
+
+test "a run whose day has passed offers no room and no changes, but can be closed" with test_tabs {
+  play(() => {
+    out = Outback()
+    _ = out.ann.send(out.reserve(out.mulga, crates(2, 4)))
+    wait(96h)
+    tab = out.keeper.open_tab("/runs/{out.run}")
+    expect tab.is_visible("Never closed") and tab.count(css(".room")) == 0
+    expect not tab.is_visible("Change Mulga Downs") and not tab.is_visible("Reserve for a station")
+    tab.click("Close the run")
+    tab.click("Close it")
+    expect tab.is_visible("Closed") and tab.count(css(".room")) == 0
+  })
+}
+
+test "the printout has every station, with the list and the diagram in the same order"
+    with test_tabs {
+  set_time_limit(120s)
+  play(() => {
+    var out = Outback()
+    out.run = out.keeper.send(Server.keeping.post(RunDetails {
+      ..tanami_run(),
+      truck: Truck { rows: 15, crates_per_row: 4 },
+    }))
+
+    for km in 1..=60 {
+      id = out.keeper.send(Server.stations.add(StationDetails {
+        name: "Bore {km}",
+        mark: "B{km}",
+        km,
+      }))
+
+      _ = out.keeper.send(out.reserve(id, crates(0, 1)))
+    }
+
+    out.keeper.send(out.closing())
+    tab = out.keeper.open_tab("/runs/{out.run}")
+    marks = List.filled_by(60, i => "B{60 - i}")
+    expect tab.texts(css(".manifest .mark")) == marks and tab.texts(css(".crate")) == marks
+    expect tab.attribute(css(".crate", text: "B59"), "data-tip") == "Bore 59"
   })
 }

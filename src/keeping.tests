@@ -159,3 +159,53 @@ test "a station's people can't change, close, call off or delete a run" with sce
     expect out.ann.post_call(Server.keeping.delete(Seen.of(shown))).status() == 403
   })
 }
+
+test "a run isn't deleted if it's closed, or has changed since the keeper looked" with scenarios {
+  play(() => {
+    out = Outback()
+    shown = out.keeper.send(Server.runs.sheet(out.run)).run
+    _ = out.keeper.send(moving(out, RunDetails { ..tanami_run(), day: march(9) }))
+    expect out.keeper.send(Server.keeping.delete(Seen.of(shown))) fails e
+      and e.code == "changed_elsewhere"
+
+    out.keeper.send(out.closing())
+    closed = out.keeper.send(Server.runs.sheet(out.run)).run
+    expect out.keeper.send(Server.keeping.delete(Seen.of(closed))) fails e
+      and e.message.contains("Call it off instead.")
+  })
+}
+
+test "a closed run can be renamed and given a new note" with scenarios {
+  play(() => {
+    out = Outback()
+    out.keeper.send(out.closing())
+    renamed = RunDetails { ..tanami_run(), name: "Wet run", note: "By the top road." }
+    _ = out.keeper.send(moving(out, renamed))
+    shown = out.ann.send(Server.runs.sheet(out.run)).run
+    expect shown.details == renamed and shown.stage is :closed
+  })
+}
+
+test "closing is refused if only a note has changed since the keeper looked" with scenarios {
+  play(() => {
+    out = Outback()
+    _ = out.ann.send(out.reserve(out.mulga, crates(2, 2)))
+    closing = out.closing()
+    _ = out.ann.send(out.reserve(out.mulga, crates(2, 2, "Eggs on top"), was: crates(2, 2)))
+    expect out.keeper.send(closing) fails e and e.code == "changed_elsewhere"
+  })
+}
+
+test "a run on the calendar's last day can be posted, reserved on and shown"
+    with scenarios, test_tabs {
+  play(() => {
+    out = Outback()
+    _ = out.keeper.send(moving(out, RunDetails {
+      ..tanami_run(),
+      day: time.Date.of(9999, 12, 31) else never,
+    }))
+
+    _ = out.ann.send(out.reserve(out.mulga, crates(2, 2)))
+    expect out.ann.open_tab("/").is_visible("Friday 31 December 9999")
+  })
+}

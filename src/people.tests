@@ -92,3 +92,24 @@ test "nobody links themselves, and only a real person and station can be linked"
     expect keeper.send(Server.people.set_station("gone", id)) fails e and e.kind is :not_found
   })
 }
+
+test "an invitation needs a real station, and withdrawing it frees that station" with scenarios {
+  play(() => {
+    keeper = signed_in("admin")
+    station_id = keeper.send(Server.stations.add(mulga()))
+    expect keeper.send(Server.people.invite("Cy", "cy@example.com", :member, "gone")) fails e
+      and e.kind is :not_found
+    keeper.send(Server.people.invite("Cy", "cy@example.com", :member, station_id))
+    keeper.send(Server.people.withdraw(id_of(keeper, "cy")))
+    keeper.send(Server.stations.remove(Seen.of(keeper.send(Server.stations.list())[0])))
+  })
+}
+
+test "a keeper who isn't an admin can't change a member's role" with scenarios {
+  play(() => {
+    ((ann, _), (_, bo_id)) = (invited("ann", :keeper), invited("bo"))
+    expect ann.send(Server.people.set_role(bo_id, :keeper)) fails e and e.kind is :forbidden
+    me = ann.send(Server.account.me())
+    expect me.is_keeper and not me.is_admin
+  })
+}

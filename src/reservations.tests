@@ -1,6 +1,6 @@
 // These scenes call the server directly, as anyone could.
 import tasks
-import server/scenarios { anonymous, kill, start }
+import server/scenarios { anonymous, kill, start, wait }
 import ./account { joined }
 import ./main { play }
 import ./outback { Outback, crates }
@@ -113,5 +113,18 @@ test "a reservation is saved once, through a crash, a failing disk and a restart
     kill()
     start([])
     expect out.load() == (5, 3)
+  })
+}
+
+test "a reservation shows who last saved it, and when" {
+  play(() => {
+    out = Outback()
+    _ = out.ann.send(out.reserve(out.mulga, crates(2, 2)))
+    first = out.ann.send(Server.runs.sheet(out.run)).entries[0]
+    wait(1h)
+    _ = out.keeper.send(out.reserve(out.mulga, crates(2, 3), was: crates(2, 2)))
+    second = out.ann.send(Server.runs.sheet(out.run)).entries[0]
+    expect first.saved_by == "ann" and second.saved_by == "Admin"
+    expect 1h <= second.saved_at - first.saved_at < 61m
   })
 }

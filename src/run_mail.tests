@@ -1,5 +1,5 @@
 import calls { Edit }
-import server/scenarios { Checkpoint, checkpoint, kill, last_as_reply, start, wait }
+import server/scenarios { Checkpoint, checkpoint, kill, last_as_reply, set_peer, start, wait }
 import ../share/run { RunDetails }
 import ./keeping { march, tanami_run }
 import ./main { play }
@@ -116,5 +116,31 @@ test "the mail still goes out if the server crashes as soon as it has replied" w
     kill()
     start([])
     for name in ["ann", "bo", "cy", "di"] { expect news_for(name, since).ends_with("Rain.") }
+  })
+}
+
+test "a mail that's held up is sent later, with the run's latest news" with scenarios {
+  play(() => {
+    (out, since) = (crowded_outback(), checkpoint())
+    set_peer("smtp", :down)
+    _ = out.keeper.send(move_to(out, 9))
+    expect mailed(since) == ""
+    out.keeper.send(Server.keeping.call_off(out.run, "Rain."))
+    set_peer("smtp", :ok)
+    wait(15m)
+    expect mailed(since) == "ann ann bo bo cy cy di di"
+    expect since.outgoing_calls("MAIL").all(call => last_as_reply([call]).body.contains("won't go"))
+  })
+}
+
+test "someone who hasn't yet accepted their invitation to a station is told too" with scenarios {
+  play(() => {
+    out = Outback()
+    _ = out.ann.send(out.reserve(out.mulga, crates(2, 2)))
+    out.keeper.send(Server.people.invite("Cy", "cy@example.com", :member, out.mulga))
+    wait(30s)
+    since = checkpoint()
+    _ = out.keeper.send(move_to(out, 9))
+    expect mailed(since) == "ann cy"
   })
 }

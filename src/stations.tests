@@ -52,3 +52,14 @@ test "no two stations have the same name, whatever its capitals" with scenarios 
       and e.message == "Mulga Downs is already in the book."
   })
 }
+
+test "a station isn't removed if it has changed since the keeper looked" with scenarios {
+  play(() => {
+    keeper = signed_in("admin")
+    id = keeper.send(Server.stations.add(mulga()))
+    shown = keeper.send(Server.stations.list())[0]
+    _ = keeper.send(Server.stations.change(id, Edit.of(mulga(), dingo())))
+    expect keeper.send(Server.stations.remove(Seen.of(shown))) fails e
+      and e.code == "changed_elsewhere"
+  })
+}
