@@ -17,10 +17,13 @@ The brief doesn't settle these. Each says what the app does for now.
 - A reservation fits entirely or is refused. A refused change leaves the old reservation as it was.
 - A run's load is exactly the sum of its reservations.
 - A station has at most one reservation on a run, and that's for at least one crate.
+- What a refusal offers instead would fit, and one crate more wouldn't.
+- In the diagram, each station's crates of a kind are together, in loading order.
 
 ### Closing
 - Once a run is closed or called off, nobody can add, change or give up a reservation on it, and that includes the keeper.
 - The same goes for a run whose day has passed, unless the keeper moves it to a new day.
+- A closed run's loading order has each station that has reserved on it, once, and no other.
 - A closed run is never reopened or deleted, and keeps its truck and its loading order.
 - A run that's called off never changes again.
 
@@ -37,7 +40,7 @@ The brief doesn't settle these. Each says what the app does for now.
 - A run takes reservations to the end of its own day. It can't be posted for, or moved to, a day that has passed.
 - A closed run can still be renamed, moved to another day, given a new note or called off, since roads flood.
 - A run that's called off stays in the book with its reason and its reservations. Only an open run with no reservations can be deleted.
-- When a run is moved to another day or called off, everyone whose station has space on it gets an email.
+- When a run is moved to another day or called off, even a closed one, everyone whose station has space on it gets an email, unless their account is disabled.
 - Closing is refused if the run or a reservation has changed since the keeper looked. They can look, and close it again.
 - A truck has 1 to 40 rows of 1 to 60 crates, which is as much as the diagram can draw.
 - No two stations have the same name or crate mark, whatever their capitals.
