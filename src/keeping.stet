@@ -5,6 +5,7 @@ import server/backend { Now, Staff, Tx, User }
 import ../share/run { Reason, RunDetails }
 import ../share/truck { Truck }
 import ./calendar
+import ./roles { Role }
 import ./run_mail
 import ./runs { RunSheet, RunSummary }
 import ./state { Run, State }
@@ -77,6 +78,12 @@ export mutation close(staff: Staff, edit db: State, edit tx: Tx, seen: Seen<RunS
     every entry in seen.value.entries {
       db.booked(seen.value.run.id, entry.station_id)?.order == entry.order
     }
+  }
+
+  // No station is left out or loaded twice.
+  claim if succeeds and staff.role >= Role.keeper.rank() {
+    db.runs.row(seen.value.run.id) is some(closed)
+      and db.is_complete_order(seen.value.run.id, closed.loading_order)
   }
 
   id = seen.value.run.id

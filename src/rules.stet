@@ -120,7 +120,14 @@ pub State is saved_state.Stored {
   }
 }
 
+pub spec fn State.is_complete_order(self, run_id: Str, station_ids: [Text]) -> Bool {
+  station_ids.all_distinct(id => id)
+    and every id: Text { station_ids.has(id) == (@booked(run_id, id) is not none) }
+}
+
 fn State.has_just_these(self, run_id: Str, station_ids: [Text]) -> Bool {
+  claim result == @is_complete_order(run_id, station_ids)
+
   (every i, id in station_ids { not station_ids[..i].has(id) })
     and station_ids.all(id => @reservations.has((run_id, id)))
     and @reservations.keys_in(:under(run_id)).all(key => station_ids.has(key.1))
