@@ -1,11 +1,13 @@
 import calls { Seen }
 import test_tabs { open_tab }
-import server/scenarios { TestClient, anonymous, checkpoint }
+import server/scenarios { TestClient, anonymous, checkpoint, wait }
 import ./account { joined, mailed_code, signed_in }
 import ./main { play }
+import ./outback { Outback, crates }
 import ./people
 import ./reset
 import ./roles { Role }
+import ./runs
 import ./stations { column, mulga }
 
 // Returns someone whom the admin has invited, and their account's id.
@@ -111,5 +113,17 @@ test "a keeper who isn't an admin can't change a member's role" with scenarios {
     expect ann.send(Server.people.set_role(bo_id, :keeper)) fails e and e.kind is :forbidden
     me = ann.send(Server.account.me())
     expect me.is_keeper and not me.is_admin
+  })
+}
+
+test "someone who's invited again with no station can't see the first one's reservation"
+    with scenarios {
+  play(() => {
+    out = Outback()
+    _ = out.ann.send(out.reserve(out.mulga, crates(2, 2, "Insulin")))
+    out.keeper.send(Server.people.invite("Cy", "cy@example.com", :member, out.mulga))
+    wait(30s)
+    (cy, _) = invited("cy", station_id: none)
+    expect cy.send(Server.runs.sheet(out.run)).entries.is_empty()
   })
 }
