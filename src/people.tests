@@ -127,3 +127,17 @@ test "someone who's invited again with no station can't see the first one's rese
     expect cy.send(Server.runs.sheet(out.run)).entries.is_empty()
   })
 }
+
+test "an invited person gets just what their latest invitation says" with scenarios {
+  play(() => {
+    out = Outback()
+    homes: List<Text?> = [none, copy out.mulga, copy out.brolga]
+    (first_home, first_role) = (homes[each(0..2)], each(Role.member, Role.admin))
+    (home, role) = (homes[each(0..3)], each(Role.member, Role.keeper))
+    out.keeper.send(Server.people.invite("Si", "cy@example.com", first_role, first_home))
+    wait(30s)
+    me = invited("cy", role, home).0.send(Server.account.me())
+    expect me.name == "cy" and me.home?.id == home
+    expect me.is_keeper == (role is :keeper) and not me.is_admin
+  })
+}
