@@ -47,3 +47,4 @@ The brief doesn't settle these. Each says what the app does for now.
 - A station can be removed only if it has no people and no reservations.
 - Anyone can change their own name. A reservation shows who last saved it.
 - A person belongs to one station at most. If they leave it, their reservations stay with the station.
+- Inviting someone again before they've accepted replaces their name, role and station with what the new invitation says, even if that's no station.

@@ -77,12 +77,16 @@ export mutation set_station(_: Staff, edit db: State, edit tx: Tx, id: Text, sta
     fail calls.not_found("That person no longer has an account.")
   }
 
-  if station_id is some(home) { link(edit db, id, home) } else { db.homes.remove(id) }
+  set_home(edit db, id, station_id)
 }
 
-fn link(edit db: State, user_id: Str, station_id: Str) {
-  _ = stations.find(db, station_id)
-  db.homes.put(user_id, station_id)
+fn set_home(edit db: State, user_id: Str, station_id: Text?) {
+  if station_id is some(home) {
+    _ = stations.find(db, home)
+    db.homes.put(user_id, home)
+  } else {
+    db.homes.remove(user_id)
+  }
 }
 
 // Adds a member, and mails them a link. Until they've used it, inviting them again sends a new one.
@@ -107,7 +111,7 @@ Invitation is backend.Change {
     member = password_reset.invite(edit tx, @email, members.as_staff(staff), database)
     members.set_role(edit tx, member.id, @role.rank(), members.as_staff(staff), database)
     db.names.put(member.id, @name)
-    if @station_id is some(home) { link(edit db, member.id, home) }
+    set_home(edit db, member.id, @station_id)
   }
 }
 
