@@ -144,3 +144,18 @@ test "someone who hasn't yet accepted their invitation to a station is told too"
     expect mailed(since) == "ann cy"
   })
 }
+
+test "a slow mail about a new day doesn't arrive after the run's been called off" with scenarios {
+  play(() => {
+    out = Outback()
+    _ = out.ann.send(out.reserve(out.mulga, crates(2, 2)))
+    since = checkpoint()
+    simulate(replay: "slow(smtp_request, 1)", () => {
+      _ = out.keeper.send(move_to(out, 9))
+      out.keeper.send(Server.keeping.call_off(out.run, "Rain."))
+      wait(2m)
+    })
+
+    expect news_for("ann", since) == "Tanami run won't go on Tuesday 9 March 2027. Rain."
+  })
+}
