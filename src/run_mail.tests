@@ -5,6 +5,7 @@ import ./keeping { march, tanami_run }
 import ./main { play }
 import ./outback { Outback, crates }
 import ./people { invited }
+import ./runs
 import ./stations { dingo }
 
 // The first line of the latest mail to this person, or "" if they've had none.
@@ -63,11 +64,9 @@ fn mailed(since: Checkpoint) -> Text {
   names.join(" ")
 }
 
-fn move_to(out: Outback, day: Int) -> calls.ExportCall<RunDetails> {
-  Server.keeping.change(out.run, Edit.of(tanami_run(), RunDetails {
-    ..tanami_run(),
-    day: march(day),
-  }))
+fn move_to(out: Outback, day: Int, from: Int = 4) -> calls.ExportCall<RunDetails> {
+  was = RunDetails { ..tanami_run(), day: march(from) }
+  Server.keeping.change(out.run, Edit.of(was, RunDetails { ..was, day: march(day) }))
 }
 
 test "all the people of each station with space get one mail, even if the run is closed or past"
@@ -158,4 +157,37 @@ test "a slow mail about a new day doesn't arrive after the run's been called off
 
     expect news_for("ann", since) == "Tanami run won't go on Tuesday 9 March 2027. Rain."
   })
+}
+
+test "whatever goes wrong, the last mail that someone gets has the run's latest news"
+    with scenarios {
+  set_time_limit(2m)
+  is_called_off = each(false, true)
+  play(() => {
+    out = Outback()
+    _ = out.ann.send(out.reserve(out.mulga, crates(2, 2)))
+    _ = out.bo.send(out.reserve(out.brolga, crates(1, 0)))
+    since = checkpoint()
+    simulate(() => {
+      _ = out.keeper.post_call(move_to(out, 9))
+      _ = if is_called_off {
+        out.keeper.post_call(Server.keeping.call_off(out.run, "Rain."))
+      } else {
+        out.keeper.post_call(move_to(out, 16, from: 9))
+      }
+
+      wait(2m)
+    })
+
+    wait(15m)
+    for name in ["ann", "bo"] { expect news_for(name, since) == latest_news(out) }
+  })
+}
+
+// What a mail should say of the run as it now stands, or "" if it's as it was posted.
+fn latest_news(out: Outback) -> Text {
+  run = out.keeper.send(Server.runs.sheet(out.run)).run
+  day = long_day(run.details.day)
+  if run.stage is :called_off(reason) { return "Tanami run won't go on {day}. {reason}" }
+  if run.details == tanami_run() { "" } else { "Tanami run now goes on {day}." }
 }
