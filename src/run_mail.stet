@@ -10,7 +10,8 @@ import ./mail_settings { Mailer }
 import ./roles { Role }
 import ./state { database, Run, State }
 
-// The run is read when the mail is sent, so a mail that's held up never brings old news.
+// The run is read when the mail is sent, and each person's mails are sent one at a time. So the
+// last one that they get has the latest news, however long any was held up.
 data Notice { user_id: Text, run_id: Text }
 
 Notice is Json { is_saved = true }
@@ -44,7 +45,7 @@ pub fn tell_stations(db: State, edit tx: Tx, staff: Staff, run_id: Str) {
 }
 
 fn queue(edit tx: Tx, user_id: Str, run_id: Str) {
-  Notices {}.add(edit tx, run_id, Notice { user_id, run_id })
+  Notices {}.add(edit tx, user_id, Notice { user_id, run_id })
 }
 
 fn people_with_space(db: State, user: User, run_id: Str) -> List<Text> {
@@ -70,7 +71,13 @@ fn people_with_space(db: State, user: User, run_id: Str) -> List<Text> {
 // Runs until the server stops. account_mail logs what's wrong with the settings.
 pub fn send_notices() {
   (mailer, site_url) = (mail_settings.mailer(), mail_settings.site_url()) catch _ { return }
-  Notices {}.run_calls(database, :one_peer, job => send(mailer, site_url, job.value))
+  in_turn = jobs.Options { max_concurrent_per_owner: 1 }
+  Notices {}.run_calls(
+    database,
+    :one_peer,
+    job => send(mailer, site_url, job.value),
+    options: in_turn,
+  )
 }
 
 // If this fails, it's called again later.
