@@ -1,10 +1,11 @@
-import calls { Edit }
+import calls { Edit, Seen }
 import server/scenarios { Checkpoint, checkpoint, kill, last_as_reply, set_peer, start, wait }
 import ../share/run { RunDetails }
 import ./keeping { march, tanami_run }
 import ./main { play }
 import ./outback { Outback, crates }
 import ./people { invited }
+import ./reservations
 import ./runs
 import ./stations { dingo }
 
@@ -190,4 +191,17 @@ fn latest_news(out: Outback) -> Text {
   day = long_day(run.details.day)
   if run.stage is :called_off(reason) { return "Tanami run won't go on {day}. {reason}" }
   if run.details == tanami_run() { "" } else { "Tanami run now goes on {day}." }
+}
+
+test "a mail that's held up doesn't tell a station that has given up that it has space"
+    with scenarios {
+  play(() => {
+    (out, since) = (crowded_outback(), checkpoint())
+    set_peer("smtp", :down)
+    _ = out.keeper.send(move_to(out, 9))
+    out.ann.send(Server.reservations.give_up(out.run, out.mulga, Seen.of(crates(2, 0, "Insulin"))))
+    set_peer("smtp", :ok)
+    wait(15m)
+    expect mailed(since) == "bo di"
+  })
 }
