@@ -4,7 +4,7 @@ import ../share/run { RunDetails }
 import ./keeping { march, tanami_run }
 import ./main { play }
 import ./outback { Outback, crates }
-import ./people { invited }
+import ./people { id_of, invited }
 import ./reservations
 import ./runs
 import ./stations { dingo }
@@ -203,5 +203,48 @@ test "a mail that's held up doesn't tell a station that has given up that it has
     set_peer("smtp", :ok)
     wait(15m)
     expect mailed(since) == "bo di"
+  })
+}
+
+// What can become of Ann, or of her station's space, before her mail goes.
+type Meanwhile =
+  | unlinked
+  | moved_to_station_with_space
+  | moved_to_station_without
+  | disabled
+  | taken_off
+  | taken_off_and_put_back
+
+test "a mail that's held up goes to just those who still have space, whatever happens meanwhile"
+    with scenarios {
+  meanwhile = Meanwhile.all[each(0..Meanwhile.all.size)]
+  play(() => {
+    (out, since) = (crowded_outback(), checkpoint())
+    set_peer("smtp", :down)
+    _ = out.keeper.send(move_to(out, 9))
+
+    ann_id = id_of(out.keeper, "ann")
+    stations = out.keeper.send(Server.stations.list())
+    dingo_id = (stations.first_where(it => it.details == dingo()) else never).id
+    out.keeper.send(match meanwhile {
+      :unlinked => Server.people.set_station(ann_id, none)
+      :moved_to_station_with_space => Server.people.set_station(ann_id, out.brolga)
+      :moved_to_station_without => Server.people.set_station(ann_id, dingo_id)
+      :disabled => Server.people.set_disabled(ann_id, true)
+      :taken_off | :taken_off_and_put_back =>
+        Server.reservations.give_up(out.run, out.mulga, Seen.of(crates(2, 0, "Insulin")))
+    })
+
+    if meanwhile is :taken_off_and_put_back {
+      _ = out.keeper.send(out.reserve(out.mulga, crates(1, 0)))
+    }
+
+    set_peer("smtp", :ok)
+    wait(15m)
+    expect mailed(since) == match meanwhile {
+      :moved_to_station_with_space | :taken_off_and_put_back => "ann bo cy di"
+      :unlinked | :moved_to_station_without | :disabled => "bo cy di"
+      :taken_off => "bo di"
+    }
   })
 }
