@@ -14,7 +14,11 @@ import server/saved_state
 import ./people
 import ./privacy  // so that it's proved
 import ./routes
+import ./run_mail
 import ./state { database }
+
+// This tells whether a station has reserved without asking who wants to know.
+claim never uses state.State.is_counting_on except [run_mail.send]
 
 fn main() {
   system.private_file_modes()  // so that this machine's other users can't read what it saves

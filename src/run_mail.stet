@@ -84,7 +84,7 @@ pub fn send_notices() {
 fn send(mailer: Mailer, site_url: Href, notice: Notice) {
   run = database.state().runs.get(notice.run_id) else return
   member = database.members().get(notice.user_id) else return
-  if member.disabled { return }
+  if member.disabled or not database.state().is_counting_on(member.id, notice.run_id) { return }
 
   address =
     smtp.Address.parse_international(member.name) else fail jobs.give_up(error.other("bad address"))
