@@ -1,12 +1,14 @@
 // A keeper looks after runs through the page.
+import calls { Edit }
 import test_tabs { css }
 import server/scenarios { wait }
 import ../share/run { RunDetails }
 import ../share/station { StationDetails }
 import ../share/truck { Truck }
-import ./keeping { tanami_run }
+import ./keeping { march, tanami_run }
 import ./main { play }
 import ./outback { Outback, crates }
+import ./people { invited }
 import ./reserving { ask_for }
 import ./stations { column }
 
@@ -158,5 +160,24 @@ test "the printout has every station, with the list and the diagram in the same 
     marks = List.filled_by(60, i => "B{60 - i}")
     expect tab.texts(css(".manifest .mark")) == marks and tab.texts(css(".crate")) == marks
     expect tab.attribute(css(".crate", text: "B59"), "data-tip") == "Bore 59"
+  })
+}
+
+test "calling off stops once if another keeper has moved the run meanwhile" with test_tabs {
+  play(() => {
+    (out, (other_keeper, _)) = (Outback(), invited("di", :keeper))
+    tab = out.keeper.open_tab("/runs/{out.run}")
+    tab.click("More")
+    tab.click("Call off the run")
+    tab.type("What should the stations be told?", "The creek is up.")
+    later = RunDetails { ..tanami_run(), day: march(18) }
+    _ = other_keeper.send(Server.keeping.change(out.run, Edit.of(tanami_run(), later)))
+    wait(5s)
+    tab.click("Call it off")
+    expect tab.screen().contains("changed since") and tab.is_visible("Open")
+
+    wait(1s)
+    tab.click("Call it off")
+    expect tab.is_visible("This run won't go. The creek is up.")
   })
 }
