@@ -1,6 +1,6 @@
 // A keeper looks after runs through the page.
 import calls { Edit }
-import test_tabs { css }
+import test_tabs { BrowserTab, css }
 import server/scenarios { wait }
 import ../share/run { RunDetails }
 import ../share/station { StationDetails }
@@ -10,6 +10,7 @@ import ./main { play }
 import ./outback { Outback, crates }
 import ./people { invited }
 import ./reserving { ask_for }
+import ./runs
 import ./stations { column }
 
 with scenarios
@@ -179,5 +180,56 @@ test "calling off stops once if another keeper has moved the run meanwhile" with
     wait(1s)
     tab.click("Call it off")
     expect tab.is_visible("This run won't go. The creek is up.")
+  })
+}
+
+type FinalStep = close | call_off | delete
+
+// Goes as far as the last question, and returns the button that would settle it.
+fn begin(tab: BrowserTab, step: FinalStep) -> Text {
+  if step is :close {
+    tab.click("Close the run")
+    return "Close it"
+  }
+
+  tab.click("More")
+  if step is :delete {
+    tab.click("Delete the run")
+    return "Delete it"
+  }
+
+  tab.click("Call off the run")
+  tab.type("What should the stations be told?", "The creek is up.")
+  "Call it off"
+}
+
+test "nothing that's final is done to a run that was edited while the keeper was deciding"
+    with test_tabs {
+  set_time_limit(120s)
+  step = FinalStep.all[each(0..FinalStep.all.size)]
+  edited = each(
+    RunDetails { ..tanami_run(), day: march(18) },
+    RunDetails { ..tanami_run(), truck: Truck { rows: 2, crates_per_row: 4 } },
+    RunDetails { ..tanami_run(), note: "By the top road." },
+  )
+  has_reached_screen = each(false, true)
+  play(() => {
+    (out, (other_keeper, _)) = (Outback(), invited("di", :keeper))
+    editing = Server.keeping.change(out.run, Edit.of(tanami_run(), edited))
+    tab = out.keeper.open_tab("/runs/{out.run}")
+    last_button = begin(tab, step)
+    if has_reached_screen {
+      _ = other_keeper.send(editing)
+      wait(5s)
+      tab.click(last_button)
+    } else {
+      tab.set_network(:late_request(2s))
+      tab.click(last_button)
+      _ = other_keeper.send(editing)
+    }
+
+    wait(10s)
+    expect out.keeper.send(Server.runs.sheet(out.run)).run.stage is :open
+    expect tab.screen().contains("changed since")
   })
 }
