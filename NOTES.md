@@ -41,7 +41,7 @@ The brief doesn't settle these. Each says what the app does for now.
 - A closed run can still be renamed, moved to another day, given a new note or called off, since roads flood.
 - A run that's called off stays in the book with its reason and its reservations. Only an open run with no reservations can be deleted.
 - When a run is moved to another day or called off, even a closed one, everyone whose station has space on it gets an email, unless their account is disabled or they no longer have space by the time it's sent. The last one that they get has the run's latest news.
-- Closing is refused if the run or a reservation has changed since the keeper looked. They can look, and close it again.
+- Closing is refused if the run or a reservation has changed since the keeper looked. Calling off is refused if the run has been edited since then. They can look, and press again.
 - A truck has 1 to 40 rows of 1 to 60 crates, which is as much as the diagram can draw.
 - No two stations have the same name or crate mark, whatever their capitals.
 - A station can be removed only if it has no people and no reservations.

@@ -92,7 +92,7 @@ test "nobody else can tell how many stations share a load, or how it's split" wi
 fn bring_about(out: Outback, fate: Fate) {
   if fate is :closed | :closed_and_called_off | :closed_and_gone { out.keeper.send(out.closing()) }
   if fate is :called_off | :closed_and_called_off {
-    out.keeper.send(Server.keeping.call_off(out.run, "The creek is up."))
+    out.keeper.send(out.calling_off("The creek is up."))
   }
 
   if fate is :lapsed | :closed_and_gone { wait(96h) }
@@ -113,6 +113,7 @@ fn pry(out: Outback, outsider: TestClient) {
   sheet = outsider.send(Server.runs.sheet(out.run))
   _ = outsider.post_call(Server.keeping.delete(Seen.of(sheet.run)))
   _ = outsider.post_call(Server.keeping.close(Seen.of(sheet)))
+  _ = outsider.post_call(out.calling_off("Rain."))
 }
 
 // This sends generated requests, and fails if one breaks a rule or panics instead of being refused.
@@ -134,7 +135,7 @@ fn set_up_users(name: Str) -> Customer {
   expect signed_out.post("/_calls/sign_out", "").status() == 204
   ((clerk, _), (leaver, leaver_id)) =
     (invited("clerk-{name}", :keeper), invited("left-{name}", :keeper))
-  close_and_delete_runs(admin)
+  finish_with_runs(admin)
   reserve_for_own_station(user, name, admin)
   undo_mistakes(admin, name)
   Customer {
@@ -160,9 +161,11 @@ fn reserve_for_own_station(user: TestClient, name: Str, keeper: TestClient) {
 }
 
 // These take what the keeper saw, which the search can't make up.
-fn close_and_delete_runs(keeper: TestClient) {
+fn finish_with_runs(keeper: TestClient) {
   closed = keeper.send(Server.keeping.post(tanami_run()))
   keeper.send(Server.keeping.close(Seen.of(keeper.send(Server.runs.sheet(closed)))))
+  called_off = keeper.send(Server.keeping.post(tanami_run()))
+  keeper.send(Server.keeping.call_off(called_off, Seen.of(tanami_run()), "Rain."))
   deleted = keeper.send(Server.keeping.post(tanami_run()))
   keeper.send(Server.keeping.delete(Seen.of(keeper.send(Server.runs.sheet(deleted)).run)))
 }

@@ -74,6 +74,10 @@ test "a station's open screen shows that the keeper has called the run off" with
     office.click("More")
     office.click("Call off the run")
     office.type("What should the stations be told?", "The creek is up.")
+
+    // A new reservation doesn't stop the keeper.
+    _ = out.bo.send(out.reserve(out.brolga, crates(1, 0)))
+    wait(5s)
     office.click("Call it off")
     wait(5s)
     expect homestead.is_visible("This run won't go. The creek is up.")

@@ -96,10 +96,26 @@ export mutation close(staff: Staff, edit db: State, edit tx: Tx, seen: Seen<RunS
   db.runs.put(id, Run { ..run, status: :closed, loading_order })
 }
 
-export mutation call_off(staff: Staff, edit db: State, edit tx: Tx, id: Text, reason: Reason) {
+// This is final too. A new reservation doesn't stop it, since that station is told like the rest.
+export mutation call_off(
+  staff: Staff,
+  edit db: State,
+  edit tx: Tx,
+  id: Text,
+  seen: Seen<RunDetails>,
+  reason: Reason,
+) {
   claim if succeeds { run_mail.tell_stations(run_id: id) called }
 
+  // What's called off is the run that the keeper saw, on the day that they saw.
+  claim if succeeds {
+    db.runs.row(id) is some(saved)
+      and saved.status is :called_off(_)
+      and saved.details == seen.value
+  }
+
   run = run_to_change(db, id)
+  seen.check_unchanged(run.details)
   db.runs.put(id, Run { ..run, status: :called_off(reason) })
   run_mail.tell_stations(db, edit tx, staff, id)
 }

@@ -60,7 +60,7 @@ test "nobody can change a reservation once its run is closed or called off" with
     _ = out.ann.send(out.reserve(out.mulga, crates(2, 2)))
     out.keeper.send(out.closing())
     expect_frozen(out, "has closed this run")
-    out.keeper.send(Server.keeping.call_off(out.run, "The creek is up."))
+    out.keeper.send(out.calling_off("The creek is up."))
     expect_frozen(out, "called off")
     expect out.keeper.send(out.closing()) fails e and e.message.contains("called off")
   })
@@ -155,7 +155,7 @@ test "a station's people can't change, close, call off or delete a run" with sce
     expect out.ann.post_call(moving(out, RunDetails { ..tanami_run(), name: "Mine" })).status()
       == 403
     expect out.ann.post_call(out.closing()).status() == 403
-    expect out.ann.post_call(Server.keeping.call_off(out.run, "Ha")).status() == 403
+    expect out.ann.post_call(out.calling_off("Ha")).status() == 403
     expect out.ann.post_call(Server.keeping.delete(Seen.of(shown))).status() == 403
   })
 }

@@ -187,7 +187,13 @@ fn Roadhouse.take_step(self, book: Book, step: Step) -> Bool {
     :close(trip) => keeper.post_call(
       Server.keeping.close(Seen.of(keeper.send(Server.runs.sheet(@run_ids[Int(trip)]))))
     )
-    :call_off(trip) => keeper.post_call(Server.keeping.call_off(@run_ids[Int(trip)], "Rain."))
+    :call_off(trip) => keeper.post_call(
+      Server.keeping.call_off(
+        @run_ids[Int(trip)],
+        Seen.of(book.pages[Int(trip)].details()),
+        "Rain.",
+      )
+    )
     :move(trip, day) => @change_run(book, trip, Page { ..book.pages[Int(trip)], day })
     :swap_truck(trip, rows, width) =>
       @change_run(book, trip, Page { ..book.pages[Int(trip)], rows, width })

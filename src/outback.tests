@@ -2,6 +2,7 @@
 import calls { Edit, ExportCall, Seen }
 import server/scenarios { TestClient }
 import ../share/order { Order }
+import ../share/run { RunDetails }
 import ../share/truck { Load }
 import ./account { signed_in }
 import ./keeping { tanami_run }
@@ -56,4 +57,9 @@ pub fn Outback.load(self) -> (Int, Int) {
 // The call that closes the run as it stands now.
 pub fn Outback.closing(self) -> ExportCall<()> {
   Server.keeping.close(Seen.of(@keeper.send(Server.runs.sheet(@run))))
+}
+
+// The call that calls the run off, from a screen that showed `shown`.
+pub fn Outback.calling_off(self, reason: Str, shown: RunDetails = tanami_run()) -> ExportCall<()> {
+  Server.keeping.call_off(@run, Seen.of(shown), reason)
 }

@@ -32,7 +32,7 @@ test "only the stations with space on a run hear that it's moved or called off" 
     _ = out.keeper.send(Server.keeping.change(out.run, Edit.of(noted, later)))
     expect news_for("ann", since) == "Tanami run now goes on Tuesday 9 March 2027."
 
-    out.keeper.send(Server.keeping.call_off(out.run, "The creek is up."))
+    out.keeper.send(out.calling_off("The creek is up.", shown: later))
     expect news_for("ann", since) == "Tanami run won't go on Tuesday 9 March 2027. The creek is up."
     expect news_for("bo", since) == "" and news_for("cy", since) == ""
   })
@@ -65,9 +65,10 @@ fn mailed(since: Checkpoint) -> Text {
   names.join(" ")
 }
 
+fn going_on(day: Int) -> RunDetails { RunDetails { ..tanami_run(), day: march(day) } }
+
 fn move_to(out: Outback, day: Int, from: Int = 4) -> calls.ExportCall<RunDetails> {
-  was = RunDetails { ..tanami_run(), day: march(from) }
-  Server.keeping.change(out.run, Edit.of(was, RunDetails { ..was, day: march(day) }))
+  Server.keeping.change(out.run, Edit.of(going_on(from), going_on(day)))
 }
 
 test "all the people of each station with space get one mail, even if the run is closed or past"
@@ -84,7 +85,7 @@ test "all the people of each station with space get one mail, even if the run is
       _ = out.keeper.send(move_to(out, 9))
       ("A truck run has a new day", "Tanami run now goes on Tuesday 9 March 2027.")
     } else {
-      out.keeper.send(Server.keeping.call_off(out.run, "Rain."))
+      out.keeper.send(out.calling_off("Rain."))
       ("A truck run has been called off", "Tanami run won't go on Thursday 4 March 2027. Rain.")
     }
 
@@ -112,7 +113,7 @@ test "a run that's brought forward is news too, but a change that's refused isn'
 test "the mail still goes out if the server crashes as soon as it has replied" with scenarios {
   play(() => {
     (out, since) = (crowded_outback(), checkpoint())
-    out.keeper.send(Server.keeping.call_off(out.run, "Rain."))
+    out.keeper.send(out.calling_off("Rain."))
     kill()
     start([])
     for name in ["ann", "bo", "cy", "di"] { expect news_for(name, since).ends_with("Rain.") }
@@ -125,7 +126,7 @@ test "a mail that's held up is sent later, with the run's latest news" with scen
     set_peer("smtp", :down)
     _ = out.keeper.send(move_to(out, 9))
     expect mailed(since) == ""
-    out.keeper.send(Server.keeping.call_off(out.run, "Rain."))
+    out.keeper.send(out.calling_off("Rain.", shown: going_on(9)))
     set_peer("smtp", :ok)
     wait(15m)
     expect mailed(since) == "ann ann bo bo cy cy di di"
@@ -152,7 +153,7 @@ test "a slow mail about a new day doesn't arrive after the run's been called off
     since = checkpoint()
     simulate(replay: "slow(smtp_request, 1)", () => {
       _ = out.keeper.send(move_to(out, 9))
-      out.keeper.send(Server.keeping.call_off(out.run, "Rain."))
+      out.keeper.send(out.calling_off("Rain.", shown: going_on(9)))
       wait(2m)
     })
 
@@ -172,7 +173,7 @@ test "whatever goes wrong, the last mail that someone gets has the run's latest 
     simulate(() => {
       _ = out.keeper.post_call(move_to(out, 9))
       _ = if is_called_off {
-        out.keeper.post_call(Server.keeping.call_off(out.run, "Rain."))
+        out.keeper.post_call(out.calling_off("Rain.", shown: going_on(9)))
       } else {
         out.keeper.post_call(move_to(out, 16, from: 9))
       }

@@ -43,7 +43,7 @@ test "a card offers no room once its run is closed, and says why it was called o
     tab = out.ann.open_tab("/")
     expect tab.is_visible("The load is final, at 7 crates.") and tab.count(css(".room")) == 0
     expect tab.is_visible("Your station has 2 chilled and 5 dry.")
-    out.keeper.send(Server.keeping.call_off(out.run, "The creek is up."))
+    out.keeper.send(out.calling_off("The creek is up."))
     tab.reload()
     expect tab.is_visible("The creek is up.") and tab.count(css(".own")) == 0
   })

@@ -1,9 +1,10 @@
 // What a keeper can do with the run that's on the screen.
-import calls
+import calls { Seen }
 import icons { Icon }
 import router
 import widgets/dialog
 import widgets/menus
+import ../../share/run { RunDetails }
 import ../../src/keeping
 import ../../src/runs { RunSheet, RunSummary }
 import ./layout { Field, FormButtons }
@@ -19,14 +20,15 @@ pub view RunActions(sheet: RunSheet) {
 }
 
 view MoreMenu(run: RunSummary) {
-  live decision = calls.deciding_on(run)
+  live deleting = calls.deciding_on(run)
+  live calling_off = calls.deciding_on(run.details)
   var is_calling_off = false
 
   action delete() {
     skip if running
 
     if await dialog.confirm("Delete this run?", accept: "Delete it", is_destructive: true) {
-      await Server.keeping.delete(@decision.seen)
+      await Server.keeping.delete(@deleting.seen)
       router.replace("/")
     }
   }
@@ -40,7 +42,7 @@ view MoreMenu(run: RunSummary) {
     }
   </menus.Menu>
   if @is_calling_off {
-    <CallOffDialog run_id={run.id} on.close={@is_calling_off = false}/>
+    <CallOffDialog run_id={run.id} seen={@calling_off.seen} on.close={@is_calling_off = false}/>
   }
 }
 
@@ -65,11 +67,11 @@ fn closing_terms(run: RunSummary) -> Text {
   "It carries {load_text(run.load)}, with the wall {wall_place(run.details.truck, run.load)}. {warning}"
 }
 
-view CallOffDialog(run_id: Text, on.close) {
+view CallOffDialog(run_id: Text, seen: Seen<RunDetails>, on.close) {
   <dialog.Dialog class="form-dialog" aria-label="Calling off" on.close={on.close()}>
     <form
       on.submit={
-        await Server.keeping.call_off(run_id, form)
+        await Server.keeping.call_off(run_id, seen, form)
         on.close()
       }
     >
