@@ -15,6 +15,11 @@ test "a refusal says what would fit instead" {
   expect explained(Load { chilled: 8, dry: 12 }, 1, 1) == "The truck is full."
 }
 
+test "with no spare row, a refusal offers to top up both kinds" {
+  expect explained(Load { chilled: 5, dry: 9 }, 4, 4)
+    == "There's room for 3 chilled crates and 3 dry crates at most."
+}
+
 // Whether the wall has a place that suits these crates. This shares nothing with truck.stet.
 fn can_pack(truck: Truck, chilled: Int, dry: Int) -> Bool {
   for wall in 0..=truck.rows {
