@@ -43,6 +43,11 @@ fn offer(truck: Truck, others: Load, wanted: Load) -> Offer {
     }
   }
 
+  // Nobody is told to choose between the kinds when they could have both.
+  claim if truck.fits(others) and result is :either(chilled, dry) {
+    not would_fit(truck, others, :chilled, chilled, dry)
+  }
+
   // Nobody is refused, and then told that there's room for as many as they asked for.
   claim if truck.fits(others)
       and not would_fit(truck, others, :chilled, wanted.chilled, wanted.dry) {

@@ -36,7 +36,7 @@ fn offered(message: Str, kind: Kind) -> Int? {
   if message.contains("no room for {kind.name}") or message.contains("is full") { return 0 }
   words = message.replace(",", "").words().list().map(word => Text(word))
   for i in 2..words.size {
-    if words[i] == kind.name and (words[i - 2] == "for" or words[i - 2] == "or") {
+    if words[i] == kind.name and words[i - 2] is "for" | "or" | "and" {
       return words[i - 1].to_int()
     }
   }
@@ -62,6 +62,11 @@ fn expect_true_refusal(truck: Truck, others: Load, wanted: Load) {
     (chilled, dry) = (others.chilled + beside, others.dry + count)
     expect 0 <= count < wanted.dry
     expect can_pack(truck, chilled, dry) and not can_pack(truck, chilled, dry + 1)
+  }
+
+  if offered(message, :chilled) is some(chilled) and offered(message, :dry) is some(dry) {
+    expect message.contains(" or ")
+      == not can_pack(truck, others.chilled + chilled, others.dry + dry)
   }
 }
 
