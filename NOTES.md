@@ -17,7 +17,7 @@ The brief doesn't settle these. Each says what the app does for now.
 - A reservation fits entirely or is refused. A refused change leaves the old reservation as it was.
 - A run's load is exactly the sum of its reservations.
 - A station has at most one reservation on a run, and that's for at least one crate.
-- What a refusal offers instead would fit, and one crate more wouldn't.
+- What a refusal offers instead would fit, and one more crate of that kind wouldn't. It only offers a choice of kinds if both wouldn't fit.
 - In the diagram, each station's crates of a kind are together, in loading order.
 
 ### Closing

@@ -9,6 +9,7 @@ pub data Order { load: Load = Load {}, note: Note = "" }
 type Offer =
   | fewer(kind: Kind, room: Int)    // This many of one kind, beside all that's wanted of the other.
   | either(chilled: Int, dry: Int)  // This many of one kind, and none of the other.
+  | both(chilled: Int, dry: Int)    // This many of each kind, together.
 
 // These crates would fit beside the others, but not with one more of `kind`.
 spec fn is_most(truck: Truck, others: Load, kind: Kind, count: Int, alongside: Int) -> Bool {
@@ -40,6 +41,8 @@ fn offer(truck: Truck, others: Load, wanted: Load) -> Offer {
       :fewer(kind, room) => is_most(truck, others, kind, room, wanted.count(kind.other()))
       :either(chilled, dry) =>
         is_most(truck, others, :chilled, chilled, 0) and is_most(truck, others, :dry, dry, 0)
+      :both(chilled, dry) => is_most(truck, others, :chilled, chilled, dry)
+        and is_most(truck, others, :dry, dry, chilled)
     }
   }
 
@@ -53,7 +56,7 @@ fn offer(truck: Truck, others: Load, wanted: Load) -> Offer {
       and not would_fit(truck, others, :chilled, wanted.chilled, wanted.dry) {
     match result {
       :fewer(kind, room) => room < wanted.count(kind)
-      :either(chilled, dry) => chilled < wanted.chilled and dry < wanted.dry
+      :either(chilled, dry) | :both(chilled, dry) => chilled < wanted.chilled and dry < wanted.dry
     }
   }
 
@@ -69,14 +72,16 @@ fn offer(truck: Truck, others: Load, wanted: Load) -> Offer {
 
   proof room_is_most(truck, others, :chilled)
   proof room_is_most(truck, others, :dry)
-  :either(truck.room(others, :chilled), truck.room(others, :dry))
+  (chilled, dry) = (truck.room(others, :chilled), truck.room(others, :dry))
+  if truck.has_room_for_both(others) { :both(chilled, dry) } else { :either(chilled, dry) }
 }
 
 // Says why `wanted` can't go on beside the other stations' crates, and what would fit instead.
 pub fn explain_misfit(truck: Truck, others: Load, wanted: Load) -> Text {
   match offer(truck, others, wanted) {
     :fewer(kind, room) => suggest(kind, room, wanted)
-    :either(0, 0) => "That won't fit. The truck is full."
+    :both(0, 0) => "That won't fit. The truck is full."
+    :both(chilled, dry) => "That won't fit. There's room for {crates(chilled, :chilled)} and {crates(dry, :dry)} at most."
     :either(chilled, dry) =>
       "That won't fit. There's room for {crates(chilled, :chilled)} or {crates(dry, :dry)} at most."
   }

@@ -89,6 +89,15 @@ pub fn Truck.room(self, load: Load, kind: Kind) -> Int {
   (@rows - @rows_for(load.count(kind.other()))) * @crates_per_row - load.count(kind)
 }
 
+// Whether the room for each kind can be had at once. If there's a spare row, both count on it.
+pub fn Truck.has_room_for_both(self, load: Load) -> Bool {
+  claim if @fits(load) {
+    result == @has_wall_for(load.chilled + @room(load, :chilled), load.dry + @room(load, :dry))
+  }
+
+  @spare_rows(load) == 0
+}
+
 // The room that's shown can all be reserved, and not one crate more.
 pub proof fn room_is_exact(truck: Truck, load: Load, more: Size) {
   claim (more <= truck.room(load, :chilled)) == truck.has_wall_for(load.chilled + more, load.dry)

@@ -46,12 +46,11 @@ pub view KindIcon(kind: Kind) {
   }
 }
 
-// Both kinds can claim the same spare rows, so with any of those it's one figure or the other.
 pub view RoomLeft(truck: Truck, load: Load) {
   <div class="room">
     <RoomFor kind={:chilled} crates={truck.room(load, :chilled)}/>
     <span class="muted">
-      if truck.spare_rows(load) > 0 { "or" } else { "and" }
+      if truck.has_room_for_both(load) { "and" } else { "or" }
     </span>
     <RoomFor kind={:dry} crates={truck.room(load, :dry)}/>
   </div>
