@@ -158,3 +158,19 @@ test "the largest truck is drawn in full, with a count under each wide row" with
     expect tab.is_visible("35 chilled for Brolga Creek, 25 chilled for Mulga Downs")
   })
 }
+
+test "a past run is found by its month" with test_tabs {
+  play(() => {
+    out = Outback()
+    scenarios.wait(96h)
+    tab = out.ann.open_tab("/past")
+    expect search(tab, "March").size == 1 and search(tab, "April").is_empty()
+  })
+}
+
+// The rows of the page's table that are left when someone searches for this.
+fn search(tab: BrowserTab, words: Str) -> List<Text> {
+  tab.type(css("input[type=search]"), words)
+  scenarios.wait(2s)
+  tab.texts(css("tbody tr"))
+}
