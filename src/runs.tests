@@ -174,3 +174,24 @@ fn search(tab: BrowserTab, words: Str) -> List<Text> {
   scenarios.wait(2s)
   tab.texts(css("tbody tr"))
 }
+
+test "a table's search finds each row by the words that it shows" with test_tabs {
+  set_time_limit(120s)
+  address = each("/past", "/people")
+  play(() => {
+    out = Outback()
+    _ = out.ann.send(out.reserve(out.mulga, crates(0, 2)))
+    _ = out.bo.send(out.reserve(out.brolga, crates(4, 3)))
+    out.keeper.send(out.calling_off("Rain."))
+    _ = out.keeper.send(Server.keeping.post(RunDetails { ..tanami_run(), day: march(2) }))
+    _ = joined("cy")
+    out.keeper.send(Server.people.invite("Di", "di@example.com", :member, none))
+    out.keeper.send(Server.people.set_disabled(id_of(out.keeper, "bo"), true))
+    scenarios.wait(96h)
+
+    tab = if address == "/past" { out.ann.open_tab(address) } else { out.keeper.open_tab(address) }
+    rows = tab.texts(css("tbody tr"))
+    expect rows.size >= 2
+    for row in rows { expect search(tab, row).has(row) }
+  })
+}
