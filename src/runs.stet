@@ -30,8 +30,6 @@ pub data RunSheet { run: RunSummary, entries: List<Entry> }
 // `own` is what the user's station has reserved.
 pub data ListedRun { run: RunSummary, own: Load? }
 
-pub ListedRun is fields.Fields
-
 // The runs from today on, with the soonest first.
 export query upcoming(user: User, db: State, now: Now) -> List<ListedRun> {
   from_today = db.runs.all_by(it => it.day).from(calendar.today(now))

@@ -1,4 +1,5 @@
 // The keeper's list of accounts. For anyone else the query is refused, and they get the error page.
+import fields
 import icons { Icon }
 import extra/data_table
 import widgets/menus
@@ -9,17 +10,32 @@ import ../../src/stations { ListedStation }
 import ./invitation_dialog { InvitationDialog }
 import ./layout { Shell }
 
+// The table searches a row's fields, so these hold the words that its cells show.
+data PersonRow { person: Person, badge: Text, station: Text }
+
+PersonRow is fields.Fields
+
+fn row_for(person: Person) -> PersonRow {
+  PersonRow { person, badge: badge_for(person), station: person.station_name else "No station" }
+}
+
+fn badge_for(person: Person) -> Text {
+  if person.is_disabled { return "Disabled" }
+  if person.is_invited { return "Invited" }
+  if person.is_waiting { "Needs a station" } else { "" }
+}
+
 view PeopleScreen() at "/people" in Shell {
   live everyone = await Server.people.list()
   live all_stations = await Server.stations.list()
   live me = await Server.account.me()
   live columns = [
-    data_table.column("name", "Name", cell_class: "wrap", also_shows: ["email"]),
-    data_table.column("role", "Role"),
-    data_table.column("station_name", "Station"),
+    data_table.column("person.name", "Name", cell_class: "wrap", also_shows: ["person.email"]),
+    data_table.column("person.role", "Role", also_shows: ["badge"]),
+    data_table.column("person.station_name", "Station", also_shows: ["station"]),
     data_table.actions_column("Actions"),
   ]
-  live table = data_table.table(@everyone, person => person.id, @columns)
+  live table = data_table.table(@everyone.map(row_for), row => row.person.id, @columns)
   var is_inviting = false
 
   <title>"People"</title>
@@ -33,13 +49,14 @@ view PeopleScreen() at "/people" in Shell {
     </button>
   </header>
   <data_table.DataTable table={@table} label="People">
-    view cell(person, field) {
+    view cell(row, field) {
+      person = row.person
       match field {
-        "name" => <div class="person"><span>{person.name}</span><small>{person.email}</small></div>
-        "role" => <Standing person={person}/>
-        "station_name" => <StationMenu person={person} choices={@all_stations}/>
+        "person.name" => <div class="person"><span>{person.name}</span><small>{person.email}</small></div>
+        "person.role" => <Standing person={person} badge={row.badge}/>
+        "person.station_name" => <StationMenu person={person} current={row.station} choices={@all_stations}/>
         "actions" => if person.may_change { <PersonMenu person={person} is_admin={@me.is_admin}/> }
-        else => "{@table.cell_text(person, field)}"
+        else => "{@table.cell_text(row, field)}"
       }
     }
   </data_table.DataTable>
@@ -52,22 +69,20 @@ view PeopleScreen() at "/people" in Shell {
   }
 }
 
-view Standing(person: Person) {
+view Standing(person: Person, badge: Str) {
   <div class="row">
     <span>{person.role.name}</span>
-    if person.is_disabled {
-      <span class="badge danger">"Disabled"</span>
-    } else if person.is_invited {
-      <span class="badge">"Invited"</span>
-    } else if person.is_waiting {
-      <span class="badge warning">"Needs a station"</span>
+    if not badge.is_empty() {
+      <span class="badge" class.danger={person.is_disabled} class.warning={person.is_waiting}>
+        {badge}
+      </span>
     }
   </div>
 }
 
-view StationMenu(person: Person, choices: List<ListedStation>) {
+view StationMenu(person: Person, current: Str, choices: List<ListedStation>) {
   <menus.Select class="small" aria-label="Station of {person.email}">
-    view label() { {person.station_name else "No station"} }
+    view label() { {current} }
     for station in choices {
       <menus.Option
         selected={person.station_name == station.details.name}

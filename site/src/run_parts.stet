@@ -30,12 +30,20 @@ pub fn load_besides(sheet: RunSheet, station_id: Str) -> Load {
     else panic("a run's load is the sum of its reservations")
 }
 
+pub table stage_label(stage: Stage) -> Str {
+  :open          => "Open"
+  :lapsed        => "Never closed"
+  :closed        => "Closed"
+  :called_off(_) => "Called off"
+}
+
 pub view StageBadge(stage: Stage) {
+  label = stage_label(stage)
   match stage {
-    :open => <span class="badge success">"Open"</span>
-    :lapsed => <span class="badge warning">"Never closed"</span>
-    :closed => <span class="badge"><Icon name={icons.lock}/>"Closed"</span>
-    :called_off(_) => <span class="badge danger">"Called off"</span>
+    :open => <span class="badge success">{label}</span>
+    :lapsed => <span class="badge warning">{label}</span>
+    :closed => <span class="badge"><Icon name={icons.lock}/>{label}</span>
+    :called_off(_) => <span class="badge danger">{label}</span>
   }
 }
 
