@@ -54,7 +54,7 @@ export mutation save(
       succeeds
           == (may_change(old db, user, old tx.now, run_id, station_id)
             and (old db).stations.row(station_id) is not none
-            and asked.load.total() > 0
+            and asked.load.chilled + asked.load.dry > 0
             and has_room(old db, run_id, was, asked))
         and if succeeds { result == asked }
     }

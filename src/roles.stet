@@ -11,6 +11,10 @@ pub table Role.rank(self) -> Int {
   :admin  => 5
 }
 
+// The rules go by these ranks, and everyone who joins starts at 0. So they'd all still be proved if
+// a newcomer ranked as a keeper.
+claim 0 == Role.member.rank() < Role.keeper.rank() < Role.admin.rank()
+
 pub fn with_rank(rank: Int) -> Role {
   Role.all.filter(role => role.rank() <= rank).max_by(role => role.rank()) else :member
 }
