@@ -8,6 +8,11 @@ The brief doesn't settle these. Each says what the app does for now.
 - **Is a reservation a person's or a station's?** It's the station's, so that two people from one homestead don't both book the same groceries.
 - **Can a run be reopened?** No. The brief says that nobody can change a reservation after closing, and we hold the keeper to that too.
 - **Where is the roadhouse?** Days are counted in Australian Central Standard Time (UTC+9:30).
+- **Should strangers be able to join?** Anyone with an email address can, and then sees every run's day, note and total load. A total can also give a share away: if just two stations use the truck, each can work out the other's. share/joining.stet can make joining by invitation only.
+- **Can a run that has gone be changed?** Yes. The app can't tell a run that went from one that was flooded in, so a closed run from last month can still be moved or called off, and its stations are mailed. A past run that was never closed takes changes again once it's given a new day.
+- **Should the keeper be told when mail doesn't go?** They aren't. A mail is dropped after three days of failing, and none goes while the mail settings are wrong, though the call-off dialog says that the stations get one. Only the server's log shows it.
+- **Should a closed run keep its stations' names and marks?** It shows the present ones. So if a mark is changed after the crates are chalked, a new printout won't match them.
+- **Should names that look alike be refused?** They aren't. A member can take a keeper's name, and their reservation then says that it was saved by that name. "Mulga Downs" with two spaces counts as another station.
 
 ## Rules that always hold
 
@@ -30,7 +35,7 @@ The brief doesn't settle these. Each says what the app does for now.
 ### Who may see and do what
 - A visitor sees only the forms for signing in and joining.
 - Anyone who has joined sees the runs, their total loads and the room that's left. They can't reserve until a keeper has linked them to a station.
-- A station's people see and change that station's reservations. They never see which other stations have reserved, or any other station's share or note.
+- A station's people see and change that station's reservations. They're never shown which other stations have reserved, or any other station's share or note.
 - Only a keeper posts, changes, closes, calls off or deletes a run, keeps the list of stations, and links people to them.
 - A keeper sees every reservation, and can reserve for a station that phones or radios in.
 - An admin is a keeper who also gives out roles. Only keepers see email addresses.
@@ -39,7 +44,7 @@ The brief doesn't settle these. Each says what the app does for now.
 - Chilled goods ride at the front. The wall goes right behind the last chilled row, the dry rows follow, and any spare rows are by the doors.
 - A run takes reservations to the end of its own day. It can't be posted for, or moved to, a day that has passed.
 - A closed run can still be renamed, moved to another day, given a new note or called off, since roads flood.
-- A run that's called off stays in the book with its reason and its reservations. Only an open run with no reservations can be deleted.
+- A run that's called off stays in the book with its reason and its reservations. A run can only be deleted if it has no reservations, and hasn't been closed or called off.
 - When a run is moved to another day or called off, even a closed one, everyone whose station has space on it gets an email, unless their account is disabled or they no longer have space by the time it's sent. The last one that they get has the run's latest news.
 - Closing is refused if the run or a reservation has changed since the keeper looked. Calling off is refused if the run has been edited since then. They can look, and press again.
 - A truck has 1 to 40 rows of 1 to 60 crates, which is as much as the diagram can draw.
