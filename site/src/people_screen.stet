@@ -52,9 +52,15 @@ view PeopleScreen() at "/people" in Shell {
     view cell(row, field) {
       person = row.person
       match field {
-        "person.name" => <div class="person"><span>{person.name}</span><small>{person.email}</small></div>
+        "person.name" => <div class="person">
+          <span>{person.name}</span><small>{person.email}</small>
+        </div>
         "person.role" => <Standing person={person} badge={row.badge}/>
-        "person.station_name" => <StationMenu person={person} current={row.station} choices={@all_stations}/>
+        "person.station_name" => <StationMenu
+          person={person}
+          current={row.station}
+          choices={@all_stations}
+        />
         "actions" => if person.may_change { <PersonMenu person={person} is_admin={@me.is_admin}/> }
         else => "{@table.cell_text(row, field)}"
       }

@@ -39,6 +39,7 @@ pub table stage_label(stage: Stage) -> Str {
 
 pub view StageBadge(stage: Stage) {
   label = stage_label(stage)
+
   match stage {
     :open => <span class="badge success">{label}</span>
     :lapsed => <span class="badge warning">{label}</span>
