@@ -172,7 +172,8 @@ fn finish_with_runs(keeper: TestClient) {
 
 // Only a station that's unused can be removed, and only someone who hasn't accepted be withdrawn.
 fn undo_mistakes(keeper: TestClient, name: Str) {
-  keeper.send(Server.people.invite("Temp", "temp-{name}@example.com", :member, none))
+  // With this name they're first in the list of people, where a replay can find their id again.
+  keeper.send(Server.people.invite("A temp", "temp-{name}@example.com", :member, none))
   keeper.send(Server.people.withdraw(id_of(keeper, "temp-{name}")))
 
   details = StationDetails { name: "{name} Bore", mark: "{name.first_bytes(2)}2", km: 10 }
