@@ -1,0 +1,67 @@
+// A closed run's crates have been chalked, so it keeps the names, marks and distances that it had.
+import calls { Edit }
+import test_tabs { BrowserTab, css }
+import server/scenarios
+import ../share/station { StationDetails }
+import ./keeping { tanami_run }
+import ./main { play }
+import ./outback { Outback, crates }
+import ./runs { diagram }
+import ./stations { brolga, column, mulga }
+
+with scenarios
+
+// Mulga Downs has 5 chilled crates on the run, and Brolga Creek has 9 dry.
+fn reserve_both(out: Outback) {
+  _ = out.keeper.send(out.reserve(out.mulga, crates(5, 0)))
+  _ = out.keeper.send(out.reserve(out.brolga, crates(0, 9)))
+}
+
+// Mulga Downs becomes Mulga Plains, and Brolga Creek gets its old mark and another channel.
+fn hand_over_mark(out: Outback) {
+  plains = StationDetails { name: "Mulga Plains", mark: "MD", km: 300 }
+  creek = StationDetails { ..brolga(), mark: "MUL", contact: "UHF 5" }
+  _ = out.keeper.send(Server.stations.change(out.mulga, Edit.of(mulga(), plains)))
+  _ = out.keeper.send(Server.stations.change(out.brolga, Edit.of(brolga(), creek)))
+}
+
+fn expect_as_chalked(tab: BrowserTab) {
+  expect column(tab, 1) == [
+    "BRO Brolga Creek 180 km · UHF 5 · saved by Admin",
+    "MUL Mulga Downs 40 km · saved by Admin",
+  ]
+  expect diagram(tab) == [
+    "1 MUL MUL MUL MUL",
+    "2 MUL",
+    "Insulated wall",
+    "3 BRO BRO BRO BRO",
+    "4 BRO BRO BRO BRO",
+    "5 BRO",
+  ]
+  expect tab.name_of(css(".cargo-row:first-child")) == "Row 1: 4 chilled for Mulga Downs"
+}
+
+test "a closed run keeps a mark that's given to another station, but an open run doesn't"
+    with test_tabs {
+  play(() => {
+    out = Outback()
+    still_open = Outback { ..out, run: out.keeper.send(Server.keeping.post(tanami_run())) }
+    reserve_both(out)
+    reserve_both(still_open)
+    out.keeper.send(out.closing())
+    hand_over_mark(out)
+    tab = out.keeper.open_tab("/runs/{out.run}")
+    expect_as_chalked(tab)
+
+    out.keeper.send(out.calling_off("Rain."))
+    tab.reload()
+    expect_as_chalked(tab)
+
+    tab.visit("/runs/{still_open.run}")
+    expect column(tab, 1) == [
+      "MD Mulga Plains 300 km · saved by Admin",
+      "MUL Brolga Creek 180 km · UHF 5 · saved by Admin",
+    ]
+    expect diagram(tab)[1..4] == ["2 MD", "Insulated wall", "3 MUL MUL MUL MUL"]
+  })
+}
