@@ -1,9 +1,10 @@
 // A closed run's crates have been chalked, so it keeps the names, marks and distances that it had.
 import calls { Edit }
 import test_tabs { BrowserTab, css }
-import server/scenarios
+import server/scenarios { kill, start, wait }
+import ../share/run { RunDetails }
 import ../share/station { StationDetails }
-import ./keeping { tanami_run }
+import ./keeping { march, tanami_run }
 import ./main { play }
 import ./outback { Outback, crates }
 import ./runs { diagram }
@@ -63,5 +64,52 @@ test "a closed run keeps a mark that's given to another station, but an open run
       "MUL Brolga Creek 180 km · UHF 5 · saved by Admin",
     ]
     expect diagram(tab)[1..4] == ["2 MD", "Insulated wall", "3 MUL MUL MUL MUL"]
+  })
+}
+
+// What can become of a run once it's closed.
+type Later = nothing | moved | called_off | gone | restarted
+
+// All that the run's screen says, and the names that its diagram gives to a pointer and a reader.
+fn all_shown(tab: BrowserTab) -> List<Text> {
+  tab.reload()
+  [
+    tab.screen(),
+    tab.name_of(css(".cargo-row:first-child")),
+    "{tab.attribute(css(".cargo-row:first-child .crate:first-child"), "data-tip") else never}",
+  ]
+}
+
+test "no new name, mark or distance changes anyone's screen of a closed run" with test_tabs {
+  set_time_limit(120s)
+  later = Later.all[each(0..Later.all.size)]
+  play(() => {
+    out = Outback()
+    reserve_both(out)
+    out.keeper.send(out.closing())
+    match later {
+      :nothing | :restarted => {}
+      :moved => {
+        moved = RunDetails { ..tanami_run(), day: march(9) }
+        _ = out.keeper.send(Server.keeping.change(out.run, Edit.of(tanami_run(), moved)))
+      }
+      :called_off => out.keeper.send(out.calling_off("Rain."))
+      :gone => wait(96h)
+    }
+
+    wait(30s)
+    tabs = [copy out.ann, copy out.bo, copy out.keeper].map(it => it.open_tab("/runs/{out.run}"))
+    before = tabs.map(all_shown)
+    for (id, was) in [(copy out.mulga, mulga()), (copy out.brolga, brolga())] {
+      renamed = StationDetails { ..was, name: "New {was.name}", mark: "{was.km}", km: 500 - was.km }
+      _ = out.keeper.send(Server.stations.change(id, Edit.of(was, renamed)))
+    }
+
+    if later is :restarted {
+      kill()
+      start([])
+    }
+
+    for i, tab in tabs { expect all_shown(tab) == before[i] }
   })
 }

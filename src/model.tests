@@ -29,6 +29,7 @@ type Step =
   | swap_truck(Trip, rows: Small, width: Small)
   | link(Person, Place?)
   | swap_distances
+  | edit_station(Place, Small)
   | wait_two_days
   | crash
 
@@ -41,6 +42,7 @@ data Page {
   width: Int = 4,
   orders: Map<Place, (Int, Int)> = Map(),
   closed_as: List<Place>? = none,
+  stations_at_closing: List<StationDetails>? = none,
   is_called_off: Bool = false,
 }
 
@@ -49,7 +51,7 @@ data Book {
   pages: List<Page> = [Page {}, Page {}],
   homes: List<Place?> = [none, Place.mulga, Place.brolga],  // by Person
   mails: List<Int> = [0, 0, 0],                             // by Person
-  farthest_first: List<Place> = [:brolga, :mulga],
+  stations: List<StationDetails> = [mulga(), brolga()],     // by Place
 }
 
 fn Page.load(self) -> (Int, Int) {
@@ -73,7 +75,24 @@ fn Book.may_see(self, person: Person, place: Place) -> Bool {
 
 fn Book.loading_order(self, trip: Trip) -> List<Place> {
   page = @pages[Int(trip)]
-  page.closed_as else @farthest_first.filter(place => page.orders.has(place))
+  farthest_first = Place.all.sorted_by(place => -@stations[Int(place)].km)
+  page.closed_as else farthest_first.filter(place => page.orders.has(place))
+}
+
+fn Book.station_on(self, trip: Trip, place: Place) -> StationDetails {
+  present = @stations[Int(place)]
+  at_closing = @pages[Int(trip)].stations_at_closing else return present
+  StationDetails { ..at_closing[Int(place)], contact: present.contact }
+}
+
+// Brolga Creek is 180 km out, so this takes Mulga Downs past it, or back again.
+fn across_the_creek(station: StationDetails) -> StationDetails {
+  StationDetails { ..station, km: if station.km == 40 { 181 } else { 40 } }
+}
+
+fn relabelled(station: StationDetails, place: Place, n: Int) -> StationDetails {
+  mark = "{Int(place)}{n}"
+  StationDetails { ..station, name: "Bore {mark}", mark, contact: "UHF {mark}" }
 }
 
 fn Book.send_mail(edit self, trip: Trip) {
@@ -99,6 +118,7 @@ fn Book.take_step(edit self, step: Step) -> Bool {
     :close(trip) => {
       if @stage(trip) is "closed" | "called off" { return false }
       @pages[Int(trip)].closed_as = @loading_order(trip)
+      @pages[Int(trip)].stations_at_closing = @stations
       true
     }
     :call_off(trip) => {
@@ -122,7 +142,11 @@ fn Book.take_step(edit self, step: Step) -> Bool {
       true
     }
     :swap_distances => {
-      @farthest_first.reverse()
+      @stations[0] = across_the_creek(@stations[0])
+      true
+    }
+    :edit_station(place, n) => {
+      @stations[Int(place)] = relabelled(@stations[Int(place)], place, n)
       true
     }
     :wait_two_days => {
@@ -203,16 +227,9 @@ fn Roadhouse.take_step(self, book: Book, step: Step) -> Bool {
         home.map(place => copy @station_ids[Int(place)]),
       )
     )
-    :swap_distances => {
-      (near, far) = (mulga(), StationDetails { ..mulga(), km: brolga().km + 1 })
-      change = if book.farthest_first[0] is :mulga {
-        Edit.of(far, near)
-      } else {
-        Edit.of(near, far)
-      }
-
-      keeper.post_call(Server.stations.change(@station_ids[0], change))
-    }
+    :swap_distances => @change_station(book, :mulga, across_the_creek(book.stations[0]))
+    :edit_station(place, n) =>
+      @change_station(book, place, relabelled(book.stations[Int(place)], place, n))
     :wait_two_days => {
       wait(48h)
       return true
@@ -234,6 +251,11 @@ fn Roadhouse.change_run(self, book: Book, trip: Trip, to: Page) -> Reply {
   @people[0].post_call(Server.keeping.change(@run_ids[Int(trip)], change))
 }
 
+fn Roadhouse.change_station(self, book: Book, place: Place, to: StationDetails) -> Reply {
+  change = Edit.of(book.stations[Int(place)], to)
+  @people[0].post_call(Server.stations.change(@station_ids[Int(place)], change))
+}
+
 fn Roadhouse.expect_shows(self, book: Book, person: Person, trip: Trip) {
   (client, page, id) = (@people[Int(person)], book.pages[Int(trip)], @run_ids[Int(trip)])
   sheet = client.send(Server.runs.sheet(id))
@@ -249,6 +271,8 @@ fn Roadhouse.expect_shows(self, book: Book, person: Person, trip: Trip) {
   visible = book.loading_order(trip).filter(place => book.may_see(person, place))
   expect sheet.entries.map(entry => (copy entry.station_id, copy entry.order))
     == visible.map(place => (copy @station_ids[Int(place)], page.order(place)))
+  expect sheet.entries.map(entry => entry.station)
+    == visible.map(place => book.station_on(trip, place))
 
   (upcoming, past) = (client.send(Server.runs.upcoming()), client.send(Server.runs.past()))
   (listing, other) = if page.day < book.today { (past, upcoming) } else { (upcoming, past) }
@@ -300,6 +324,7 @@ test "the server agrees with a plain book through a wet week" with scenarios {
     :swap_distances,
     :close(:first),
     :swap_distances,
+    :edit_station(:brolga, 1),
     :close(:first),
     :link(:bo, Place.mulga),
     :give_up(:bo, :second, :brolga),
