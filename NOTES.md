@@ -4,7 +4,6 @@
 The brief doesn't settle these. Each says what the app does for now.
 
 - **Should the keeper be told when mail doesn't go?** They aren't. A mail is dropped after three days of failing, and none goes while the mail settings are wrong, though the call-off dialog says that the stations get one. Only the server's log shows it.
-- **Should a closed run keep its stations' names and marks?** It shows the present ones. So if a mark is changed after the crates are chalked, a new printout won't match them.
 
 ## Rules that always hold
 
@@ -22,6 +21,7 @@ The brief doesn't settle these. Each says what the app does for now.
 - The same goes for a run whose day has passed, unless the keeper moves it to a new day.
 - A closed run's loading order has each station that has reserved on it, once, and no other.
 - A closed run is never reopened or deleted, and keeps its truck and its loading order.
+- A closed run's names, marks and distances never change. Every screen and printout of it has them as the keeper saw them at closing, even if it's later moved or called off.
 - A run that's called off never changes again.
 
 ### Who may see and do what
@@ -39,10 +39,11 @@ The brief doesn't settle these. Each says what the app does for now.
 - Days are counted in Australian Central Standard Time (UTC+9:30).
 - A run takes reservations to the end of its own day. It can't be posted for, or moved to, a day that has passed.
 - A closed run can still be renamed, moved to another day, given a new note or called off, since roads flood.
+- Contact details are always the present ones. So are the names, marks and distances on a run that was never closed, or was closed before the app kept them, and the name of a station that has nothing on the run.
 - A run whose day has passed can still be moved or called off, since roads stay flooded for weeks. One that was never closed takes changes again once it has a new day.
 - A run that's called off stays in the book with its reason and its reservations. A run can only be deleted if it has no reservations, and hasn't been closed or called off.
 - When a run is moved to another day or called off, even a closed one, everyone whose station has space on it gets an email, unless their account is disabled or they no longer have space by the time it's sent. The last one that they get has the run's latest news.
-- Closing is refused if the run or a reservation has changed since the keeper looked. Calling off is refused if the run has been edited since then. They can look, and press again.
+- Closing is refused if the run, a reservation or one of its stations has changed since the keeper looked. Calling off is refused if the run has been edited since then. They can look, and press again.
 - A truck has 1 to 40 rows of 1 to 60 crates, which is as much as the diagram can draw.
 - No two stations have the same name or crate mark, whatever their capitals.
 - Names that only look alike aren't refused. "Mulga Downs" with two spaces is another station, and a member can take a keeper's name.

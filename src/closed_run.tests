@@ -67,6 +67,21 @@ test "a closed run keeps a mark that's given to another station, but an open run
   })
 }
 
+test "closing is refused if a station has been edited since the keeper looked" {
+  edited = each(
+    StationDetails { ..mulga(), name: "Mulga Plains" },
+    StationDetails { ..mulga(), mark: "MD" },
+    StationDetails { ..mulga(), km: 41 },
+  )
+  play(() => {
+    out = Outback()
+    reserve_both(out)
+    closing = out.closing()
+    _ = out.keeper.send(Server.stations.change(out.mulga, Edit.of(mulga(), edited)))
+    expect out.keeper.send(closing) fails e and e.code == "changed_elsewhere"
+  })
+}
+
 // What can become of a run once it's closed.
 type Later = nothing | moved | called_off | gone | restarted
 

@@ -3,12 +3,13 @@ import calls { Edit, Seen }
 import time
 import server/backend { Now, Staff, Tx, User }
 import ../share/run { Reason, RunDetails }
+import ../share/station { StationDetails }
 import ../share/truck { Truck }
 import ./calendar
 import ./roles { Role }
 import ./run_mail
 import ./runs { RunSheet, RunSummary }
-import ./state { Run, State }
+import ./state { Label, Run, State }
 
 export query last_posted(_: Staff, db: State) -> RunDetails? {
   db.runs.all().reversed().limit(1).values().first()?.details
@@ -80,6 +81,13 @@ export mutation close(staff: Staff, edit db: State, edit tx: Tx, seen: Seen<RunS
     }
   }
 
+  // Each station keeps the name, mark and distance that the keeper saw.
+  claim if succeeds {
+    db.runs.row(seen.value.run.id) is some(closed) and every entry in seen.value.entries {
+      closed.labels.get(entry.station_id) is some(label) and entry.has_label(label)
+    }
+  }
+
   // No station is left out or loaded twice.
   claim if succeeds and staff.role >= Role.keeper.rank() {
     db.runs.row(seen.value.run.id) is some(closed)
@@ -93,7 +101,12 @@ export mutation close(staff: Staff, edit db: State, edit tx: Tx, seen: Seen<RunS
   sheet = runs.sheet_for(db, User.of_staff(staff), id, tx.now)
   seen.check_unchanged(sheet)
   loading_order = sheet.entries.map(entry => entry.station_id)
-  db.runs.put(id, Run { ..run, status: :closed, loading_order })
+  labels = Map.of(sheet.entries, entry => (entry.station_id, label_of(entry.station)))
+  db.runs.put(id, Run { ..run, status: :closed, loading_order, labels })
+}
+
+fn label_of(station: StationDetails) -> Label {
+  Label { name: station.name, mark: station.mark, km: station.km }
 }
 
 // This is final too. A new reservation doesn't stop it, since that station is told like the rest.

@@ -105,7 +105,7 @@ test "a closed run keeps its loading order, even if a distance is corrected" wit
     farther = Edit.of(mulga(), StationDetails { ..mulga(), km: 400 })
     _ = out.keeper.send(Server.stations.change(out.mulga, farther))
     entries = out.keeper.send(Server.runs.sheet(out.run)).entries
-    expect entries.map(entry => entry.station.km) == [180, 400]
+    expect entries.map(entry => entry.station.km) == [180, 40]
   })
 }
 

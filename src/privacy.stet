@@ -8,13 +8,14 @@ import ./account
 import ./reservations
 import ./roles { Role }
 import ./runs
-import ./state { Reservation, Run, State }
+import ./state { Label, Reservation, Run, State }
 
 // None of these changes a run's total load, since everyone may see that.
 pub type Secret =
   | reserved(station_id: Text, reservation: Reservation)
   | given_up(station_id: Text, run_id: Text)
   | reordered(run_id: Text, loading_order: List<Text>)
+  | labelled(station_id: Text, run_id: Text, label: Label)
 
 fn apply(edit db: State, secret: Secret) {
   match secret {
@@ -23,13 +24,16 @@ fn apply(edit db: State, secret: Secret) {
     :reordered(run_id, loading_order) => if db.runs.get(run_id) is some(run) {
       db.runs.put(run_id, Run { ..run, loading_order })
     }
+    :labelled(station_id, run_id, label) => {
+      _ = db.runs.update(run_id, run => { run.labels[station_id] = label })
+    }
   }
 }
 
 // This doesn't ask access.stet, or a mistake there would change the rule along with the code.
 fn may_know(db: State, user: User, secret: Secret) -> Bool {
   user.role >= Role.keeper.rank() or match secret {
-    :reserved(station_id, _) | :given_up(station_id, _) => db.homes.get(user.id) == station_id
+    :reserved(station_id, _) | :given_up(station_id, _) | :labelled(station_id, _, _) => db.homes.get(user.id) == station_id
     :reordered(_, _) => false
   }
 }
@@ -58,12 +62,12 @@ pub fn sheet_keeps(
 }
 
 // A proof can't compare two walks of a table that has changed, so this leaves out the loading
-// order.
+// order and the labels.
 pub fn lists_keep(secret: Secret, edit db: State, user: User, now: Now) -> ProofOnly<Bool>
     fails nothing {
   claim result
 
-  if may_know(db, user, secret) or secret is :reordered(_, _) { return proof_only(true) }
+  if may_know(db, user, secret) or secret is :reordered(_, _) | :labelled(_, _, _) { return proof_only(true) }
   before = outcome(() => (runs.upcoming(user, db, now), runs.past(user, db, now)))
   apply(edit db, secret)
   after = outcome(() => (runs.upcoming(user, db, now), runs.past(user, db, now)))

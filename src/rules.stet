@@ -55,6 +55,15 @@ pub State is saved_state.Stored {
     kept_final = tx.keeps_rule("closing a run or calling it off is final", is_final)
     proved require kept_final
 
+    labels_stay = runs.all_changes(before.runs, (_, old_run, new_run) => {
+      run = new_run else return true
+      was = old_run else return run.labels.is_empty()
+      run.labels == was.labels or (was.status is :open and run.status is :closed)
+    })
+
+    kept_labels = tx.keeps_rule("only closing a run sets its stations' labels", labels_stay)
+    proved require kept_labels
+
     is_to_come =
       runs.all_new_values(before.runs, run => run.details.day, day => day >= calendar.today(tx.now))
     kept_to_come = tx.keeps_rule("a run isn't given a day that has passed", is_to_come)

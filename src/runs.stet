@@ -8,7 +8,7 @@ import ../share/station { StationDetails }
 import ../share/truck { Load }
 import ./account
 import ./calendar
-import ./state { Run, State }
+import ./state { Label, Run, State }
 import ./stations
 
 pub data RunSummary { id: Text, details: RunDetails, stage: Stage, load: Load }
@@ -51,11 +51,23 @@ spec fn has_all_visible(listed: [Entry], db: State, user: User, run_id: Str) -> 
   listed.all_distinct(entry => entry.station_id)
     and (every entry in listed {
       db.reservation(user, run_id, entry.station_id)?.order == entry.order
-        and db.stations.row(entry.station_id)?.details == entry.station
+        and is_shown_rightly(entry, db, run_id)
     })
     and every id: Text {
       db.reservation(user, run_id, id) is none or listed.any(entry => entry.station_id == id)
     }
+}
+
+// The contact is the present one, and so is the rest unless closing saved it.
+spec fn is_shown_rightly(entry: Entry, db: State, run_id: Str) -> Bool {
+  present = db.stations.row(entry.station_id)?.details else return false
+  run = db.runs.row(run_id) else return false
+  label = run.labels.get(entry.station_id) else return entry.station == present
+  entry.has_label(label) and entry.station.contact == present.contact
+}
+
+pub spec fn Entry.has_label(self, label: Label) -> Bool {
+  @station.name == label.name and @station.mark == label.mark and @station.km == label.km
 }
 
 spec fn is_loaded_before(loading_order: [Text], first: Entry, next: Entry) -> Bool {
@@ -77,7 +89,7 @@ pub fn sheet_for(db: State, user: User, id: Str, now: Moment) -> RunSheet {
   run = find(db, id)
 
   // Until closing fixes the order, the farthest station comes first.
-  in_order = entries(db, user, id)
+  in_order = entries(db, user, id, run.labels)
     .sorted_by(entry => (run.loading_order.find(entry.station_id) else 0, -entry.station.km))
   RunSheet { run: summary(id, run, now), entries: in_order }
 }
@@ -103,14 +115,20 @@ fn listed(db: State, user: User, run: RunSummary) -> ListedRun {
   ListedRun { run, own: db.reservation(user, run.id, home)?.order.load }
 }
 
-fn entries(db: State, user: User, run_id: Str) -> List<Entry> {
+fn entries(db: State, user: User, run_id: Str, labels: Map<Text, Label>) -> List<Entry> {
+  proved require db.runs.row(run_id) is some(run) and identical(run.labels, labels)
   claim if succeeds { has_all_visible(result, db, user, run_id) }
 
   db.reservations_on(user, run_id).map((station_id, reservation) => Entry {
     station_id,
-    station: stations.find(db, station_id),
+    station: labelled(stations.find(db, station_id), labels.get(station_id)),
     order: reservation.order,
     saved_by: account.name_of(db, reservation.saved_by),
     saved_at: reservation.saved_at,
   })
+}
+
+fn labelled(present: StationDetails, saved: Label?) -> StationDetails {
+  label = saved else return present
+  StationDetails { ..present, name: label.name, mark: label.mark, km: label.km }
 }

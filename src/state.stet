@@ -12,7 +12,7 @@ import server/saved_state
 import server/store
 import ../share/order { Order }
 import ../share/run { Reason, RunDetails }
-import ../share/station { StationDetails }
+import ../share/station { Kilometres, Mark, StationDetails, StationName }
 import ../share/truck { Kind, Load }
 import ./calendar
 import ./roles { Role }
@@ -23,6 +23,9 @@ pub type UserName = Text
 
 pub type Status = open | closed | called_off(reason: Reason)
 
+// What a closed run keeps of a station. Its contact is left out, since the keeper rings that.
+pub data Label { name: StationName, mark: Mark, km: Kilometres }
+
 pub data Run {
   details: RunDetails,
   status: Status = :open,
@@ -32,6 +35,10 @@ pub data Run {
 
   // The stations' ids, as they stood at closing. Editing a distance can't then reshuffle the truck.
   loading_order: List<Text> = [],
+
+  // By station id, as the keeper saw them at closing. A run that was closed by a release that
+  // didn't keep them has none, like one that was never closed.
+  labels: Map<Text, Label> = Map(),
 }
 
 pub data RunIndexes { day: store.Index<time.Date> }

@@ -2,6 +2,7 @@
 // would notice if a rule were weakened or removed.
 import ./keeping { march, tanami_run }
 import ./outback { crates }
+import ./runs
 import ./stations { brolga, dingo, mulga }
 
 // Ann is from Mulga Downs, and Bo is from Brolga Creek, which has 5 chilled and 3 dry crates on a
@@ -141,6 +142,42 @@ test "a closed run's loading order has each station that reserved, once" {
   for ids in wrong {
     expect broken_by("keeper", db => close_with(edit db, ids)).contains("loading order")
   }
+}
+
+fn relabel(edit run: Run) {
+  run.labels["brolga"] = Label { name: "Bore", mark: "B", km: 1 }
+}
+
+test "only closing a run sets its stations' labels" {
+  closing = broken_by("keeper", db => {
+    close_with(edit db, ["brolga", "mulga"])
+    alter(edit db, "open", relabel)
+  })
+
+  expect closing == ""
+  expect broken_by("keeper", db => alter(edit db, each("open", "closed"), relabel))
+    .contains("labels")
+  expect broken_by("keeper", db => alter(edit db, "off", relabel)).contains("final")
+
+  calling_off = broken_by("keeper", db => alter(edit db, each("open", "closed"), it => {
+    it.status = :called_off("Rain")
+    relabel(edit it)
+  }))
+
+  expect calling_off.contains("labels")
+
+  var posted = Run { details: tanami_run() }
+  relabel(edit posted)
+  expect broken_by("keeper", db => db.runs.put("new", posted)).contains("labels")
+}
+
+test "a run that was closed with no labels shows the present details" {
+  var db = sample_state()
+  close_with(edit db, ["brolga", "mulga"])
+  plains = StationDetails { name: "Mulga Plains", mark: "MD", km: 300 }
+  db.stations.put("mulga", Station { details: plains })
+  sheet = runs.sheet_for(db, backend.fake_user("ann"), "open", Moment.epoch())
+  expect sheet.entries.map(entry => entry.station) == [plains]
 }
 
 test "a reservation's station is in the book" {

@@ -25,6 +25,10 @@ pub view StationSheet(sheet: RunSheet, home: Home) {
   live others = load_besides(sheet, home.id)
   var draft = Draft.of(@saved)
 
+  // The sheet's name and mark come first, since a closed run keeps those that it was closed with.
+  live name = @entry?.station.name else home.name
+  live mark = @entry?.station.mark else home.mark
+
   // The diagram follows the form for as long as what's typed would fit.
   live shown = if sheet.run.stage is :open
       and @draft.load.value() is some(typed)
@@ -37,7 +41,7 @@ pub view StationSheet(sheet: RunSheet, home: Home) {
   <div class="run-sheet">
     <div class="stack">
       <div class="card stack">
-        <Standing station={home.name} entry={@entry}/>
+        <Standing station={@name} entry={@entry}/>
         if sheet.run.stage.refusal() is some(why) {
           if @entry is some(entry) and not entry.order.note.is_blank() {
             <p>"“{entry.order.note}”"</p>
@@ -70,7 +74,7 @@ pub view StationSheet(sheet: RunSheet, home: Home) {
     </div>
     <OwnShare
       truck={@truck}
-      own={Share { name: home.name, mark: home.mark, load: @shown }}
+      own={Share { name: @name, mark: @mark, load: @shown }}
       others={@others}
       is_preview={@shown != @saved.load}
     />
