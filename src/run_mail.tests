@@ -10,7 +10,7 @@ import ./runs
 import ./stations { dingo }
 
 // The first line of the latest mail to this person, or "" if they've had none.
-fn news_for(name: Str, since: Checkpoint) -> Text {
+pub fn news_for(name: Str, since: Checkpoint) -> Text {
   wait(30s)
   mails = since.outgoing_calls("MAIL {name}@example.com")
   if mails.is_empty() { "" } else { last_as_reply(mails).body.lines()[0] }
@@ -65,9 +65,9 @@ fn mailed(since: Checkpoint) -> Text {
   names.join(" ")
 }
 
-fn going_on(day: Int) -> RunDetails { RunDetails { ..tanami_run(), day: march(day) } }
+pub fn going_on(day: Int) -> RunDetails { RunDetails { ..tanami_run(), day: march(day) } }
 
-fn move_to(out: Outback, day: Int, from: Int = 4) -> calls.ExportCall<RunDetails> {
+pub fn move_to(out: Outback, day: Int, from: Int = 4) -> calls.ExportCall<RunDetails> {
   Server.keeping.change(out.run, Edit.of(going_on(from), going_on(day)))
 }
 
@@ -187,7 +187,7 @@ test "whatever goes wrong, the last mail that someone gets has the run's latest 
 }
 
 // What a mail should say of the run as it now stands, or "" if it's as it was posted.
-fn latest_news(out: Outback) -> Text {
+pub fn latest_news(out: Outback) -> Text {
   run = out.keeper.send(Server.runs.sheet(out.run)).run
   day = long_day(run.details.day)
   if run.stage is :called_off(reason) { return "Tanami run won't go on {day}. {reason}" }
