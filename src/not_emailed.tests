@@ -1,12 +1,16 @@
 // The warning that tells a keeper which stations to ring.
-import calls { Seen }
+import calls { Edit, Seen }
 import test_tabs { BrowserTab, css }
-import server/scenarios { checkpoint, kill, set_peer, start, wait }
+import server/scenarios { Reply, checkpoint, kill, last_as_reply, set_peer, start, wait }
+import ../share/order { Order }
+import ../share/run { RunDetails }
 import ./main { play }
 import ./outback { Outback, crates }
 import ./people { id_of, invited }
 import ./reservations
-import ./run_mail { going_on, move_to, news_for }
+import ./run_mail { going_on, latest_news, move_to, news_for }
+import ./runs
+import ./keeping
 
 with scenarios
 
@@ -114,4 +118,154 @@ test "the call-off dialog doesn't promise an email, and mentions the list" with 
     expect tab.has_text(css("dialog"), "tries to email")
     expect tab.has_text(css("dialog"), "“Not emailed”")
   })
+}
+
+type Person = ann | al | bo
+type Place = brolga | mulga  // in loading order
+
+type Event =
+  | move
+  | call_off
+  | close
+  | new_note
+  | reserve(Place)
+  | give_up(Place)
+  | link(Person, Place?)
+  | disable(Person, Bool)
+  | relay(is_up: Bool)
+  | restart
+
+type Events = List<Event> where it.size <= 12
+
+// What an onlooker would know, from the replies to each call and from what the relay accepted.
+data Onlooker {
+  homes: List<Place?> = [Place.mulga, Place.mulga, none],  // by Person
+  with_space: List<Place> = [:brolga, :mulga],
+  untold: List<Place> = [],
+  is_relay_up: Bool = true,
+}
+
+fn Onlooker.watch(edit self, out: Outback, event: Event) {
+  (keeper, station_ids) = (out.keeper, [copy out.brolga, copy out.mulga])
+  sheet = keeper.send(Server.runs.sheet(out.run))
+  shown = sheet.run.details
+  match event {
+    :move | :call_off => {
+      // Each move is to a new day, so that no two pieces of news read alike.
+      later = RunDetails { ..shown, day: shown.day.plus_days(1) else never }
+      reply = if event is :move {
+        keeper.post_call(Server.keeping.change(out.run, Edit.of(shown, later)))
+      } else {
+        keeper.post_call(out.calling_off("Rain.", shown: shown))
+      }
+
+      if is_taken(reply) { @untold = @with_space }
+    }
+    :close => _ = is_taken(keeper.post_call(out.closing()))
+    :new_note => {
+      noted = RunDetails { ..shown, note: "{shown.note}!" }
+      _ = is_taken(keeper.post_call(Server.keeping.change(out.run, Edit.of(shown, noted))))
+    }
+    :reserve(place) => {
+      id = station_ids[Int(place)]
+      was = order_on(sheet, id)
+      wanted = crates(1, 1, "{was.note}!")
+      if is_taken(keeper.post_call(out.reserve(id, wanted, was: was))) { @with_space.push(place) }
+    }
+    :give_up(place) => {
+      id = station_ids[Int(place)]
+      giving_up = Server.reservations.give_up(out.run, id, Seen.of(order_on(sheet, id)))
+      if is_taken(keeper.post_call(giving_up)) {
+        @with_space.retain(it => it != place)
+        @untold.retain(it => it != place)
+      }
+    }
+    :link(person, home) => {
+      station_id = home.map(place => copy station_ids[Int(place)])
+      keeper.send(Server.people.set_station(id_of(keeper, person.name), station_id))
+      @homes[Int(person)] = home
+    }
+    :disable(person, is_disabled) =>
+      keeper.send(Server.people.set_disabled(id_of(keeper, person.name), is_disabled))
+    :relay(is_up) => {
+      set_peer("smtp", if is_up { :ok } else { :down }, optional: true)
+      was_up = replace(edit @is_relay_up, is_up)
+      if is_up and not was_up { wait(15m) }
+    }
+    :restart => {
+      kill()
+      start([])
+    }
+  }
+}
+
+// A 500 would mean that only a rule had stopped it.
+fn is_taken(reply: Reply) -> Bool {
+  expect reply.status() < 500
+  reply.status() == 200
+}
+
+fn order_on(sheet: runs.RunSheet, station_id: Str) -> Order {
+  sheet.entries.first_where(entry => entry.station_id == station_id)?.order else Order {}
+}
+
+fn expect_untold_are_listed(events: [Event]) {
+  play(() => {
+    out = one_station_radios_in()
+    tab = keepers_tab(out)
+    var onlooker = Onlooker {}
+    for event in events {
+      since = checkpoint()
+      onlooker.watch(out, event)
+      listed = to_ring(tab)
+      for person in Person.all {
+        mails = since.outgoing_calls("MAIL {person.name}@example.com")
+        if mails.any(mail => last_as_reply([mail]).body.lines()[0] == latest_news(out)) {
+          home = onlooker.homes[Int(person)]
+          onlooker.untold.retain(place => home != place)
+        }
+      }
+
+      untold = Place.all.filter(place => onlooker.untold.has(place))
+      expect listed
+        == untold.map(place => Text(if place is :brolga { ring_brolga } else { ring_mulga }))
+    }
+  })
+}
+
+test "whatever happens, the list is just the stations that the latest news hasn't reached" (
+  is_up: Bool,
+  events: Events,
+) with test_tabs {
+  set_time_limit(3m)
+
+  // Few generated events would move the run early on, so they start from a move.
+  moved: List<Event> = [:relay(is_up), :move]
+  expect_untold_are_listed(moved + events)
+}
+
+test "the list follows the news through a week of outages and changes" with test_tabs {
+  set_time_limit(2m)
+  expect_untold_are_listed([
+    :relay(false),
+    :move,
+    :reserve(:mulga),
+    :new_note,
+    :link(:ann, Place.brolga),
+    :disable(:al, true),
+    :restart,
+    :relay(true),
+    :disable(:al, false),
+    :new_note,
+    :give_up(:brolga),
+    :relay(false),
+    :move,
+    :reserve(:brolga),
+    :close,
+    :relay(true),
+    :link(:al, none),
+    :call_off,
+    :link(:bo, Place.mulga),
+    :move,
+  ])
 }
