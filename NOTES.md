@@ -1,9 +1,7 @@
 # Notes
 
 ## Open questions
-The brief doesn't settle these. Each says what the app does for now.
-
-- **Should the keeper be told when mail doesn't go?** They aren't. A mail is dropped after three days of failing, and none goes while the mail settings are wrong, though the call-off dialog says that the stations get one. Only the server's log shows it.
+- **Should a station be listed if its reservation crosses with a move?** One that reserves after the move is taken to have seen the new day, so it's neither mailed nor listed. It may not have, if its screen was out of date or its request was already on the way. Such a reservation could be refused once, as a closing is.
 
 ## Rules that always hold
 
@@ -24,6 +22,10 @@ The brief doesn't settle these. Each says what the app does for now.
 - A closed run's names, marks and distances never change. Every screen and printout of it has them as the keeper saw them at closing, even if it's later moved or called off.
 - A run that's called off never changes again.
 
+### Telling the stations
+- A station that had space when its run was moved or called off, and still has that space, has either been mailed the latest news or is listed as not emailed.
+- Only keepers see that list, or anything that tells who's on it.
+
 ### Who may see and do what
 - A visitor sees only the forms for signing in and joining.
 - Anyone may join, and then sees the runs, their notes, their total loads and the room that's left, as on the roadhouse's noticeboard. They can't reserve until a keeper has linked them to a station.
@@ -43,6 +45,10 @@ The brief doesn't settle these. Each says what the app does for now.
 - A run whose day has passed can still be moved or called off, since roads stay flooded for weeks. One that was never closed takes changes again once it has a new day.
 - A run that's called off stays in the book with its reason and its reservations. A run can only be deleted if it has no reservations, and hasn't been closed or called off.
 - When a run is moved to another day or called off, even a closed one, everyone whose station has space on it gets an email, unless their account is disabled or they no longer have space by the time it's sent. The last one that they get has the run's latest news.
+- A keeper's screen of a run has a warning headed "Not emailed", with the stations to ring, in loading order and with their present contacts. An empty list shows nothing, and the list is never printed.
+- Each move or call-off starts that list afresh, with every station that has space at that moment. One that reserves later isn't listed, and nor is anyone for a move or a call-off that was made before the app kept the list.
+- A station leaves the list when it gives up its space, or when the relay accepts a mail with the latest news for someone who then belongs to it and isn't disabled. Changing its reservation or gaining a person doesn't take it off.
+- A mail waits while the mail settings are wrong, and is dropped after three days of failing.
 - Closing is refused if the run, a reservation or one of its stations has changed since the keeper looked. Calling off is refused if the run has been edited since then. They can look, and press again.
 - A truck has 1 to 40 rows of 1 to 60 crates, which is as much as the diagram can draw.
 - No two stations have the same name or crate mark, whatever their capitals.

@@ -1,6 +1,6 @@
 // Who may see and do what. An export that takes `Staff` is only for keepers, and every other test
-// of who the user is goes here. The table of reservations is private to this module, so these
-// functions are the only way to it.
+// of who the user is goes here. The reservations and the list of who hasn't been emailed are
+// private to this module, so these functions are the only way to them.
 part of state
 
 pub fn is_keeper(user: User) -> Bool { user.role >= Role.keeper.rank() }
@@ -94,4 +94,29 @@ pub fn State.put_reservation(edit self, station_id: Str, reservation: Reservatio
 
 pub fn State.remove_reservation(edit self, run_id: Str, station_id: Str) {
   @reservations.remove((run_id, station_id))
+  @not_emailed.remove((run_id, station_id))
+}
+
+// Whether the station is listed as not emailed, whoever is asking. Only a claim can call this.
+pub spec fn State.is_listed(self, run_id: Str, station_id: Str) -> Bool {
+  @not_emailed.row((run_id, station_id)) is not none
+}
+
+pub fn State.is_not_emailed(self, _: Staff, run_id: Str, station_id: Str) -> Bool {
+  @not_emailed.has((run_id, station_id))
+}
+
+// Lists every station that has space on the run as not emailed.
+pub fn State.list_stations(edit self, run_id: Str) {
+  keys = @reservations.keys_in(:under(run_id))
+  for done, key in keys {
+    invariant every i in 0..done { @not_emailed.row(keys[i]) is not none }
+
+    @not_emailed.put(key, ())
+  }
+}
+
+// No rule can see what the relay said, so main.stet lets only a mail that has gone do this.
+pub fn State.cross_off(edit self, run_id: Str, station_id: Str) {
+  @not_emailed.remove((run_id, station_id))
 }

@@ -8,7 +8,7 @@ import ../share/truck { Truck }
 import ./calendar
 import ./roles { Role }
 import ./run_mail
-import ./runs { RunSheet, RunSummary }
+import ./runs { Entry, RunSheet, RunSummary }
 import ./state { Label, Run, State }
 
 export query last_posted(_: Staff, db: State) -> RunDetails? {
@@ -17,6 +17,20 @@ export query last_posted(_: Staff, db: State) -> RunDetails? {
 
 export query to_edit(_: Staff, db: State, now: Now, id: Text) -> RunSummary {
   runs.summary(id, run_to_change(db, id), now)
+}
+
+// The stations to ring, in loading order. This isn't on the sheet, where a mail that went while the
+// keeper was deciding would stop the closing.
+export query not_emailed(staff: Staff, db: State, now: Now, id: Text) -> List<Entry> {
+  claim if succeeds and staff.role >= Role.keeper.rank() {
+    every station_id: Text {
+      result.any(entry => entry.station_id == station_id)
+        == (db.is_listed(id, station_id) and db.booked(id, station_id) is not none)
+    }
+  }
+
+  sheet = runs.sheet_for(db, User.of_staff(staff), id, now)
+  sheet.entries.filter(entry => db.is_not_emailed(staff, id, entry.station_id))
 }
 
 export mutation post(_: Staff, edit db: State, edit tx: Tx, details: RunDetails) -> Text {
@@ -44,10 +58,11 @@ export mutation change(
   if details.truck != run.details.truck { check_can_swap(run, details.truck) }
   if details.day != run.details.day {
     check_not_past(details.day, tx.now)
-    run_mail.tell_stations(db, edit tx, staff, id)
+    announce(edit db, edit tx, staff, id, Run { ..run, details })
+  } else {
+    db.runs.put(id, Run { ..run, details })
   }
 
-  db.runs.put(id, Run { ..run, details })
   details
 }
 
@@ -129,7 +144,13 @@ export mutation call_off(
 
   run = run_to_change(db, id)
   seen.check_unchanged(run.details)
-  db.runs.put(id, Run { ..run, status: :called_off(reason) })
+  announce(edit db, edit tx, staff, id, Run { ..run, status: :called_off(reason) })
+}
+
+// Saves a run that's been moved or called off. Its stations are listed until their mail has gone.
+fn announce(edit db: State, edit tx: Tx, staff: Staff, id: Str, run: Run) {
+  db.runs.put(id, Run { ..run, news_number: run.news_number + 1 })
+  db.list_stations(id)
   run_mail.tell_stations(db, edit tx, staff, id)
 }
 

@@ -20,6 +20,9 @@ import ./state { database }
 // This tells whether a station has reserved without asking who wants to know.
 claim never uses state.State.is_counting_on except [run_mail.send]
 
+// A station that keeps its space only stops being listed as not emailed when its mail has gone.
+claim never uses state.State.cross_off except [run_mail.record]
+
 fn main() {
   system.private_file_modes()  // so that this machine's other users can't read what it saves
   host = settings.host("HOST") else "127.0.0.1"

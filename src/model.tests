@@ -44,6 +44,7 @@ data Page {
   closed_as: List<Place>? = none,
   stations_at_closing: List<StationDetails>? = none,
   is_called_off: Bool = false,
+  not_emailed: List<Place> = [],
 }
 
 data Book {
@@ -99,6 +100,10 @@ fn Book.send_mail(edit self, trip: Trip) {
   for i in 0..@homes.size {
     if @homes[i] is some(home) and @pages[Int(trip)].orders.has(home) { @mails[i] += 1 }
   }
+
+  // The relay is always up here, so only a station with no people is left.
+  with_space = @pages[Int(trip)].orders.keys()
+  @pages[Int(trip)].not_emailed = with_space.filter(place => not @homes.has(some(place)))
 }
 
 // Returns false if the step is refused, and the book is then thrown away.
@@ -113,6 +118,7 @@ fn Book.take_step(edit self, step: Step) -> Bool {
     }
     :give_up(person, trip, place) => {
       _ = @pages[Int(trip)].orders.swap_remove(place)
+      @pages[Int(trip)].not_emailed.retain(other => other != place)
       @may_see(person, place) and @stage(trip) == "open"
     }
     :close(trip) => {
@@ -274,6 +280,14 @@ fn Roadhouse.expect_shows(self, book: Book, person: Person, trip: Trip) {
   expect sheet.entries.map(entry => entry.station)
     == visible.map(place => book.station_on(trip, place))
 
+  if person is :keeper {
+    to_ring = visible.filter(place => page.not_emailed.has(place))
+    expect client.send(Server.keeping.not_emailed(id)).map(entry => entry.station)
+      == to_ring.map(place => book.station_on(trip, place))
+  } else {
+    expect client.post_call(Server.keeping.not_emailed(id)).status() == 403
+  }
+
   (upcoming, past) = (client.send(Server.runs.upcoming()), client.send(Server.runs.past()))
   (listing, other) = if page.day < book.today { (past, upcoming) } else { (upcoming, past) }
   own = if book.homes[Int(person)] is some(home) and page.orders.has(home) {
@@ -337,7 +351,9 @@ test "the server agrees with a plain book through a wet week" with scenarios {
     :move(:second, 5),
     :crash,
     :give_up(:keeper, :second, :brolga),
+    :link(:keeper, none),
     :call_off(:first),
+    :edit_station(:brolga, 2),
     :call_off(:first),
     :move(:first, 5),
     :wait_two_days,

@@ -4,13 +4,13 @@ import test_tabs { BrowserTab, css }
 import server/scenarios { Reply, checkpoint, kill, last_as_reply, set_peer, start, wait }
 import ../share/order { Order }
 import ../share/run { RunDetails }
+import ./keeping
 import ./main { play }
 import ./outback { Outback, crates }
 import ./people { id_of, invited }
 import ./reservations
 import ./run_mail { going_on, latest_news, move_to, news_for }
 import ./runs
-import ./keeping
 
 with scenarios
 

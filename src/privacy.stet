@@ -33,7 +33,8 @@ fn apply(edit db: State, secret: Secret) {
 // This doesn't ask access.stet, or a mistake there would change the rule along with the code.
 fn may_know(db: State, user: User, secret: Secret) -> Bool {
   user.role >= Role.keeper.rank() or match secret {
-    :reserved(station_id, _) | :given_up(station_id, _) | :labelled(station_id, _, _) => db.homes.get(user.id) == station_id
+    :reserved(station_id, _) | :given_up(station_id, _) | :labelled(station_id, _, _) =>
+      db.homes.get(user.id) == station_id
     :reordered(_, _) => false
   }
 }
@@ -67,7 +68,10 @@ pub fn lists_keep(secret: Secret, edit db: State, user: User, now: Now) -> Proof
     fails nothing {
   claim result
 
-  if may_know(db, user, secret) or secret is :reordered(_, _) | :labelled(_, _, _) { return proof_only(true) }
+  if may_know(db, user, secret) or secret is :reordered(_, _) | :labelled(_, _, _) {
+    return proof_only(true)
+  }
+
   before = outcome(() => (runs.upcoming(user, db, now), runs.past(user, db, now)))
   apply(edit db, secret)
   after = outcome(() => (runs.upcoming(user, db, now), runs.past(user, db, now)))

@@ -8,7 +8,7 @@ pub State is saved_state.Stored {
   staff_role = Role.keeper.rank()  // The lowest rank for an export that takes `Staff`.
 
   fn rules(before: State, after: State, edit tx: saved_state.Tx) {
-    State { names, stations, homes, runs, reservations } = after
+    State { names, stations, homes, runs, reservations, not_emailed } = after
     by_keeper = tx.role >= Role.keeper.rank()
 
     only_own_name = names.all_changes(before.names, (member_id, _, _) => member_id == tx.user_id)
@@ -68,11 +68,40 @@ pub State is saved_state.Stored {
       runs.all_new_values(before.runs, run => run.details.day, day => day >= calendar.today(tx.now))
     kept_to_come = tx.keeps_rule("a run isn't given a day that has passed", is_to_come)
     proved require kept_to_come
+
+    all_are_listed = runs.all_changes(before.runs, (id, old_run, new_run) => {
+      was = old_run else return true
+      run = new_run else return true
+      if not is_news(was, run) { return run.news_number == was.news_number }
+      run.news_number > was.news_number
+        and reservations.keys_in(:under(id)).all(key => not_emailed.has(key))
+    })
+
+    kept_listed = tx.keeps_rule("a move or a call-off lists each station afresh", all_are_listed)
+    proved require kept_listed
+
+    only_news_lists = not_emailed.all_changes(before.not_emailed, (key, _, row) => {
+      row is none
+        or (before.runs.get(key.0) is some(was)
+          and runs.get(key.0) is some(run)
+          and is_news(was, run))
+    })
+
+    kept_unlisted = tx.keeps_rule("only a move or a call-off lists a station", only_news_lists)
+    proved require kept_unlisted
+
+    // The mail queue makes its changes as nobody.
+    stays_listed = not_emailed.all_changes(before.not_emailed, (key, _, row) => {
+      row is not none or not reservations.has(key) or tx.user_id == ""
+    })
+
+    kept_on_list = tx.keeps_rule("no user unlists a station that keeps its space", stays_listed)
+    proved require kept_on_list
   }
 
   // These are also tested on the rows that a new release starts with.
   fn invariants(before: State, after: State, edit checks: saved_state.Checks) {
-    State { stations, homes, runs, reservations, .. } = after
+    State { stations, homes, runs, reservations, not_emailed, .. } = after
 
     all_fit = runs.all_new_values(
       before.runs,
@@ -113,6 +142,18 @@ pub State is saved_state.Stored {
     kept_home = checks.keeps_rule("a person's station is in the book", has_home and none_homeless)
     proved require kept_home
 
+    has_space = not_emailed.all_changes(
+      before.not_emailed,
+      (key, _, row) => row is none or reservations.has(key),
+    )
+    none_left_behind = reservations.all_changes(
+      before.reservations,
+      (key, _, row) => row is not none or not not_emailed.has(key),
+    )
+
+    kept_space = checks.keeps_rule("a listed station has space", has_space and none_left_behind)
+    proved require kept_space
+
     // Once a run is closed, `rules` keeps both its loading order and its reservations as they are.
     all_are_loaded = runs.all_changes(before.runs, (id, old_run, new_run) => {
       run = new_run else return true
@@ -140,6 +181,12 @@ fn State.has_just_these(self, run_id: Str, station_ids: [Text]) -> Bool {
   (every i, id in station_ids { not station_ids[..i].has(id) })
     and station_ids.all(id => @reservations.has((run_id, id)))
     and @reservations.keys_in(:under(run_id)).all(key => station_ids.has(key.1))
+}
+
+// Whether the run has just been moved to another day or called off.
+fn is_news(was: Run, now: Run) -> Bool {
+  now.details.day != was.details.day
+    or (now.status is :called_off(_) and was.status is not :called_off(_))
 }
 
 fn stays_final(was: Run, now: Run?) -> Bool {

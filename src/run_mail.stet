@@ -72,19 +72,30 @@ fn people_with_space(db: State, user: User, run_id: Str) -> List<Text> {
 pub fn send_notices() {
   (mailer, site_url) = (mail_settings.mailer(), mail_settings.site_url()) catch _ { return }
   in_turn = jobs.Options { max_concurrent_per_owner: 1 }
-  Notices {}.run_calls(
+  Notices {}.run(
     database,
     :one_peer,
     job => send(mailer, site_url, job.value),
+    record,
     options: in_turn,
   )
 }
 
+type Delivery = dropped | accepted(news_number: Int)
+
 // If this fails, it's called again later.
-fn send(mailer: Mailer, site_url: Href, notice: Notice) {
-  run = database.state().runs.get(notice.run_id) else return
-  member = database.members().get(notice.user_id) else return
-  if member.disabled or not database.state().is_counting_on(member.id, notice.run_id) { return }
+fn send(mailer: Mailer, site_url: Href, notice: Notice) -> Delivery {
+  // The number is that of the very run that the mail describes, however long the relay takes.
+  claim if succeeds and result is :accepted(number) {
+    (mail.try_send returned :done(_))
+      and any told: Run { (wording(told) called) and told.news_number == number }
+  }
+
+  run = database.state().runs.get(notice.run_id) else return :dropped
+  member = database.members().get(notice.user_id) else return :dropped
+  if member.disabled or not database.state().is_counting_on(member.id, notice.run_id) {
+    return :dropped
+  }
 
   address =
     smtp.Address.parse_international(member.name) else fail jobs.give_up(error.other("bad address"))
@@ -98,6 +109,27 @@ fn send(mailer: Mailer, site_url: Href, notice: Notice) {
   }
 
   with mail.Transport = mailer.relay { jobs.require_sent(mail.try_send("", message)) }
+  :accepted(run.news_number)
+}
+
+// The run and the person may both have changed while the relay had the mail, so this looks again.
+fn record(edit db: State, edit tx: Tx, notice: Notice, delivery: Delivery) {
+  // A station leaves the list just for a mail with the latest news, to one of its own people.
+  claim every run_id: Text {
+    every station_id: Text {
+      spec is_told = run_id == notice.run_id
+        and (old db).homes.row(notice.user_id) == station_id
+        and (old db).runs.row(run_id) is some(run)
+        and delivery == Delivery.accepted(run.news_number)
+        and tx.members.get(notice.user_id)?.disabled == false
+      db.is_listed(run_id, station_id) == ((old db).is_listed(run_id, station_id) and not is_told)
+    }
+  }
+
+  :accepted(news_number) = delivery else return
+  if db.runs.get(notice.run_id)?.news_number != news_number { return }
+  if tx.members.get(notice.user_id)?.disabled != false { return }
+  if db.homes.get(notice.user_id) is some(home) { db.cross_off(notice.run_id, home) }
 }
 
 fn wording(run: Run) -> (Text, Text) {

@@ -39,6 +39,10 @@ pub data Run {
   // By station id, as the keeper saw them at closing. A run that was closed by a release that
   // didn't keep them has none, like one that was never closed.
   labels: Map<Text, Label> = Map(),
+
+  // This goes up each time that it's moved or called off, which tells a mail with its latest news
+  // from one with older news.
+  news_number: Int = 0,
 }
 
 pub data RunIndexes { day: store.Index<time.Date> }
@@ -88,6 +92,9 @@ pub type State {
   // Other modules can't read this, or even its keys, which say who has reserved. See access.stet.
   reservations: store.Table<ReservationKey, Reservation, store.InMemory, ReservationIndexes> =
     store.Table(),
+
+  // The reservations whose stations haven't been mailed their run's latest news. It's private too.
+  not_emailed: store.Table<ReservationKey, ()> = store.Table(),
 }
 
 pub State is store.Tables

@@ -6,15 +6,17 @@ import ./runs
 import ./stations { brolga, dingo, mulga }
 
 // Ann is from Mulga Downs, and Bo is from Brolga Creek, which has 5 chilled and 3 dry crates on a
-// run.
+// run. It also has a crate on one that was moved, and hasn't been emailed about that.
 fn sample_state() -> State {
   var sample = State {}
   sample.stations.insert("mulga", Station { details: mulga() })
   sample.stations.insert("brolga", Station { details: brolga() })
   sample.homes.insert("ann", "mulga")
   sample.homes.insert("bo", "brolga")
-  for id in ["open", "empty"] { sample.runs.insert(id, Run { details: tanami_run() }) }
+  for id in ["open", "empty", "moved"] { sample.runs.insert(id, Run { details: tanami_run() }) }
   force(edit sample, "open", "brolga", crates(5, 3))
+  force(edit sample, "moved", "brolga", crates(1, 0))
+  sample.not_emailed.insert(("moved", "brolga"), ())
   sample.runs.insert("closed", Run { details: tanami_run(), status: :closed })
   sample.runs.insert("off", Run { details: tanami_run(), status: :called_off("Rain") })
   sample.runs.insert("lapsed", Run { details: RunDetails { ..tanami_run(), day: march(3) } })
@@ -36,6 +38,16 @@ fn force(edit db: State, run_id: Str, station_id: Str, wanted: Order) {
 
 fn alter(edit db: State, run_id: Str, change: fn(edit Run)) {
   expect db.runs.update(run_id, change)
+}
+
+// Gives a run these details, and if that moves it, lists its stations.
+fn amend(edit db: State, run_id: Str, details: RunDetails) {
+  is_moved = db.runs.get(run_id)?.details.day != details.day
+  alter(edit db, run_id, it => { it.details = details })
+  if is_moved {
+    alter(edit db, run_id, it => { it.news_number += 1 })
+    db.list_stations(run_id)
+  }
 }
 
 // Returns the name of the first rule that this person's edit breaks, or "" if it's allowed.
@@ -202,8 +214,7 @@ test "a run isn't given a day that has passed" {
   expect broken_by("keeper", db => db.runs.put(each("new", "empty"), late)).contains("has passed")
   expect broken_by("keeper", db => alter(edit db, "lapsed", it => { it.details.note = "Late" }))
     == ""
-  expect broken_by("keeper", db => alter(edit db, "lapsed", it => { it.details.day = march(4) }))
-    == ""
+  expect broken_by("keeper", db => amend(edit db, "lapsed", tanami_run())) == ""
 }
 
 test "a closed run's name, day and note can change, but nothing of one that's called off" {
@@ -212,9 +223,52 @@ test "a closed run's name, day and note can change, but nothing of one that's ca
     RunDetails { ..tanami_run(), day: march(9) },
     RunDetails { ..tanami_run(), note: "Late" },
   )
-  expect broken_by("keeper", db => alter(edit db, "closed", it => { it.details = details })) == ""
-  expect broken_by("keeper", db => alter(edit db, "off", it => { it.details = details }))
-    .contains("final")
+  expect broken_by("keeper", db => amend(edit db, "closed", details)) == ""
+  expect broken_by("keeper", db => amend(edit db, "off", details)).contains("final")
   expect broken_by("keeper", db => alter(edit db, "off", it => { it.status = :closed }))
     .contains("final")
+}
+
+test "a move or a call-off lists each station afresh" {
+  (is_moved, is_numbered, is_listed) = (each(false, true), each(false, true), each(false, true))
+  broken = broken_by("keeper", db => {
+    alter(edit db, "open", it => {
+      if is_moved { it.details.day = march(9) } else { it.status = :called_off("Rain") }
+      if is_numbered { it.news_number += 1 }
+    })
+
+    if is_listed { db.not_emailed.put(("open", "brolga"), ()) }
+  })
+
+  expect if is_numbered and is_listed { broken == "" } else { broken.contains("afresh") }
+  expect broken_by("keeper", db => alter(edit db, "open", it => { it.news_number += 1 }))
+    .contains("afresh")
+}
+
+test "only a move or a call-off lists a station" {
+  expect broken_by(each("bo", "keeper"), db => db.not_emailed.put(("open", "brolga"), ()))
+    .contains("only a move")
+}
+
+test "no user unlists a station that keeps its space" {
+  expect broken_by("", db => db.cross_off("moved", "brolga")) == ""
+  expect broken_by(each("bo", "keeper"), db => db.cross_off("moved", "brolga")).contains("unlists")
+}
+
+test "a listed station has space" {
+  is_unlisted = each(false, true)
+  giving_up = broken_by("bo", db => {
+    db.reservations.remove(("moved", "brolga"))
+    alter(edit db, "moved", it => { it.load = Load {} })
+    if is_unlisted { db.not_emailed.remove(("moved", "brolga")) }
+  })
+
+  expect if is_unlisted { giving_up == "" } else { giving_up.contains("has space") }
+
+  moving = broken_by("keeper", db => {
+    amend(edit db, "open", RunDetails { ..tanami_run(), day: march(9) })
+    db.not_emailed.put(("open", "mulga"), ())
+  })
+
+  expect moving.contains("has space")
 }

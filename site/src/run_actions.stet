@@ -76,8 +76,9 @@ view CallOffDialog(run_id: Text, seen: Seen<RunDetails>, on.close) {
       }
     >
       <h2>"Call off this run?"</h2>
+      <p>"This can't be undone. If the truck is only delayed, edit the run's day instead."</p>
       <p>
-        "This can't be undone, and the stations with space on it get an email. If the truck is only delayed, edit the run's day instead."
+        "The app tries to email the stations with space on it. Each is listed on this run under “Not emailed” until an email has gone, so ring any that stay there."
       </p>
       <Field label="What should the stations be told?" name="reason" required autofocus/>
       <FormButtons submit="Call it off" on.cancel={on.close()}/>

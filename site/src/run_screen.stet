@@ -4,6 +4,7 @@ import ../../src/account
 import ../../src/runs
 import ./keeper_sheet { KeeperSheet }
 import ./layout { Shell }
+import ./not_emailed { NotEmailed }
 import ./run_actions { RunActions }
 import ./run_parts { StageBadge, truck_size }
 import ./station_sheet { NewcomerSheet, StationSheet }
@@ -27,6 +28,7 @@ view RunScreen(id: Text) at "/runs/{id}" in Shell {
   if @sheet.run.stage is :called_off(reason) {
     <p class="alert danger">"This run won't go. {reason}"</p>
   }
+  if @me.is_keeper { <NotEmailed run_id={id}/> }
   if not @details.note.is_blank() { <p class="alert">{@details.note}</p> }
   if @me.is_keeper {
     <KeeperSheet sheet={@sheet}/>
