@@ -1,7 +1,7 @@
 import calls { Edit, Seen }
 import server/access_test { Customer }
 import server/request_search
-import server/scenarios { TestClient, anonymous, wait }
+import server/scenarios { Reply, TestClient, anonymous, wait }
 import server/two_worlds
 import ../share/order { Order }
 import ../share/station { StationDetails }
@@ -12,6 +12,7 @@ import ./outback { Outback, crates }
 import ./people { id_of, invited }
 import ./stations { ListedStation, dingo, mulga }
 import ./reservations
+import ./run_mail { move_to }
 import ./runs
 
 // This fails if a user can see or change what's another's, or use what's only for staff. It finds
@@ -87,6 +88,33 @@ test "nobody else can tell how many stations share a load, or how it's split" wi
     pry(out, out.bo)
     pry(out, newcomer)
   })
+}
+
+test "only keepers can tell who is listed as not emailed, even at a station that is"
+    with scenarios {
+  set_time_limit(5m)
+  two_worlds.run(play, worlds => {
+    (out, newcomer) = (Outback(), joined("mal"))
+    (ann_id, bo_id) = (id_of(out.keeper, "ann"), id_of(out.keeper, "bo"))
+    _ = out.ann.send(out.reserve(out.mulga, crates(5, 3)))
+    _ = out.bo.send(out.reserve(out.brolga, crates(1, 1)))
+    _ = worlds.secretly_either(
+      owner: out.keeper,
+      outsiders: [out.ann, out.bo, newcomer, anonymous()],
+      () => move_while_away(out, ann_id, out.mulga),
+      () => move_while_away(out, bo_id, out.brolga),
+    )
+    for outsider in [copy out.ann, copy out.bo, newcomer] { pry(out, outsider) }
+  })
+}
+
+// Moves the run while this person is unlinked, which leaves just their station listed.
+fn move_while_away(out: Outback, user_id: Text, home: Text) -> Reply {
+  out.keeper.send(Server.people.set_station(user_id, none))
+  _ = out.keeper.send(move_to(out, 9))
+  wait(30s)
+  expect out.keeper.send(Server.keeping.not_emailed(out.run)).map(it => it.station_id) == [home]
+  out.keeper.post_call(Server.people.set_station(user_id, home))
 }
 
 fn bring_about(out: Outback, fate: Fate) {

@@ -1,5 +1,6 @@
 // Proves that which other stations have reserved, and what, makes no difference to the replies that
-// a member gets. Nothing calls this code. Each function makes a call twice, changing only a secret.
+// a member gets, and nor does who has been emailed. Nothing calls this code. Each function makes a
+// call twice, changing only a secret.
 // Add any new export that members may use and that reads runs or reservations.
 import calls { Edit, Seen }
 import server/backend { Now, Tx, User }
@@ -16,6 +17,8 @@ pub type Secret =
   | given_up(station_id: Text, run_id: Text)
   | reordered(run_id: Text, loading_order: List<Text>)
   | labelled(station_id: Text, run_id: Text, label: Label)
+  | listed(run_id: Text)
+  | emailed(station_id: Text, run_id: Text)
 
 fn apply(edit db: State, secret: Secret) {
   match secret {
@@ -27,6 +30,8 @@ fn apply(edit db: State, secret: Secret) {
     :labelled(station_id, run_id, label) => {
       _ = db.runs.update(run_id, run => { run.labels[station_id] = label })
     }
+    :listed(run_id) => db.list_stations(run_id)
+    :emailed(station_id, run_id) => db.cross_off(run_id, station_id)
   }
 }
 
@@ -35,7 +40,7 @@ fn may_know(db: State, user: User, secret: Secret) -> Bool {
   user.role >= Role.keeper.rank() or match secret {
     :reserved(station_id, _) | :given_up(station_id, _) | :labelled(station_id, _, _) =>
       db.homes.get(user.id) == station_id
-    :reordered(_, _) => false
+    :reordered(_, _) | :listed(_) | :emailed(_, _) => false
   }
 }
 
