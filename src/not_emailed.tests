@@ -1,9 +1,11 @@
 // The warning that tells a keeper which stations to ring.
 import calls { Edit, Seen }
+import tasks
 import test_tabs { BrowserTab, css }
 import server/scenarios { Reply, checkpoint, kill, last_as_reply, set_peer, start, wait }
 import ../share/order { Order }
 import ../share/run { RunDetails }
+import ../share/station { StationDetails }
 import ./keeping
 import ./main { play }
 import ./outback { Outback, crates }
@@ -11,6 +13,7 @@ import ./people { id_of, invited }
 import ./reservations
 import ./run_mail { going_on, latest_news, move_to, news_for }
 import ./runs
+import ./stations
 
 with scenarios
 
@@ -110,6 +113,24 @@ test "one person's mail is enough, and a station that's taken off isn't listed a
   })
 }
 
+test "a closed run's list has its names and order, the present contacts, and no other run's stations"
+    with test_tabs {
+  play(() => {
+    out = one_station_radios_in()
+    other = Outback { ..out, run: out.keeper.send(Server.keeping.post(going_on(4))) }
+    _ = out.keeper.send(other.reserve(out.brolga, crates(1, 0)))
+    out.keeper.send(out.closing())
+    set_peer("smtp", :down)
+    out.keeper.send(out.calling_off("Rain."))
+    tab = keepers_tab(out)
+    plains = StationDetails { name: "Mulga Plains", mark: "MD", km: 300, contact: "UHF 5" }
+    _ = out.keeper.send(Server.stations.change(out.mulga, Edit.of(stations.mulga(), plains)))
+    expect to_ring(tab) == [ring_brolga, "Mulga Downs UHF 5"]
+    tab.visit("/runs/{other.run}")
+    expect to_ring(tab).is_empty()
+  })
+}
+
 test "the call-off dialog doesn't promise an email, and mentions the list" with test_tabs {
   play(() => {
     tab = keepers_tab(one_station_radios_in())
@@ -117,6 +138,113 @@ test "the call-off dialog doesn't promise an email, and mentions the list" with 
     tab.click("Call off the run")
     expect tab.has_text(css("dialog"), "tries to email")
     expect tab.has_text(css("dialog"), "“Not emailed”")
+  })
+}
+
+// The ids of the stations that are listed at this moment.
+fn listed_now(out: Outback) -> List<Text> {
+  out.keeper.send(Server.keeping.not_emailed(out.run)).map(entry => entry.station_id)
+}
+
+// Ann is Mulga Downs' only person, and the relay has just begun on her mail about a move.
+fn mail_on_its_way() -> Outback {
+  out = Outback()
+  _ = out.ann.send(out.reserve(out.mulga, crates(5, 0)))
+  set_peer("smtp", :slow(20s))
+  _ = out.keeper.send(move_to(out, 9))
+  wait(5s)
+  out
+}
+
+test "a mail with older news doesn't count, though the relay accepts it afterward" {
+  is_called_off = each(false, true)
+  play(() => {
+    out = mail_on_its_way()
+    if is_called_off {
+      out.keeper.send(out.calling_off("Rain.", shown: going_on(9)))
+    } else {
+      _ = out.keeper.send(move_to(out, 16, from: 9))
+    }
+
+    wait(25s)  // The first mail has gone, and the relay has the second.
+    expect listed_now(out) == [out.mulga]
+    wait(20s)
+    expect listed_now(out).is_empty()
+  })
+}
+
+type Meanwhile = renamed | closed | unlinked | moved_to_brolga | disabled
+
+test "a mail that's on its way counts unless its person has left the station or been disabled" {
+  meanwhile = Meanwhile.all[each(0..Meanwhile.all.size)]
+  play(() => {
+    out = mail_on_its_way()
+    ann_id = id_of(out.keeper, "ann")
+    renaming = Edit.of(going_on(9), RunDetails { ..going_on(9), name: "Wet run" })
+    match meanwhile {
+      :renamed => _ = out.keeper.send(Server.keeping.change(out.run, renaming))
+      :closed => out.keeper.send(out.closing())
+      :unlinked => out.keeper.send(Server.people.set_station(ann_id, none))
+      :moved_to_brolga => out.keeper.send(Server.people.set_station(ann_id, out.brolga))
+      :disabled => out.keeper.send(Server.people.set_disabled(ann_id, true))
+    }
+
+    expect listed_now(out) == [out.mulga]
+    wait(1m)
+    expect listed_now(out).has(out.mulga) == (meanwhile is not :renamed | :closed)
+  })
+}
+
+test "a mail that goes while the keeper is deciding doesn't stop the closing" {
+  play(() => {
+    out = mail_on_its_way()
+    closing = out.closing()
+    wait(1m)
+    expect listed_now(out).is_empty()
+    out.keeper.send(closing)
+  })
+}
+
+test "a station whose mail was dropped leaves the list when the next one goes" {
+  play(() => {
+    out = one_station_radios_in()
+    set_peer("smtp", :down)
+    _ = out.keeper.send(move_to(out, 9))
+    wait(96h)
+    set_peer("smtp", :ok)
+    _ = out.keeper.send(move_to(out, 16, from: 9))
+    wait(15m)
+    expect listed_now(out) == [out.brolga]
+  })
+}
+
+test "whatever goes wrong, a station is only off the list if it's been mailed the latest news" {
+  set_time_limit(3m)
+  play(() => {
+    (out, (other_keeper, _)) = (Outback(), invited("di", :keeper))
+    _ = out.ann.send(out.reserve(out.mulga, crates(5, 0)))
+    since = checkpoint()
+    simulate(() => {
+      _ = out.keeper.post_call(move_to(out, 9))
+      _ = tasks.all(
+        () => other_keeper.post_call(out.calling_off("Rain.", shown: going_on(9))),
+        () => out.ann.post_call(out.reserve(out.mulga, crates(6, 0), was: crates(5, 0))),
+      )
+      wait(1s)
+
+      // Or the next try would put right what a fault had got wrong, before the test could look.
+      set_peer("smtp", :down, optional: true)
+    })
+
+    wait(2m)
+    mails = since.outgoing_calls("MAIL ann@example.com")
+    news = latest_news(out)
+    is_told = news == "" or mails.any(mail => last_as_reply([mail]).body.lines()[0] == news)
+    expect is_told or listed_now(out) == [out.mulga]
+
+    set_peer("smtp", :ok)
+    wait(15m)
+    expect listed_now(out).is_empty() and news_for("ann", since) == news
   })
 }
 
