@@ -137,6 +137,8 @@ fn pry(out: Outback, outsider: TestClient) {
   _ = outsider.post_call(out.reserve(out.brolga, crates(1, 0), was: crates(1, 1)))
   _ = outsider.post_call(Server.stations.change(out.mulga, Edit.of(mulga(), mulga())))
   _ = outsider.post_call(Server.people.withdraw(id_of(out.keeper, "ann")))
+  name = outsider.send(Server.account.me()).name
+  _ = outsider.post_call(Server.account.rename(Edit.of(name, "{name} B")))
 
   sheet = outsider.send(Server.runs.sheet(out.run))
   _ = outsider.post_call(Server.keeping.delete(Seen.of(sheet.run)))
