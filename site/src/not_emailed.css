@@ -1,5 +1,3 @@
-.not-emailed { overflow-wrap: anywhere }
-.not-emailed h2 { margin: 0; color: inherit }
-.not-emailed p { margin-block: 0.25rem 0.5rem }
-.not-emailed ul { margin: 0 }
+.not-emailed { flex-direction: column; gap: 0.4rem; overflow-wrap: anywhere }
+.not-emailed > * { margin: 0 }
 .not-emailed strong { margin-inline-end: 0.4rem }
