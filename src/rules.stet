@@ -80,11 +80,10 @@ pub State is saved_state.Stored {
     kept_listed = tx.keeps_rule("a move or a call-off lists each station afresh", all_are_listed)
     proved require kept_listed
 
-    only_news_lists = not_emailed.all_changes(before.not_emailed, (key, _, row) => {
+    // `get` would copy the run, with all its labels, for each station.
+    only_news_lists = not_emailed.all_changes(before.not_emailed, ((run_id, _), _, row) => {
       row is none
-        or (before.runs.get(key.0) is some(was)
-          and runs.get(key.0) is some(run)
-          and is_news(was, run))
+        or runs.read(run_id, it => it.news_number) != before.runs.read(run_id, it => it.news_number)
     })
 
     kept_unlisted = tx.keeps_rule("only a move or a call-off lists a station", only_news_lists)
