@@ -1,7 +1,7 @@
 # Notes
 
 ## Open questions
-- **Should a station be listed if its reservation crosses with a move?** One that reserves after the move is taken to have seen the new day, so it's neither mailed nor listed. It may not have, if its screen was out of date or its request was already on the way. Such a reservation could be refused once, as a closing is.
+None.
 
 ## Rules that always hold
 
@@ -11,8 +11,16 @@
 - A reservation fits entirely or is refused. A refused change leaves the old reservation as it was.
 - A run's load is exactly the sum of its reservations.
 - A reservation is the station's, and not a person's. A station has at most one on a run, and that's for at least one crate.
-- What a refusal offers instead would fit, and one more crate of that kind wouldn't. It only offers a choice of kinds if both wouldn't fit.
+- What a refusal offers instead would fit, and one more crate of that kind wouldn't. It only offers a choice of kinds if both wouldn't fit. If cutting either kind alone would do, even to none, it gives both choices.
 - In the diagram, each station's crates of a kind are together, in loading order.
+
+### The waiting list
+- While a run takes reservations, no order that would fit is left waiting.
+- Unless its own people or a keeper change it, a station's reservation only ever changes to exactly what it was waiting for.
+- A waiting order is the whole reservation that a station wants, with its note and at least one crate. A station has at most one on a run. It takes up no room, and may exceed the whole truck.
+- Whenever a change makes room, the first waiting order that fits entirely replaces its station's reservation, and leaves the list. That repeats from the top until none fits, all in the same change.
+- An order that doesn't fit holds up neither those behind it nor new reservations.
+- The list freezes whenever reservations do. A run that was never closed resumes its list when it's given a new day.
 
 ### Closing
 - Once a run is closed or called off, nobody can add, change or give up a reservation on it, and that includes the keeper.
@@ -23,13 +31,14 @@
 - A run that's called off never changes again.
 
 ### Telling the stations
-- A station that had space when its run was moved or called off, and still has that space, has either been mailed the latest news or is listed as not emailed.
+- A station that got on from the waiting list, or had space when its run was moved or called off, and still has that space, has either been mailed the latest news or is listed as not emailed.
 - Only keepers see that list, or anything that tells who's on it.
 
 ### Who may see and do what
 - A visitor sees only the forms for signing in and joining.
 - Anyone may join, and then sees the runs, their notes, their total loads and the room that's left, as on the roadhouse's noticeboard. They can't reserve until a keeper has linked them to a station.
 - A station's people see and change that station's reservations. They're never shown which other stations have reserved, or any other station's share or note.
+- Only keepers and a station's own people can see, change or withdraw its waiting order. Its people aren't shown its place, or whether anyone else is waiting, though the totals may show that some order got on.
 - Only a keeper posts, changes, closes, calls off or deletes a run, keeps the list of stations, and links people to them.
 - A keeper sees every reservation, and can reserve for a station that phones or radios in.
 - An admin is a keeper who also gives out roles. Only keepers see email addresses.
@@ -41,19 +50,30 @@
 - Days are counted in Australian Central Standard Time (UTC+9:30).
 - A run takes reservations to the end of its own day. It can't be posted for, or moved to, a day that has passed.
 - A closed run can still be renamed, moved to another day, given a new note or called off, since roads flood.
-- Contact details are always the present ones. So are the names, marks and distances on a run that was never closed, or was closed before the app kept them, and the name of a station that has nothing on the run.
+- Contact details are always the present ones. So are the names, marks and distances on a run that was never closed, or was closed before the app kept them, and the name of a station that has neither a reservation nor a waiting order on the run.
 - A run whose day has passed can still be moved or called off, since roads stay flooded for weeks. One that was never closed takes changes again once it has a new day.
-- A run that's called off stays in the book with its reason and its reservations. A run can only be deleted if it has no reservations, and hasn't been closed or called off.
+- A run that's called off stays in the book with its reason and its reservations. A run can only be deleted if it has no reservations and no waiting orders, even ones that missed out, and hasn't been closed or called off.
+- "Wait for room" is offered whenever what's in a reservation's form won't fit. It replaces any order that the station was already waiting for.
+- An order that fits when "Wait for room" is pressed, or is changed so that it fits, is simply reserved. The station then has no waiting order, and is neither mailed nor listed.
+- A station keeps its reservation while it waits, and saving one leaves it waiting. Giving up its space withdraws its waiting order too.
+- A waiting order that's changed keeps its place, unless either count goes up, which sends it to the back.
+- Changing or withdrawing a waiting order is refused if it has got on, or someone else has changed it, since the person looked.
+- An order that gets on shows as saved by whoever last saved it while it waited, and at that time.
+- Those on a frozen list are shown as having missed out, whether the run is closed, called off or past its day.
+- Keepers see the list on the run's screen, in order, with crates, notes and contacts, and the fewest rows of the truck's width that would carry the load if every order got on. It's never printed. A station's people see their own order there and in their lists of runs.
+- Getting on is news for that station alone. Its people are mailed, unless they've left it by the time the mail is sent, and it's listed as not emailed. Waiting alone brings no mail, even if the run is moved or called off.
+- Every mail about a run that's still going gives its day and that station's crates, as they are when it's sent. A station that had space, and gets on because the run has a new day, gets a mail for each.
 - When a run is moved to another day or called off, even a closed one, everyone whose station has space on it gets an email, unless their account is disabled or they no longer have space by the time it's sent. The last one that they get has the run's latest news.
 - A keeper's screen of a run has a warning headed "Not emailed", with the stations to ring, in loading order and with their present contacts. An empty list shows nothing, and the list is never printed.
 - Each move or call-off starts that list afresh, with every station that has space at that moment. One that reserves later isn't listed, and nor is anyone for a move or a call-off that was made before the app kept the list.
-- A station leaves the list when it gives up its space, or when the relay accepts a mail with the latest news for someone who then belongs to it and isn't disabled. Changing its reservation or gaining a person doesn't take it off.
+- A reservation that crosses with a move isn't refused or listed, since the screen then shows the new day.
+- A station leaves the list when it gives up its space, or when the relay accepts a mail with all the latest news for someone who then belongs to it and isn't disabled. If it has got on, that mail must have been worded for it since. Changing its reservation or gaining a person doesn't take it off.
 - A mail waits while the mail settings are wrong, and is dropped after three days of failing.
-- Closing is refused if the run, a reservation or one of its stations has changed since the keeper looked. Calling off is refused if the run has been edited since then. They can look, and press again.
+- The closing dialog says how many stations are waiting. Closing is refused if the run, a reservation, the waiting list or one of their stations has changed since the keeper looked. Calling off is refused if the run has been edited since then. They can look, and press again.
 - A truck has 1 to 40 rows of 1 to 60 crates, which is as much as the diagram can draw.
 - No two stations have the same name or crate mark, whatever their capitals.
 - Names that only look alike aren't refused. "Mulga Downs" with two spaces is another station, and a member can take a keeper's name.
-- A station can be removed only if it has no people and no reservations.
+- A station can be removed only if it has no people, no reservations and no waiting orders, even ones that missed out.
 - Anyone can change their own name. A reservation shows who last saved it.
 - A person belongs to one station at most. If they leave it, their reservations stay with the station.
 - Inviting someone again before they've accepted replaces their name, role and station with what the new invitation says, even if that's no station.
