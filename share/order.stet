@@ -7,9 +7,10 @@ pub data Order { load: Load = Load {}, note: Note = "" }
 
 // What would fit, in place of an order that doesn't.
 type Offer =
-  | fewer(kind: Kind, room: Int)    // This many of one kind, beside all that's wanted of the other.
+  | fewer(kind: Kind, room: Int)  // This many of one kind, beside all that's wanted of the other.
+  | fewer_of_either(chilled: Int, dry: Int)  // The same, where cutting either kind would do.
   | either(chilled: Int, dry: Int)  // This many of one kind, and none of the other.
-  | both(chilled: Int, dry: Int)    // This many of each kind, together.
+  | both(chilled: Int, dry: Int)  // This many of each kind, together.
 
 // These crates would fit beside the others, but not with one more of `kind`.
 spec fn is_most(truck: Truck, others: Load, kind: Kind, count: Int, alongside: Int) -> Bool {
@@ -39,6 +40,8 @@ fn offer(truck: Truck, others: Load, wanted: Load) -> Offer {
   claim if truck.fits(others) {
     match result {
       :fewer(kind, room) => is_most(truck, others, kind, room, wanted.count(kind.other()))
+      :fewer_of_either(chilled, dry) => is_most(truck, others, :chilled, chilled, wanted.dry)
+        and is_most(truck, others, :dry, dry, wanted.chilled)
       :either(chilled, dry) =>
         is_most(truck, others, :chilled, chilled, 0) and is_most(truck, others, :dry, dry, 0)
       :both(chilled, dry) => is_most(truck, others, :chilled, chilled, dry)
@@ -51,23 +54,28 @@ fn offer(truck: Truck, others: Load, wanted: Load) -> Offer {
     not would_fit(truck, others, :chilled, chilled, dry)
   }
 
+  // If cutting either kind alone would do, both choices are given.
+  claim (result is :fewer_of_either(_, _))
+    == (would_fit(truck, others, :chilled, 0, wanted.dry)
+      and would_fit(truck, others, :dry, 0, wanted.chilled))
+
   // Nobody is refused, and then told that there's room for as many as they asked for.
   claim if truck.fits(others)
       and not would_fit(truck, others, :chilled, wanted.chilled, wanted.dry) {
     match result {
       :fewer(kind, room) => room < wanted.count(kind)
-      :either(chilled, dry) | :both(chilled, dry) => chilled < wanted.chilled and dry < wanted.dry
+      :fewer_of_either(chilled, dry) | :either(chilled, dry) | :both(chilled, dry) =>
+        chilled < wanted.chilled and dry < wanted.dry
     }
   }
 
-  if truck.add(others, Load { dry: wanted.dry }) is some(with_dry) {
-    proof room_is_most(truck, with_dry, :chilled)
-    return :fewer(:chilled, truck.room(with_dry, :chilled))
-  }
-
-  if truck.add(others, Load { chilled: wanted.chilled }) is some(with_chilled) {
-    proof room_is_most(truck, with_chilled, :dry)
-    return :fewer(:dry, truck.room(with_chilled, :dry))
+  most_chilled = room_beside(truck, others, Load { dry: wanted.dry }, :chilled)
+  most_dry = room_beside(truck, others, Load { chilled: wanted.chilled }, :dry)
+  match (most_chilled, most_dry) {
+    (some(chilled), some(dry)) => return :fewer_of_either(chilled, dry)
+    (some(chilled), none) => return :fewer(:chilled, chilled)
+    (none, some(dry)) => return :fewer(:dry, dry)
+    (none, none) => {}
   }
 
   proof room_is_most(truck, others, :chilled)
@@ -76,10 +84,22 @@ fn offer(truck: Truck, others: Load, wanted: Load) -> Offer {
   if truck.has_room_for_both(others) { :both(chilled, dry) } else { :either(chilled, dry) }
 }
 
+// The room for one kind once `kept` is on, or none if even that doesn't fit.
+fn room_beside(truck: Truck, others: Load, kept: Load, kind: Kind) -> Int? {
+  with_kept = try truck.add(others, kept)
+  proof room_is_most(truck, with_kept, kind)
+  truck.room(with_kept, kind)
+}
+
 // Says why `wanted` can't go on beside the other stations' crates, and what would fit instead.
 pub fn explain_misfit(truck: Truck, others: Load, wanted: Load) -> Text {
   match offer(truck, others, wanted) {
-    :fewer(kind, room) => suggest(kind, room, wanted)
+    :fewer(kind, room) => "That won't fit. {suggest(kind, room, wanted)}"
+    :fewer_of_either(chilled, dry) => {
+      // "Or" would read oddly next to "no room".
+      beside = if chilled > 0 and dry > 0 { "Or beside" } else { "Beside" }
+      "That won't fit. {suggest(:chilled, chilled, wanted)} {suggest(:dry, dry, wanted, beside: beside)}"
+    }
     :both(0, 0) => "That won't fit. The truck is full."
     :both(chilled, dry) => "That won't fit. There's room for {crates(chilled, :chilled)} and {crates(dry, :dry)} at most."
     :either(chilled, dry) =>
@@ -87,19 +107,17 @@ pub fn explain_misfit(truck: Truck, others: Load, wanted: Load) -> Text {
   }
 }
 
-fn suggest(kind: Kind, room: Int, wanted: Load) -> Text {
+fn suggest(kind: Kind, room: Int, wanted: Load, beside: Str = "Beside") -> Text {
   alongside = wanted.count(kind.other())
   opening = if alongside > 0 {
-    "Beside {crates(alongside, kind.other())}, there's"
+    "{beside} {crates(alongside, kind.other())}, there's"
   } else {
     "There's"
   }
 
-  if room == 0 {
-    return "That won't fit. {opening} no room for {kind.name} crates."
-  }
+  if room == 0 { return "{opening} no room for {kind.name} crates." }
 
-  "That won't fit. {opening} room for {crates(room, kind)}, not {wanted.count(kind)}."
+  "{opening} room for {crates(room, kind)}, not {wanted.count(kind)}."
 }
 
 fn crates(count: Int, kind: Kind) -> Text {

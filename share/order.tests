@@ -7,12 +7,22 @@ test "a refusal says what would fit instead" {
   others = Load { chilled: 5, dry: 3 }
   expect explained(others, 12, 0) == "There's room for 11 chilled crates, not 12."
   expect explained(others, 0, 10) == "There's room for 9 dry crates, not 10."
-  expect explained(others, 4, 6) == "Beside 6 dry crates, there's room for 3 chilled crates, not 4."
+  expect explained(others, 4, 6)
+    == "Beside 6 dry crates, there's room for 3 chilled crates, not 4. Or beside 4 chilled crates, there's room for 5 dry crates, not 6."
+  expect explained(others, 12, 6)
+    == "Beside 6 dry crates, there's room for 3 chilled crates, not 12."
   expect explained(others, 8, 10)
     == "Beside 8 chilled crates, there's room for 1 dry crate, not 10."
   expect explained(others, 12, 10) == "There's room for 11 chilled crates or 9 dry crates at most."
   expect explained(Load { dry: 17 }, 1, 0) == "There's no room for chilled crates."
   expect explained(Load { chilled: 8, dry: 12 }, 1, 1) == "The truck is full."
+}
+
+test "when cutting either kind alone would do, a refusal gives both choices" {
+  expect explained(Load { dry: 9 }, 5, 4)
+    == "Beside 4 dry crates, there's room for 4 chilled crates, not 5. Or beside 5 chilled crates, there's room for 3 dry crates, not 4."
+  expect explained(Load { dry: 16 }, 1, 2)
+    == "Beside 2 dry crates, there's no room for chilled crates. Beside 1 chilled crate, there's no room for dry crates."
 }
 
 test "with no spare row, a refusal offers to top up both kinds" {
@@ -51,6 +61,21 @@ fn expect_true_refusal(truck: Truck, others: Load, wanted: Load) {
 
   message = explain_misfit(truck, others, wanted)
   expect Kind.all.any(kind => offered(message, kind) is not none)
+  for sentence in message.replace("Or beside", "Beside").split('.') {
+    expect_true_offer(truck, others, wanted, sentence)
+  }
+
+  // No way to fit by cutting one kind alone is left out.
+  if can_pack(truck, others.chilled, others.dry + wanted.dry) {
+    expect offered(message, :chilled) is not none
+  }
+
+  if can_pack(truck, others.chilled + wanted.chilled, others.dry) {
+    expect offered(message, :dry) is not none
+  }
+}
+
+fn expect_true_offer(truck: Truck, others: Load, wanted: Load, message: Str) {
   beside = message.cut_text("Beside ").1?.replace(",", "").cut(' ').0.to_int() else 0
   if offered(message, :chilled) is some(count) {
     (chilled, dry) = (others.chilled + count, others.dry + beside)

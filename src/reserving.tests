@@ -54,7 +54,7 @@ test "mistakes are explained, and what was typed stays" with test_tabs {
     ask_for(tab, 9, 9)
     expect tab.has_text(
       css(".verdict"),
-      "Beside 9 dry crates, there's room for 8 chilled crates, not 9.",
+      "Beside 9 dry crates, there's room for 8 chilled crates, not 9. Or beside 9 chilled crates, there's room for 8 dry crates, not 9.",
     )
     tab.click("Reserve space")
     expect tab.has_text(css(".form-error"), "That won't fit.") and tab.count(css(".crate")) == 0
