@@ -1,6 +1,6 @@
 // Who may see and do what. An export that takes `Staff` is only for keepers, and every other test
-// of who the user is goes here. The reservations and the list of who hasn't been emailed are
-// private to this module, so these functions are the only way to them.
+// of who the user is goes here. The reservations, the waiting orders and the list of who hasn't
+// been emailed are private to this module, so these functions are the only way to them.
 part of state
 
 pub fn is_keeper(user: User) -> Bool { user.role >= Role.keeper.rank() }
@@ -95,6 +95,57 @@ pub fn State.put_reservation(edit self, station_id: Str, reservation: Reservatio
 pub fn State.remove_reservation(edit self, run_id: Str, station_id: Str) {
   @reservations.remove((run_id, station_id))
   @not_emailed.remove((run_id, station_id))
+}
+
+// What the station is waiting for, whoever is asking. Only a claim can call this.
+pub spec fn State.awaited(self, run_id: Str, station_id: Str) -> Reservation? {
+  @waiting.row((run_id, station_id))
+}
+
+// Returns none if the station isn't waiting, or if the user may not know.
+pub fn State.waiting_order(self, user: User, run_id: Str, station_id: Str) -> Reservation? {
+  claim if user.role >= Role.keeper.rank() or @homes.get(user.id) == station_id {
+    result == @waiting.get((run_id, station_id))
+  } else {
+    result is none
+  }
+
+  if @may_act_for(user, station_id) { @waiting.get((run_id, station_id)) } else { none }
+}
+
+// Those of a run's waiting orders that the user may see, with their stations' ids, from the top.
+pub fn State.waiting_on(self, user: User, run_id: Str) -> List<(Text, Reservation)> {
+  if is_keeper(user) { return @waiting_list(run_id) }
+  home = @home_of(user) else return []
+  own = @waiting_order(user, run_id, home) else return []
+  [(home, own)]
+}
+
+fn State.waiting_list(self, run_id: Str) -> List<(Text, Reservation)> {
+  rows = @waiting.all().under(run_id).to_list()
+  rows.map(((key, row)) => (key.1, row)).sorted_by(((_, row)) => row.ticket)
+}
+
+pub fn State.has_waiting_list(self, _: Staff, run_id: Str) -> Bool {
+  @waiting.count_under(run_id) > 0
+}
+
+pub fn State.has_waiting_orders(self, _: Staff, station_id: Str) -> Bool {
+  @waiting.count_by(it => it.station, station_id) > 0
+}
+
+// A place at the back of the list. Its number would tell how many have waited, so it's never sent.
+pub fn State.take_ticket(edit self) -> Int {
+  @last_ticket += 1
+  @last_ticket
+}
+
+pub fn State.put_waiting(edit self, station_id: Str, wanted: Reservation) {
+  @waiting.put((wanted.run_id, station_id), wanted)
+}
+
+pub fn State.remove_waiting(edit self, run_id: Str, station_id: Str) {
+  @waiting.remove((run_id, station_id))
 }
 
 // Whether the station is listed as not emailed, whoever is asking. Only a claim can call this.

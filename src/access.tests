@@ -14,6 +14,7 @@ import ./stations { ListedStation, dingo, mulga }
 import ./reservations
 import ./run_mail { move_to }
 import ./runs
+import ./waiting
 
 // This fails if a user can see or change what's another's, or use what's only for staff. It finds
 // each export by itself. What the app is meant to share is listed here.
@@ -25,6 +26,7 @@ test "each route keeps users apart" with scenarios {
     :shared("/_calls/runs/*"),
     // Every station reserves on the same runs.
     :shared_input("POST /_calls/reservations/*", "run_id"),
+    :shared_input("POST /_calls/waiting/*", "run_id"),
   ])
 }
 
@@ -188,6 +190,14 @@ fn reserve_for_own_station(user: TestClient, name: Str, keeper: TestClient) {
   _ = user.send(Server.reservations.save(run_id, station_id, Edit.of(Order {}, wanted)))
   user.send(Server.reservations.give_up(run_id, station_id, Seen.of(wanted)))
   _ = user.send(Server.reservations.save(run_id, station_id, Edit.of(Order {}, wanted)))
+
+  (more, most) = (crates(2, 30, "Flour for {name}"), crates(2, 40, "Flour for {name}"))
+  waiting_for_more =
+    Server.waiting.join(run_id, station_id, Seen.of(Order {}), Edit.of(wanted, more))
+  _ = user.send(waiting_for_more)
+  _ = user.send(Server.waiting.change(run_id, station_id, Edit.of(more, most)))
+  user.send(Server.waiting.withdraw(run_id, station_id, Seen.of(most)))
+  _ = user.send(waiting_for_more)
 }
 
 // These take what the keeper saw, which the search can't make up.

@@ -67,13 +67,17 @@ export mutation change(
 }
 
 // This is for a run that was posted by mistake.
-export mutation delete(_: Staff, edit db: State, edit tx: Tx, seen: Seen<RunSummary>) {
+export mutation delete(staff: Staff, edit db: State, edit tx: Tx, seen: Seen<RunSummary>) {
   id = seen.value.id
   run = run_to_change(db, id)
   if run.status is :closed or run.load.total() > 0 {
     fail calls.invalid(
       "A run that's closed or has reservations can't be deleted. Call it off instead."
     )
+  }
+
+  if db.has_waiting_list(staff, id) {
+    fail calls.invalid("A run that has a waiting list can't be deleted. Call it off instead.")
   }
 
   seen.check_unchanged(runs.summary(id, run, tx.now))
@@ -116,7 +120,8 @@ export mutation close(staff: Staff, edit db: State, edit tx: Tx, seen: Seen<RunS
   sheet = runs.sheet_for(db, User.of_staff(staff), id, tx.now)
   seen.check_unchanged(sheet)
   loading_order = sheet.entries.map(entry => entry.station_id)
-  labels = Map.of(sheet.entries, entry => (entry.station_id, label_of(entry.station)))
+  labels =
+    Map.of(sheet.entries + sheet.waiting, entry => (entry.station_id, label_of(entry.station)))
   db.runs.put(id, Run { ..run, status: :closed, loading_order, labels })
 }
 

@@ -8,8 +8,9 @@ import ./account { signed_in }
 import ./keeping { tanami_run }
 import ./people { invited }
 import ./reservations
-import ./runs
+import ./runs { Entry }
 import ./stations { brolga, mulga }
+import ./waiting
 
 pub data Outback {
   keeper: TestClient,
@@ -48,10 +49,42 @@ pub fn Outback.reserve(
   Server.reservations.save(@run, station_id, Edit.of(was, wanted))
 }
 
+// The call that "Wait for room" makes, from a screen that showed the reservation `was`.
+pub fn Outback.wait_for(
+  self,
+  station_id: Str,
+  wanted: Order,
+  was: Order = Order {},
+  instead_of: Order = Order {},
+) -> ExportCall<Order> {
+  Server.waiting.join(@run, station_id, Seen.of(instead_of), Edit.of(was, wanted))
+}
+
+pub fn Outback.change_wait(self, station_id: Str, wanted: Order, was: Order) -> ExportCall<Order> {
+  Server.waiting.change(@run, station_id, Edit.of(was, wanted))
+}
+
+pub fn Outback.withdraw(self, station_id: Str, shown: Order) -> ExportCall<()> {
+  Server.waiting.withdraw(@run, station_id, Seen.of(shown))
+}
+
 // The run's chilled and dry crates.
 pub fn Outback.load(self) -> (Int, Int) {
   load = @keeper.send(Server.runs.sheet(@run)).run.load
   (load.chilled, load.dry)
+}
+
+// Each is a station's mark, and then its chilled and dry crates.
+pub fn in_brief(entries: [Entry]) -> List<Text> {
+  entries.map(it => "{it.station.mark} {it.order.load.chilled}+{it.order.load.dry}")
+}
+
+pub fn Outback.waiting_list(self) -> List<Text> {
+  in_brief(@keeper.send(Server.runs.sheet(@run)).waiting)
+}
+
+pub fn Outback.reserved(self) -> List<Text> {
+  in_brief(@keeper.send(Server.runs.sheet(@run)).entries)
 }
 
 // The call that closes the run as it stands now.

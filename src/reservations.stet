@@ -2,7 +2,6 @@
 import calls { Edit, Seen }
 import server/backend { Tx, User }
 import ../share/order { Order, explain_misfit }
-import ../share/truck { Load }
 import ./calendar
 import ./roles { Role }
 import ./runs
@@ -75,10 +74,10 @@ export mutation save(
     fail calls.invalid("A reservation needs at least one crate.")
   }
 
-  load = load_with(run, saved, wanted)
-  reservation = Reservation { run_id, order: wanted, saved_by: tx.user_id, saved_at: tx.now }
-  db.put_reservation(station_id, reservation)
-  db.runs.put(run_id, Run { ..run, load })
+  load = run.load_with(saved.load, wanted.load) else fail calls.invalid(
+    explain_misfit(run.details.truck, run.load_besides(saved.load), wanted.load)
+  )
+  reserve(edit db, edit tx, run_id, station_id, wanted, Run { ..run, load })
   wanted
 }
 
@@ -104,28 +103,19 @@ export mutation give_up(
 
   seen.check_unchanged(saved)
   db.remove_reservation(run_id, station_id)
-  db.runs.put(run_id, Run { ..run, load: load_besides(run, saved) })
+  db.remove_waiting(run_id, station_id)
+  db.runs.put(run_id, Run { ..run, load: run.load_besides(saved.load) })
 }
 
-fn open_run(db: State, id: Str, now: Moment) -> Run {
+pub fn open_run(db: State, id: Str, now: Moment) -> Run {
   run = runs.find(db, id)
   if runs.stage(run, now).refusal() is some(why) { fail calls.invalid(why) }
   run
 }
 
-// The run's load once `wanted` has taken the place of `saved`.
-fn load_with(run: Run, saved: Order, wanted: Order) -> Load {
-  claim succeeds == run.details.truck.has_wall_for(
-    run.load.chilled - saved.load.chilled + wanted.load.chilled,
-    run.load.dry - saved.load.dry + wanted.load.dry,
-  )
-
-  (truck, others) = (run.details.truck, load_besides(run, saved))
-  truck.add(others, wanted.load) else fail calls.invalid(explain_misfit(truck, others, wanted.load))
-}
-
-// The other stations' crates. The invariants rule out both panics, but a proof doesn't assume them.
-fn load_besides(run: Run, saved: Order) -> Load {
-  if not run.details.truck.fits(run.load) { panic("a run's load fits its truck") }
-  run.load.without(saved.load) else panic("a run's load is the sum of its reservations")
+// Saves an order that fits. `run` already has it in its load.
+pub fn reserve(edit db: State, edit tx: Tx, run_id: Str, station_id: Str, wanted: Order, run: Run) {
+  reservation = Reservation { run_id, order: wanted, saved_by: tx.user_id, saved_at: tx.now }
+  db.put_reservation(station_id, reservation)
+  db.runs.put(run_id, run)
 }

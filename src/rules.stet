@@ -8,7 +8,8 @@ pub State is saved_state.Stored {
   staff_role = Role.keeper.rank()  // The lowest rank for an export that takes `Staff`.
 
   fn rules(before: State, after: State, edit tx: saved_state.Tx) {
-    State { names, stations, homes, runs, reservations, not_emailed } = after
+    State { names, stations, homes, runs, reservations, not_emailed, waiting, last_ticket: _ } =
+      after
     by_keeper = tx.role >= Role.keeper.rank()
 
     only_own_name = names.all_changes(before.names, (member_id, _, _) => member_id == tx.user_id)
@@ -39,14 +40,26 @@ pub State is saved_state.Stored {
     kept_own = tx.keeps_rule("only its own people or a keeper reserve for a station", is_own)
     proved require kept_own
 
+    is_own_wait = waiting.all_changes(before.waiting, (key, _, _) => {
+      by_keeper or before.homes.get(tx.user_id) == key.1
+    })
+
+    kept_own_wait = tx.keeps_rule("only its own people or a keeper wait for a station", is_own_wait)
+    proved require kept_own_wait
+
     is_in_time = reservations.all_changes(before.reservations, (key, _, _) => {
-      before.runs.get(key.0) is some(run)
-        and run.status is :open
-        and run.details.day >= calendar.today(tx.now)
+      before.takes_reservations(key.0, tx.now)
     })
 
     kept_in_time = tx.keeps_rule("reservations only change while their run is open", is_in_time)
     proved require kept_in_time
+
+    waits_in_time = waiting.all_changes(before.waiting, (key, _, _) => {
+      before.takes_reservations(key.0, tx.now)
+    })
+
+    kept_frozen = tx.keeps_rule("a waiting list only changes while its run is open", waits_in_time)
+    proved require kept_frozen
 
     is_final = runs.all_changes(
       before.runs,
@@ -100,7 +113,7 @@ pub State is saved_state.Stored {
 
   // These are also tested on the rows that a new release starts with.
   fn invariants(before: State, after: State, edit checks: saved_state.Checks) {
-    State { stations, homes, runs, reservations, not_emailed, .. } = after
+    State { stations, homes, runs, reservations, not_emailed, waiting, .. } = after
 
     all_fit = runs.all_new_values(
       before.runs,
@@ -132,6 +145,22 @@ pub State is saved_state.Stored {
     kept_station =
       checks.keeps_rule("a reservation's station is in the book", has_station and none_stranded)
     proved require kept_station
+
+    is_placed = waiting.all_changes(before.waiting, (key, _, row) => {
+      row is none or (row?.run_id == key.0 and runs.has(key.0) and stations.has(key.1))
+    })
+
+    runs_stay =
+      runs.all_changes(before.runs, (id, _, _) => runs.has(id) or waiting.count_under(id) == 0)
+    stations_stay = stations.all_changes(before.stations, (id, _, _) => {
+      stations.has(id) or waiting.count_by(it => it.station, id) == 0
+    })
+
+    kept_placed = checks.keeps_rule(
+      "a waiting order's run and station are in the book",
+      is_placed and runs_stay and stations_stay,
+    )
+    proved require kept_placed
 
     has_home = homes.all_new_values(before.homes, id => id, id => stations.has(id))
     none_homeless = stations.all_changes(before.stations, (id, _, _) => {
@@ -180,6 +209,10 @@ fn State.has_just_these(self, run_id: Str, station_ids: [Text]) -> Bool {
   (every i, id in station_ids { not station_ids[..i].has(id) })
     and station_ids.all(id => @reservations.has((run_id, id)))
     and @reservations.keys_in(:under(run_id)).all(key => station_ids.has(key.1))
+}
+
+fn State.takes_reservations(self, run_id: Str, now: Moment) -> Bool {
+  @runs.get(run_id) is some(run) and run.status is :open and run.details.day >= calendar.today(now)
 }
 
 // Whether the run has just been moved to another day or called off.

@@ -8,12 +8,12 @@ import ../share/station { StationDetails }
 import ../share/truck { Load }
 import ./account
 import ./calendar
-import ./state { Label, Run, State }
+import ./state { Label, Reservation, Run, State }
 import ./stations
 
 pub data RunSummary { id: Text, details: RunDetails, stage: Stage, load: Load }
 
-// One station's reservation. `saved_by` is a person's name.
+// One station's reservation or waiting order. `saved_by` is a person's name.
 pub data Entry {
   key station_id: Text,
   station: StationDetails,
@@ -25,10 +25,11 @@ pub data Entry {
 pub Entry is fields.Fields
 
 // A run, with those of its reservations that the user may see, in the order that they're loaded.
-pub data RunSheet { run: RunSummary, entries: List<Entry> }
+// `waiting` has the waiting orders that they may see, from the top of the list.
+pub data RunSheet { run: RunSummary, entries: List<Entry>, waiting: List<Entry> }
 
-// `own` is what the user's station has reserved.
-pub data ListedRun { run: RunSummary, own: Load? }
+// `own` is what the user's station has reserved, and `waiting` is what it's waiting for.
+pub data ListedRun { run: RunSummary, own: Load?, waiting: Load? }
 
 // The runs from today on, with the soonest first.
 export query upcoming(user: User, db: State, now: Now) -> List<ListedRun> {
@@ -91,7 +92,9 @@ pub fn sheet_for(db: State, user: User, id: Str, now: Moment) -> RunSheet {
   // Until closing fixes the order, the farthest station comes first.
   in_order = entries(db, user, id, run.labels)
     .sorted_by(entry => (run.loading_order.find(entry.station_id) else 0, -entry.station.km))
-  RunSheet { run: summary(id, run, now), entries: in_order }
+  waiting =
+    db.waiting_on(user, id).map(((station_id, row)) => entry_for(db, run.labels, station_id, row))
+  RunSheet { run: summary(id, run, now), entries: in_order, waiting }
 }
 
 pub fn find(db: State, id: Str) -> Run {
@@ -111,21 +114,34 @@ pub fn summary(id: Str, run: Run, now: Moment) -> RunSummary {
 }
 
 fn listed(db: State, user: User, run: RunSummary) -> ListedRun {
-  home = db.home_of(user) else return ListedRun { run, own: none }
-  ListedRun { run, own: db.reservation(user, run.id, home)?.order.load }
+  home = db.home_of(user) else return ListedRun { run, own: none, waiting: none }
+  ListedRun {
+    run,
+    own: db.reservation(user, run.id, home)?.order.load,
+    waiting: db.waiting_order(user, run.id, home)?.order.load,
+  }
 }
 
 fn entries(db: State, user: User, run_id: Str, labels: Map<Text, Label>) -> List<Entry> {
   proved require db.runs.row(run_id) is some(run) and identical(run.labels, labels)
   claim if succeeds { has_all_visible(result, db, user, run_id) }
 
-  db.reservations_on(user, run_id).map((station_id, reservation) => Entry {
+  db.reservations_on(user, run_id).map((station_id, row) => entry_for(db, labels, station_id, row))
+}
+
+fn entry_for(
+  db: State,
+  labels: Map<Text, Label>,
+  station_id: Str,
+  reservation: Reservation,
+) -> Entry {
+  Entry {
     station_id,
     station: labelled(stations.find(db, station_id), labels.get(station_id)),
     order: reservation.order,
     saved_by: account.name_of(db, reservation.saved_by),
     saved_at: reservation.saved_at,
-  })
+  }
 }
 
 fn labelled(present: StationDetails, saved: Label?) -> StationDetails {

@@ -45,15 +45,38 @@ pub data Run {
   news_number: Int = 0,
 }
 
+// The other stations' crates. The invariants rule out both panics, but a proof doesn't assume them.
+pub fn Run.load_besides(self, held: Load) -> Load {
+  if not @details.truck.fits(@load) { panic("a run's load fits its truck") }
+  @load.without(held) else panic("a run's load is the sum of its reservations")
+}
+
+// The load once a station has `wanted` in place of `held`, or none if that doesn't fit.
+pub fn Run.load_with(self, held: Load, wanted: Load) -> Load? {
+  claim (result is not none) == @details.truck.has_wall_for(
+    @load.chilled - held.chilled + wanted.chilled,
+    @load.dry - held.dry + wanted.dry,
+  )
+
+  @details.truck.add(@load_besides(held), wanted)
+}
+
 pub data RunIndexes { day: store.Index<time.Date> }
 
 pub RunIndexes is store.Indexes<Text, Run> {
   fn add_keys(edit self, _id: Text, run: Run) { @day.add(run.details.day) }
 }
 
-// `saved_by` is the id of whoever last changed it.
-pub data Reservation { run_id: Text, order: Order, saved_by: Text, saved_at: Moment }
-  where order.load.total() > 0
+// What a station has on a run, or is waiting for.
+pub data Reservation {
+  run_id: Text,
+  order: Order,
+  saved_by: Text,  // the id of whoever last changed it
+  saved_at: Moment,
+
+  // Waiting orders are in the order of their tickets, and no two are given the same one.
+  ticket: Int = 0,
+} where order.load.total() > 0
 
 // A run's id and a station's, so a station can't have two reservations on one run.
 pub type ReservationKey = (Text, Text)
@@ -95,6 +118,11 @@ pub type State {
 
   // The reservations whose stations haven't been mailed their run's latest news. It's private too.
   not_emailed: store.Table<ReservationKey, ()> = store.Table(),
+
+  // The reservations that stations are waiting for, which take up no room. These are private too.
+  waiting: store.Table<ReservationKey, Reservation, store.InMemory, ReservationIndexes> =
+    store.Table(),
+  last_ticket: Int = 0,
 }
 
 pub State is store.Tables

@@ -6,17 +6,31 @@ import ./runs
 import ./stations { brolga, dingo, mulga }
 
 // Ann is from Mulga Downs, and Bo is from Brolga Creek, which has 5 chilled and 3 dry crates on a
-// run. It also has a crate on one that was moved, and hasn't been emailed about that.
+// run. It also has a crate on one that was moved, and hasn't been emailed about that. And it fills
+// a third, on which Old Well is waiting for 4 dry crates.
 fn sample_state() -> State {
   var sample = State {}
   sample.stations.insert("mulga", Station { details: mulga() })
   sample.stations.insert("brolga", Station { details: brolga() })
   sample.homes.insert("ann", "mulga")
   sample.homes.insert("bo", "brolga")
-  for id in ["open", "empty", "moved"] { sample.runs.insert(id, Run { details: tanami_run() }) }
+  for id in ["open", "empty", "moved", "queued"] {
+    sample.runs.insert(id, Run { details: tanami_run() })
+  }
+
   force(edit sample, "open", "brolga", crates(5, 3))
   force(edit sample, "moved", "brolga", crates(1, 0))
   sample.not_emailed.insert(("moved", "brolga"), ())
+  sample.stations.insert("well", Station {
+    details: StationDetails { name: "Old Well", mark: "OW", km: 9 },
+  })
+
+  force(edit sample, "queued", "brolga", crates(0, 20))
+  sample.put_waiting("well", Reservation {
+    ..row_for("queued", crates(0, 4)),
+    ticket: sample.take_ticket(),
+  })
+
   sample.runs.insert("closed", Run { details: tanami_run(), status: :closed })
   sample.runs.insert("off", Run { details: tanami_run(), status: :called_off("Rain") })
   sample.runs.insert("lapsed", Run { details: RunDetails { ..tanami_run(), day: march(3) } })
@@ -271,4 +285,38 @@ test "a listed station has space" {
   })
 
   expect moving.contains("has space")
+}
+
+fn make_wait(edit db: State, run_id: Str, station_id: Str) {
+  db.put_waiting(station_id, Reservation { ..row_for(run_id, crates(0, 30)), ticket: 9 })
+}
+
+test "only its own people or a keeper wait for a station" {
+  expect broken_by(each("ann", "keeper"), db => make_wait(edit db, "open", "mulga")) == ""
+  expect broken_by(each("bo", "cy"), db => make_wait(edit db, "open", "mulga"))
+    .contains("wait for a station")
+  expect broken_by("ann", db => db.remove_waiting("queued", "well")).contains("wait for a station")
+}
+
+test "a waiting list only changes while its run is open" {
+  run_id = each("closed", "off", "lapsed")
+  expect broken_by(each("ann", "keeper"), db => make_wait(edit db, run_id, "mulga"))
+    .contains("a waiting list only changes")
+}
+
+test "a waiting order's run and station are in the book" {
+  expect broken_by("keeper", db => db.stations.remove("well")).contains("a waiting order's run")
+  expect broken_by("keeper", db => make_wait(edit db, "open", "gone"))
+    .contains("a waiting order's run")
+  expect broken_by(
+    "keeper",
+    db => db.waiting.put(("open", "mulga"), row_for("empty", crates(0, 30))),
+  ).contains("a waiting order's run")
+
+  deleted = broken_by("keeper", db => {
+    db.remove_reservation("queued", "brolga")
+    db.runs.remove("queued")
+  })
+
+  expect deleted.contains("a waiting order's run")
 }

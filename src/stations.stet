@@ -43,6 +43,10 @@ export mutation remove(staff: Staff, edit db: State, seen: Seen<ListedStation>) 
     fail calls.invalid("That station has reservations in the book, so it has to stay.")
   }
 
+  if db.has_waiting_orders(staff, id) {
+    fail calls.invalid("That station is on a run's waiting list, so it has to stay.")
+  }
+
   if db.homes.count_by(it => it.station, id) > 0 {
     fail calls.invalid("That station still has people. Unlink them on the People screen first.")
   }
