@@ -63,6 +63,8 @@ export mutation change(
     db.runs.put(id, Run { ..run, details })
   }
 
+  // A bigger truck makes room, and a new day resumes a list that froze when the old one passed.
+  db.let_on(id, tx.now)
   details
 }
 

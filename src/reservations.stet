@@ -105,6 +105,7 @@ export mutation give_up(
   db.remove_reservation(run_id, station_id)
   db.remove_waiting(run_id, station_id)
   db.runs.put(run_id, Run { ..run, load: run.load_besides(saved.load) })
+  db.let_on(run_id, tx.now)
 }
 
 pub fn open_run(db: State, id: Str, now: Moment) -> Run {
@@ -113,9 +114,10 @@ pub fn open_run(db: State, id: Str, now: Moment) -> Run {
   run
 }
 
-// Saves an order that fits. `run` already has it in its load.
+// Saves an order that fits, which may make room for others. `run` already has it in its load.
 pub fn reserve(edit db: State, edit tx: Tx, run_id: Str, station_id: Str, wanted: Order, run: Run) {
   reservation = Reservation { run_id, order: wanted, saved_by: tx.user_id, saved_at: tx.now }
   db.put_reservation(station_id, reservation)
   db.runs.put(run_id, run)
+  db.let_on(run_id, tx.now)
 }

@@ -34,32 +34,48 @@ pub State is saved_state.Stored {
     proved require kept_runs
 
     is_own = reservations.all_changes(before.reservations, (key, _, _) => {
-      by_keeper or before.homes.get(tx.user_id) == key.1
+      by_keeper or before.homes.get(tx.user_id) == key.1 or has_got_on(before, after, key)
     })
 
     kept_own = tx.keeps_rule("only its own people or a keeper reserve for a station", is_own)
     proved require kept_own
 
     is_own_wait = waiting.all_changes(before.waiting, (key, _, _) => {
-      by_keeper or before.homes.get(tx.user_id) == key.1
+      by_keeper or before.homes.get(tx.user_id) == key.1 or has_got_on(before, after, key)
     })
 
     kept_own_wait = tx.keeps_rule("only its own people or a keeper wait for a station", is_own_wait)
     proved require kept_own_wait
 
     is_in_time = reservations.all_changes(before.reservations, (key, _, _) => {
-      before.takes_reservations(key.0, tx.now)
+      may_change_now(before, after, key, tx.now)
     })
 
     kept_in_time = tx.keeps_rule("reservations only change while their run is open", is_in_time)
     proved require kept_in_time
 
     waits_in_time = waiting.all_changes(before.waiting, (key, _, _) => {
-      before.takes_reservations(key.0, tx.now)
+      may_change_now(before, after, key, tx.now)
     })
 
     kept_frozen = tx.keeps_rule("a waiting list only changes while its run is open", waits_in_time)
     proved require kept_frozen
+
+    // Whether an order fits depends on it, on its station's reservation, and on its run.
+    none_would_fit = waiting.all_changes(
+      before.waiting,
+      (key, _, _) => not after.is_overlooked(key, tx.now),
+    )
+      and reservations.all_changes(
+        before.reservations,
+        (key, _, _) => not after.is_overlooked(key, tx.now),
+      )
+      and runs.all_changes(before.runs, (id, _, _) => {
+        waiting.keys_in(:under(id)).all(key => not after.is_overlooked(key, tx.now))
+      })
+
+    kept_moving = tx.keeps_rule("no order that would fit is left waiting", none_would_fit)
+    proved require kept_moving
 
     is_final = runs.all_changes(
       before.runs,
@@ -94,12 +110,13 @@ pub State is saved_state.Stored {
     proved require kept_listed
 
     // `get` would copy the run, with all its labels, for each station.
-    only_news_lists = not_emailed.all_changes(before.not_emailed, ((run_id, _), _, row) => {
+    only_news_lists = not_emailed.all_changes(before.not_emailed, (key, _, row) => {
       row is none
-        or runs.read(run_id, it => it.news_number) != before.runs.read(run_id, it => it.news_number)
+        or runs.read(key.0, it => it.news_number) != before.runs.read(key.0, it => it.news_number)
+        or has_got_on(before, after, key)
     })
 
-    kept_unlisted = tx.keeps_rule("only a move or a call-off lists a station", only_news_lists)
+    kept_unlisted = tx.keeps_rule("only a move, a call-off or getting on lists a station", only_news_lists)
     proved require kept_unlisted
 
     // The mail queue makes its changes as nobody.
@@ -212,7 +229,32 @@ fn State.has_just_these(self, run_id: Str, station_ids: [Text]) -> Bool {
 }
 
 fn State.takes_reservations(self, run_id: Str, now: Moment) -> Bool {
-  @runs.get(run_id) is some(run) and run.status is :open and run.details.day >= calendar.today(now)
+  @runs.read(run_id, run => run.status is :open and run.details.day >= calendar.today(now)) == true
+}
+
+// Whether the station's waiting order has just become its reservation, exactly as it was, and
+// the station is listed until it's been told.
+fn has_got_on(before: State, after: State, key: ReservationKey) -> Bool {
+  before.waiting.get(key) is some(wanted)
+    and after.reservations.get(key) == wanted
+    and not after.waiting.has(key)
+    and after.not_emailed.has(key)
+}
+
+// An order may also get on in the very change that gives its run a new day.
+fn may_change_now(before: State, after: State, key: ReservationKey, now: Moment) -> Bool {
+  before.takes_reservations(key.0, now)
+    or (after.takes_reservations(key.0, now) and has_got_on(before, after, key))
+}
+
+// Whether the station is waiting for something that it could have. This doesn't ask
+// getting_on.stet, or a mistake there would change the rule along with the code.
+fn State.is_overlooked(self, key: ReservationKey, now: Moment) -> Bool {
+  wanted = @waiting.get(key)?.order.load else return false
+  held = @reservations.get(key)?.order.load else Load {}
+  (truck, load) = @runs.read(key.0, run => (run.details.truck, run.load)) else return false
+  others = load.without(held) else return false
+  @takes_reservations(key.0, now) and truck.add(others, wanted) is not none
 }
 
 // Whether the run has just been moved to another day or called off.

@@ -259,7 +259,7 @@ test "a move or a call-off lists each station afresh" {
     .contains("afresh")
 }
 
-test "only a move or a call-off lists a station" {
+test "only a move, a call-off or getting on lists a station" {
   expect broken_by(each("bo", "keeper"), db => db.not_emailed.put(("open", "brolga"), ()))
     .contains("only a move")
 }
@@ -319,4 +319,60 @@ test "a waiting order's run and station are in the book" {
   })
 
   expect deleted.contains("a waiting order's run")
+}
+
+// Cuts Brolga Creek's dry crates on the full truck, without any of the mutation's checks.
+fn cut_to(edit db: State, dry: Int) {
+  db.reservations.put(("queued", "brolga"), row_for("queued", crates(0, dry)))
+  alter(edit db, "queued", it => { it.load.dry = dry })
+}
+
+test "no order that would fit is left waiting" {
+  expect broken_by("bo", db => cut_to(edit db, 17)) == ""
+  expect broken_by("bo", db => cut_to(edit db, 16)).contains("left waiting")
+  expect broken_by("keeper", db => alter(edit db, "queued", it => { it.details.truck.rows = 6 }))
+    .contains("left waiting")
+  expect broken_by("ann", db => db.put_waiting("mulga", row_for("open", crates(1, 1))))
+    .contains("left waiting")
+
+  // The run's total stays as it was, but Old Well's order would now replace as many crates.
+  handed_over = broken_by("keeper", db => {
+    cut_to(edit db, 16)
+    force(edit db, "queued", "well", crates(0, 4))
+  })
+
+  expect handed_over.contains("left waiting")
+}
+
+test "someone else only changes a station's reservation to exactly what it was waiting for" {
+  slip = each("none", "count", "note", "saver", "still waiting", "unlisted")
+  broken = broken_by("bo", db => {
+    cut_to(edit db, 16)
+    db.let_on("queued", Moment.epoch())
+    var row = db.reservations.get(("queued", "well")) else never
+    match slip {
+      "count" => {
+        row.order.load.dry = 3
+        alter(edit db, "queued", it => { it.load.dry = 19 })
+      }
+      "note" => row.order.note = "Rum"
+      "saver" => row.saved_by = "bo"
+      "still waiting" => db.put_waiting("well", row)
+      "unlisted" => db.cross_off("queued", "well")
+      else => {}
+    }
+
+    db.put_reservation("well", row)
+  })
+
+  expect if slip == "none" { broken == "" } else { broken.contains("reserve for a station") }
+}
+
+test "a run's new day lets nothing change along with it but the orders that get on" {
+  broken = broken_by("keeper", db => {
+    force(edit db, "lapsed", "mulga", crates(1, 1))
+    amend(edit db, "lapsed", tanami_run())
+  })
+
+  expect broken.contains("while their run is open")
 }

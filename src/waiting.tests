@@ -1,8 +1,11 @@
 // These scenes call the server directly. Those that are numbered are the owner's cases.
+import tasks
 import server/scenarios { TestClient, checkpoint, wait }
+import ../share/run { RunDetails }
 import ../share/station { StationDetails }
+import ../share/truck { Truck }
 import ./account { joined }
-import ./keeping { tanami_run }
+import ./keeping { march, tanami_run }
 import ./main { play }
 import ./outback { Outback, crates, in_brief }
 import ./people { id_of, invited }
@@ -220,4 +223,138 @@ fn refusals_to_ann(out: Outback, station_id: Str) -> List<Text> {
   ]
   expect replies.all(reply => reply.status() == 403)
   replies.map(reply => reply.body)
+}
+
+// This frees a row.
+pub fn FullTruck.ann_cuts(self) {
+  _ = @out.ann.send(@out.reserve(@out.mulga, crates(4, 0), was: crates(5, 0)))
+}
+
+pub fn FullTruck.swap_truck(self, rows: Int) -> RunDetails {
+  bigger = RunDetails { ..tanami_run(), truck: Truck { rows, crates_per_row: 4 } }
+  @out.keeper.send(Server.keeping.change(@out.run, Edit.of(tanami_run(), bigger)))
+}
+
+test "2: an order that doesn't fit holds up nobody, and gets on when the truck is bigger" {
+  play(() => {
+    full = FullTruck()
+    full.di_waits(0, 8)
+    full.brolga_waits(13)
+    full.ann_cuts()
+    expect full.out.reserved() == ["BRO 0+13", "MUL 4+0"] and full.out.waiting_list() == ["DW 0+8"]
+    _ = full.swap_truck(7)
+    expect full.out.load() == (4, 21) and full.out.waiting_list().is_empty()
+  })
+}
+
+test "3: the room goes to the first order that fits" {
+  is_lowered = each(true, false)
+  play(() => {
+    full = FullTruck()
+    out = full.out
+    full.di_waits(0, 5)
+    full.brolga_waits(13)
+    _ = full.di.send(
+      out.change_wait(full.dingo, crates(0, if is_lowered { 4 } else { 6 }), crates(0, 5))
+    )
+    full.ann_cuts()
+    if is_lowered {
+      expect out.reserved() == ["BRO 0+9", "DW 0+4", "MUL 4+0"]
+        and out.waiting_list() == ["BRO 0+13"]
+    } else {
+      expect out.reserved() == ["BRO 0+13", "MUL 4+0"] and out.waiting_list() == ["DW 0+6"]
+    }
+  })
+}
+
+test "4: an order that frees a row lets on one that was ahead of it" {
+  play(() => {
+    full = FullTruck()
+    out = full.out
+    _ = out.keeper.send(out.reserve(out.brolga, crates(0, 12), was: crates(0, 9)))
+    _ = full.di.send(out.reserve(full.dingo, crates(1, 0)))
+    _ = out.keeper.send(out.wait_for(out.brolga, crates(0, 14), was: crates(0, 12)))
+    _ = full.di.send(out.wait_for(full.dingo, crates(0, 1), was: crates(1, 0)))
+    expect out.waiting_list() == ["BRO 0+14", "DW 0+1"]
+    full.ann_cuts()
+    expect out.reserved() == ["BRO 0+14", "DW 0+1", "MUL 4+0"]
+    expect out.load() == (4, 15) and out.waiting_list().is_empty()
+  })
+}
+
+type RoomMaker = giving_up | waiting_for_less | changing_to_less
+
+test "any change that makes room lets an order on, as it was last saved" {
+  maker = RoomMaker.all[each(0..RoomMaker.all.size)]
+  play(() => {
+    full = FullTruck()
+    out = full.out
+    full.di_waits(0, 4)
+    _ = out.keeper.send(out.change_wait(full.dingo, crates(0, 4, note: "Flour"), crates(0, 4)))
+    waiting = full.di.send(Server.runs.sheet(out.run)).waiting
+    wait(1h)
+    match maker {
+      :giving_up =>
+        out.ann.send(Server.reservations.give_up(out.run, out.mulga, Seen.of(crates(5, 0))))
+      :waiting_for_less =>
+        _ = out.ann.send(out.wait_for(out.mulga, crates(4, 0), was: crates(5, 0)))
+      :changing_to_less => {
+        _ = out.ann.send(out.wait_for(out.mulga, crates(9, 0), was: crates(5, 0)))
+        _ = out.ann.send(out.change_wait(out.mulga, crates(4, 0), crates(9, 0)))
+      }
+    }
+
+    expect full.di.send(Server.runs.sheet(out.run)).entries == waiting
+    expect waiting[0].saved_by == "Admin" and out.waiting_list().is_empty()
+  })
+}
+
+test "7: nobody gets on a run whose day has passed, until it has a new one" {
+  play(() => {
+    full = FullTruck()
+    out = full.out
+    full.di_waits(0, 4)
+    wait(96h)
+    bigger = full.swap_truck(6)
+    expect out.load() == (5, 9) and out.waiting_list() == ["DW 0+4"]
+    later = RunDetails { ..bigger, day: march(9) }
+    _ = out.keeper.send(Server.keeping.change(out.run, Edit.of(bigger, later)))
+    expect out.load() == (5, 13) and out.waiting_list().is_empty()
+  })
+}
+
+test "a run that's closed after its day has passed lets nobody on, even with a new day" {
+  play(() => {
+    full = FullTruck()
+    out = full.out
+    full.di_waits(0, 4)
+    wait(96h)
+    bigger = full.swap_truck(6)
+    out.keeper.send(out.closing())
+    later = RunDetails { ..bigger, day: march(9) }
+    _ = out.keeper.send(Server.keeping.change(out.run, Edit.of(bigger, later)))
+    expect out.load() == (5, 9) and out.waiting_list() == ["DW 0+4"]
+  })
+}
+
+test "when a cut races a withdrawal and a grab, the row goes to the list unless that's withdrawn" {
+  play(() => {
+    full = FullTruck()
+    out = full.out
+    full.di_waits(0, 4)
+    simulate(only: [], () => {
+      (cut, withdrawal, grab) = tasks.all(
+        () => out.ann.post_call(out.reserve(out.mulga, crates(4, 0), was: crates(5, 0))),
+        () => full.di.post_call(out.withdraw(full.dingo, crates(0, 4))),
+        () => out.keeper.post_call(out.reserve(out.brolga, crates(0, 16), was: crates(0, 9))),
+      )
+      expect cut.status() == 200 and out.waiting_list().is_empty()
+      if withdrawal.status() == 200 {
+        expect out.load() == (4, if grab.status() == 200 { 16 } else { 9 })
+      } else {
+        expect withdrawal.body.contains("no longer waiting") and grab.body.contains("won't fit")
+        expect out.reserved() == ["BRO 0+9", "DW 0+4", "MUL 4+0"]
+      }
+    })
+  })
 }
