@@ -123,3 +123,9 @@ fn suggest(kind: Kind, room: Int, wanted: Load, beside: Str = "Beside") -> Text 
 fn crates(count: Int, kind: Kind) -> Text {
   count.with_noun("{kind.name} crate", "{kind.name} crates")
 }
+
+// Such as "4 dry crates", or "1 chilled crate and 4 dry crates".
+pub fn in_words(load: Load) -> Text {
+  kinds = Kind.all.filter(kind => load.count(kind) > 0)
+  kinds.map(kind => crates(load.count(kind), kind)).join(" and ")
+}

@@ -77,10 +77,10 @@ pub fn State.order_to_change(self, user: User, run_id: Str, station_id: Str) -> 
   saved.order
 }
 
-// Whether this person's station has reserved on the run. That's a secret from anyone but them, so
+// What this person's station has reserved on the run. That's a secret from anyone but them, so
 // main.stet lets only their mail ask.
-pub fn State.is_counting_on(self, user_id: Str, run_id: Str) -> Bool {
-  @homes.get(user_id) is some(home) and @reservations.has((run_id, home))
+pub fn State.counted_on_by(self, user_id: Str, run_id: Str) -> Reservation? {
+  @reservations.get((run_id, try @homes.get(user_id)))
 }
 
 pub fn State.has_reservations(self, _: Staff, station_id: Str) -> Bool {

@@ -10,6 +10,7 @@ import ./roles { Role }
 import ./run_mail
 import ./runs { Entry, RunSheet, RunSummary }
 import ./state { Label, Run, State }
+import ./waiting
 
 export query last_posted(_: Staff, db: State) -> RunDetails? {
   db.runs.all().reversed().limit(1).values().first()?.details
@@ -64,7 +65,7 @@ export mutation change(
   }
 
   // A bigger truck makes room, and a new day resumes a list that froze when the old one passed.
-  db.let_on(id, tx.now)
+  waiting.let_on(edit db, edit tx, id)
   details
 }
 

@@ -16,9 +16,13 @@ import ./privacy  // so that it's proved
 import ./routes
 import ./run_mail
 import ./state { database }
+import ./waiting
 
-// This tells whether a station has reserved without asking who wants to know.
-claim never uses state.State.is_counting_on except [run_mail.send]
+// This tells what a station has reserved without asking who wants to know.
+claim never uses state.State.counted_on_by except [run_mail.send, run_mail.record]
+
+// No order gets on without its station's people being mailed.
+claim never uses state.State.let_on except [waiting.let_on]
 
 // A station that keeps its space only stops being listed as not emailed when its mail has gone.
 claim never uses state.State.cross_off except [run_mail.record]

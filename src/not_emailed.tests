@@ -142,7 +142,7 @@ test "the call-off dialog doesn't promise an email, and mentions the list" with 
 }
 
 // The ids of the stations that are listed at this moment.
-fn listed_now(out: Outback) -> List<Text> {
+pub fn listed_now(out: Outback) -> List<Text> {
   out.keeper.send(Server.keeping.not_emailed(out.run)).map(entry => entry.station_id)
 }
 

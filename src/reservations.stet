@@ -7,6 +7,7 @@ import ./roles { Role }
 import ./runs
 import ./state { Reservation, Run, State }
 import ./stations
+import ./waiting
 
 spec fn order_in(db: State, run_id: Str, station_id: Str) -> Order {
   db.booked(run_id, station_id)?.order else Order {}
@@ -77,7 +78,7 @@ export mutation save(
   load = run.load_with(saved.load, wanted.load) else fail calls.invalid(
     explain_misfit(run.details.truck, run.load_besides(saved.load), wanted.load)
   )
-  reserve(edit db, edit tx, run_id, station_id, wanted, Run { ..run, load })
+  reserve(edit db, edit tx, user, run_id, station_id, wanted, Run { ..run, load })
   wanted
 }
 
@@ -105,7 +106,7 @@ export mutation give_up(
   db.remove_reservation(run_id, station_id)
   db.remove_waiting(run_id, station_id)
   db.runs.put(run_id, Run { ..run, load: run.load_besides(saved.load) })
-  db.let_on(run_id, tx.now)
+  waiting.let_on(edit db, edit tx, run_id)
 }
 
 pub fn open_run(db: State, id: Str, now: Moment) -> Run {
@@ -115,9 +116,10 @@ pub fn open_run(db: State, id: Str, now: Moment) -> Run {
 }
 
 // Saves an order that fits, which may make room for others. `run` already has it in its load.
-pub fn reserve(edit db: State, edit tx: Tx, run_id: Str, station_id: Str, wanted: Order, run: Run) {
-  reservation = Reservation { run_id, order: wanted, saved_by: tx.user_id, saved_at: tx.now }
+pub fn reserve(edit db: State, edit tx: Tx, user: User, run_id: Str, station_id: Str, wanted: Order, run: Run) {
+  ticket = db.reservation(user, run_id, station_id)?.ticket else 0
+  reservation = Reservation { run_id, order: wanted, saved_by: tx.user_id, saved_at: tx.now, ticket }
   db.put_reservation(station_id, reservation)
   db.runs.put(run_id, run)
-  db.let_on(run_id, tx.now)
+  waiting.let_on(edit db, edit tx, run_id)
 }

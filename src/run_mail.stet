@@ -1,18 +1,21 @@
-// Tells the people who are counting on a run that it's been moved or called off.
+// Tells the people who are counting on a run that it's been moved or called off, or that their
+// waiting order has got on.
 import error
 import json { Json }
 import smtp
 import server/backend { Staff, Tx, User }
 import server/jobs
 import server/mail
+import ../share/order { in_words }
 import ../share/run { long_day }
 import ./mail_settings { Mailer }
 import ./roles { Role }
-import ./state { database, Run, State }
+import ./state { database, Reservation, Run, State }
 
 // The run is read when the mail is sent, and each person's mails are sent one at a time. So the
 // last one that they get has the latest news, however long any was held up.
-data Notice { user_id: Text, run_id: Text }
+// `got_on` is the id of the station whose order got on, or none if the news is the whole run's.
+data Notice { user_id: Text, run_id: Text, got_on: Text? = none }
 
 Notice is Json { is_saved = true }
 
@@ -48,6 +51,16 @@ fn queue(edit tx: Tx, user_id: Str, run_id: Str) {
   Notices {}.add(edit tx, user_id, Notice { user_id, run_id })
 }
 
+// Queues a mail to each of these stations' people.
+pub fn tell_got_on(db: State, edit tx: Tx, run_id: Str, station_ids: [Text]) {
+  people = station_ids.flat_map(id => db.homes.all_with_key(it => it.station, id).keys())
+  for user_id in people { queue_got_on(db, edit tx, user_id, run_id) }
+}
+
+fn queue_got_on(db: State, edit tx: Tx, user_id: Str, run_id: Str) {
+  Notices {}.add(edit tx, user_id, Notice { user_id, run_id, got_on: db.homes.get(user_id) })
+}
+
 fn people_with_space(db: State, user: User, run_id: Str) -> List<Text> {
   claim every user_id in result { has_space(db, user_id, run_id) }
   claim if state.is_keeper(user) {
@@ -81,35 +94,42 @@ pub fn send_notices() {
   )
 }
 
-type Delivery = dropped | accepted(news_number: Int)
+type Delivery = dropped | accepted(news_number: Int, ticket: Int)
 
 // If this fails, it's called again later.
 fn send(mailer: Mailer, site_url: Href, notice: Notice) -> Delivery {
-  // The number is that of the very run that the mail describes, however long the relay takes.
-  claim if succeeds and result is :accepted(number) {
+  // The numbers are those of the very run and reservation that the mail describes, however long the
+  // relay takes.
+  claim if succeeds and result is :accepted(number, ticket) {
     (mail.try_send returned :done(_))
-      and any told: Run { (wording(told) called) and told.news_number == number }
+      and (any told: Run { (wording(run: told) called) and told.news_number == number })
+      and any held: Reservation {
+        (wording(reservation: held) called) and held.ticket == ticket
+      }
   }
 
-  run = database.state().runs.get(notice.run_id) else return :dropped
+  db = database.state()
+  run = db.runs.get(notice.run_id) else return :dropped
   member = database.members().get(notice.user_id) else return :dropped
-  if member.disabled or not database.state().is_counting_on(member.id, notice.run_id) {
+  reservation = db.counted_on_by(member.id, notice.run_id) else return :dropped
+  has_got_on = notice.got_on is not none
+  if member.disabled or (has_got_on and db.homes.get(member.id) != notice.got_on) {
     return :dropped
   }
 
   address =
     smtp.Address.parse_international(member.name) else fail jobs.give_up(error.other("bad address"))
-  (subject, news) = wording(run)
+  (subject, news) = wording(run, reservation, has_got_on)
   link: Href = "{site_url}/runs/{notice.run_id}"
   message = smtp.Mail {
     sender: smtp.Mailbox { name: "", address: mailer.sender },
     to: [smtp.Mailbox { name: "", address }],
     subject,
-    text: "{news}\n\nYour station has reserved space on it: {link}\n",
+    text: "{news}: {link}\n",
   }
 
   with mail.Transport = mailer.relay { jobs.require_sent(mail.try_send("", message)) }
-  :accepted(run.news_number)
+  :accepted(run.news_number, reservation.ticket)
 }
 
 // The run and the person may both have changed while the relay had the mail, so this looks again.
@@ -120,23 +140,38 @@ fn record(edit db: State, edit tx: Tx, notice: Notice, delivery: Delivery) {
       spec is_told = run_id == notice.run_id
         and (old db).homes.row(notice.user_id) == station_id
         and (old db).runs.row(run_id) is some(run)
-        and delivery == Delivery.accepted(run.news_number)
+        and (old db).booked(run_id, station_id) is some(held)
+        and delivery is :accepted(number, mailed_ticket)
+        and number == run.news_number
+        and (held.ticket == 0 or held.ticket == mailed_ticket)
         and tx.members.get(notice.user_id)?.disabled == false
       db.is_listed(run_id, station_id) == ((old db).is_listed(run_id, station_id) and not is_told)
     }
   }
 
-  :accepted(news_number) = delivery else return
+  :accepted(news_number, ticket) = delivery else return
   if db.runs.get(notice.run_id)?.news_number != news_number { return }
   if tx.members.get(notice.user_id)?.disabled != false { return }
+
+  // A station that has got on has news of its own.
+  reservation = db.counted_on_by(notice.user_id, notice.run_id) else return
+  if reservation.ticket != 0 and reservation.ticket != ticket { return }
   if db.homes.get(notice.user_id) is some(home) { db.cross_off(notice.run_id, home) }
 }
 
-fn wording(run: Run) -> (Text, Text) {
+// The subject, and the text up to the link. Whichever news it was queued for, it has all of it.
+fn wording(run: Run, reservation: Reservation, has_got_on: Bool) -> (Text, Text) {
   (name, day) = (run.details.name, long_day(run.details.day))
   if run.status is :called_off(reason) {
-    ("A truck run has been called off", "{name} won't go on {day}. {reason}")
+    news = "{name} won't go on {day}. {reason}"
+    return ("A truck run has been called off", "{news}\n\nYour station has reserved space on it")
+  }
+
+  share = "Your station has {in_words(reservation.order.load)} on it"
+  if has_got_on {
+    news = "Your station's waiting order has got on. {name} goes on {day}."
+    ("Room has come up on a truck run", "{news}\n\n{share}")
   } else {
-    ("A truck run has a new day", "{name} now goes on {day}.")
+    ("A truck run has a new day", "{name} now goes on {day}.\n\n{share}")
   }
 }

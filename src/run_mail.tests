@@ -94,8 +94,9 @@ test "all the people of each station with space get one mail, even if the run is
     // This is the whole text, so it names no other station.
     mail = last_as_reply(since.outgoing_calls("MAIL di@example.com"))
     expect mail.header("subject") == subject
+    share = if is_moved { "1 dry crate" } else { "reserved space" }
     expect mail.body.lines()
-      == [news, "", "Your station has reserved space on it: https://app.example/runs/{out.run}"]
+      == [news, "", "Your station has {share} on it: https://app.example/runs/{out.run}"]
   })
 }
 

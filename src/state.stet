@@ -75,7 +75,9 @@ pub data Reservation {
   saved_by: Text,  // the id of whoever last changed it
   saved_at: Moment,
 
-  // Waiting orders are in the order of their tickets, and no two are given the same one.
+  // Waiting orders are in the order of their tickets, and no two are given the same one. A
+  // reservation keeps that of its station's last order to get on, or has 0 if none did. That tells
+  // a mail that was worded since then from an older one.
   ticket: Int = 0,
 } where order.load.total() > 0
 

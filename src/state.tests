@@ -348,7 +348,7 @@ test "someone else only changes a station's reservation to exactly what it was w
   slip = each("none", "count", "note", "saver", "still waiting", "unlisted")
   broken = broken_by("bo", db => {
     cut_to(edit db, 16)
-    db.let_on("queued", Moment.epoch())
+    _ = db.let_on("queued", Moment.epoch())
     var row = db.reservations.get(("queued", "well")) else never
     match slip {
       "count" => {

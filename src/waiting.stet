@@ -3,6 +3,7 @@ import calls { Edit, Seen }
 import server/backend { Tx, User }
 import ../share/order { Order }
 import ./reservations
+import ./run_mail
 import ./state { Reservation, Run, State }
 import ./stations
 
@@ -56,6 +57,12 @@ export mutation withdraw(
   db.remove_waiting(run_id, station_id)
 }
 
+// Call this at the end of any change that may have made room.
+pub fn let_on(edit db: State, edit tx: Tx, run_id: Str) {
+  got_on = db.let_on(run_id, tx.now)
+  run_mail.tell_got_on(db, edit tx, run_id, got_on)
+}
+
 // Someone who withdraws an order just as it gets on has to be told that they were too late.
 fn still_waiting(db: State, user: User, run_id: Str, station_id: Str) -> Order {
   db.waiting_order(user, run_id, station_id)?.order
@@ -79,7 +86,7 @@ fn reserve_or_wait(
 
   if run.load_with(saved.load, wanted.load) is some(load) {
     db.remove_waiting(run_id, station_id)
-    reservations.reserve(edit db, edit tx, run_id, station_id, wanted, Run { ..run, load })
+    reservations.reserve(edit db, edit tx, user, run_id, station_id, wanted, Run { ..run, load })
     return true
   }
 

@@ -1,6 +1,6 @@
 // These scenes call the server directly. Those that are numbered are the owner's cases.
 import tasks
-import server/scenarios { TestClient, checkpoint, wait }
+import server/scenarios { TestClient, checkpoint, last_as_reply, wait }
 import ../share/run { RunDetails }
 import ../share/station { StationDetails }
 import ../share/truck { Truck }
@@ -9,7 +9,7 @@ import ./keeping { march, tanami_run }
 import ./main { play }
 import ./outback { Outback, crates, in_brief }
 import ./people { id_of, invited }
-import ./run_mail { move_to }
+import ./run_mail { move_to, news_for }
 import ./runs
 import ./stations { ListedStation, dingo }
 
@@ -311,7 +311,7 @@ test "any change that makes room lets an order on, as it was last saved" {
 
 test "7: nobody gets on a run whose day has passed, until it has a new one" {
   play(() => {
-    full = FullTruck()
+    (full, since) = (FullTruck(), checkpoint())
     out = full.out
     full.di_waits(0, 4)
     wait(96h)
@@ -320,6 +320,9 @@ test "7: nobody gets on a run whose day has passed, until it has a new one" {
     later = RunDetails { ..bigger, day: march(9) }
     _ = out.keeper.send(Server.keeping.change(out.run, Edit.of(bigger, later)))
     expect out.load() == (5, 13) and out.waiting_list().is_empty()
+    expect news_for("di", since).ends_with("Tanami run goes on Tuesday 9 March 2027.")
+    expect last_as_reply(since.outgoing_calls("MAIL di@example.com")).body
+      .contains("has 4 dry crates")
   })
 }
 
