@@ -1,7 +1,6 @@
 // Telling a station that its waiting order has got on.
 import calls { Seen }
 import server/scenarios { Checkpoint, checkpoint, kill, last_as_reply, set_peer, start, wait }
-import ./keeping
 import ./main { play }
 import ./not_emailed { listed_now }
 import ./outback { crates }

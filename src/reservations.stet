@@ -116,9 +116,24 @@ pub fn open_run(db: State, id: Str, now: Moment) -> Run {
 }
 
 // Saves an order that fits, which may make room for others. `run` already has it in its load.
-pub fn reserve(edit db: State, edit tx: Tx, user: User, run_id: Str, station_id: Str, wanted: Order, run: Run) {
+pub fn reserve(
+  edit db: State,
+  edit tx: Tx,
+  user: User,
+  run_id: Str,
+  station_id: Str,
+  wanted: Order,
+  run: Run,
+) {
   ticket = db.reservation(user, run_id, station_id)?.ticket else 0
-  reservation = Reservation { run_id, order: wanted, saved_by: tx.user_id, saved_at: tx.now, ticket }
+  reservation = Reservation {
+    run_id,
+    order: wanted,
+    saved_by: tx.user_id,
+    saved_at: tx.now,
+    ticket,
+  }
+
   db.put_reservation(station_id, reservation)
   db.runs.put(run_id, run)
   waiting.let_on(edit db, edit tx, run_id)

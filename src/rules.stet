@@ -116,7 +116,8 @@ pub State is saved_state.Stored {
         or has_got_on(before, after, key)
     })
 
-    kept_unlisted = tx.keeps_rule("only a move, a call-off or getting on lists a station", only_news_lists)
+    kept_unlisted =
+      tx.keeps_rule("only a move, a call-off or getting on lists a station", only_news_lists)
     proved require kept_unlisted
 
     // The mail queue makes its changes as nobody.

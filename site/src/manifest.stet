@@ -6,7 +6,7 @@ import ../../src/runs { Entry, RunSheet }
 import ../../src/stations
 import ./give_up_button { GiveUpButton }
 import ./order_dialog { OrderDialog }
-import ./run_parts { entry_of }
+import ./run_parts { entry_of, waiting_of }
 
 pub view Manifest(sheet: RunSheet) {
   live is_open = sheet.run.stage is :open
@@ -32,6 +32,7 @@ pub view Manifest(sheet: RunSheet) {
           "actions" => <EntryButtons
             run_id={sheet.run.id}
             entry={entry}
+            is_waiting={waiting_of(sheet, entry.station_id) is not none}
             on.change={@chosen = (entry.station_id, entry.station.name)}
           />
           else => <strong>{@table.cell_text(entry, field)}</strong>
@@ -72,7 +73,7 @@ view StationCell(entry: Entry) {
   </div>
 }
 
-view EntryButtons(run_id: Str, entry: Entry, on.change) {
+view EntryButtons(run_id: Str, entry: Entry, is_waiting: Bool, on.change) {
   <span class="screen-only">
     <button
       class="ghost icon small"
@@ -85,6 +86,7 @@ view EntryButtons(run_id: Str, entry: Entry, on.change) {
     <GiveUpButton
       run_id={run_id}
       entry={entry}
+      is_waiting={is_waiting}
       class="ghost icon small"
       aria-label="Take off {entry.station.name}"
       data-tip="Take off this run"

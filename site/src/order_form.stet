@@ -7,10 +7,17 @@ import ./layout { Field }
 import ./load_summary { wall_place }
 import ./run_parts { KindIcon }
 
-pub view OrderFields(edit draft: Draft<Order>, truck: Truck, others: Load, saved: Load) {
+// `id` tells its fields from those of another form on the same screen.
+pub view OrderFields(
+  edit draft: Draft<Order>,
+  truck: Truck,
+  others: Load,
+  saved: Load,
+  id: Literal = "crates",
+) {
   <div class="field-pair">
-    <CrateStepper kind={:chilled} label="Chilled crates" count={edit @draft.load.chilled}/>
-    <CrateStepper kind={:dry} label="Dry crates" count={edit @draft.load.dry}/>
+    <CrateStepper id={id} kind={:chilled} label="Chilled crates" count={edit @draft.load.chilled}/>
+    <CrateStepper id={id} kind={:dry} label="Dry crates" count={edit @draft.load.dry}/>
   </div>
   <div class="verdict" role="status">
     if @draft.load.value() is some(wanted) and wanted != saved and wanted.total() > 0 {
@@ -22,17 +29,17 @@ pub view OrderFields(edit draft: Draft<Order>, truck: Truck, others: Load, saved
   <Field label="Note for the loading" value={edit @draft.note} placeholder="Optional"/>
 }
 
-view CrateStepper(kind: Kind, label: Str, edit count: Draft<CrateCount>) {
+view CrateStepper(id: Literal, kind: Kind, label: Str, edit count: Draft<CrateCount>) {
   fn step(by: Int) {
     if CrateCount.of((@count.value() else 0) + by) is some(next) { @count.set(next) }
   }
 
   <div class="stepper {kind.name}">
-    <label for="crates-{kind.name}"><KindIcon kind={kind}/>{label}</label>
+    <label for="{id}-{kind.name}"><KindIcon kind={kind}/>{label}</label>
     <button type="button" class="icon" aria-label="One less {kind.name}" on.click={step(-1)}>
       <Icon name={icons.minus}/>
     </button>
-    <input id="crates-{kind.name}" inputmode="numeric" autocomplete="off" value={edit @count}/>
+    <input id="{id}-{kind.name}" inputmode="numeric" autocomplete="off" value={edit @count}/>
     <button type="button" class="icon" aria-label="One more {kind.name}" on.click={step(1)}>
       <Icon name={icons.plus}/>
     </button>

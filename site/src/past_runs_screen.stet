@@ -33,7 +33,7 @@ fn row_for(listed: ListedRun) -> PastRow {
     long_day: long_day(run.details.day),
     name: run.details.name,
     load: describe(run.load),
-    share: describe(listed.own else Load {}),
+    share: describe_share(listed),
     stage: run.stage,
     status: stage_label(run.stage),
   }
@@ -43,6 +43,12 @@ fn describe(load: Load) -> Text {
   if load.total() == 0 { nothing } else { load_text(load) }
 }
 
+fn describe_share(listed: ListedRun) -> Text {
+  own = describe(listed.own else Load {})
+  wanted = listed.waiting else return own
+  "{own} (missed out on {load_text(wanted)})"
+}
+
 view PastRunsScreen() at "/past" in Shell {
   live me = await Server.account.me()
   live past = await Server.runs.past()
@@ -50,7 +56,13 @@ view PastRunsScreen() at "/past" in Shell {
     data_table.column("day", "Day", also_shows: ["long_day"]),
     data_table.column("name", "Run", cell_class: "wrap"),
     data_table.column("load", "Whole load", sortable: false),
-    data_table.column("share", "Your station", sortable: false, hidden: @me.home is none),
+    data_table.column(
+      "share",
+      "Your station",
+      sortable: false,
+      hidden: @me.home is none,
+      cell_class: "wrap",
+    ),
     data_table.column("status", "Status", sortable: false),
   ]
   live table = data_table.table(@past.map(row_for), row => row.id, @columns)

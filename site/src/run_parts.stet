@@ -24,6 +24,16 @@ pub fn order_of(sheet: RunSheet, station_id: Str) -> Order {
   entry_of(sheet, station_id)?.order else Order {}
 }
 
+pub fn waiting_of(sheet: RunSheet, station_id: Str) -> Entry? {
+  sheet.waiting.first_where(entry => entry.station_id == station_id)
+}
+
+// Whether to offer "Wait for room". Like the form's verdict, this is only a forecast.
+pub fn wont_fit(sheet: RunSheet, station_id: Str, typed: Load?) -> Bool {
+  wanted = typed else return false
+  sheet.run.details.truck.add(load_besides(sheet, station_id), wanted) is none
+}
+
 // The crates of every station but this one.
 pub fn load_besides(sheet: RunSheet, station_id: Str) -> Load {
   sheet.run.load.without(order_of(sheet, station_id).load)

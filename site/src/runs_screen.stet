@@ -87,6 +87,12 @@ view RunCard(listed: ListedRun, has_station: Bool) {
         "The load is final, at {@run.load.total().with_noun("crate", "crates")}."
       </p>
     }
+    if listed.waiting is some(wanted) {
+      <p class="own warning">
+        <Icon name={icons.hourglass}/>
+        "Your station {if @run.stage is :open { "is waiting for" } else { "missed out on" }} {load_text(wanted)}."
+      </p>
+    }
     if listed.own is some(own) and @run.stage is not :called_off(_) {
       <p class="own"><Icon name={icons.circle_check}/>"Your station has {load_text(own)}."</p>
     } else if has_station and @run.stage is :open {

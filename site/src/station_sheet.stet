@@ -1,17 +1,21 @@
 // A run as a station's people see it.
+import calls
 import editing { Draft }
 import locale
 import widgets/toasts
+import ../../share/order { Order }
 import ../../share/truck { Load, Truck }
 import ../../src/account { Home }
 import ../../src/reservations
 import ../../src/runs { Entry, RunSheet }
+import ../../src/waiting
 import ./give_up_button { GiveUpButton }
 import ./load_summary { LoadSummary }
 import ./loading_diagram { LoadingDiagram, Share }
 import ./order_form { OrderFields }
-import ./run_parts { entry_of, load_besides, load_text, order_of }
+import ./run_parts { entry_of, load_besides, load_text, order_of, waiting_of, wont_fit }
 import ./runs_screen { NotLinked }
+import ./waiting_parts { WaitingDialog, WithdrawButton }
 
 pub view NewcomerSheet(sheet: RunSheet) {
   <NotLinked/>
@@ -23,11 +27,13 @@ pub view StationSheet(sheet: RunSheet, home: Home) {
   live entry = entry_of(sheet, home.id)
   live saved = order_of(sheet, home.id)
   live others = load_besides(sheet, home.id)
+  live awaited = waiting_of(sheet, home.id)
+  live replacing = calls.deciding_on(@awaited?.order else Order {})
   var draft = Draft.of(@saved)
 
   // The sheet's name and mark come first, since a closed run keeps those that it was closed with.
-  live name = @entry?.station.name else home.name
-  live mark = @entry?.station.mark else home.mark
+  live name = @entry?.station.name else @awaited?.station.name else home.name
+  live mark = @entry?.station.mark else @awaited?.station.mark else home.mark
 
   // The diagram follows the form for as long as what's typed would fit.
   live shown = if sheet.run.stage is :open
@@ -61,8 +67,16 @@ pub view StationSheet(sheet: RunSheet, home: Home) {
               <button class="primary">
                 if @entry is none { "Reserve space" } else { "Save changes" }
               </button>
+              if wont_fit(sheet, home.id, @draft.load.value()) {
+                <button
+                  type="button"
+                  on.click={await Server.waiting.join(sheet.run.id, home.id, @replacing.seen, form)}
+                >
+                  "Wait for room"
+                </button>
+              }
               if @entry is some(entry) {
-                <GiveUpButton run_id={sheet.run.id} entry={entry}>
+                <GiveUpButton run_id={sheet.run.id} entry={entry} is_waiting={@awaited is not none}>
                   "Give up this space"
                 </GiveUpButton>
               }
@@ -70,6 +84,7 @@ pub view StationSheet(sheet: RunSheet, home: Home) {
           </form>
         }
       </div>
+      if @awaited is some(awaited) { <OwnWaitingOrder sheet={sheet} entry={awaited}/> }
       <LoadSummary run={sheet.run}/>
     </div>
     <OwnShare
@@ -90,6 +105,33 @@ view Standing(station: Str, entry: Entry?) {
       <h2>"{station} has nothing on this run"</h2>
     }
   </hgroup>
+}
+
+view OwnWaitingOrder(sheet: RunSheet, entry: Entry) {
+  live is_open = sheet.run.stage is :open
+  var is_changing = false
+
+  <div class="card stack own-waiting" role="status">
+    <hgroup>
+      <h2>
+        "{if @is_open { "Waiting for" } else { "Missed out on" }} {load_text(entry.order.load)}"
+      </h2>
+      <p>"Saved by {entry.saved_by}, {locale.date_time(entry.saved_at)}"</p>
+    </hgroup>
+    if not entry.order.note.is_blank() { <p>"“{entry.order.note}”"</p> }
+    if @is_open {
+      <p>
+        "If it gets on, it takes the place of whatever you've reserved. Meanwhile you can reserve what fits."
+      </p>
+      <div class="row">
+        <button on.click={@is_changing = true}>"Change the waiting order"</button>
+        <WithdrawButton run_id={sheet.run.id} entry={entry}>"Withdraw"</WithdrawButton>
+      </div>
+    }
+  </div>
+  if @is_open and @is_changing {
+    <WaitingDialog sheet={sheet} entry={entry} on.close={@is_changing = false}/>
+  }
 }
 
 // The station's crates are drawn first, since their real places would say who else has reserved.

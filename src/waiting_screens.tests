@@ -1,0 +1,178 @@
+// Waiting for room through the page.
+import test_tabs { BrowserTab, css }
+import server/scenarios { wait }
+import ./main { play }
+import ./outback { crates }
+import ./reserving { ask_for }
+import ./stations { column }
+import ./waiting { FullTruck }
+
+with scenarios
+
+fn own_order(tab: BrowserTab) -> List<Text> { tab.texts(css(".own-waiting h2")) }
+
+test "someone who is refused waits for room, and sees their order get on" with test_tabs {
+  play(() => {
+    full = FullTruck()
+    out = full.out
+    (tab, neighbour) = (full.di.open_tab("/runs/{out.run}"), out.ann.open_tab("/runs/{out.run}"))
+    before = neighbour.screen()
+    ask_for(tab, 0, 3)
+    expect not tab.is_visible("Wait for room")
+    ask_for(tab, 0, 4)
+    tab.type("Note for the loading", "Flour")
+    tab.click("Reserve space")
+    expect tab.has_text(css(".form-error"), "That won't fit.")
+    tab.click("Wait for room")
+    expect own_order(tab) == ["Waiting for 4 dry"] and tab.is_visible("“Flour”")
+    expect tab.is_visible("Dingo Well has nothing on this run") and out.load() == (5, 9)
+    expect tab.count(css(".form-error")) == 0 and tab.value("Dry crates") == "0"
+    expect full.di.open_tab("/").is_visible("Your station is waiting for 4 dry.")
+    wait(5s)
+    expect neighbour.screen() == before and not neighbour.received_text().contains("Flour")
+
+    full.ann_cuts()
+    wait(5s)
+    expect tab.is_visible("Dingo Well has 4 dry") and tab.has_text(css(".standing"), "Saved by di")
+    expect own_order(tab).is_empty() and tab.value("Dry crates") == "4"
+    expect tab.value("Note for the loading") == "Flour"
+  })
+}
+
+test "an order that fits by the time that the request arrives is simply reserved" with test_tabs {
+  play(() => {
+    full = FullTruck()
+    tab = full.di.open_tab("/runs/{full.out.run}")
+    ask_for(tab, 0, 4)
+    tab.set_network(:late_request(2s))
+    tab.click("Wait for room")
+    full.ann_cuts()
+    wait(10s)
+    expect tab.is_visible("Dingo Well has 4 dry") and own_order(tab).is_empty()
+  })
+}
+
+test "a station takes what fits while it waits, and giving that up withdraws its order too"
+    with test_tabs {
+  play(() => {
+    out = FullTruck().out
+    tab = out.ann.open_tab("/runs/{out.run}")
+    ask_for(tab, 5, 4)
+    tab.click("Wait for room")
+    ask_for(tab, 5, 3)
+    tab.click("Save changes")
+    expect tab.is_visible("Mulga Downs has 5 chilled and 3 dry")
+    expect own_order(tab) == ["Waiting for 5 chilled and 4 dry"]
+    expect out.ann.open_tab("/").texts(css(".own")) == [
+      "Your station is waiting for 5 chilled and 4 dry.",
+      "Your station has 5 chilled and 3 dry.",
+    ]
+
+    tab.click("Give up this space")
+    expect tab.has_text(css("dialog"), "Its waiting order is withdrawn too.")
+    tab.click("Give it up")
+    expect tab.is_visible("Mulga Downs has nothing on this run") and own_order(tab).is_empty()
+  })
+}
+
+test "a station changes its waiting order, withdraws it, and cuts another until it fits"
+    with test_tabs {
+  play(() => {
+    full = FullTruck()
+    full.di_waits(0, 8)
+    tab = full.di.open_tab("/runs/{full.out.run}")
+    tab.click("Change the waiting order")
+    tab.type(css("#waiting-dry"), "6")
+    tab.click("Save")
+    expect own_order(tab) == ["Waiting for 6 dry"] and tab.count(css("dialog")) == 0
+    tab.click("Withdraw")
+    tab.click("Withdraw it")
+    expect own_order(tab).is_empty() and full.out.waiting_list().is_empty()
+
+    ask_for(tab, 0, 5)
+    tab.click("Wait for room")
+    tab.click("Change the waiting order")
+    tab.type(css("#waiting-dry"), "3")
+    tab.click("Save")
+    expect tab.is_visible("Dingo Well has 3 dry") and own_order(tab).is_empty()
+    expect tab.count(css("dialog")) == 0
+  })
+}
+
+test "someone doesn't replace a waiting order that came while they were typing unawares"
+    with test_tabs {
+  play(() => {
+    full = FullTruck()
+    tab = full.di.open_tab("/runs/{full.out.run}")
+    ask_for(tab, 0, 8)
+    _ = full.out.keeper.send(full.out.wait_for(full.dingo, crates(0, 5)))
+    wait(5s)
+    tab.click("Wait for room")
+    expect tab.screen().contains("changed since") and own_order(tab) == ["Waiting for 5 dry"]
+    wait(1s)
+    tab.click("Wait for room")
+    expect own_order(tab) == ["Waiting for 8 dry"]
+  })
+}
+
+test "someone who withdraws an order just as it gets on is told so" with test_tabs {
+  has_reached_screen = each(false, true)
+  play(() => {
+    full = FullTruck()
+    full.di_waits(0, 4)
+    tab = full.di.open_tab("/runs/{full.out.run}")
+    tab.click("Withdraw")
+    if has_reached_screen {
+      full.ann_cuts()
+    } else {
+      tab.set_network(:late_request(2s))
+      tab.click("Withdraw it")
+      full.ann_cuts()
+    }
+
+    wait(4s)
+    why = if has_reached_screen { "changed before you could answer" } else { "no longer waiting" }
+    expect tab.is_visible("Dingo Well has 4 dry") and tab.screen().contains(why)
+  })
+}
+
+test "a station waits once, whatever the network does" with test_tabs {
+  play(() => {
+    full = FullTruck()
+    tab = full.di.open_tab("/runs/{full.out.run}")
+    ask_for(tab, 0, 4)
+    tab.set_network(each(:lost_request(1), :lost_reply(1), :repeat(5s)))
+    tab.click("Wait for room")
+    wait(45s)
+    expect own_order(tab) == ["Waiting for 4 dry"] and tab.count(css(".form-error")) == 0
+  })
+}
+
+type Ending = closed | called_off | lapsed
+
+fn bring_about(full: FullTruck, ending: Ending) {
+  match ending {
+    :closed => full.out.keeper.send(full.out.closing())
+    :called_off => full.out.keeper.send(full.out.calling_off("Rain."))
+    :lapsed => wait(96h)
+  }
+}
+
+test "a station that's on a frozen list is shown that it missed out" with test_tabs {
+  ending = Ending.all[each(0..Ending.all.size)]
+  play(() => {
+    full = FullTruck()
+    full.di_waits(0, 4)
+    bring_about(full, ending)
+    tab = full.di.open_tab("/runs/{full.out.run}")
+    expect own_order(tab) == ["Missed out on 4 dry"]
+    expect not tab.is_visible("Withdraw") and not tab.is_visible("Change the waiting order")
+    if ending is not :lapsed {
+      expect full.di.open_tab("/").is_visible("Your station missed out on 4 dry.")
+      wait(96h)
+    }
+
+    expect column(full.di.open_tab("/past"), 4) == ["Nothing (missed out on 4 dry)"]
+    expect column(full.out.ann.open_tab("/past"), 4) == ["5 chilled"]
+  })
+}
