@@ -126,3 +126,14 @@ pub fn Truck.add(self, load: Load, more: Load) -> Load? {
   together = Load { chilled, dry }
   if @fits(together) { together } else { none }
 }
+
+// What a station has on the truck, and what it's waiting for instead.
+pub data Swap { held: Load, wanted: Load }
+
+// The fewest rows that would carry `load` once every swap was made. It may be more than any truck
+// has.
+pub fn Truck.rows_to_carry(self, load: Load, swaps: [Swap]) -> Int {
+  chilled = load.chilled + swaps.sum(swap => swap.wanted.chilled - swap.held.chilled)
+  dry = load.dry + swaps.sum(swap => swap.wanted.dry - swap.held.dry)
+  chilled.ceil_div(@crates_per_row) + dry.ceil_div(@crates_per_row)
+}

@@ -31,3 +31,12 @@ test "a truck has 1 to 40 rows of 1 to 60 crates" {
   expect [0, 1, 40, 41].filter(rows => RowCount.of(rows) is not none) == [1, 40]
   expect [0, 1, 60, 61].filter(crates => RowSize.of(crates) is not none) == [1, 60]
 }
+
+test "the rows to carry a waiting list leave out what it replaces, and may outgrow any truck" {
+  truck = Truck { rows: 5, crates_per_row: 4 }
+  swap = Swap { held: Load { chilled: 1 }, wanted: Load { dry: 4 } }
+  expect truck.rows_to_carry(Load { chilled: 5, dry: 9 }, [swap]) == 1 + 4
+
+  most = Swap { held: Load {}, wanted: Load { chilled: 2400, dry: 2400 } }
+  expect truck.rows_to_carry(Load { dry: 1 }, [most, most]) == 1200 + 1201
+}

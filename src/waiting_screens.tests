@@ -2,7 +2,7 @@
 import test_tabs { BrowserTab, css }
 import server/scenarios { wait }
 import ./main { play }
-import ./outback { crates }
+import ./outback { Outback, crates }
 import ./reserving { ask_for }
 import ./stations { column }
 import ./waiting { FullTruck }
@@ -174,5 +174,94 @@ test "a station that's on a frozen list is shown that it missed out" with test_t
 
     expect column(full.di.open_tab("/past"), 4) == ["Nothing (missed out on 4 dry)"]
     expect column(full.out.ann.open_tab("/past"), 4) == ["5 chilled"]
+  })
+}
+
+// One column of the keeper's waiting list, counting from 1.
+fn listed(tab: BrowserTab, number: Int) -> List<Text> {
+  tab.texts(css(".waiting-list tbody tr > :nth-child({number})"))
+}
+
+fn says_rows(tab: BrowserTab, rows: Int) -> Bool {
+  tab.has_text(css(".waiting-list hgroup"), ", {rows} rows would carry everything.")
+}
+
+test "the keeper sees the list in order, and has a station wait, change its order and withdraw it"
+    with test_tabs {
+  play(() => {
+    full = FullTruck()
+    tab = full.out.keeper.open_tab("/runs/{full.out.run}")
+    expect tab.count(css(".waiting-list")) == 0
+    full.di_waits(0, 4, note: "Flour")
+    wait(5s)
+    expect listed(tab, 3) == ["4"] and says_rows(tab, 6)
+    tab.click("Change the waiting order for Dingo Well")
+    ask_for(tab, 0, 8)
+    tab.click("Save")
+
+    tab.click("Change Brolga Creek")
+    expect not tab.is_visible("Wait for room")
+    ask_for(tab, 0, 13)
+    tab.click("Wait for room")
+    expect listed(tab, 1) == [
+      "DW Dingo Well 90 km · saved by Admin Flour",
+      "BRO Brolga Creek 180 km · UHF 12 · saved by Admin",
+    ]
+    expect listed(tab, 2) == ["0", "0"] and listed(tab, 3) == ["8", "13"] and says_rows(tab, 8)
+    expect tab.count(css("dialog")) == 0 and tab.count(css(".waiting-list.screen-only")) == 1
+    expect tab.count(css(".crate")) == 14
+
+    full.ann_cuts()
+    wait(5s)
+    expect listed(tab, 3) == ["8"] and says_rows(tab, 7)
+    expect tab.texts(css(".not-emailed li")) == ["Brolga Creek UHF 12"]
+    tab.click("Withdraw the waiting order for Dingo Well")
+    tab.click("Withdraw it")
+    expect tab.count(css(".waiting-list")) == 0 and full.out.load() == (4, 13)
+  })
+}
+
+test "the closing dialog says how many are waiting, and stops once if that changes" with test_tabs {
+  play(() => {
+    full = FullTruck()
+    tab = full.out.keeper.open_tab("/runs/{full.out.run}")
+    tab.click("Close the run")
+    expect tab.has_text(css("dialog"), "No station is waiting.")
+    full.di_waits(0, 4)
+    wait(5s)
+    tab.click("Close it")
+    expect tab.screen().contains("changed since") and tab.is_visible("Open")
+
+    tab.click("Close the run")
+    expect tab.has_text(css("dialog"), "1 station is waiting, and will miss out.")
+    tab.click("Close it")
+    expect tab.is_visible("Closed") and listed(tab, 3) == ["4"]
+  })
+}
+
+test "the keeper is shown who missed out, and can't change that" with test_tabs {
+  ending = Ending.all[each(0..Ending.all.size)]
+  play(() => {
+    full = FullTruck()
+    full.di_waits(0, 4)
+    bring_about(full, ending)
+    tab = full.out.keeper.open_tab("/runs/{full.out.run}")
+    expect tab.has_text(css(".waiting-list h2"), "Missed out")
+    expect listed(tab, 1) == ["DW Dingo Well 90 km · saved by di"]
+    expect tab.count(css(".waiting-list tbody button")) == 0
+  })
+}
+
+test "an empty run that has a waiting list isn't offered for deleting" with test_tabs {
+  play(() => {
+    out = Outback()
+    tab = out.keeper.open_tab("/runs/{out.run}")
+    tab.click("Reserve for a station")
+    tab.click("Brolga Creek")
+    ask_for(tab, 0, 21)
+    tab.click("Wait for room")
+    expect says_rows(tab, 6)
+    tab.click("More")
+    expect tab.is_visible("Call off the run") and not tab.is_visible("Delete the run")
   })
 }

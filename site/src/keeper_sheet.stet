@@ -3,6 +3,7 @@ import ../../src/runs { RunSheet }
 import ./load_summary { LoadSummary }
 import ./loading_diagram { LoadingDiagram, Share }
 import ./manifest { Manifest }
+import ./waiting_list { WaitingList }
 
 pub view KeeperSheet(sheet: RunSheet) {
   live shares = sheet.entries.map(entry => Share {
@@ -15,6 +16,7 @@ pub view KeeperSheet(sheet: RunSheet) {
     <div class="stack">
       <LoadSummary run={sheet.run}/>
       <Manifest sheet={sheet}/>
+      if not sheet.waiting.is_empty() { <WaitingList sheet={sheet}/> }
     </div>
     <div class="stack">
       <h2 class="centered">"Loading diagram"</h2>

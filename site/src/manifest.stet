@@ -45,7 +45,7 @@ pub view Manifest(sheet: RunSheet) {
   }
 }
 
-fn manifest_columns(is_open: Bool) -> List<data_table.Column> {
+pub fn manifest_columns(is_open: Bool) -> List<data_table.Column> {
   var columns: List<data_table.Column> = [
     data_table.column("station.name", "Station", sortable: false, cell_class: "wrap"),
     data_table.column("order.load.chilled", "Chilled", sortable: false),
@@ -58,7 +58,7 @@ fn manifest_columns(is_open: Bool) -> List<data_table.Column> {
   columns
 }
 
-view StationCell(entry: Entry) {
+pub view StationCell(entry: Entry) {
   <div class="station">
     <span class="mark">{entry.station.mark}</span>
     <div>

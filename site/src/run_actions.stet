@@ -14,12 +14,12 @@ import ./run_parts { load_text }
 pub view RunActions(sheet: RunSheet) {
   <div class="row screen-only">
     <button class="ghost" on.click={Window.print()}><Icon name={icons.printer}/>"Print"</button>
-    if sheet.run.stage is not :called_off(_) { <MoreMenu run={sheet.run}/> }
+    if sheet.run.stage is not :called_off(_) { <MoreMenu run={sheet.run} has_waiting_list={not sheet.waiting.is_empty()}/> }
     if sheet.run.stage is :open | :lapsed { <CloseButton sheet={sheet}/> }
   </div>
 }
 
-view MoreMenu(run: RunSummary) {
+view MoreMenu(run: RunSummary, has_waiting_list: Bool) {
   live deleting = calls.deciding_on(run)
   live calling_off = calls.deciding_on(run.details)
   var is_calling_off = false
@@ -37,7 +37,7 @@ view MoreMenu(run: RunSummary) {
     view label() { "More"<Icon name={icons.chevron_down}/> }
     <menus.MenuLink href="/runs/{run.id}/edit">"Edit the run"</menus.MenuLink>
     <menus.MenuItem on.click={@is_calling_off = true}>"Call off the run"</menus.MenuItem>
-    if run.stage is not :closed and run.load.total() == 0 {
+    if run.stage is not :closed and run.load.total() == 0 and not has_waiting_list {
       <menus.MenuItem on.click={delete()}>"Delete the run"</menus.MenuItem>
     }
   </menus.Menu>
@@ -52,7 +52,7 @@ view CloseButton(sheet: RunSheet) {
   action close() {
     skip if running
 
-    terms = closing_terms(sheet.run)
+    terms = closing_terms(sheet.run, sheet.waiting.size)
     if await dialog.confirm("Close this run for good?", detail: terms, accept: "Close it") {
       await Server.keeping.close(@decision.seen)
     }
@@ -61,8 +61,14 @@ view CloseButton(sheet: RunSheet) {
   <button class="primary" on.click={close()}><Icon name={icons.lock}/>"Close the run"</button>
 }
 
-fn closing_terms(run: RunSummary) -> Text {
-  warning = "Nobody can change a reservation afterward, not even you."
+fn closing_terms(run: RunSummary, waiting_count: Int) -> Text {
+  waiting = if waiting_count == 0 {
+    "No station is waiting."
+  } else {
+    "{waiting_count.with_noun("station is", "stations are")} waiting, and will miss out."
+  }
+
+  warning = "{waiting} Nobody can change a reservation afterward, not even you."
   if run.load.total() == 0 { return "The truck is empty. {warning}" }
   "It carries {load_text(run.load)}, with the wall {wall_place(run.details.truck, run.load)}. {warning}"
 }

@@ -1,0 +1,1 @@
+.waiting-list { margin-top: 0.75rem }
