@@ -12,10 +12,11 @@ import ./outback { Outback, crates }
 import ./people { id_of }
 import ./reservations
 import ./runs
-import ./stations { brolga, mulga }
+import ./stations { brolga, dingo, mulga }
+import ./waiting
 
 type Person = keeper | ann | bo
-type Place = mulga | brolga
+type Place = mulga | brolga | dingo
 type Trip = first | second
 type Few = Int where 0 <= it <= 9
 type Small = Int where 1 <= it <= 5
@@ -23,6 +24,9 @@ type Small = Int where 1 <= it <= 5
 type Step =
   | reserve(Person, Trip, Place, chilled: Few, dry: Few)
   | give_up(Person, Trip, Place)
+  | wait_for(Person, Trip, Place, chilled: Few, dry: Few)
+  | change_wait(Person, Trip, Place, chilled: Few, dry: Few)
+  | withdraw(Person, Trip, Place)
   | close(Trip)
   | call_off(Trip)
   | move(Trip, day: Small)
@@ -41,6 +45,7 @@ data Page {
   rows: Int = 5,
   width: Int = 4,
   orders: Map<Place, (Int, Int)> = Map(),
+  waiting: List<(Place, (Int, Int))> = [],  // from the top
   closed_as: List<Place>? = none,
   stations_at_closing: List<StationDetails>? = none,
   is_called_off: Bool = false,
@@ -50,9 +55,9 @@ data Page {
 data Book {
   today: Int = 1,
   pages: List<Page> = [Page {}, Page {}],
-  homes: List<Place?> = [none, Place.mulga, Place.brolga],  // by Person
-  mails: List<Int> = [0, 0, 0],                             // by Person
-  stations: List<StationDetails> = [mulga(), brolga()],     // by Place
+  homes: List<Place?> = [none, Place.mulga, Place.brolga],        // by Person
+  mails: List<Int> = [0, 0, 0],                                   // by Person
+  stations: List<StationDetails> = [mulga(), brolga(), dingo()],  // by Place
 }
 
 fn Page.load(self) -> (Int, Int) {
@@ -61,6 +66,44 @@ fn Page.load(self) -> (Int, Int) {
 
 fn Page.fits(self) -> Bool {
   @load().0.ceil_div(@width) + @load().1.ceil_div(@width) <= @rows
+}
+
+fn Page.would_fit(self, place: Place, order: (Int, Int)) -> Bool {
+  var trial = copy self
+  trial.orders[place] = order
+  trial.fits()
+}
+
+fn Page.awaited(self, place: Place) -> (Int, Int)? { @waiting.first_where(it => it.0 == place)?.1 }
+
+fn Page.withdraw(edit self, place: Place) { @waiting.retain(it => it.0 != place) }
+
+fn Page.wait_for(edit self, place: Place, order: (Int, Int)) {
+  if @would_fit(place, order) {
+    @withdraw(place)
+    @orders[place] = order
+  } else if @awaited(place) is some(was) and order.0 <= was.0 and order.1 <= was.1 {
+    @waiting = @waiting.map(it => if it.0 == place { (place, order) } else { it })
+  } else {
+    @withdraw(place)
+    @waiting.push((place, order))
+  }
+}
+
+// This follows every step, whether or not it could have made room.
+fn Book.let_on(edit self, trip: Trip) {
+  if @stage(trip) != "open" { return }
+  page = copy @pages[Int(trip)]
+  (place, order) = page.waiting.first_where(it => page.would_fit(it.0, it.1)) else return
+  @pages[Int(trip)].withdraw(place)
+  @pages[Int(trip)].orders[place] = order
+  @pages[Int(trip)].not_emailed.retain(other => other != place)
+  if not @homes.has(some(place)) { @pages[Int(trip)].not_emailed.push(place) }
+  for i in 0..@homes.size {
+    if @homes[i] == place { @mails[i] += 1 }
+  }
+
+  @let_on(trip)
 }
 
 fn Book.stage(self, trip: Trip) -> Text {
@@ -117,9 +160,21 @@ fn Book.take_step(edit self, step: Step) -> Bool {
         and @pages[Int(trip)].fits()
     }
     :give_up(person, trip, place) => {
-      _ = @pages[Int(trip)].orders.swap_remove(place)
+      had_space = @pages[Int(trip)].orders.swap_remove(place) is not none
+      if had_space { @pages[Int(trip)].withdraw(place) }
       @pages[Int(trip)].not_emailed.retain(other => other != place)
       @may_see(person, place) and @stage(trip) == "open"
+    }
+    :wait_for(person, trip, place, chilled, dry) => {
+      @pages[Int(trip)].wait_for(place, (chilled, dry))
+      @may_see(person, place) and @stage(trip) == "open" and chilled + dry > 0
+    }
+    :change_wait(person, trip, place, chilled, dry) => @pages[Int(trip)].awaited(place) is not none
+      and @take_step(:wait_for(person, trip, place, chilled, dry))
+    :withdraw(person, trip, place) => {
+      was_waiting = @pages[Int(trip)].awaited(place) is not none
+      @pages[Int(trip)].withdraw(place)
+      was_waiting and @may_see(person, place) and @stage(trip) == "open"
     }
     :close(trip) => {
       if @stage(trip) is "closed" | "called off" { return false }
@@ -177,7 +232,7 @@ fn Roadhouse.new() -> Roadhouse {
   out = Outback()
   Roadhouse {
     run_ids: [out.run, out.keeper.send(Server.keeping.post(tanami_run()))],
-    station_ids: [out.mulga, out.brolga],
+    station_ids: [out.mulga, out.brolga, out.keeper.send(Server.stations.add(dingo()))],
     people: [out.keeper, out.ann, out.bo],
     opened: checkpoint(),
   }
@@ -193,6 +248,11 @@ fn Page.details(self) -> RunDetails {
 
 fn Page.order(self, place: Place) -> Order {
   (chilled, dry) = @orders.get(place) else (0, 0)
+  crates(chilled, dry)
+}
+
+fn Page.waiting_order(self, place: Place) -> Order {
+  (chilled, dry) = @awaited(place) else (0, 0)
   crates(chilled, dry)
 }
 
@@ -212,6 +272,28 @@ fn Roadhouse.take_step(self, book: Book, step: Step) -> Bool {
         @run_ids[Int(trip)],
         @station_ids[Int(place)],
         Seen.of(book.pages[Int(trip)].order(place)),
+      )
+    )
+    :wait_for(person, trip, place, chilled, dry) => @people[Int(person)].post_call(
+      Server.waiting.join(
+        @run_ids[Int(trip)],
+        @station_ids[Int(place)],
+        Seen.of(book.pages[Int(trip)].waiting_order(place)),
+        Edit.of(book.pages[Int(trip)].order(place), crates(chilled, dry)),
+      )
+    )
+    :change_wait(person, trip, place, chilled, dry) => @people[Int(person)].post_call(
+      Server.waiting.change(
+        @run_ids[Int(trip)],
+        @station_ids[Int(place)],
+        Edit.of(book.pages[Int(trip)].waiting_order(place), crates(chilled, dry)),
+      )
+    )
+    :withdraw(person, trip, place) => @people[Int(person)].post_call(
+      Server.waiting.withdraw(
+        @run_ids[Int(trip)],
+        @station_ids[Int(place)],
+        Seen.of(book.pages[Int(trip)].waiting_order(place)),
       )
     )
     :close(trip) => keeper.post_call(
@@ -280,6 +362,10 @@ fn Roadhouse.expect_shows(self, book: Book, person: Person, trip: Trip) {
   expect sheet.entries.map(entry => entry.station)
     == visible.map(place => book.station_on(trip, place))
 
+  in_line = page.waiting.map(it => it.0).filter(place => book.may_see(person, place))
+  expect sheet.waiting.map(entry => (copy entry.station, copy entry.order))
+    == in_line.map(place => (book.station_on(trip, place), page.waiting_order(place)))
+
   if person is :keeper {
     to_ring = visible.filter(place => page.not_emailed.has(place))
     expect client.send(Server.keeping.not_emailed(id)).map(entry => entry.station)
@@ -297,6 +383,13 @@ fn Roadhouse.expect_shows(self, book: Book, person: Person, trip: Trip) {
   }
 
   expect listing.filter(it => it.run.id == id).map(it => it.own) == [own]
+  awaited = if book.homes[Int(person)] is some(home) and page.awaited(home) is not none {
+    some(page.waiting_order(home).load)
+  } else {
+    none
+  }
+
+  expect listing.filter(it => it.run.id == id).map(it => it.waiting) == [awaited]
   expect not other.any(it => it.run.id == id)
 }
 
@@ -309,6 +402,7 @@ fn expect_agreement(steps: [Step]) {
       is_taken = next.take_step(step)
       expect roadhouse.take_step(book, step) == is_taken
       if is_taken { book = next }
+      for trip in Trip.all { book.let_on(trip) }
 
       wait(5s)  // for the mail
       for person in Person.all {
@@ -326,6 +420,66 @@ test "the server agrees with a plain book" (steps: Steps) with scenarios {
   // Few generated steps would fill a truck before closing it, so they start from a busy one.
   busy: List<Step> = [:reserve(:ann, :first, :mulga, 2, 5), :reserve(:bo, :first, :brolga, 3, 1)]
   expect_agreement(busy + steps)
+}
+
+// What the keeper does for the stations on one run.
+type Jostle =
+  | reserve(Place, chilled: Few, dry: Few)
+  | wait_for(Place, chilled: Few, dry: Few)
+  | change_wait(Place, chilled: Few, dry: Few)
+  | give_up(Place)
+  | swap_truck(rows: Small, width: Small)
+
+type Jostles = List<Jostle> where it.size <= 12
+
+table Jostle.step(self) -> Step {
+  :reserve(place, chilled, dry)     => :reserve(:keeper, :first, place, chilled, dry)
+  :wait_for(place, chilled, dry)    => :wait_for(:keeper, :first, place, chilled, dry)
+  :change_wait(place, chilled, dry) => :change_wait(:keeper, :first, place, chilled, dry)
+  :give_up(place)                   => :give_up(:keeper, :first, place)
+  :swap_truck(rows, width)          => :swap_truck(:first, rows, width)
+}
+
+// A small truck that's full, with all three stations waiting.
+const crowded: List<Step> = [
+  :swap_truck(:first, 3, 3),
+  :reserve(:ann, :first, :mulga, 4, 0),
+  :reserve(:bo, :first, :brolga, 0, 3),
+  :wait_for(:keeper, :first, :dingo, 0, 4),
+  :wait_for(:bo, :first, :brolga, 1, 5),
+  :wait_for(:ann, :first, :mulga, 4, 2),
+]
+
+test "the server agrees with a plain book while stations jostle for room" (
+  jostles: Jostles,
+  then: Steps,
+) with scenarios {
+  set_time_limit(3m)
+  expect_agreement(crowded + jostles.map(it => it.step()) + then)
+}
+
+test "the server agrees with a plain book through a week of waiting" with scenarios {
+  set_time_limit(2m)
+  week: List<Step> = [
+    :withdraw(:ann, :first, :dingo),
+    :change_wait(:keeper, :first, :dingo, 0, 3),
+    :change_wait(:bo, :first, :brolga, 0, 6),
+    :reserve(:ann, :first, :mulga, 3, 0),
+    :crash,
+    :give_up(:keeper, :first, :dingo),
+    :wait_for(:keeper, :first, :dingo, 9, 9),
+    :give_up(:keeper, :first, :dingo),
+    :wait_two_days,
+    :wait_two_days,
+    :swap_truck(:first, 5, 3),
+    :withdraw(:ann, :first, :mulga),
+    :move(:first, 5),
+    :close(:first),
+    :edit_station(:dingo, 1),
+    :change_wait(:keeper, :first, :dingo, 1, 0),
+    :call_off(:first),
+  ]
+  expect_agreement(crowded + week)
 }
 
 test "the server agrees with a plain book through a wet week" with scenarios {
