@@ -12,7 +12,7 @@ import ./outback { Outback, crates }
 import ./people { id_of, invited }
 import ./stations { ListedStation, dingo, mulga }
 import ./reservations
-import ./run_mail { move_to }
+import ./run_mail { going_on, move_to }
 import ./runs
 import ./waiting
 
@@ -92,6 +92,44 @@ test "nobody else can tell how many stations share a load, or how it's split" wi
   })
 }
 
+test "nobody else can tell whether a station is waiting, and no station can tell its own place"
+    with scenarios {
+  set_time_limit(5m)
+  fate = each(Fate.stays_open, Fate.closed_and_gone)
+  two_worlds.run(play, worlds => {
+    (out, newcomer) = (Outback(), joined("mal"))
+    _ = out.bo.send(out.reserve(out.brolga, crates(1, 1)))
+    _ = worlds.secretly(
+      owner: out.keeper,
+      outsiders: [out.bo, newcomer, anonymous()],
+      () => out.keeper.post_call(out.wait_for(out.mulga, crates(5, 30, "Insulin"))),
+    )
+    _ = out.bo.send(out.wait_for(out.brolga, crates(0, 25), was: crates(1, 1)))
+    bring_about(out, fate)
+    pry(out, out.bo)
+    pry(out, newcomer)
+  })
+}
+
+test "nobody else can tell whose order has got on" with scenarios {
+  set_time_limit(5m)
+  two_worlds.run(play, worlds => {
+    (out, newcomer) = (Outback(), joined("mal"))
+    dingo_id = out.keeper.send(Server.stations.add(dingo()))
+    _ = out.bo.send(out.reserve(out.brolga, crates(1, 16)))
+    _ = worlds.secretly_either(
+      owner: out.keeper,
+      outsiders: [out.bo, newcomer, anonymous()],
+      () => out.keeper.post_call(out.wait_for(out.mulga, crates(5, 3, "Insulin"))),
+      () => out.keeper.post_call(out.wait_for(dingo_id, crates(5, 3, "Rum"))),
+    )
+    _ = out.bo.send(out.reserve(out.brolga, crates(1, 1), was: crates(1, 16)))
+    expect out.load() == (6, 4)
+    pry(out, out.bo)
+    pry(out, newcomer)
+  })
+}
+
 test "only keepers can tell who is listed as not emailed, even at a station that is"
     with scenarios {
   set_time_limit(5m)
@@ -137,6 +175,12 @@ fn pry(out: Outback, outsider: TestClient) {
   // This is too much, so the reply says what would fit.
   _ = outsider.post_call(out.reserve(out.brolga, crates(20, 0), was: crates(1, 1)))
   _ = outsider.post_call(out.reserve(out.brolga, crates(1, 0), was: crates(1, 1)))
+  _ = outsider.post_call(out.wait_for(out.mulga, crates(0, 40)))
+  _ = outsider.post_call(out.change_wait(out.mulga, crates(0, 40), crates(5, 30, "Insulin")))
+  _ = outsider.post_call(out.withdraw(out.mulga, crates(5, 30, "Insulin")))
+  _ = outsider.post_call(out.wait_for(out.brolga, crates(0, 25), was: crates(1, 0)))
+  _ = outsider.post_call(out.change_wait(out.brolga, crates(0, 26), crates(0, 25)))
+  _ = outsider.post_call(out.withdraw(out.brolga, crates(0, 26)))
   _ = outsider.post_call(Server.stations.change(out.mulga, Edit.of(mulga(), mulga())))
   _ = outsider.post_call(Server.people.withdraw(id_of(out.keeper, "ann")))
   name = outsider.send(Server.account.me()).name
@@ -204,6 +248,7 @@ fn reserve_for_own_station(user: TestClient, name: Str, keeper: TestClient) {
 fn finish_with_runs(keeper: TestClient) {
   closed = keeper.send(Server.keeping.post(tanami_run()))
   keeper.send(Server.keeping.close(Seen.of(keeper.send(Server.runs.sheet(closed)))))
+  _ = keeper.send(Server.keeping.change(closed, Edit.of(tanami_run(), going_on(9))))
   called_off = keeper.send(Server.keeping.post(tanami_run()))
   keeper.send(Server.keeping.call_off(called_off, Seen.of(tanami_run()), "Rain."))
   deleted = keeper.send(Server.keeping.post(tanami_run()))

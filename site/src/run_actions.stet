@@ -14,7 +14,9 @@ import ./run_parts { load_text }
 pub view RunActions(sheet: RunSheet) {
   <div class="row screen-only">
     <button class="ghost" on.click={Window.print()}><Icon name={icons.printer}/>"Print"</button>
-    if sheet.run.stage is not :called_off(_) { <MoreMenu run={sheet.run} has_waiting_list={not sheet.waiting.is_empty()}/> }
+    if sheet.run.stage is not :called_off(_) {
+      <MoreMenu run={sheet.run} has_waiting_list={not sheet.waiting.is_empty()}/>
+    }
     if sheet.run.stage is :open | :lapsed { <CloseButton sheet={sheet}/> }
   </div>
 }
