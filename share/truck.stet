@@ -133,7 +133,24 @@ pub data Swap { held: Load, wanted: Load }
 // The fewest rows that would carry `load` once every swap was made. It may be more than any truck
 // has.
 pub fn Truck.rows_to_carry(self, load: Load, swaps: [Swap]) -> Int {
-  chilled = load.chilled + swaps.sum(swap => swap.wanted.chilled - swap.held.chilled)
-  dry = load.dry + swaps.sum(swap => swap.wanted.dry - swap.held.dry)
-  chilled.ceil_div(@crates_per_row) + dry.ceil_div(@crates_per_row)
+  spec all_chilled =
+    load.chilled - swaps.sum(it => it.held.chilled) + swaps.sum(it => it.wanted.chilled)
+  spec all_dry = load.dry - swaps.sum(it => it.held.dry) + swaps.sum(it => it.wanted.dry)
+  claim if all_chilled >= 0 and all_dry >= 0 {
+    every rows: RowCount {
+      (result <= rows)
+        == Truck { rows, crates_per_row: @crates_per_row }.has_wall_for(all_chilled, all_dry)
+    }
+  }
+
+  chilled = load.chilled + swaps.sum(it => it.wanted.chilled - it.held.chilled)
+  dry = load.dry + swaps.sum(it => it.wanted.dry - it.held.dry)
+  (front, back) = (chilled.ceil_div(@crates_per_row), dry.ceil_div(@crates_per_row))
+  prove every rows: RowCount {
+    if front + back <= rows {
+      Truck { rows, crates_per_row: @crates_per_row }.wall_suits(front, chilled, dry)
+    }
+  }
+
+  front + back
 }

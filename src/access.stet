@@ -115,13 +115,34 @@ pub fn State.waiting_order(self, user: User, run_id: Str, station_id: Str) -> Re
 
 // Those of a run's waiting orders that the user may see, with their stations' ids, from the top.
 pub fn State.waiting_on(self, user: User, run_id: Str) -> List<(Text, Reservation)> {
+  claim every (id, row) in result { @waiting_order(user, run_id, id) == row }
+  claim every id: Text {
+    @waiting_order(user, run_id, id) is none or result.any(it => it.0 == id)
+  }
+
+  claim result.all_distinct(it => it.0)
+  claim every i in 1..result.size { result[i - 1].1.ticket <= result[i].1.ticket }
+  claim if not is_keeper(user) { identical(result, @own_waiting_on(user, run_id)) }
+
   if is_keeper(user) { return @waiting_list(run_id) }
+  @own_waiting_on(user, run_id)
+}
+
+// Like own_reservation_on, this reads no other station's row.
+fn State.own_waiting_on(self, user: User, run_id: Str) -> List<(Text, Reservation)> {
   home = @home_of(user) else return []
   own = @waiting_order(user, run_id, home) else return []
   [(home, own)]
 }
 
 fn State.waiting_list(self, run_id: Str) -> List<(Text, Reservation)> {
+  claim every (id, row) in result { @awaited(run_id, id) == row }
+  claim every id: Text { @awaited(run_id, id) is none or result.any(it => it.0 == id) }
+  claim result.all_distinct(it => it.0)
+  claim every i in 0..result.size {
+    every j in 0..i { result[j].1.ticket <= result[i].1.ticket }
+  }
+
   rows = @waiting.all().under(run_id).to_list()
   rows.map(((key, row)) => (key.1, row)).sorted_by(((_, row)) => row.ticket)
 }

@@ -54,6 +54,30 @@ export mutation change(
       == (db.runs.row(id)?.details.day != (old db).runs.row(id)?.details.day)
   }
 
+  // A move lists every station that has space, even one that has only just got on.
+  claim if succeeds {
+    db.runs.row(id) is some(now)
+      and (old db).runs.row(id) is some(was)
+      and now.status == was.status
+      and if now.details.day == was.details.day {
+        now.news_number == was.news_number
+      } else {
+        now.news_number > was.news_number and every station_id: Text {
+          db.booked(id, station_id) is none or db.is_listed(id, station_id)
+        }
+      }
+  }
+
+  // No reservation changes, unless it's to what its station was waiting for.
+  claim if succeeds {
+    every key: (Text, Text) {
+      db.booked(key.0, key.1) == (old db).booked(key.0, key.1)
+        or ((old db).awaited(key.0, key.1) is some(wanted) and db.booked(key.0, key.1) == wanted)
+    }
+  }
+
+  claim if succeeds { db.loads_follow(old db) }
+
   run = run_to_change(db, id)
   details = change.over(run.details)
   if details.truck != run.details.truck { check_can_swap(run, details.truck) }
@@ -103,11 +127,20 @@ export mutation close(staff: Staff, edit db: State, edit tx: Tx, seen: Seen<RunS
     }
   }
 
+  // Those who miss out are just those that the keeper saw waiting.
+  claim if succeeds and staff.role >= Role.keeper.rank() {
+    every station_id: Text {
+      (db.awaited(seen.value.run.id, station_id) is not none)
+        == seen.value.waiting.any(entry => entry.station_id == station_id)
+    }
+  }
+
   // Each station keeps the name, mark and distance that the keeper saw.
   claim if succeeds {
-    db.runs.row(seen.value.run.id) is some(closed) and every entry in seen.value.entries {
-      closed.labels.get(entry.station_id) is some(label) and entry.has_label(label)
-    }
+    db.runs.row(seen.value.run.id) is some(closed)
+      and every entry in seen.value.entries + seen.value.waiting {
+        closed.labels.get(entry.station_id) is some(label) and entry.has_label(label)
+      }
   }
 
   // No station is left out or loaded twice.

@@ -9,30 +9,26 @@ import ./state { Reservation, Run, State }
 import ./stations
 import ./waiting
 
-spec fn order_in(db: State, run_id: Str, station_id: Str) -> Order {
+pub spec fn order_in(db: State, run_id: Str, station_id: Str) -> Order {
   db.booked(run_id, station_id)?.order else Order {}
 }
 
-spec fn may_change(db: State, user: User, now: Moment, run_id: Str, station_id: Str) -> Bool {
+pub spec fn may_change(db: State, user: User, now: Moment, run_id: Str, station_id: Str) -> Bool {
   (user.role >= Role.keeper.rank() or db.homes.row(user.id) == station_id)
     and db.runs.row(run_id) is some(run)
     and run.status is :open
     and run.details.day >= calendar.today(now)
 }
 
-spec fn has_room(db: State, run_id: Str, was: Order, asked: Order) -> Bool {
-  db.runs.row(run_id) is some(run)
-    and run.details.truck.has_wall_for(
-      run.load.chilled - was.load.chilled + asked.load.chilled,
-      run.load.dry - was.load.dry + asked.load.dry,
-    )
+pub spec fn has_room(db: State, run_id: Str, was: Order, asked: Order) -> Bool {
+  db.runs.row(run_id) is some(run) and run.has_room_for(was.load, asked.load)
 }
 
-// Nobody is bumped to make room, not even by a keeper.
-spec fn others_are_unchanged(before: State, after: State, run_id: Str, station_id: Str) -> Bool {
+// Nobody is bumped to make room, not even by a keeper. All that can happen to another station is
+// that it gets exactly what it was waiting for.
+pub spec fn others_only_get_on(before: State, after: State, run_id: Str, station_id: Str) -> Bool {
   every key: (Text, Text) {
-    (key.0 == run_id and key.1 == station_id)
-      or after.booked(key.0, key.1) == before.booked(key.0, key.1)
+    (key.0 == run_id and key.1 == station_id) or after.is_same_or_got_on(before, key.0, key.1)
   }
 }
 
@@ -60,10 +56,19 @@ export mutation save(
     }
   }
 
+  claim if succeeds { others_only_get_on(old db, db, run_id, station_id) }
+  claim if succeeds { db.loads_follow(old db) }
+
+  // The station goes on waiting, unless an order that this lets on makes room for its own.
+  spec awaited = (old db).awaited(run_id, station_id)
+  spec ticket = (old db).booked(run_id, station_id)?.ticket else 0
   claim if succeeds {
     db.booked(run_id, station_id)
-        == Reservation { run_id, order: result, saved_by: tx.user_id, saved_at: tx.now }
-      and others_are_unchanged(old db, db, run_id, station_id)
+      == if db.awaited(run_id, station_id) == awaited {
+        some(Reservation { run_id, order: result, saved_by: tx.user_id, saved_at: tx.now, ticket })
+      } else {
+        awaited
+      }
   }
 
   saved = db.order_to_change(user, run_id, station_id)
@@ -95,8 +100,14 @@ export mutation give_up(
   }
 
   claim if succeeds {
-    db.booked(run_id, station_id) is none and others_are_unchanged(old db, db, run_id, station_id)
+    db.booked(run_id, station_id) is none and others_only_get_on(old db, db, run_id, station_id)
   }
+
+  claim if succeeds and (old db).booked(run_id, station_id) is not none {
+    db.awaited(run_id, station_id) is none
+  }
+
+  claim if succeeds { db.loads_follow(old db) }
 
   saved = db.order_to_change(user, run_id, station_id)
   run = open_run(db, run_id, tx.now)

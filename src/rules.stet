@@ -70,8 +70,8 @@ pub State is saved_state.Stored {
         before.reservations,
         (key, _, _) => not after.is_overlooked(key, tx.now),
       )
-      and runs.all_changes(before.runs, (id, _, _) => {
-        waiting.keys_in(:under(id)).all(key => not after.is_overlooked(key, tx.now))
+      and runs.all_changes(before.runs, (id, old_run, _) => {
+        old_run is none or after.overlooks_nobody(id, tx.now)
       })
 
     kept_moving = tx.keeps_rule("no order that would fit is left waiting", none_would_fit)
@@ -141,6 +141,8 @@ pub State is saved_state.Stored {
     kept_fit = checks.keeps_rule("a run's load fits its truck", all_fit)
     proved require kept_fit
 
+    proof following_adds_up(before, after, :chilled)
+    proof following_adds_up(before, after, :dry)
     adds_up = load_adds_up(before, after, :chilled) and load_adds_up(before, after, :dry)
     kept_sum = checks.keeps_rule("a run's load is the sum of its reservations", adds_up)
     proved require kept_sum
@@ -251,11 +253,21 @@ fn may_change_now(before: State, after: State, key: ReservationKey, now: Moment)
 // Whether the station is waiting for something that it could have. This doesn't ask
 // getting_on.stet, or a mistake there would change the rule along with the code.
 fn State.is_overlooked(self, key: ReservationKey, now: Moment) -> Bool {
+  claim if result {
+    @takes_reservations(key.0, now) and @could_get_on(key.0, key.1)
+  }
+
   wanted = @waiting.get(key)?.order.load else return false
   held = @reservations.get(key)?.order.load else Load {}
   (truck, load) = @runs.read(key.0, run => (run.details.truck, run.load)) else return false
   others = load.without(held) else return false
   @takes_reservations(key.0, now) and truck.add(others, wanted) is not none
+}
+
+fn State.overlooks_nobody(self, run_id: Str, now: Moment) -> Bool {
+  claim result or (@takes_reservations(run_id, now) and any id: Text { @could_get_on(run_id, id) })
+
+  @waiting.keys_in(:under(run_id)).all(key => not @is_overlooked(key, now))
 }
 
 // Whether the run has just been moved to another day or called off.
@@ -285,4 +297,9 @@ inline fn load_adds_up(before: State, after: State, kind: Kind) -> Bool {
     totals_before: before.runs,
     total: run => run.load.count(kind),
   )
+}
+
+// A proof can carry `counts_follow` through a loop, which it can't do with `totals_match`.
+proof fn following_adds_up(before: State, after: State, kind: Kind) {
+  claim if after.counts_follow(before, kind) { load_adds_up(before, after, kind) }
 }

@@ -51,10 +51,41 @@ fn queue(edit tx: Tx, user_id: Str, run_id: Str) {
   Notices {}.add(edit tx, user_id, Notice { user_id, run_id })
 }
 
+spec fn is_from(db: State, user_id: Str, station_ids: [Text]) -> Bool {
+  db.homes.row(user_id) is some(home) and station_ids.has(home)
+}
+
 // Queues a mail to each of these stations' people.
 pub fn tell_got_on(db: State, edit tx: Tx, run_id: Str, station_ids: [Text]) {
-  people = station_ids.flat_map(id => db.homes.all_with_key(it => it.station, id).keys())
-  for user_id in people { queue_got_on(db, edit tx, user_id, run_id) }
+  claim before queue_got_on(_, _, user_id, about) {
+    about == run_id and is_from(db, user_id, station_ids)
+  }
+
+  claim every user_id: Text {
+    if is_from(db, user_id, station_ids) { queue_got_on(_, _, user_id, run_id) called }
+  }
+
+  people = people_from(db, station_ids)
+  for done, user_id in people {
+    invariant every i in 0..done { queue_got_on(_, _, people[i], run_id) called }
+
+    queue_got_on(db, edit tx, user_id, run_id)
+  }
+}
+
+fn people_from(db: State, station_ids: [Text]) -> List<Text> {
+  claim every user_id: Text { result.has(user_id) == is_from(db, user_id, station_ids) }
+
+  var people = List<Text>()
+  for done, station_id in station_ids {
+    invariant every user_id: Text {
+      people.has(user_id) == is_from(db, user_id, station_ids[..done])
+    }
+
+    people.append(db.homes.all_with_key(it => it.station, station_id).keys())
+  }
+
+  people
 }
 
 fn queue_got_on(db: State, edit tx: Tx, user_id: Str, run_id: Str) {

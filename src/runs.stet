@@ -59,6 +59,22 @@ spec fn has_all_visible(listed: [Entry], db: State, user: User, run_id: Str) -> 
     }
 }
 
+// The same for the waiting orders, which are in the order of their tickets.
+spec fn has_all_waiting(listed: [Entry], db: State, user: User, run_id: Str) -> Bool {
+  listed.all_distinct(entry => entry.station_id)
+    and (every entry in listed {
+      db.waiting_order(user, run_id, entry.station_id)?.order == entry.order
+        and is_shown_rightly(entry, db, run_id)
+    })
+    and (every id: Text {
+      db.waiting_order(user, run_id, id) is none or listed.any(entry => entry.station_id == id)
+    })
+    and every i in 1..listed.size {
+      (db.awaited(run_id, listed[i - 1].station_id)?.ticket else 0)
+        <= (db.awaited(run_id, listed[i].station_id)?.ticket else 0)
+    }
+}
+
 // The contact is the present one, and so is the rest unless closing saved it.
 spec fn is_shown_rightly(entry: Entry, db: State, run_id: Str) -> Bool {
   present = db.stations.row(entry.station_id)?.details else return false
@@ -81,6 +97,7 @@ spec fn is_loaded_before(loading_order: [Text], first: Entry, next: Entry) -> Bo
 
 pub fn sheet_for(db: State, user: User, id: Str, now: Moment) -> RunSheet {
   claim if succeeds { has_all_visible(result.entries, db, user, id) }
+  claim if succeeds { has_all_waiting(result.waiting, db, user, id) }
   claim if succeeds and db.runs.row(id) is some(saved) {
     every i in 1..result.entries.size {
       is_loaded_before(saved.loading_order, result.entries[i - 1], result.entries[i])
@@ -92,8 +109,7 @@ pub fn sheet_for(db: State, user: User, id: Str, now: Moment) -> RunSheet {
   // Until closing fixes the order, the farthest station comes first.
   in_order = entries(db, user, id, run.labels)
     .sorted_by(entry => (run.loading_order.find(entry.station_id) else 0, -entry.station.km))
-  waiting =
-    db.waiting_on(user, id).map(((station_id, row)) => entry_for(db, run.labels, station_id, row))
+  waiting = waiting_entries(db, user, id, run.labels)
   RunSheet { run: summary(id, run, now), entries: in_order, waiting }
 }
 
@@ -127,6 +143,13 @@ fn entries(db: State, user: User, run_id: Str, labels: Map<Text, Label>) -> List
   claim if succeeds { has_all_visible(result, db, user, run_id) }
 
   db.reservations_on(user, run_id).map((station_id, row) => entry_for(db, labels, station_id, row))
+}
+
+fn waiting_entries(db: State, user: User, run_id: Str, labels: Map<Text, Label>) -> List<Entry> {
+  proved require db.runs.row(run_id) is some(run) and identical(run.labels, labels)
+  claim if succeeds { has_all_waiting(result, db, user, run_id) }
+
+  db.waiting_on(user, run_id).map(((station_id, row)) => entry_for(db, labels, station_id, row))
 }
 
 fn entry_for(

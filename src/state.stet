@@ -52,12 +52,16 @@ pub fn Run.load_besides(self, held: Load) -> Load {
   @load.without(held) else panic("a run's load is the sum of its reservations")
 }
 
-// The load once a station has `wanted` in place of `held`, or none if that doesn't fit.
-pub fn Run.load_with(self, held: Load, wanted: Load) -> Load? {
-  claim (result is not none) == @details.truck.has_wall_for(
+pub spec fn Run.has_room_for(self, held: Load, wanted: Load) -> Bool {
+  @details.truck.has_wall_for(
     @load.chilled - held.chilled + wanted.chilled,
     @load.dry - held.dry + wanted.dry,
   )
+}
+
+// The load once a station has `wanted` in place of `held`, or none if that doesn't fit.
+pub fn Run.load_with(self, held: Load, wanted: Load) -> Load? {
+  claim (result is not none) == @has_room_for(held, wanted)
 
   @details.truck.add(@load_besides(held), wanted)
 }

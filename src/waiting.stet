@@ -2,10 +2,49 @@
 import calls { Edit, Seen }
 import server/backend { Tx, User }
 import ../share/order { Order }
-import ./reservations
+import ./reservations { has_room, may_change, order_in, others_only_get_on }
 import ./run_mail
 import ./state { Reservation, Run, State }
 import ./stations
+
+spec fn waiting_in(db: State, run_id: Str, station_id: Str) -> Order {
+  db.awaited(run_id, station_id)?.order else Order {}
+}
+
+spec fn may_ask(
+  db: State,
+  user: User,
+  now: Moment,
+  run_id: Str,
+  station_id: Str,
+  asked: Order,
+) -> Bool {
+  may_change(db, user, now, run_id, station_id)
+    and db.stations.row(station_id) is not none
+    and asked.load.chilled + asked.load.dry > 0
+}
+
+// What fits is simply reserved. Anything else waits, and leaves the reservation as it was.
+spec fn is_reserved_or_waits(
+  before: State,
+  after: State,
+  user_id: Str,
+  run_id: Str,
+  station_id: Str,
+  asked: Order,
+) -> Bool {
+  if has_room(before, run_id, order_in(before, run_id, station_id), asked) {
+    after.awaited(run_id, station_id) is none
+      and after.booked(run_id, station_id) is some(booked)
+      and booked.order == asked
+      and booked.saved_by == user_id
+  } else {
+    after.booked(run_id, station_id) == before.booked(run_id, station_id)
+      and after.awaited(run_id, station_id) is some(awaited)
+      and awaited.order == asked
+      and awaited.saved_by == user_id
+  }
+}
 
 // This is sent from the reservation's form, so `change` is an edit of the reservation, and that's
 // what it returns. `seen` is the waiting order that it replaces, which is empty if there's none.
@@ -18,6 +57,20 @@ export mutation join(
   seen: Seen<Order>,
   change: Edit<Order>,
 ) -> Order {
+  // From a screen that's up to date, no order is too large to wait.
+  claim every asked: Order {
+    if identical(change, Edit.of(order_in(old db, run_id, station_id), asked))
+        and identical(seen, Seen.of(waiting_in(old db, run_id, station_id))) {
+      succeeds == may_ask(old db, user, old tx.now, run_id, station_id, asked)
+        and if succeeds {
+          is_reserved_or_waits(old db, db, tx.user_id, run_id, station_id, asked)
+        }
+    }
+  }
+
+  claim if succeeds { others_only_get_on(old db, db, run_id, station_id) }
+  claim if succeeds { db.loads_follow(old db) }
+
   saved = db.order_to_change(user, run_id, station_id)
   run = reservations.open_run(db, run_id, tx.now)
   _ = stations.find(db, station_id)
@@ -36,8 +89,23 @@ export mutation change(
   station_id: Text,
   change: Edit<Order>,
 ) -> Order {
+  claim every asked: Order {
+    if (old db).awaited(run_id, station_id) is some(was)
+        and identical(change, Edit.of(was.order, asked)) {
+      succeeds == may_ask(old db, user, old tx.now, run_id, station_id, asked)
+        and if succeeds {
+          is_reserved_or_waits(old db, db, tx.user_id, run_id, station_id, asked)
+        }
+    }
+  }
+
+  claim if succeeds { others_only_get_on(old db, db, run_id, station_id) }
+  claim if succeeds { db.loads_follow(old db) }
+
   saved = db.order_to_change(user, run_id, station_id)
   run = reservations.open_run(db, run_id, tx.now)
+  _ = stations.find(db, station_id)
+
   wanted = change.over(still_waiting(db, user, run_id, station_id))
   _ = reserve_or_wait(edit db, edit tx, user, run_id, run, station_id, saved, wanted)
   wanted
@@ -51,6 +119,19 @@ export mutation withdraw(
   station_id: Text,
   seen: Seen<Order>,
 ) {
+  claim if (old db).awaited(run_id, station_id) is some(was)
+      and identical(seen, Seen.of(was.order)) {
+    succeeds == may_change(old db, user, old tx.now, run_id, station_id)
+  }
+
+  // Nobody is left thinking that they've withdrawn an order that has already got on.
+  claim if succeeds {
+    (old db).awaited(run_id, station_id)?.order == seen.value
+      and db.awaited(run_id, station_id) is none
+      and db.booked(run_id, station_id) == (old db).booked(run_id, station_id)
+      and others_only_get_on(old db, db, run_id, station_id)
+  }
+
   _ = db.order_to_change(user, run_id, station_id)
   _ = reservations.open_run(db, run_id, tx.now)
   seen.check_unchanged(still_waiting(db, user, run_id, station_id))
@@ -59,6 +140,15 @@ export mutation withdraw(
 
 // Call this at the end of any change that may have made room.
 pub fn let_on(edit db: State, edit tx: Tx, run_id: Str) {
+  // The people of just the stations that get on are told.
+  claim before run_mail.tell_got_on(after, _, about, station_ids) {
+    about == run_id and every id: Text {
+      station_ids.has(id) == (after.awaited(run_id, id) != (old db).awaited(run_id, id))
+    }
+  }
+
+  claim run_mail.tell_got_on called
+
   got_on = db.let_on(run_id, tx.now)
   run_mail.tell_got_on(db, edit tx, run_id, got_on)
 }
