@@ -8,8 +8,7 @@ pub State is saved_state.Stored {
   staff_role = Role.keeper.rank()  // The lowest rank for an export that takes `Staff`.
 
   fn rules(before: State, after: State, edit tx: saved_state.Tx) {
-    State { names, stations, homes, runs, reservations, not_emailed, waiting, last_ticket: _ } =
-      after
+    State { names, stations, homes, runs, reservations, not_emailed, waiting, last_ticket } = after
     by_keeper = tx.role >= Role.keeper.rank()
 
     only_own_name = names.all_changes(before.names, (member_id, _, _) => member_id == tx.user_id)
@@ -76,6 +75,23 @@ pub State is saved_state.Stored {
 
     kept_moving = tx.keeps_rule("no order that would fit is left waiting", none_would_fit)
     proved require kept_moving
+
+    keeps_place = waiting.all_changes(before.waiting, (_, old_row, new_row) => {
+      row = new_row else return true
+      if old_row is some(was)
+          and row.order.load.chilled <= was.order.load.chilled
+          and row.order.load.dry <= was.order.load.dry {
+        row.ticket == was.ticket
+      } else {
+        before.last_ticket < row.ticket <= last_ticket
+      }
+    })
+
+    kept_place = tx.keeps_rule(
+      "a waiting order that's new or larger goes to the back, and any other keeps its place",
+      keeps_place and last_ticket >= before.last_ticket,
+    )
+    proved require kept_place
 
     is_final = runs.all_changes(
       before.runs,

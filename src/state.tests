@@ -288,7 +288,8 @@ test "a listed station has space" {
 }
 
 fn make_wait(edit db: State, run_id: Str, station_id: Str) {
-  db.put_waiting(station_id, Reservation { ..row_for(run_id, crates(0, 30)), ticket: 9 })
+  ticket = db.take_ticket()
+  db.put_waiting(station_id, Reservation { ..row_for(run_id, crates(0, 30)), ticket })
 }
 
 test "only its own people or a keeper wait for a station" {
@@ -308,10 +309,10 @@ test "a waiting order's run and station are in the book" {
   expect broken_by("keeper", db => db.stations.remove("well")).contains("a waiting order's run")
   expect broken_by("keeper", db => make_wait(edit db, "open", "gone"))
     .contains("a waiting order's run")
-  expect broken_by(
-    "keeper",
-    db => db.waiting.put(("open", "mulga"), row_for("empty", crates(0, 30))),
-  ).contains("a waiting order's run")
+  expect broken_by("keeper", db => db.waiting.put(("queued", "well"), Reservation {
+    ..row_for("empty", crates(0, 4)),
+    ticket: 1,
+  })).contains("a waiting order's run")
 
   deleted = broken_by("keeper", db => {
     db.remove_reservation("queued", "brolga")
@@ -375,4 +376,22 @@ test "a run's new day lets nothing change along with it but the orders that get 
   })
 
   expect broken.contains("while their run is open")
+}
+
+test "a waiting order that's new or larger goes to the back, and any other keeps its place" {
+  (station_id, wanted, is_for_back) = each(
+    ("mulga", crates(0, 1), true),
+    ("well", crates(0, 5), true),
+    ("well", crates(1, 1), true),
+    ("well", crates(0, 3), false),
+    ("well", crates(0, 4, note: "Rum"), false),
+  )
+  has_new_ticket = each(false, true)
+  broken = broken_by("keeper", db => {
+    ticket = if has_new_ticket { db.take_ticket() } else { 1 }
+    db.put_waiting(station_id, Reservation { ..row_for("queued", wanted), ticket })
+  })
+
+  expect if has_new_ticket == is_for_back { broken == "" } else { broken.contains("its place") }
+  expect broken_by("keeper", db => { db.last_ticket = 0 }).contains("its place")
 }
