@@ -55,7 +55,7 @@ None.
 - A run that's called off stays in the book with its reason and its reservations. A run can only be deleted if it has no reservations and no waiting orders, even ones that missed out, and hasn't been closed or called off.
 - "Wait for room" is offered whenever what's in a reservation's form won't fit. It replaces any order that the station was already waiting for.
 - An order that fits when "Wait for room" is pressed, or is changed so that it fits, is simply reserved. The station then has no waiting order, and is neither mailed nor listed.
-- A station keeps its reservation while it waits, and saving one leaves it waiting. Giving up its space withdraws its waiting order too.
+- A station keeps its reservation while it waits, and saving one leaves it waiting, unless that lets on an order which makes room for its own. Giving up its space withdraws its waiting order too.
 - A waiting order that's changed keeps its place, unless either count goes up, which sends it to the back.
 - Changing or withdrawing a waiting order is refused if it has got on, or someone else has changed it, since the person looked.
 - An order that gets on shows as saved by whoever last saved it while it waited, and at that time.

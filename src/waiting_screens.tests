@@ -75,6 +75,25 @@ test "a station takes what fits while it waits, and giving that up withdraws its
   })
 }
 
+test "a cut can let on an order that makes room for the station's own" with test_tabs {
+  play(() => {
+    full = FullTruck()
+    out = full.out
+    _ = out.keeper.send(out.reserve(out.brolga, crates(0, 8), was: crates(0, 9)))
+    _ = out.ann.send(out.reserve(out.mulga, crates(3, 8), was: crates(5, 0)))
+    _ = full.di.send(out.reserve(full.dingo, crates(1, 0)))
+    _ = out.ann.send(out.wait_for(out.mulga, crates(0, 9), was: crates(3, 8)))
+    _ = full.di.send(out.wait_for(full.dingo, crates(0, 1), was: crates(1, 0)))
+    tab = out.ann.open_tab("/runs/{out.run}")
+    ask_for(tab, 3, 7)
+    tab.click("Save changes")
+    wait(5s)
+    expect out.reserved() == ["BRO 0+8", "DW 0+1", "MUL 0+9"] and own_order(tab).is_empty()
+    expect tab.is_visible("Mulga Downs has 9 dry")
+    expect tab.value("Chilled crates") == "0" and tab.value("Dry crates") == "9"
+  })
+}
+
 test "a station changes its waiting order, withdraws it, and cuts another until it fits"
     with test_tabs {
   play(() => {
