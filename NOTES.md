@@ -30,8 +30,12 @@ None.
 - A closed run's names, marks and distances never change. Every screen and printout of it has them as the keeper saw them at closing, even if it's later moved or called off.
 - A run that's called off never changes again.
 
+### Replacing
+- Only a run that's called off gets a replacement, even if its day has passed, and it never has two.
+- A replacement is posted with all of the old run's reservations and waiting orders, or not at all. Each keeps its crates, its note, and who saved it and when, and the waiting orders keep their order.
+
 ### Telling the stations
-- A station that got on from the waiting list, or had space when its run was moved or called off, and still has that space, has either been mailed the latest news or is listed as not emailed.
+- A station that got on from the waiting list, or had space when its run was moved, called off or posted as a replacement, and still has that space, has either been mailed the latest news or is listed as not emailed.
 - Only keepers see that list, or anything that tells who's on it.
 
 ### Who may see and do what
@@ -39,7 +43,7 @@ None.
 - Anyone may join, and then sees the runs, their notes, their total loads and the room that's left, as on the roadhouse's noticeboard. They can't reserve until a keeper has linked them to a station.
 - A station's people see and change that station's reservations. They're never shown which other stations have reserved, or any other station's share or note.
 - Only keepers and a station's own people can see, change or withdraw its waiting order. Its people aren't shown its place, or whether anyone else is waiting, though the totals may show that some order got on.
-- Only a keeper posts, changes, closes, calls off or deletes a run, keeps the list of stations, and links people to them.
+- Only a keeper posts, changes, closes, calls off, replaces or deletes a run, keeps the list of stations, and links people to them.
 - A keeper sees every reservation, and can reserve for a station that phones or radios in.
 - An admin is a keeper who also gives out roles. Only keepers see email addresses.
 
@@ -53,6 +57,10 @@ None.
 - Contact details are always the present ones. So are the names, marks and distances on a run that was never closed, or was closed before the app kept them, and the name of a station that has neither a reservation nor a waiting order on the run.
 - A run whose day has passed can still be moved or called off, since roads stay flooded for weeks. One that was never closed takes changes again once it has a new day.
 - A run that's called off stays in the book with its reason and its reservations. A run can only be deleted if it has no reservations and no waiting orders, even ones that missed out, and hasn't been closed or called off.
+- "Post a replacement" opens the form for posting a run, with the old run's name, truck and note, and no day. The keeper can change any of it, but a truck that's too small for the old run's reservations is refused.
+- A replacement is an ordinary open run, with the stations' present names, marks and distances. Any waiting order that fits its truck gets on as it's posted.
+- A replacement's stations are mailed and listed as if it had just been moved to its day, even if that's the old run's day. The old run keeps its own "Not emailed" list.
+- A called-off run shows everyone "Replaced by", with its replacement's present name and day, even if that's been called off too. If the replacement is deleted, another can be posted, which again starts from the old run's orders.
 - "Wait for room" is offered whenever what's in a reservation's form won't fit. It replaces any order that the station was already waiting for.
 - An order that fits when "Wait for room" is pressed, or is changed so that it fits, is simply reserved. The station then has no waiting order, and is neither mailed nor listed.
 - A station keeps its reservation while it waits, and saving one leaves it waiting, unless that lets on an order which makes room for its own. Giving up its space withdraws its waiting order too.
@@ -64,6 +72,7 @@ None.
 - Getting on is news for that station alone. Its people are mailed, unless they've left it by the time the mail is sent, and it's listed as not emailed. Waiting alone brings no mail, even if the run is moved or called off.
 - Every mail about a run that's still going gives its day and that station's crates, as they are when it's sent. A station that had space, and gets on because the run has a new day, gets a mail for each.
 - When a run is moved to another day or called off, even a closed one, everyone whose station has space on it gets an email, unless their account is disabled or they no longer have space by the time it's sent. The last one that they get has the run's latest news.
+- A mail about a call-off may be held up until after the mail about the replacement. So if a run is going in its place by then, the mail also gives that run's name and day.
 - A keeper's screen of a run has a warning headed "Not emailed", with the stations to ring, in loading order and with their present contacts. An empty list shows nothing, and the list is never printed.
 - Each move or call-off starts that list afresh, with every station that has space at that moment. One that reserves later isn't listed, and nor is anyone for a move or a call-off that was made before the app kept the list.
 - A reservation that crosses with a move isn't refused or listed, since the screen then shows the new day.
