@@ -214,6 +214,7 @@ fn set_up_users(name: Str) -> Customer {
   finish_with_runs(admin)
   reserve_for_own_station(user, name, admin)
   undo_mistakes(admin, name)
+  replace_a_run(admin)
   Customer {
     people: [user],
     staff: [copy admin, copy clerk],  // They may see every user's data.
@@ -264,4 +265,11 @@ fn undo_mistakes(keeper: TestClient, name: Str) {
   details = StationDetails { name: "{name} Bore", mark: "{name.first_bytes(2)}2", km: 10 }
   id = keeper.send(Server.stations.add(details))
   keeper.send(Server.stations.remove(Seen.of(ListedStation { id, details })))
+}
+
+// A run is only replaced once, so this has to come last for the test to try it as someone else.
+fn replace_a_run(keeper: TestClient) {
+  id = keeper.send(Server.keeping.post(tanami_run()))
+  keeper.send(Server.keeping.call_off(id, Seen.of(tanami_run()), "Rain."))
+  _ = keeper.send(Server.keeping.post_replacement(id, going_on(11)))
 }

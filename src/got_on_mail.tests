@@ -12,7 +12,7 @@ import ./waiting { FullTruck }
 
 with scenarios
 
-fn mails_to(name: Str, since: Checkpoint) -> List<Text> {
+pub fn mails_to(name: Str, since: Checkpoint) -> List<Text> {
   since.outgoing_calls("MAIL {name}@example.com").map(mail => last_as_reply([mail]).body)
 }
 

@@ -4,7 +4,7 @@ import time
 import server/backend { Now, Staff, Tx, User }
 import ../share/run { Reason, RunDetails }
 import ../share/station { StationDetails }
-import ../share/truck { Truck }
+import ../share/truck { Load, Truck }
 import ./calendar
 import ./roles { Role }
 import ./run_mail
@@ -38,6 +38,33 @@ export mutation post(_: Staff, edit db: State, edit tx: Tx, details: RunDetails)
   check_not_past(details.day, tx.now)
   id = tx.new_id()
   db.runs.insert(id, Run { details })
+  id
+}
+
+// Posts a run in place of one that's called off, with all of that run's orders. The old run can't
+// change, so there's no need to ask what the keeper saw of it.
+export mutation post_replacement(
+  staff: Staff,
+  edit db: State,
+  edit tx: Tx,
+  old_id: Text,
+  details: RunDetails,
+) -> Text {
+  old_run = run_to_replace(db, old_id)
+  if db.replacement_of(old_id) is not none {
+    fail calls.invalid("This run has already been replaced.")
+  }
+
+  check_not_past(details.day, tx.now)
+  check_carries(details.truck, old_run.load)
+
+  id = tx.new_id()
+  db.runs.insert(id, Run { details, replaces: old_id })
+  db.bring_over(staff, old_id, id)
+  announce(edit db, edit tx, staff, id, runs.find(db, id))
+
+  // The new truck may have room that the old one didn't.
+  waiting.let_on(edit db, edit tx, id)
   id
 }
 
@@ -188,7 +215,8 @@ export mutation call_off(
   announce(edit db, edit tx, staff, id, Run { ..run, status: :called_off(reason) })
 }
 
-// Saves a run that's been moved or called off. Its stations are listed until their mail has gone.
+// Saves a run that's been moved, called off or posted as a replacement. Its stations are listed
+// until their mail has gone.
 fn announce(edit db: State, edit tx: Tx, staff: Staff, id: Str, run: Run) {
   db.runs.put(id, Run { ..run, news_number: run.news_number + 1 })
   db.list_stations(id)
@@ -201,12 +229,25 @@ fn run_to_change(db: State, id: Str) -> Run {
   run
 }
 
+fn run_to_replace(db: State, id: Str) -> Run {
+  run = runs.find(db, id)
+  if run.status is not :called_off(_) {
+    fail calls.invalid("Only a run that's been called off can be replaced.")
+  }
+
+  run
+}
+
 fn check_can_swap(run: Run, truck: Truck) {
   if run.status is :closed {
     fail calls.invalid("This run is closed, so its truck can't change.")
   }
 
-  if not truck.fits(run.load) {
+  check_carries(truck, run.load)
+}
+
+fn check_carries(truck: Truck, load: Load) {
+  if not truck.fits(load) {
     fail calls.invalid("That truck is too small for what's already reserved.")
   }
 }

@@ -92,6 +92,16 @@ pub fn Outback.closing(self) -> ExportCall<()> {
   Server.keeping.close(Seen.of(@keeper.send(Server.runs.sheet(@run))))
 }
 
+// The call that posts a replacement for the run.
+pub fn Outback.replacing(self, details: RunDetails) -> ExportCall<Text> {
+  Server.keeping.post_replacement(@run, details)
+}
+
+// Posts one, and returns the same people and stations with that as their run.
+pub fn Outback.replaced(self, details: RunDetails) -> Outback {
+  Outback { ..self, run: @keeper.send(@replacing(details)) }
+}
+
 // The call that calls the run off, from a screen that showed `shown`.
 pub fn Outback.calling_off(self, reason: Str, shown: RunDetails = tanami_run()) -> ExportCall<()> {
   Server.keeping.call_off(@run, Seen.of(shown), reason)

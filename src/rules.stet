@@ -76,9 +76,15 @@ pub State is saved_state.Stored {
     kept_moving = tx.keeps_rule("no order that would fit is left waiting", none_would_fit)
     proved require kept_moving
 
-    keeps_place = waiting.all_changes(before.waiting, (_, old_row, new_row) => {
+    keeps_place = waiting.all_changes(before.waiting, (key, old_row, new_row) => {
       row = new_row else return true
-      if old_row is some(was)
+      earlier = if just_replaced(before, after, key.0) is some(old_id) {
+        before.waiting.get((old_id, key.1))
+      } else {
+        old_row
+      }
+
+      if earlier is some(was)
           and row.order.load.chilled <= was.order.load.chilled
           and row.order.load.dry <= was.order.load.dry {
         row.ticket == was.ticket
@@ -260,10 +266,18 @@ fn has_got_on(before: State, after: State, key: ReservationKey) -> Bool {
     and after.not_emailed.has(key)
 }
 
-// An order may also get on in the very change that gives its run a new day.
+// If this change has posted the run as a replacement, the id of the run that it replaces.
+fn just_replaced(before: State, after: State, run_id: Str) -> Text? {
+  if before.runs.has(run_id) { return none }
+  try after.runs.read(run_id, run => run.replaces)
+}
+
+// An order may also get on in the very change that gives its run a new day, or come over in the one
+// that posts it as a replacement.
 fn may_change_now(before: State, after: State, key: ReservationKey, now: Moment) -> Bool {
   before.takes_reservations(key.0, now)
-    or (after.takes_reservations(key.0, now) and has_got_on(before, after, key))
+    or (after.takes_reservations(key.0, now)
+      and (has_got_on(before, after, key) or just_replaced(before, after, key.0) is not none))
 }
 
 // Whether the station is waiting for something that it could have. This doesn't ask

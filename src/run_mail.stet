@@ -1,5 +1,5 @@
-// Tells the people who are counting on a run that it's been moved or called off, or that their
-// waiting order has got on.
+// Tells the people who are counting on a run that it's been moved, called off or posted as a
+// replacement, or that their waiting order has got on.
 import error
 import json { Json }
 import smtp

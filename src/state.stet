@@ -1,6 +1,7 @@
 // What the server saves. Rows are held in memory, and each change is synced to a log on disk before
 // the reply is sent. rules.stet says how they may change.
 part access
+part bringing_over
 part getting_on
 part rules
 
@@ -41,9 +42,13 @@ pub data Run {
   // didn't keep them has none, like one that was never closed.
   labels: Map<Text, Label> = Map(),
 
-  // This goes up each time that it's moved or called off, which tells a mail with its latest news
-  // from one with older news.
+  // This goes up each time that it's moved, called off or posted as a replacement, which tells a
+  // mail with its latest news from one with older news.
   news_number: Int = 0,
+
+  // The id of the run that it was posted in place of. The link is kept at this end, since a run
+  // that's called off never changes, and so that it goes if this run is deleted.
+  replaces: Text? = none,
 }
 
 // The other stations' crates. The invariants rule out both panics, but a proof doesn't assume them.
@@ -66,10 +71,13 @@ pub fn Run.load_with(self, held: Load, wanted: Load) -> Load? {
   @details.truck.add(@load_besides(held), wanted)
 }
 
-pub data RunIndexes { day: store.Index<time.Date> }
+pub data RunIndexes { day: store.Index<time.Date>, replaces: store.Index<Text> }
 
 pub RunIndexes is store.Indexes<Text, Run> {
-  fn add_keys(edit self, _id: Text, run: Run) { @day.add(run.details.day) }
+  fn add_keys(edit self, _id: Text, run: Run) {
+    @day.add(run.details.day)
+    if run.replaces is some(old_id) { @replaces.add_unique(old_id) }
+  }
 }
 
 // What a station has on a run, or is waiting for.
@@ -79,9 +87,9 @@ pub data Reservation {
   saved_by: Text,  // the id of whoever last changed it
   saved_at: Moment,
 
-  // Waiting orders are in the order of their tickets, and no two are given the same one. A
-  // reservation keeps that of its station's last order to get on, or has 0 if none did. That tells
-  // a mail that was worded since then from an older one.
+  // A run's waiting orders are in the order of their tickets, and no two of them have the same one.
+  // A reservation keeps that of its station's last order to get on, or has 0 if none did. That
+  // tells a mail that was worded since then from an older one.
   ticket: Int = 0,
 } where order.load.total() > 0
 
@@ -133,6 +141,11 @@ pub type State {
 }
 
 pub State is store.Tables
+
+// The run that was posted in this one's place, with its id.
+pub fn State.replacement_of(self, run_id: Str) -> (Text, Run)? {
+  @runs.find(it => it.replaces, run_id)
+}
 
 pub const database = saved_state.Database<State>.new()
 

@@ -1,0 +1,168 @@
+// Posting a replacement for a run that's called off. These scenes call the server directly.
+import tasks
+import server/scenarios { Checkpoint, checkpoint, last_as_reply, set_peer, wait }
+import ../share/run { RunDetails }
+import ../share/truck { Truck }
+import ./got_on_mail { mails_to }
+import ./keeping { march, tanami_run }
+import ./main { play }
+import ./not_emailed { listed_now }
+import ./outback { Outback, crates }
+import ./people { invited }
+import ./run_mail { going_on }
+import ./runs
+import ./waiting { FullTruck }
+
+with scenarios
+
+// The full truck, with Ann's note on Mulga Downs' crates, and Dingo Well waiting for 4 dry.
+pub fn before_the_rain() -> FullTruck {
+  full = FullTruck()
+  out = full.out
+  _ = out.ann.send(out.reserve(out.mulga, crates(5, 0, "Eggs on top"), was: crates(5, 0)))
+  full.di_waits(0, 4)
+  full
+}
+
+// Calls the run off, and waits for the mail about that.
+pub fn rain_off(out: Outback, shown: RunDetails = tanami_run()) -> Checkpoint {
+  out.keeper.send(out.calling_off("Rain.", shown: shown))
+  wait(30s)
+  checkpoint()
+}
+
+pub fn run_count(out: Outback) -> Int {
+  out.keeper.send(Server.runs.upcoming()).size + out.keeper.send(Server.runs.past()).size
+}
+
+pub fn expect_no_mail(since: Checkpoint) {
+  wait(30s)
+  expect since.outgoing_calls("MAIL").is_empty()
+}
+
+fn with_truck(rows: Int, crates_per_row: Int) -> RunDetails {
+  RunDetails { ..going_on(11), truck: Truck { rows, crates_per_row } }
+}
+
+test "a replacement has each order just as it was saved, and the old run stays as it was" {
+  (is_closed, is_past) = (each(false, true), each(false, true))
+  play(() => {
+    full = before_the_rain()
+    out = full.out
+    full.brolga_waits(13)
+    if is_closed { out.keeper.send(out.closing()) }
+    _ = rain_off(out)
+    wait(if is_past { 120h } else { 1h })
+    was = out.keeper.send(Server.runs.sheet(out.run))
+    details = RunDetails { ..going_on(11), name: "Top road run", note: "Bring your empties." }
+    sheet = out.keeper.send(Server.runs.sheet(out.replaced(details).run))
+    expect sheet.run.details == details and sheet.run.stage is :open
+    expect sheet.run.load == crates(5, 9).load
+    expect sheet.entries == was.entries and sheet.waiting == was.waiting
+
+    still = out.keeper.send(Server.runs.sheet(out.run))
+    expect still.run == was.run and still.entries == was.entries and still.waiting == was.waiting
+    expect listed_now(out) == [out.brolga]
+  })
+}
+
+test "the stations with space are told as of a move, even if the day is the same" {
+  (day, in_words) = each((11, "Thursday 11 March 2027"), (4, "Thursday 4 March 2027"))
+  play(() => {
+    out = before_the_rain().out
+    since = rain_off(out)
+    new = out.replaced(going_on(day))
+    wait(30s)
+    expect since.outgoing_calls("MAIL").size == 1 and listed_now(new) == [out.brolga]
+    mail = last_as_reply(since.outgoing_calls("MAIL ann@example.com"))
+    expect mail.header("subject") == "A truck run has a new day"
+    expect mail.body.lines() == [
+      "Tanami run now goes on {in_words}.",
+      "",
+      "Your station has 5 chilled crates on it: https://app.example/runs/{new.run}",
+    ]
+  })
+}
+
+test "a truck that's too small is refused, and nothing is posted or mailed" {
+  // The second has places for all 14 crates, but they'd have to share a row.
+  too_small = each(with_truck(4, 4), with_truck(2, 7))
+  play(() => {
+    out = before_the_rain().out
+    since = rain_off(out)
+    expect out.keeper.send(out.replacing(too_small)) fails e
+      and e.message == "That truck is too small for what's already reserved."
+    expect_no_mail(since)
+    expect run_count(out) == 1
+
+    smaller = out.replaced(with_truck(3, 5))
+    expect smaller.load() == (5, 9) and smaller.waiting_list() == ["DW 0+4"]
+  })
+}
+
+test "on a bigger truck, the waiting orders that fit get on from the top, and are told" {
+  play(() => {
+    full = before_the_rain()
+    out = full.out
+    full.brolga_waits(13)
+    since = rain_off(out)
+    set_peer("smtp", :down)
+    new = out.replaced(with_truck(6, 4))
+    expect new.reserved() == ["BRO 0+9", "DW 0+4", "MUL 5+0"] and new.waiting_list() == ["BRO 0+13"]
+    expect listed_now(new) == [out.brolga, full.dingo, out.mulga]
+    expect out.waiting_list() == ["DW 0+4", "BRO 0+13"]
+
+    set_peer("smtp", :ok)
+    wait(15m)
+    expect listed_now(new) == [out.brolga] and mails_to("ann", since).size == 1
+    [mail] = mails_to("di", since) else never
+    expect mail.contains("has got on") and mail.contains("11 March") and mail.contains("4 dry")
+  })
+}
+
+test "an order that waits on a replacement goes behind those that came over" {
+  play(() => {
+    out = before_the_rain().out
+    _ = rain_off(out)
+    new = out.replaced(going_on(11))
+    _ = out.keeper.send(new.wait_for(out.brolga, crates(0, 13), was: crates(0, 9)))
+    expect new.waiting_list() == ["DW 0+4", "BRO 0+13"] and out.waiting_list() == ["DW 0+4"]
+  })
+}
+
+test "of keepers who post a replacement at once, just one succeeds" {
+  play(() => {
+    out = before_the_rain().out
+    keepers = [copy out.keeper, invited("kim", :keeper).0, invited("lee", :keeper).0]
+    since = rain_off(out)
+    simulate(only: [], () => {
+      replies = tasks.map_index(3, i => keepers[i].post_call(out.replacing(going_on(11 + i))))
+      expect replies.count(reply => reply.status() == 200) == 1
+      expect replies.count(reply => reply.body.contains("already been replaced")) == 2
+    })
+
+    wait(30s)
+    expect run_count(out) == 2 and since.outgoing_calls("MAIL").size == 1
+  })
+}
+
+test "whatever goes wrong, there's one replacement with every order, or none and no mail" {
+  set_time_limit(3m)
+  play(() => {
+    out = before_the_rain().out
+    since = rain_off(out)
+    simulate(() => {
+      _ = tasks.map_index(2, _ => out.keeper.post_call(out.replacing(going_on(11))))
+      wait(1s)
+    })
+
+    wait(15m)
+    posted = out.keeper.send(Server.runs.upcoming()).filter(it => it.run.id != out.run)
+    expect posted.size <= 1 and mails_to("ann", since).is_empty() == posted.is_empty()
+    for listed in posted {
+      new = Outback { ..out, run: listed.run.id }
+      expect new.reserved() == ["BRO 0+9", "MUL 5+0"] and new.waiting_list() == ["DW 0+4"]
+      expect listed_now(new) == [out.brolga]
+    }
+  })
+}
