@@ -115,20 +115,44 @@ pub State is saved_state.Stored {
     kept_labels = tx.keeps_rule("only closing a run sets its stations' labels", labels_stay)
     proved require kept_labels
 
+    replaces_called_off = runs.all_changes(before.runs, (_, old_run, new_run) => {
+      run = new_run else return true
+      if old_run is some(was) { return run.replaces == was.replaces }
+      old_id = run.replaces else return true
+      before.runs.read(old_id, it => it.status is :called_off(_)) == true
+    })
+
+    kept_link =
+      tx.keeps_rule("only a new run replaces another, which is called off", replaces_called_off)
+    proved require kept_link
+
+    all_came_over = runs.all_changes(before.runs, (id, _, _) => {
+      old_id = just_replaced(before, after, id) else return true
+      have_all_come_over(before, after, old_id, id)
+    })
+
+    kept_orders = tx.keeps_rule("a replacement has just the old run's orders", all_came_over)
+    proved require kept_orders
+
     is_to_come =
       runs.all_new_values(before.runs, run => run.details.day, day => day >= calendar.today(tx.now))
     kept_to_come = tx.keeps_rule("a run isn't given a day that has passed", is_to_come)
     proved require kept_to_come
 
     all_are_listed = runs.all_changes(before.runs, (id, old_run, new_run) => {
-      was = old_run else return true
       run = new_run else return true
-      if not is_news(was, run) { return run.news_number == was.news_number }
-      run.news_number > was.news_number
-        and reservations.keys_in(:under(id)).all(key => not_emailed.has(key))
+      if old_run is some(was) {
+        if not is_news(was, run) { return run.news_number == was.news_number }
+        if run.news_number <= was.news_number { return false }
+      } else if run.replaces is none {
+        return true
+      }
+
+      reservations.keys_in(:under(id)).all(key => not_emailed.has(key))
     })
 
-    kept_listed = tx.keeps_rule("a move or a call-off lists each station afresh", all_are_listed)
+    kept_listed =
+      tx.keeps_rule("a move, a call-off or a replacement lists each station afresh", all_are_listed)
     proved require kept_listed
 
     // `get` would copy the run, with all its labels, for each station.
@@ -138,8 +162,10 @@ pub State is saved_state.Stored {
         or has_got_on(before, after, key)
     })
 
-    kept_unlisted =
-      tx.keeps_rule("only a move, a call-off or getting on lists a station", only_news_lists)
+    kept_unlisted = tx.keeps_rule(
+      "only a move, a call-off, a replacement or getting on lists a station",
+      only_news_lists,
+    )
     proved require kept_unlisted
 
     // The mail queue makes its changes as nobody.
@@ -212,6 +238,17 @@ pub State is saved_state.Stored {
     kept_home = checks.keeps_rule("a person's station is in the book", has_home and none_homeless)
     proved require kept_home
 
+    just_one = runs.all_new_values(
+      before.runs,
+      run => run.replaces,
+      replaced => {
+        runs.count_by(it => it.replaces, replaced else return true) <= 1
+      },
+    )
+
+    kept_one = checks.keeps_rule("a run never has two replacements", just_one)
+    proved require kept_one
+
     has_space = not_emailed.all_changes(
       before.not_emailed,
       (key, _, row) => row is none or reservations.has(key),
@@ -270,6 +307,28 @@ fn has_got_on(before: State, after: State, key: ReservationKey) -> Bool {
 fn just_replaced(before: State, after: State, run_id: Str) -> Text? {
   if before.runs.has(run_id) { return none }
   try after.runs.read(run_id, run => run.replaces)
+}
+
+// Whether the station has on the new run exactly what it had on the old one, down to who saved it
+// and its ticket, except that its waiting order may have got on.
+fn has_come_over(before: State, after: State, old_id: Str, new_id: Str, station_id: Str) -> Bool {
+  held =
+    before.reservations.get((old_id, station_id)).map(it => Reservation { ..it, run_id: new_id })
+  wanted = before.waiting.get((old_id, station_id)).map(it => Reservation { ..it, run_id: new_id })
+  now_held = after.reservations.get((new_id, station_id))
+  now_wanted = after.waiting.get((new_id, station_id))
+  if wanted is not none and now_wanted is none { return now_held == wanted }
+  now_held == held and now_wanted == wanted
+}
+
+fn have_all_come_over(before: State, after: State, old_id: Str, new_id: Str) -> Bool {
+  claim result == every id: Text { has_come_over(before, after, old_id, new_id, id) }
+
+  keys = before.reservations.keys_in(:under(old_id))
+    + before.waiting.keys_in(:under(old_id))
+    + after.reservations.keys_in(:under(new_id))
+    + after.waiting.keys_in(:under(new_id))
+  keys.all(key => has_come_over(before, after, old_id, new_id, key.1))
 }
 
 // An order may also get on in the very change that gives its run a new day, or come over in the one

@@ -7,14 +7,15 @@ import ./stations { brolga, dingo, mulga }
 
 // Ann is from Mulga Downs, and Bo is from Brolga Creek, which has 5 chilled and 3 dry crates on a
 // run. It also has a crate on one that was moved, and hasn't been emailed about that. And it fills
-// a third, on which Old Well is waiting for 4 dry crates.
+// a third, on which Old Well is waiting for 4 dry crates. A fourth is like that one,
+// but has been called off.
 fn sample_state() -> State {
   var sample = State {}
   sample.stations.insert("mulga", Station { details: mulga() })
   sample.stations.insert("brolga", Station { details: brolga() })
   sample.homes.insert("ann", "mulga")
   sample.homes.insert("bo", "brolga")
-  for id in ["open", "empty", "moved", "queued"] {
+  for id in ["open", "empty", "moved", "queued", "flooded"] {
     sample.runs.insert(id, Run { details: tanami_run() })
   }
 
@@ -31,6 +32,9 @@ fn sample_state() -> State {
     ticket: sample.take_ticket(),
   })
 
+  force(edit sample, "flooded", "brolga", crates(0, 20))
+  sample.put_waiting("well", Reservation { ..row_for("flooded", crates(0, 4)), ticket: 1 })
+  alter(edit sample, "flooded", it => { it.status = :called_off("Rain") })
   sample.runs.insert("closed", Run { details: tanami_run(), status: :closed })
   sample.runs.insert("off", Run { details: tanami_run(), status: :called_off("Rain") })
   sample.runs.insert("lapsed", Run { details: RunDetails { ..tanami_run(), day: march(3) } })
@@ -259,7 +263,7 @@ test "a move or a call-off lists each station afresh" {
     .contains("afresh")
 }
 
-test "only a move, a call-off or getting on lists a station" {
+test "only a move, a call-off, a replacement or getting on lists a station" {
   expect broken_by(each("bo", "keeper"), db => db.not_emailed.put(("open", "brolga"), ()))
     .contains("only a move")
 }
@@ -394,4 +398,75 @@ test "a waiting order that's new or larger goes to the back, and any other keeps
 
   expect if has_new_ticket == is_for_back { broken == "" } else { broken.contains("its place") }
   expect broken_by("keeper", db => { db.last_ticket = 0 }).contains("its place")
+}
+
+fn replacement_for(old_id: Str) -> Run { Run { details: tanami_run(), replaces: old_id } }
+
+test "only a new run replaces another, which is called off" {
+  expect broken_by("keeper", db => db.runs.put("new", replacement_for("off"))) == ""
+  expect broken_by("ann", db => db.runs.put("new", replacement_for("off")))
+    .contains("only a keeper")
+  old_id = each("empty", "closed", "lapsed", "gone", "new")
+  expect broken_by("keeper", db => db.runs.put("new", replacement_for(old_id)))
+    .contains("replaces another")
+  expect broken_by("keeper", db => db.runs.put("empty", replacement_for("off")))
+    .contains("replaces another")
+}
+
+test "a run never has two replacements" {
+  broken = broken_by("keeper", db => {
+    for id in ["new", "newer"] { db.runs.put(id, replacement_for("off")) }
+  })
+
+  expect broken.contains("two replacements")
+}
+
+test "a replacement has just the old run's orders, and its stations are listed" {
+  (slip, rule) = each(
+    ("none", ""),
+    ("no reservation", "old run's orders"),
+    ("no waiting order", "old run's orders"),
+    ("extra reservation", "old run's orders"),
+    ("count", "old run's orders"),
+    ("note", "old run's orders"),
+    ("saver", "old run's orders"),
+    ("time", "old run's orders"),
+    ("place", "its place"),
+    ("unlisted", "afresh"),
+    ("closed", "while their run is open"),
+  )
+  broken = broken_by("keeper", db => {
+    db.runs.put("new", replacement_for("flooded"))
+    var wanted = Reservation { ..row_for("new", crates(0, 4)), ticket: 1 }
+    match slip {
+      "note" => wanted.order.note = "Rum"
+      "saver" => wanted.saved_by = "keeper"
+      "time" => wanted.saved_at = Moment.epoch() + 1s
+      "place" => wanted.ticket = db.take_ticket()
+      "closed" => alter(edit db, "new", it => { it.status = :closed })
+      else => {}
+    }
+
+    if slip == "no reservation" {
+      db.put_reservation("well", wanted)
+      alter(edit db, "new", it => { it.load.dry = 4 })
+    } else {
+      force(edit db, "new", "brolga", crates(0, if slip == "count" { 19 } else { 20 }))
+      if slip != "no waiting order" { db.put_waiting("well", wanted) }
+    }
+
+    if slip == "extra reservation" { force(edit db, "new", "mulga", crates(0, 1)) }
+    if slip != "unlisted" { db.list_stations("new") }
+  })
+
+  expect if rule == "" { broken == "" } else { broken.contains(rule) }
+}
+
+test "an ordinary run is posted with no orders" {
+  broken = broken_by("keeper", db => {
+    db.runs.put("new", Run { details: tanami_run() })
+    force(edit db, "new", "brolga", crates(0, 20))
+  })
+
+  expect broken.contains("while their run is open")
 }
