@@ -20,6 +20,11 @@ export query to_edit(_: Staff, db: State, now: Now, id: Text) -> RunSummary {
   runs.summary(id, run_to_change(db, id), now)
 }
 
+// This still answers once the run is replaced, or another keeper's open form would vanish.
+export query to_replace(_: Staff, db: State, now: Now, id: Text) -> RunSummary {
+  runs.summary(id, run_to_replace(db, id), now)
+}
+
 // The stations to ring, in loading order. This isn't on the sheet, where a mail that went while the
 // keeper was deciding would stop the closing.
 export query not_emailed(staff: Staff, db: State, now: Now, id: Text) -> List<Entry> {

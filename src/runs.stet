@@ -26,7 +26,12 @@ pub Entry is fields.Fields
 
 // A run, with those of its reservations that the user may see, in the order that they're loaded.
 // `waiting` has the waiting orders that they may see, from the top of the list.
-pub data RunSheet { run: RunSummary, entries: List<Entry>, waiting: List<Entry> }
+pub data RunSheet {
+  run: RunSummary,
+  entries: List<Entry>,
+  waiting: List<Entry>,
+  replacement: RunSummary?,  // the run that was posted in its place
+}
 
 // `own` is what the user's station has reserved, and `waiting` is what it's waiting for.
 pub data ListedRun { run: RunSummary, own: Load?, waiting: Load? }
@@ -110,7 +115,8 @@ pub fn sheet_for(db: State, user: User, id: Str, now: Moment) -> RunSheet {
   in_order = entries(db, user, id, run.labels)
     .sorted_by(entry => (run.loading_order.find(entry.station_id) else 0, -entry.station.km))
   waiting = waiting_entries(db, user, id, run.labels)
-  RunSheet { run: summary(id, run, now), entries: in_order, waiting }
+  replacement = db.replacement_of(id).map(((new_id, new_run)) => summary(new_id, new_run, now))
+  RunSheet { run: summary(id, run, now), entries: in_order, waiting, replacement }
 }
 
 pub fn find(db: State, id: Str) -> Run {

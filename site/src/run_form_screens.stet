@@ -1,7 +1,7 @@
-// The screens where a keeper posts a run and edits one.
+// The screens where a keeper posts a run, posts a replacement and edits a run.
 import editing { Draft }
 import router
-import ../../share/run { RunDetails }
+import ../../share/run { RunDetails, long_day }
 import ../../share/truck { Load, Truck }
 import ../../src/keeping
 import ./layout { Field, FormButtons, Shell }
@@ -29,6 +29,33 @@ view NewRunScreen() at "/runs/new" in Shell {
     <h1>"Post a run"</h1>
     <RunFields draft={edit @draft} load={Load {}}/>
     <FormButtons submit="Post it" on.cancel={router.push("/")}/>
+  </form>
+}
+
+view ReplacementScreen(id: Text) at "/runs/{id}/replace" in Shell {
+  live old_run = await Server.keeping.to_replace(id)
+  var draft = Draft<RunDetails>.blank().preset((edit new) => {
+    new.name.set(@old_run.details.name)
+    new.truck.set(@old_run.details.truck)
+    new.note.set(@old_run.details.note)
+  })
+
+  <title>"Post a replacement"</title>
+  <form
+    class="card run-form"
+    edits={edit @draft}
+    key={id}
+    on.submit={
+      new_id = await Server.keeping.post_replacement(id, form)
+      router.push("/runs/{new_id}")
+    }
+  >
+    <h1>"Post a replacement"</h1>
+    <p>
+      "The reservations and waiting orders come over from {@old_run.details.name}, {long_day(@old_run.details.day)}. The app tries to email the stations that have space."
+    </p>
+    <RunFields draft={edit @draft} load={@old_run.load}/>
+    <FormButtons submit="Post it" on.cancel={router.push("/runs/{id}")}/>
   </form>
 }
 

@@ -27,6 +27,15 @@ view RunScreen(id: Text) at "/runs/{id}" in Shell {
   </header>
   if @sheet.run.stage is :called_off(reason) {
     <p class="alert danger">"This run won't go. {reason}"</p>
+    if @sheet.replacement is some(new) {
+      <p class="alert">
+        <a href="/runs/{new.id}">"Replaced by {new.details.name}, {long_day(new.details.day)}"</a>
+      </p>
+    } else if @me.is_keeper {
+      <p class="screen-only">
+        <a class="button primary" href="/runs/{id}/replace">"Post a replacement"</a>
+      </p>
+    }
   }
   if @me.is_keeper { <NotEmailed run_id={id}/> }
   if not @details.note.is_blank() { <p class="alert">{@details.note}</p> }
