@@ -9,7 +9,7 @@ import ./main { play }
 import ./not_emailed { listed_now }
 import ./outback { Outback, crates }
 import ./people { invited }
-import ./run_mail { going_on }
+import ./run_mail { going_on, move_to }
 import ./runs
 import ./waiting { FullTruck }
 
@@ -164,5 +164,40 @@ test "whatever goes wrong, there's one replacement with every order, or none and
       expect new.reserved() == ["BRO 0+9", "MUL 5+0"] and new.waiting_list() == ["DW 0+4"]
       expect listed_now(new) == [out.brolga]
     }
+  })
+}
+
+// What can become of a replacement while the mail is held up.
+type Meanwhile = nothing | moved | called_off | replaced
+
+test "a mail about the call-off that's held up says what goes in the run's place" {
+  meanwhile = Meanwhile.all[each(0..Meanwhile.all.size)]
+  play(() => {
+    out = before_the_rain().out
+    set_peer("smtp", :down)
+    since = rain_off(out)
+    wait(1h)
+    new = out.replaced(going_on(11))
+    if meanwhile is :moved { _ = out.keeper.send(move_to(new, 12, from: 11)) }
+    if meanwhile is :called_off | :replaced { _ = rain_off(new, shown: going_on(11)) }
+    if meanwhile is :replaced {
+      _ = new.replaced(RunDetails { ..going_on(18), name: "Dry run" })
+    }
+
+    set_peer("smtp", :ok)
+    wait(15m)
+
+    // The oldest mail is tried the least often, so it may well be the last to go.
+    [mail] = mails_to("ann", since).filter(it => it.contains("/runs/{out.run}")) else never
+    instead: List<Str> = match meanwhile {
+      :nothing => ["Tanami run goes in its place on Thursday 11 March 2027."]
+      :moved => ["Tanami run goes in its place on Friday 12 March 2027."]
+      :called_off => []
+      :replaced => ["Dry run goes in its place on Thursday 18 March 2027."]
+    }
+
+    lines = mail.lines().filter(line => not line.is_empty())
+    expect lines[0] == "Tanami run won't go on Thursday 4 March 2027. Rain."
+    expect lines[1..lines.size - 1] == instead
   })
 }

@@ -7,7 +7,7 @@ import server/backend { Staff, Tx, User }
 import server/jobs
 import server/mail
 import ../share/order { in_words }
-import ../share/run { long_day }
+import ../share/run { RunDetails, long_day }
 import ./mail_settings { Mailer }
 import ./roles { Role }
 import ./state { database, Reservation, Run, State }
@@ -150,7 +150,7 @@ fn send(mailer: Mailer, site_url: Href, notice: Notice) -> Delivery {
 
   address =
     smtp.Address.parse_international(member.name) else fail jobs.give_up(error.other("bad address"))
-  (subject, news) = wording(run, reservation, has_got_on)
+  (subject, news) = wording(run, reservation, has_got_on, going_instead(db, notice.run_id))
   link: Href = "{site_url}/runs/{notice.run_id}"
   message = smtp.Mail {
     sender: smtp.Mailbox { name: "", address: mailer.sender },
@@ -190,11 +190,28 @@ fn record(edit db: State, edit tx: Tx, notice: Notice, delivery: Delivery) {
   if db.homes.get(notice.user_id) is some(home) { db.cross_off(notice.run_id, home) }
 }
 
+// The run that's going in this one's place, which may be its replacement's replacement. A mail
+// that's held up can arrive after the one about that, and mustn't read as if nothing is coming.
+fn going_instead(db: State, run_id: Str) -> RunDetails? {
+  var latest = try db.replacement_of(run_id)
+  while latest.1.status is :called_off(_) { latest = try db.replacement_of(latest.0) }
+  latest.1.details
+}
+
 // The subject, and the text up to the link. Whichever news it was queued for, it has all of it.
-fn wording(run: Run, reservation: Reservation, has_got_on: Bool) -> (Text, Text) {
+fn wording(
+  run: Run,
+  reservation: Reservation,
+  has_got_on: Bool,
+  instead: RunDetails?,
+) -> (Text, Text) {
   (name, day) = (run.details.name, long_day(run.details.day))
   if run.status is :called_off(reason) {
-    news = "{name} won't go on {day}. {reason}"
+    var news = "{name} won't go on {day}. {reason}"
+    if instead is some(new) {
+      news.add("\n\n{new.name} goes in its place on {long_day(new.day)}.")
+    }
+
     return ("A truck run has been called off", "{news}\n\nYour station has reserved space on it")
   }
 
