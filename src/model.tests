@@ -1,6 +1,7 @@
 // Plays generated steps on the real server and on a plain book that's written from NOTES.md, and
 // compares what each person then sees. The book uses none of the server's code.
 import calls { Edit, Seen }
+import json
 import server/scenarios { Checkpoint, Reply, TestClient, checkpoint, kill, start, wait }
 import ../share/order { Order }
 import ../share/run { RunDetails }
@@ -29,6 +30,7 @@ type Step =
   | withdraw(Person, Trip, Place)
   | close(Trip)
   | call_off(Trip)
+  | post_replacement(Trip, day: Small, rows: Small, width: Small)
   | move(Trip, day: Small)
   | swap_truck(Trip, rows: Small, width: Small)
   | link(Person, Place?)
@@ -38,6 +40,11 @@ type Step =
   | crash
 
 type Steps = List<Step> where it.size <= 16
+
+// The book follows two runs at a time, so a replacement takes over the other one's page.
+fn Trip.other(self) -> Trip {
+  if self is :first { :second } else { :first }
+}
 
 // Days are days of March.
 data Page {
@@ -49,6 +56,7 @@ data Page {
   closed_as: List<Place>? = none,
   stations_at_closing: List<StationDetails>? = none,
   is_called_off: Bool = false,
+  is_replaced: Bool = false,
   not_emailed: List<Place> = [],
 }
 
@@ -186,6 +194,23 @@ fn Book.take_step(edit self, step: Step) -> Bool {
       @send_mail(trip)
       not replace(edit @pages[Int(trip)].is_called_off, true)
     }
+    :post_replacement(trip, day, rows, width) => {
+      was = copy @pages[Int(trip)]
+      @pages[Int(trip)].is_replaced = true
+      @pages[Int(trip.other())] = Page {
+        day,
+        rows,
+        width,
+        orders: was.orders,
+        waiting: was.waiting,
+      }
+
+      @send_mail(trip.other())
+      was.is_called_off
+        and not was.is_replaced
+        and day >= @today
+        and @pages[Int(trip.other())].fits()
+    }
     :move(trip, day) => {
       is_moved = replace(edit @pages[Int(trip)].day, day) != day
       if is_moved { @send_mail(trip) }
@@ -257,7 +282,7 @@ fn Page.waiting_order(self, place: Place) -> Order {
 }
 
 // Takes the step from a screen that shows `book`, and returns false if it's refused.
-fn Roadhouse.take_step(self, book: Book, step: Step) -> Bool {
+fn Roadhouse.take_step(edit self, book: Book, step: Step) -> Bool {
   keeper = @people[0]
   reply = match step {
     :reserve(person, trip, place, chilled, dry) => @people[Int(person)].post_call(
@@ -306,6 +331,12 @@ fn Roadhouse.take_step(self, book: Book, step: Step) -> Bool {
         "Rain.",
       )
     )
+    :post_replacement(trip, day, rows, width) => {
+      details = Page { day, rows, width }.details()
+      posted = keeper.post_call(Server.keeping.post_replacement(@run_ids[Int(trip)], details))
+      if posted.status() == 200 { @run_ids[Int(trip.other())] = json.decode<Text>(posted.body) }
+      posted
+    }
     :move(trip, day) => @change_run(book, trip, Page { ..book.pages[Int(trip)], day })
     :swap_truck(trip, rows, width) =>
       @change_run(book, trip, Page { ..book.pages[Int(trip)], rows, width })
@@ -356,6 +387,10 @@ fn Roadhouse.expect_shows(self, book: Book, person: Person, trip: Trip) {
 
   expect stage == book.stage(trip) and sheet.run.details == page.details()
   expect (Int(sheet.run.load.chilled), Int(sheet.run.load.dry)) == page.load()
+  replacement = (copy @run_ids[Int(trip.other())], book.pages[Int(trip.other())].details())
+  expect sheet.replacement.map(it => (copy it.id, copy it.details))
+    == if page.is_replaced { some(replacement) } else { none }
+
   visible = book.loading_order(trip).filter(place => book.may_see(person, place))
   expect sheet.entries.map(entry => (copy entry.station_id, copy entry.order))
     == visible.map(place => (copy @station_ids[Int(place)], page.order(place)))
@@ -395,8 +430,7 @@ fn Roadhouse.expect_shows(self, book: Book, person: Person, trip: Trip) {
 
 fn expect_agreement(steps: [Step]) {
   play(() => {
-    roadhouse = Roadhouse()
-    var book = Book {}
+    var roadhouse = Roadhouse(), book = Book {}
     for step in steps {
       var next = copy book
       is_taken = next.take_step(step)
@@ -513,4 +547,41 @@ test "the server agrees with a plain book through a wet week" with scenarios {
     :wait_two_days,
     :close(:second),
   ])
+}
+
+test "the server agrees with a plain book when a crowded run is called off and replaced" (
+  jostles: Jostles,
+  rows: Small,
+  width: Small,
+  then: Steps,
+) with scenarios {
+  set_time_limit(3m)
+  replacing: List<Step> = [:call_off(:first), :post_replacement(:first, 5, rows, width)]
+  expect_agreement(crowded + jostles.map(it => it.step()) + replacing + then)
+}
+
+test "the server agrees with a plain book through a week of replacements" with scenarios {
+  set_time_limit(2m)
+  week: List<Step> = [
+    :post_replacement(:first, 5, 3, 3),
+    :close(:first),
+    :post_replacement(:first, 5, 3, 3),
+    :call_off(:first),
+    :edit_station(:mulga, 1),
+    :wait_two_days,
+    :post_replacement(:first, 2, 3, 3),
+    :post_replacement(:first, 3, 2, 3),
+    :post_replacement(:first, 3, 3, 3),
+    :post_replacement(:first, 4, 5, 5),
+    :change_wait(:keeper, :second, :dingo, 0, 5),
+    :wait_two_days,
+    :swap_truck(:second, 4, 3),
+    :call_off(:second),
+    :crash,
+    :post_replacement(:second, 5, 4, 3),
+    :give_up(:ann, :first, :mulga),
+    :call_off(:first),
+    :post_replacement(:first, 5, 5, 5),
+  ]
+  expect_agreement(crowded + week)
 }
