@@ -111,6 +111,31 @@ test "nobody else can tell whether a station is waiting, and no station can tell
   })
 }
 
+test "nobody else can tell whose orders have come over to a replacement" with scenarios {
+  set_time_limit(5m)
+  two_worlds.run(play, worlds => {
+    (out, newcomer) = (Outback(), joined("mal"))
+    dingo_id = out.keeper.send(Server.stations.add(dingo()))
+    _ = out.bo.send(out.reserve(out.brolga, crates(1, 1)))
+    _ = worlds.secretly_either(
+      owner: out.keeper,
+      outsiders: [out.bo, newcomer, anonymous()],
+      () => out.keeper.post_call(out.reserve(dingo_id, crates(5, 3, "Rum"))),
+      () => {
+        _ = out.keeper.send(out.wait_for(out.mulga, crates(5, 30, "Insulin")))
+        out.keeper.post_call(out.reserve(out.mulga, crates(5, 3, "Insulin")))
+      },
+    )
+    bring_about(out, :called_off)
+    new = out.replaced(going_on(11))
+    for outsider in [copy out.bo, newcomer] {
+      _ = outsider.post_call(out.replacing(going_on(12)))
+      _ = outsider.send(Server.runs.sheet(out.run))
+      pry(new, outsider)
+    }
+  })
+}
+
 test "nobody else can tell whose order has got on" with scenarios {
   set_time_limit(5m)
   two_worlds.run(play, worlds => {
