@@ -183,6 +183,9 @@ pub fn State.list_stations(edit self, run_id: Str) {
   keys = @reservations.keys_in(:under(run_id))
   for done, key in keys {
     invariant every i in 0..done { @not_emailed.row(keys[i]) is not none }
+    invariant every other: ReservationKey {
+      other.0 == run_id or @not_emailed.row(other) == (old self).not_emailed.row(other)
+    }
 
     @not_emailed.put(key, ())
   }

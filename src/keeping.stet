@@ -55,6 +55,42 @@ export mutation post_replacement(
   old_id: Text,
   details: RunDetails,
 ) -> Text {
+  // The rules would all hold if every replacement were refused.
+  claim succeeds
+    == ((old db).runs.row(old_id) is some(was)
+      and was.status is :called_off(_)
+      and (every id: Text { (old db).runs.row(id)?.replaces != old_id })
+      and details.day >= calendar.today(old tx.now)
+      and details.truck.has_wall_for(was.load.chilled, was.load.dry))
+
+  claim if succeeds {
+    (old db).runs.row(result) is none
+      and db.runs.row(result) is some(posted)
+      and posted.details == details
+      and posted.status is :open
+      and posted.replaces == old_id
+      and posted.loading_order.is_empty()
+  }
+
+  // The stations are told once their reservations have come over, and not while the run is empty.
+  claim if succeeds { run_mail.tell_stations(run_id: result) called }
+  claim before run_mail.tell_stations(told, _, _, about) {
+    every station_id: Text {
+      told.booked(about, station_id)?.order == (old db).booked(old_id, station_id)?.order
+    }
+  }
+
+  // No station loses anything on any other run.
+  claim if succeeds {
+    every key: (Text, Text) {
+      key.0 == result
+        or (db.booked(key.0, key.1) == (old db).booked(key.0, key.1)
+          and db.awaited(key.0, key.1) == (old db).awaited(key.0, key.1))
+    }
+  }
+
+  claim if succeeds { db.loads_follow(old db) }
+
   old_run = run_to_replace(db, old_id)
   if db.replacement_of(old_id) is not none {
     fail calls.invalid("This run has already been replaced.")
@@ -70,6 +106,15 @@ export mutation post_replacement(
 
   // The new truck may have room that the old one didn't.
   waiting.let_on(edit db, edit tx, id)
+  prove every other: Text {
+    other == id or identical(db.runs.row(other), (old db).runs.row(other))
+  }
+
+  prove every station_id: Text {
+    db.booked(id, station_id) is none or db.is_listed(id, station_id)
+  }
+
+  prove every station_id: Text { state.has_come_over(old db, db, old_id, id, station_id) }
   id
 }
 
@@ -223,6 +268,10 @@ export mutation call_off(
 // Saves a run that's been moved, called off or posted as a replacement. Its stations are listed
 // until their mail has gone.
 fn announce(edit db: State, edit tx: Tx, staff: Staff, id: Str, run: Run) {
+  claim every station_id: Text {
+    db.booked(id, station_id) is none or db.is_listed(id, station_id)
+  }
+
   db.runs.put(id, Run { ..run, news_number: run.news_number + 1 })
   db.list_stations(id)
   run_mail.tell_stations(db, edit tx, staff, id)

@@ -70,7 +70,13 @@ pub fn sheet_keeps(
 
   if may_know(db, user, secret) { return proof_only(true) }
   before = outcome(() => (runs.sheet(user, db, now, id), account.me(user, db)))
+  replacement = db.replacement_of(id)
   apply(edit db, secret)
+
+  // The secret may be in the replacement's own row, but it can't change which run that is.
+  still = db.replacement_of(id)
+  prove still == replacement
+
   after = outcome(() => (runs.sheet(user, db, now, id), account.me(user, db)))
   proof_only(identical(before, after))
 }

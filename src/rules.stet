@@ -148,7 +148,7 @@ pub State is saved_state.Stored {
         return true
       }
 
-      reservations.keys_in(:under(id)).all(key => not_emailed.has(key))
+      after.lists_all_on(id)
     })
 
     kept_listed =
@@ -238,13 +238,11 @@ pub State is saved_state.Stored {
     kept_home = checks.keeps_rule("a person's station is in the book", has_home and none_homeless)
     proved require kept_home
 
-    just_one = runs.all_new_values(
-      before.runs,
-      run => run.replaces,
-      replaced => {
-        runs.count_by(it => it.replaces, replaced else return true) <= 1
-      },
-    )
+    just_one = runs.all_changes(before.runs, (id, old_run, new_run) => {
+      old_id = new_run?.replaces else return true
+      old_run?.replaces == old_id
+        or runs.all_with_key(it => it.replaces, old_id).keys().all(other => other == id)
+    })
 
     kept_one = checks.keeps_rule("a run never has two replacements", just_one)
     proved require kept_one
@@ -290,6 +288,12 @@ fn State.has_just_these(self, run_id: Str, station_ids: [Text]) -> Bool {
     and @reservations.keys_in(:under(run_id)).all(key => station_ids.has(key.1))
 }
 
+fn State.lists_all_on(self, run_id: Str) -> Bool {
+  claim result == every id: Text { @booked(run_id, id) is none or @is_listed(run_id, id) }
+
+  @reservations.keys_in(:under(run_id)).all(key => @not_emailed.has(key))
+}
+
 fn State.takes_reservations(self, run_id: Str, now: Moment) -> Bool {
   @runs.read(run_id, run => run.status is :open and run.details.day >= calendar.today(now)) == true
 }
@@ -311,7 +315,13 @@ fn just_replaced(before: State, after: State, run_id: Str) -> Text? {
 
 // Whether the station has on the new run exactly what it had on the old one, down to who saved it
 // and its ticket, except that its waiting order may have got on.
-fn has_come_over(before: State, after: State, old_id: Str, new_id: Str, station_id: Str) -> Bool {
+pub fn has_come_over(
+  before: State,
+  after: State,
+  old_id: Str,
+  new_id: Str,
+  station_id: Str,
+) -> Bool {
   held =
     before.reservations.get((old_id, station_id)).map(it => Reservation { ..it, run_id: new_id })
   wanted = before.waiting.get((old_id, station_id)).map(it => Reservation { ..it, run_id: new_id })

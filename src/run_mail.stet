@@ -193,9 +193,12 @@ fn record(edit db: State, edit tx: Tx, notice: Notice, delivery: Delivery) {
 // The run that's going in this one's place, which may be its replacement's replacement. A mail
 // that's held up can arrive after the one about that, and mustn't read as if nothing is coming.
 fn going_instead(db: State, run_id: Str) -> RunDetails? {
-  var latest = try db.replacement_of(run_id)
-  while latest.1.status is :called_off(_) { latest = try db.replacement_of(latest.0) }
-  latest.1.details
+  var id = Text(run_id)
+  loop {
+    id = try db.replacement_of(id)
+    run = db.runs.get(id) else never
+    if run.status is not :called_off(_) { return run.details }
+  }
 }
 
 // The subject, and the text up to the link. Whichever news it was queued for, it has all of it.

@@ -109,13 +109,26 @@ pub fn sheet_for(db: State, user: User, id: Str, now: Moment) -> RunSheet {
     }
   }
 
+  claim if succeeds {
+    if result.replacement is some(shown) {
+      db.runs.row(shown.id) is some(new) and new.replaces == id and shown.details == new.details
+    } else {
+      every other: Text { db.runs.row(other)?.replaces != id }
+    }
+  }
+
   run = find(db, id)
 
   // Until closing fixes the order, the farthest station comes first.
   in_order = entries(db, user, id, run.labels)
     .sorted_by(entry => (run.loading_order.find(entry.station_id) else 0, -entry.station.km))
   waiting = waiting_entries(db, user, id, run.labels)
-  replacement = db.replacement_of(id).map(((new_id, new_run)) => summary(new_id, new_run, now))
+  replacement = if db.replacement_of(id) is some(new_id) {
+    some(summary(new_id, db.runs.get(new_id) else never, now))
+  } else {
+    none
+  }
+
   RunSheet { run: summary(id, run, now), entries: in_order, waiting, replacement }
 }
 

@@ -142,9 +142,11 @@ pub type State {
 
 pub State is store.Tables
 
-// The run that was posted in this one's place, with its id.
-pub fn State.replacement_of(self, run_id: Str) -> (Text, Run)? {
-  @runs.find(it => it.replaces, run_id)
+// The id of the run that was posted in this one's place.
+pub fn State.replacement_of(self, run_id: Str) -> Text? {
+  claim every id: Text { (result == id) == (@runs.row(id)?.replaces == run_id) }
+
+  @runs.find(it => it.replaces, run_id)?.0
 }
 
 pub const database = saved_state.Database<State>.new()
