@@ -70,7 +70,7 @@ None.
 - Those on a frozen list are shown as having missed out, whether the run is closed, called off or past its day.
 - Keepers see the list on the run's screen, in order, with crates, notes and contacts, and the fewest rows of the truck's width that would carry the load if every order got on. It's never printed. A station's people see their own order there and in their lists of runs.
 - Getting on is news for that station alone. Its people are mailed, unless they've left it by the time the mail is sent, and it's listed as not emailed. Waiting alone brings no mail, even if the run is moved or called off.
-- Every mail about a run that's still going gives its day and that station's crates, as they are when it's sent. A station that had space, and gets on because the run has a new day, gets a mail for each.
+- Every mail about a run that's still going gives its day and that station's crates, as they are when it's sent. A station that had space, and gets on because the run has a new day or a replacement has more room, gets a mail for each.
 - When a run is moved to another day or called off, even a closed one, everyone whose station has space on it gets an email, unless their account is disabled or they no longer have space by the time it's sent. The last one that they get has the run's latest news.
 - A mail about a call-off may be held up until after the mail about the replacement. So if a run is going in its place by then, the mail also gives that run's name and day.
 - A keeper's screen of a run has a warning headed "Not emailed", with the stations to ring, in loading order and with their present contacts. An empty list shows nothing, and the list is never printed.

@@ -106,6 +106,8 @@ export mutation post_replacement(
 
   // The new truck may have room that the old one didn't.
   waiting.let_on(edit db, edit tx, id)
+
+  // These are what the rules ask of a replacement.
   prove every other: Text {
     other == id or identical(db.runs.row(other), (old db).runs.row(other))
   }
