@@ -7,6 +7,7 @@ import ../share/order { Order }
 import ../share/run { RunDetails }
 import ../share/station { StationDetails }
 import ../share/truck { Load, Truck }
+import ./account { signed_in }
 import ./keeping { march, tanami_run }
 import ./main { play }
 import ./outback { Outback, crates }
@@ -351,6 +352,9 @@ fn Roadhouse.take_step(edit self, book: Book, step: Step) -> Bool {
       @change_station(book, place, relabelled(book.stations[Int(place)], place, n))
     :wait_two_days => {
       wait(48h)
+
+      // A session lasts 30 days, and the steps may take longer.
+      @people = names.map(name => signed_in(name))
       return true
     }
     :crash => {
@@ -584,4 +588,9 @@ test "the server agrees with a plain book through a week of replacements" with s
     :post_replacement(:first, 5, 5, 5),
   ]
   expect_agreement(crowded + week)
+}
+
+test "the server agrees with a plain book after a month" with scenarios {
+  set_time_limit(2m)
+  expect_agreement(crowded + List.filled(16, Step.wait_two_days))
 }
