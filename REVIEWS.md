@@ -45,3 +45,30 @@ These were all seen, and all follow README.md or NOTES.md as they're written.
 - **A second replacement brings back what was given up on the first.** Ann gives up her space on a replacement, and the keeper deletes that and posts another. Mulga Downs has its 5 chilled again. Is that wanted?
 - **A member can take a keeper's name.** A second account was renamed "Admin", which is then all that "saved by" has to show. Should two people be allowed the same name?
 - **A run with 4,000 orders that have full notes can't be closed.** The keeper is told only "the request is too large".
+
+## 8 January 2027, a second review, at 156aea7
+The code is the same as in the review above, so its bugs and questions still stand. This one looked elsewhere.
+
+### What was tried
+- **Upgrades:** data and held-up mail from two earlier releases, a page left open across an upgrade, and going back to an older release.
+- **Running it:** a data file that's cut short or missing, two servers on one folder, no mail settings, and an invitation-only release. Backups weren't tried, since this copy of Stet can't build `out/backup`.
+- **Accounts and mail:** odd addresses, an invited person who joins or is disabled, two admins demoting each other at once, an ADMIN_EMAIL that's already in use, and good addresses among full and unknown mailboxes.
+- **Chromium:** the People and Stations screens with search and the keyboard, dark mode, a phone, a shared browser and a double click.
+- **Scenes:** slow, lost and offline saves, closing during one, midnight, a reload or an ended session with a dialog open, a person who's relinked mid-question, and odd numbers.
+
+None of that lost data, gave a wrong figure or showed anyone what isn't theirs.
+
+### Bugs
+There's one, and it's only in how the page looks.
+
+**1. A web address in a reason or a run's note runs out of its box.**
+- Input: call a run off with the reason `Road shut, see https://roadreport.example.gov.au/road-map/obstructions/tanami_highway_closed_at_yuendumu_2027`, and open "Runs".
+- Right answer: it wraps inside its card, since a reason may be any 300 characters.
+- What it did: in a window 1,200 pixels wide, the ends of both its lines were hidden behind the next run's card. On a phone 360 wide, the page grew to 495. The run's own screen overflows on a phone too, for a reason or a note.
+
+### For the owner to decide
+These were all seen, and all follow README.md or NOTES.md as they're written. Each is on the Tanami run of 4 March, with 5 rows of 4.
+- **"Not emailed" can't show that there's more to tell.** Brolga Creek has no people, has 9 dry and waits for 13. The run is moved, so it's listed, and ringing it can't take it off. Later its 13 get on, and the warning stays exactly as it was, so the keeper has no prompt to ring again. Should the warning say what the news is, or let a keeper tick a station off?
+- **A station isn't told when the keeper takes it off a run.** After "Take off" for Mulga Downs, Ann got no mail, and nobody was listed to ring. Her screen says only "Mulga Downs has nothing on this run". If the keeper picks the wrong row, she finds out when her crates don't come. Should it count as news?
+- **Two orders that only fit together both go on waiting.** Mulga Downs has 8 chilled, and waits for 6 chilled and 2 dry. Brolga Creek has 12 dry, and waits for 2 chilled and 10 dry. The keeper reads "5 rows would carry everything", on a truck of 5 rows, and neither gets on. Should they get on together, or should the screen say why they can't?
+- **A run that has already gone can be moved, and never moved back.** A week after a closed run's day, the keeper gives it the day 18 March, as one might in mistake for posting the next run. Ann is mailed that she has 5 chilled crates on it, and it leaves "Past runs". Putting back 4 March is refused, since that day has passed. Should the form warn of that first?
