@@ -4,7 +4,7 @@ import server/scenarios { Checkpoint, checkpoint, kill, last_as_reply, set_peer,
 import ./main { play }
 import ./not_emailed { listed_now }
 import ./outback { crates }
-import ./people { id_of, invited }
+import ./people { id_of, invited, send_invitation }
 import ./reservations
 import ./run_mail { move_to, news_for }
 import ./runs
@@ -59,6 +59,20 @@ test "a station with no people stays listed once it has got on" {
     full.ann_cuts()
     wait(30s)
     expect listed_now(full.out) == [full.out.brolga] and since.outgoing_calls("MAIL").is_empty()
+  })
+}
+
+test "so does one whose only person hasn't accepted their invitation" {
+  play(() => {
+    full = FullTruck()
+    out = full.out
+    _ = send_invitation(out.keeper, "cy", :member, out.brolga)
+    since = checkpoint()
+    full.brolga_waits(13)
+    full.ann_cuts()
+    wait(30s)
+    expect out.reserved() == ["BRO 0+13", "MUL 4+0"]
+    expect since.outgoing_calls("MAIL").is_empty() and listed_now(out) == [out.brolga]
   })
 }
 

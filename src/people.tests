@@ -12,11 +12,19 @@ import ./stations { column, mulga }
 
 // Returns someone whom the admin has invited, and their account's id.
 pub fn invited(name: Str, role: Role = :member, station_id: Text? = none) -> (TestClient, Text) {
-  (admin, since) = (signed_in("admin"), checkpoint())
-  admin.send(Server.people.invite(name, "{name}@example.com", role, station_id))
-  anonymous().send(Server.reset.set_password(mailed_code(name, since), "a-password"))
+  admin = signed_in("admin")
+  accept(send_invitation(admin, name, role, station_id))
   (signed_in(name), id_of(admin, name))
 }
+
+// Returns the code that's mailed to them.
+pub fn send_invitation(staff: TestClient, name: Str, role: Role, station_id: Text?) -> Text {
+  since = checkpoint()
+  staff.send(Server.people.invite(name, "{name}@example.com", role, station_id))
+  mailed_code(name, since)
+}
+
+pub fn accept(code: Str) { anonymous().send(Server.reset.set_password(code, "a-password")) }
 
 pub fn id_of(staff: TestClient, name: Str) -> Text {
   everyone = staff.send(Server.people.list())

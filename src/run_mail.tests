@@ -1,13 +1,16 @@
 import calls { Edit, Seen }
 import server/scenarios { Checkpoint, checkpoint, kill, last_as_reply, set_peer, start, wait }
 import ../share/run { RunDetails }
+import ./got_on_mail { mails_to }
 import ./keeping { march, tanami_run }
 import ./main { play }
+import ./not_emailed { listed_now }
 import ./outback { Outback, crates }
-import ./people { id_of, invited }
+import ./people { accept, id_of, invited, send_invitation }
 import ./reservations
 import ./runs
 import ./stations { dingo }
+import ./waiting { FullTruck }
 
 // The first line of the latest mail to this person, or "" if they've had none.
 pub fn news_for(name: Str, since: Checkpoint) -> Text {
@@ -135,15 +138,23 @@ test "a mail that's held up is sent later, with the run's latest news" with scen
   })
 }
 
-test "someone who hasn't yet accepted their invitation to a station is told too" with scenarios {
+test "someone who is invited isn't told, and their station stays listed, until they've accepted"
+    with scenarios {
   play(() => {
-    out = Outback()
-    _ = out.ann.send(out.reserve(out.mulga, crates(2, 2)))
-    out.keeper.send(Server.people.invite("Cy", "cy@example.com", :member, out.mulga))
-    wait(30s)
+    out = FullTruck().out
+    code = send_invitation(out.keeper, "cy", :member, out.brolga)
     since = checkpoint()
-    _ = out.keeper.send(move_to(out, 9))
-    expect mailed(since) == "ann cy"
+    _ = out.keeper.send(move_to(out, 6))
+    expect mailed(since) == "ann" and listed_now(out) == [out.brolga]
+
+    accept(code)
+    wait(15m)
+    expect mailed(since) == "ann" and listed_now(out) == [out.brolga]
+
+    _ = out.keeper.send(move_to(out, 7, from: 6))
+    expect mailed(since) == "ann ann cy" and listed_now(out).is_empty()
+    [mail] = mails_to("cy", since) else never
+    expect mail.contains("Sunday 7 March") and mail.contains("9 dry crates")
   })
 }
 
