@@ -10,7 +10,9 @@ import server/compression
 import server/config
 import server/earlier_pages
 import server/http
+import server/mail
 import server/saved_state
+import ./account_mail
 import ./people
 import ./privacy  // so that it's proved
 import ./routes
@@ -20,6 +22,13 @@ import ./waiting
 
 // This tells what a station has reserved without asking who wants to know.
 claim never uses state.State.counted_on_by except [run_mail.send, run_mail.record]
+
+// Every mail about a run goes through `send`, whose claims say who may get one.
+claim never uses mail.try_send except [
+  run_mail.send,
+  account_mail.send_codes,
+  account_mail.send_links,
+]
 
 // No order gets on without its station's people being mailed.
 claim never uses state.State.let_on except [waiting.let_on]

@@ -24,7 +24,9 @@ pub fn send_invitation(staff: TestClient, name: Str, role: Role, station_id: Tex
   mailed_code(name, since)
 }
 
-pub fn accept(code: Str) { anonymous().send(Server.reset.set_password(code, "a-password")) }
+pub fn accept(code: Str) {
+  anonymous().send(Server.reset.set_password(code, "a-password"))
+}
 
 pub fn id_of(staff: TestClient, name: Str) -> Text {
   everyone = staff.send(Server.people.list())

@@ -6,6 +6,7 @@ import smtp
 import server/backend { Staff, Tx, User }
 import server/jobs
 import server/mail
+import server/members
 import ../share/order { in_words }
 import ../share/run { RunDetails, long_day }
 import ./mail_settings { Mailer }
@@ -129,6 +130,13 @@ type Delivery = dropped | accepted(news_number: Int, ticket: Int)
 
 // If this fails, it's called again later.
 fn send(mailer: Mailer, site_url: Href, notice: Notice) -> Delivery {
+  // An invitation may have gone to a mistyped address, so only accepting it shows who's there.
+  claim before mail.try_send(_, _) {
+    any members.Members.get(_, id) returned some(person) {
+      id == notice.user_id and not person.invited and not person.disabled
+    }
+  }
+
   // The numbers are those of the very run and reservation that the mail describes, however long the
   // relay takes.
   claim if succeeds and result is :accepted(number, ticket) {
@@ -165,7 +173,8 @@ fn send(mailer: Mailer, site_url: Href, notice: Notice) -> Delivery {
 
 // The run and the person may both have changed while the relay had the mail, so this looks again.
 fn record(edit db: State, edit tx: Tx, notice: Notice, delivery: Delivery) {
-  // A station leaves the list just for a mail with the latest news, to one of its own people.
+  // A station leaves the list just for a mail with the latest news, to one of its own people who
+  // has accepted or joined.
   claim every run_id: Text {
     every station_id: Text {
       spec is_told = run_id == notice.run_id
@@ -175,7 +184,9 @@ fn record(edit db: State, edit tx: Tx, notice: Notice, delivery: Delivery) {
         and delivery is :accepted(number, mailed_ticket)
         and number == run.news_number
         and (held.ticket == 0 or held.ticket == mailed_ticket)
-        and tx.members.get(notice.user_id)?.disabled == false
+        and tx.members.get(notice.user_id) is some(person)
+        and not person.invited
+        and not person.disabled
       db.is_listed(run_id, station_id) == ((old db).is_listed(run_id, station_id) and not is_told)
     }
   }
