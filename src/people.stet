@@ -66,9 +66,11 @@ export query waiting_count(_: Staff) -> Int {
   database.members().list().items.count(member => is_waiting(database.state(), member))
 }
 
+// Whether they've joined or accepted their invitation, and haven't been disabled.
+pub fn is_active(member: members.Member) -> Bool { not member.disabled and not member.invited }
+
 fn is_waiting(db: State, member: members.Member) -> Bool {
-  is_active = not member.disabled and not member.invited
-  is_active and member.role == Role.member.rank() and not db.homes.has(member.id)
+  is_active(member) and member.role == Role.member.rank() and not db.homes.has(member.id)
 }
 
 // Links someone to a station, or with none, unlinks them.

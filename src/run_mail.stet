@@ -10,6 +10,7 @@ import server/members
 import ../share/order { in_words }
 import ../share/run { RunDetails, long_day }
 import ./mail_settings { Mailer }
+import ./people { is_active }
 import ./roles { Role }
 import ./state { database, Reservation, Run, State }
 
@@ -152,7 +153,7 @@ fn send(mailer: Mailer, site_url: Href, notice: Notice) -> Delivery {
   member = database.members().get(notice.user_id) else return :dropped
   reservation = db.counted_on_by(member.id, notice.run_id) else return :dropped
   has_got_on = notice.got_on is not none
-  if member.disabled or (has_got_on and db.homes.get(member.id) != notice.got_on) {
+  if not is_active(member) or (has_got_on and db.homes.get(member.id) != notice.got_on) {
     return :dropped
   }
 
@@ -193,7 +194,8 @@ fn record(edit db: State, edit tx: Tx, notice: Notice, delivery: Delivery) {
 
   :accepted(news_number, ticket) = delivery else return
   if db.runs.get(notice.run_id)?.news_number != news_number { return }
-  if tx.members.get(notice.user_id)?.disabled != false { return }
+  member = tx.members.get(notice.user_id) else return
+  if not is_active(member) { return }
 
   // A station that has got on has news of its own.
   reservation = db.counted_on_by(notice.user_id, notice.run_id) else return
