@@ -194,7 +194,7 @@ fn bring_about(out: Outback, fate: Fate) {
 // Sends the calls whose arguments two_worlds can't make up, so that it compares their replies too.
 fn pry(out: Outback, outsider: TestClient) {
   _ = outsider.post_call(out.reserve(out.mulga, crates(1, 0), was: crates(5, 3, "Insulin")))
-  _ = outsider.post_call(Server.reservations.give_up(out.run, out.mulga, Seen.of(crates(1, 1))))
+  _ = outsider.post_call(out.give_up(out.mulga, crates(1, 1)))
   _ = outsider.post_call(out.reserve(out.brolga, crates(1, 0)))
 
   // This is too much, so the reply says what would fit.
@@ -258,7 +258,7 @@ fn reserve_for_own_station(user: TestClient, name: Str, keeper: TestClient) {
   run_id = keeper.send(Server.keeping.post(tanami_run()))
   wanted = crates(2, 3, "Medicine for {name}")
   _ = user.send(Server.reservations.save(run_id, station_id, Edit.of(Order {}, wanted)))
-  user.send(Server.reservations.give_up(run_id, station_id, Seen.of(wanted)))
+  user.send(Server.reservations.give_up(run_id, station_id, Seen.of(wanted), Seen.of(none)))
   _ = user.send(Server.reservations.save(run_id, station_id, Edit.of(Order {}, wanted)))
 
   (more, most) = (crates(2, 30, "Flour for {name}"), crates(2, 40, "Flour for {name}"))

@@ -2,7 +2,7 @@
 import test_tabs { BrowserTab, css }
 import server/scenarios { wait }
 import ./main { play }
-import ./outback { crates }
+import ./outback { Outback, crates }
 import ./runs
 import ./waiting { FullTruck }
 
@@ -48,5 +48,73 @@ test "taking a station off is refused if its waiting order has changed, but not 
     wait(5s)
     tab.click("Give it up")
     expect out.reserved() == ["BRO 0+9", "DW 0+4"] and out.waiting_list().is_empty()
+  })
+}
+
+// What someone else does to Mulga Downs' waiting order.
+type Meddling = added | larger | noted | withdrawn | made_again | taken_off_and_added
+
+fn meddle(out: Outback, meddling: Meddling) {
+  (held, waiting) = (crates(5, 0), crates(5, 4))
+  if meddling is :withdrawn | :made_again { out.keeper.send(out.withdraw(out.mulga, waiting)) }
+  if meddling is :taken_off_and_added { out.keeper.send(out.give_up(out.mulga, held)) }
+  match meddling {
+    :added | :made_again => _ = out.keeper.send(out.wait_for(out.mulga, waiting, was: held))
+    :taken_off_and_added => _ = out.keeper.send(out.wait_for(out.mulga, crates(0, 13)))
+    :larger => _ = out.keeper.send(out.change_wait(out.mulga, crates(5, 6), waiting))
+    :noted => _ = out.keeper.send(out.change_wait(out.mulga, crates(5, 4, "Flour"), waiting))
+    :withdrawn => {}
+  }
+}
+
+// Returns the person's screen, and the button on it that gives up Mulga Downs' space.
+fn about_to_give_up(out: Outback, meddling: Meddling, is_keeper: Bool) -> (BrowserTab, Str) {
+  if meddling is not :added {
+    _ = out.ann.send(out.wait_for(out.mulga, crates(5, 4), was: crates(5, 0)))
+  }
+
+  wait(1s)
+  if is_keeper {
+    return (out.keeper.open_tab("/runs/{out.run}"), "Take off Mulga Downs")
+  }
+
+  (out.ann.open_tab("/runs/{out.run}"), "Give up this space")
+}
+
+test "whatever is done to the waiting order once the question is open, giving up changes nothing" {
+  meddling = Meddling.all[each(0..Meddling.all.size)]
+  (is_keeper, has_reached_screen) = (each(false, true), each(false, true))
+
+  // The button would have gone from the screen, and its question with it.
+  if has_reached_screen and meddling is :taken_off_and_added { return }
+  play(() => {
+    out = FullTruck().out
+    (tab, button) = about_to_give_up(out, meddling, is_keeper)
+    tab.click(button)
+    if not has_reached_screen {
+      tab.set_network(:late_request(2s))
+      tab.click("Give it up")
+    }
+
+    meddle(out, meddling)
+    before = out.keeper.send(Server.runs.sheet(out.run))
+    wait(4s)
+    if has_reached_screen { tab.click("Give it up") }
+    expect out.keeper.send(Server.runs.sheet(out.run)) == before and is_refused(tab)
+  })
+}
+
+test "a change to the waiting order from before the question opened doesn't stop it" {
+  (meddling, is_keeper) =
+    (each(Meddling.added, Meddling.larger, Meddling.withdrawn), each(false, true))
+  play(() => {
+    out = FullTruck().out
+    (tab, button) = about_to_give_up(out, meddling, is_keeper)
+    meddle(out, meddling)
+    wait(5s)
+    tab.click(button)
+    expect tab.has_text(css("dialog"), "waiting order") == (meddling is not :withdrawn)
+    tab.click("Give it up")
+    expect out.reserved() == ["BRO 0+9"] and out.waiting_list().is_empty()
   })
 }

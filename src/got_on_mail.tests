@@ -5,7 +5,6 @@ import ./main { play }
 import ./not_emailed { listed_now }
 import ./outback { crates }
 import ./people { id_of, invited, send_invitation }
-import ./reservations
 import ./run_mail { move_to, news_for }
 import ./runs
 import ./waiting { FullTruck }
@@ -114,7 +113,7 @@ test "a mail about getting on counts unless there's been more news while the rel
       :moved => _ = out.keeper.send(move_to(out, 9))
       :got_on_again => _ = di.send(out.wait_for(full.dingo, crates(0, 8), was: crates(0, 4)))
       :gave_up_and_got_on_again => {
-        di.send(Server.reservations.give_up(out.run, full.dingo, Seen.of(crates(0, 4))))
+        di.send(out.give_up(full.dingo, crates(0, 4)))
         full.di_waits(0, 8)
       }
     }

@@ -7,7 +7,6 @@ import ../share/truck { Truck }
 import ./account { joined, signed_in }
 import ./main { play }
 import ./outback { Outback, crates }
-import ./reservations
 import ./stations { mulga }
 
 // A scene starts on the evening of Monday 1 March 2027, by the roadhouse's clock.
@@ -45,7 +44,7 @@ test "a run can't be posted for a day that has passed, or by a member" with scen
 fn expect_frozen(out: Outback, why: Str) {
   for person in [copy out.ann, copy out.keeper] {
     change = out.reserve(out.mulga, crates(2, 2, "Only a note"), was: crates(2, 2))
-    giving_up = Server.reservations.give_up(out.run, out.mulga, Seen.of(crates(2, 2)))
+    giving_up = out.give_up(out.mulga, crates(2, 2))
     expect person.send(change) fails e and e.message.contains(why)
     expect person.send(giving_up) fails e and e.message.contains(why)
   }

@@ -15,6 +15,7 @@ import server/saved_state
 import ./account_mail
 import ./people
 import ./privacy  // so that it's proved
+import ./reservations
 import ./routes
 import ./run_mail
 import ./state { database }
@@ -32,6 +33,14 @@ claim never uses mail.try_send except [
 
 // No order gets on without its station's people being mailed.
 claim never uses state.State.let_on except [waiting.let_on]
+
+// Each of these claims that the person has seen the waiting order that it removes or replaces.
+claim never uses state.State.remove_waiting except [
+  reservations.give_up,
+  waiting.join,
+  waiting.change,
+  waiting.withdraw,
+]
 
 // A station that keeps its space only stops being listed as not emailed when its mail has gone.
 claim never uses state.State.cross_off except [run_mail.record]

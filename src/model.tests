@@ -10,7 +10,7 @@ import ../share/truck { Load, Truck }
 import ./account { signed_in }
 import ./keeping { march, tanami_run }
 import ./main { play }
-import ./outback { Outback, crates }
+import ./outback { Outback, crates, seen_waiting }
 import ./people { id_of }
 import ./reservations
 import ./runs
@@ -293,13 +293,12 @@ fn Roadhouse.take_step(edit self, book: Book, step: Step) -> Bool {
         Edit.of(book.pages[Int(trip)].order(place), crates(chilled, dry)),
       )
     )
-    :give_up(person, trip, place) => @people[Int(person)].post_call(
-      Server.reservations.give_up(
-        @run_ids[Int(trip)],
-        @station_ids[Int(place)],
-        Seen.of(book.pages[Int(trip)].order(place)),
-      )
-    )
+    :give_up(person, trip, place) => {
+      (run_id, station_id) = (@run_ids[Int(trip)], @station_ids[Int(place)])
+      seen = Seen.of(book.pages[Int(trip)].order(place))
+      waiting = seen_waiting(keeper.send(Server.runs.sheet(run_id)).waiting, station_id)
+      @people[Int(person)].post_call(Server.reservations.give_up(run_id, station_id, seen, waiting))
+    }
     :wait_for(person, trip, place, chilled, dry) => @people[Int(person)].post_call(
       Server.waiting.join(
         @run_ids[Int(trip)],

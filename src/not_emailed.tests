@@ -10,7 +10,6 @@ import ./keeping
 import ./main { play }
 import ./outback { Outback, crates }
 import ./people { id_of, invited }
-import ./reservations
 import ./run_mail { going_on, latest_news, move_to, news_for }
 import ./runs
 import ./stations
@@ -106,7 +105,7 @@ test "one person's mail is enough, and a station that's taken off isn't listed a
     out.keeper.send(Server.people.set_disabled(id_of(out.keeper, "al"), true))
     _ = out.keeper.send(move_to(out, 9))
     expect to_ring(tab) == [ring_brolga]
-    out.keeper.send(Server.reservations.give_up(out.run, out.brolga, Seen.of(crates(0, 9))))
+    out.keeper.send(out.give_up(out.brolga, crates(0, 9)))
     expect to_ring(tab).is_empty()
     _ = out.keeper.send(out.reserve(out.brolga, crates(0, 9)))
     expect to_ring(tab).is_empty()
@@ -302,7 +301,7 @@ fn Onlooker.watch(edit self, out: Outback, event: Event) {
     }
     :give_up(place) => {
       id = station_ids[Int(place)]
-      giving_up = Server.reservations.give_up(out.run, id, Seen.of(order_on(sheet, id)))
+      giving_up = out.give_up(id, order_on(sheet, id))
       if is_taken(keeper.post_call(giving_up)) {
         @with_space.retain(it => it != place)
         @untold.retain(it => it != place)

@@ -7,7 +7,7 @@ import ../share/truck { Load }
 import ./account { signed_in }
 import ./keeping { tanami_run }
 import ./people { invited }
-import ./reservations
+import ./reservations { SavedOrder }
 import ./runs { Entry }
 import ./stations { brolga, mulga }
 import ./waiting
@@ -47,6 +47,18 @@ pub fn Outback.reserve(
   was: Order = Order {},
 ) -> ExportCall<Order> {
   Server.reservations.save(@run, station_id, Edit.of(was, wanted))
+}
+
+// The call that gives up the space, from a screen that showed `shown` and the present waiting
+// order.
+pub fn Outback.give_up(self, station_id: Str, shown: Order) -> ExportCall<()> {
+  waiting = @keeper.send(Server.runs.sheet(@run)).waiting
+  Server.reservations.give_up(@run, station_id, Seen.of(shown), seen_waiting(waiting, station_id))
+}
+
+pub fn seen_waiting(waiting: [Entry], station_id: Str) -> Seen<SavedOrder?> {
+  entry = waiting.first_where(it => it.station_id == station_id)
+  Seen.of(entry.map(it => SavedOrder { order: it.order, saved_at: it.saved_at }))
 }
 
 // The call that "Wait for room" makes, from a screen that showed the reservation `was`.

@@ -6,7 +6,7 @@ import calls { Edit, Seen }
 import server/backend { Now, Tx, User }
 import ../share/order { Order }
 import ./account
-import ./reservations
+import ./reservations { SavedOrder }
 import ./roles { Role }
 import ./runs
 import ./state { Label, Reservation, Run, State }
@@ -126,6 +126,7 @@ pub fn giving_up_keeps(
   run_id: Text,
   station_id: Text,
   seen: Seen<Order>,
+  seen_waiting: Seen<SavedOrder?>,
 ) -> ProofOnly<Bool> fails nothing {
   claim result
 
@@ -134,8 +135,12 @@ pub fn giving_up_keeps(
 
   // allow(lost-edit): this copy is only for comparing the replies.
   apply(edit other, secret)
-  before = outcome(() => reservations.give_up(user, edit db, edit tx, run_id, station_id, seen))
-  after = outcome(() => reservations.give_up(user, edit other, edit tx, run_id, station_id, seen))
+  before = outcome(
+    () => reservations.give_up(user, edit db, edit tx, run_id, station_id, seen, seen_waiting)
+  )
+  after = outcome(
+    () => reservations.give_up(user, edit other, edit tx, run_id, station_id, seen, seen_waiting)
+  )
   proof_only(identical(before, after))
 }
 

@@ -87,6 +87,10 @@ export mutation save(
   wanted
 }
 
+// With the time, an order that's been withdrawn and made again isn't taken for the one before it.
+pub data SavedOrder { order: Order, saved_at: Moment }
+
+// This withdraws the station's waiting order too, which `seen_waiting` is, or none if it had none.
 export mutation give_up(
   user: User,
   edit db: State,
@@ -94,8 +98,18 @@ export mutation give_up(
   run_id: Text,
   station_id: Text,
   seen: Seen<Order>,
+  seen_waiting: Seen<SavedOrder?>,
 ) {
-  claim if identical(seen, Seen.of(order_in(old db, run_id, station_id))) {
+  spec awaited = (old db).awaited(run_id, station_id)
+  spec has_seen_waiting = awaited?.order == seen_waiting.value?.order
+    and awaited?.saved_at == seen_waiting.value?.saved_at
+
+  // Nobody removes a waiting order that they haven't seen.
+  claim if succeeds { has_seen_waiting }
+
+  claim if identical(seen, Seen.of(order_in(old db, run_id, station_id)))
+      and identical(seen_waiting, Seen.of(seen_waiting.value))
+      and has_seen_waiting {
     succeeds == may_change(old db, user, old tx.now, run_id, station_id)
   }
 

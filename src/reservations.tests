@@ -38,10 +38,9 @@ test "room that's given up is free again, but not from a screen that's out of da
   play(() => {
     out = Outback()
     _ = out.ann.send(out.reserve(out.mulga, crates(4, 16)))
-    expect out.ann.send(
-      Server.reservations.give_up(out.run, out.mulga, Seen.of(crates(1, 1)))
-    ) fails e and e.code == "changed_elsewhere"
-    out.ann.send(Server.reservations.give_up(out.run, out.mulga, Seen.of(crates(4, 16))))
+    expect out.ann.send(out.give_up(out.mulga, crates(1, 1))) fails e
+      and e.code == "changed_elsewhere"
+    out.ann.send(out.give_up(out.mulga, crates(4, 16)))
     _ = out.bo.send(out.reserve(out.brolga, crates(20, 0)))
     expect out.load() == (20, 0)
   })
@@ -63,7 +62,7 @@ test "only a station's own people and the keeper can touch its reservation" {
     out = Outback()
     _ = out.keeper.send(out.reserve(out.mulga, crates(2, 2)))
     change = out.reserve(out.mulga, crates(1, 0), was: crates(2, 2))
-    giving_up = Server.reservations.give_up(out.run, out.mulga, Seen.of(crates(2, 2)))
+    giving_up = out.give_up(out.mulga, crates(2, 2))
     for stranger in [copy out.bo, joined("mal")] {
       expect stranger.send(change) fails e and e.kind is :forbidden
       expect stranger.send(giving_up) fails e and e.kind is :forbidden

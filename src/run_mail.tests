@@ -7,7 +7,6 @@ import ./main { play }
 import ./not_emailed { listed_now }
 import ./outback { Outback, crates }
 import ./people { accept, id_of, invited, send_invitation }
-import ./reservations
 import ./runs
 import ./stations { dingo }
 import ./waiting { FullTruck }
@@ -212,7 +211,7 @@ test "a mail that's held up doesn't tell a station that has given up that it has
     (out, since) = (crowded_outback(), checkpoint())
     set_peer("smtp", :down)
     _ = out.keeper.send(move_to(out, 9))
-    out.ann.send(Server.reservations.give_up(out.run, out.mulga, Seen.of(crates(2, 0, "Insulin"))))
+    out.ann.send(out.give_up(out.mulga, crates(2, 0, "Insulin")))
     set_peer("smtp", :ok)
     wait(15m)
     expect mailed(since) == "bo di"
@@ -244,8 +243,7 @@ test "a mail that's held up goes to just those who still have space, whatever ha
       :moved_to_station_with_space => Server.people.set_station(ann_id, out.brolga)
       :moved_to_station_without => Server.people.set_station(ann_id, dingo_id)
       :disabled => Server.people.set_disabled(ann_id, true)
-      :taken_off | :taken_off_and_put_back =>
-        Server.reservations.give_up(out.run, out.mulga, Seen.of(crates(2, 0, "Insulin")))
+      :taken_off | :taken_off_and_put_back => out.give_up(out.mulga, crates(2, 0, "Insulin"))
     })
 
     if meanwhile is :taken_off_and_put_back {

@@ -68,6 +68,9 @@ export mutation join(
     }
   }
 
+  // It only replaces a waiting order that the person has seen.
+  claim if succeeds { waiting_in(old db, run_id, station_id) == seen.value }
+
   claim if succeeds { others_only_get_on(old db, db, run_id, station_id) }
   claim if succeeds { db.loads_follow(old db) }
 
@@ -96,6 +99,16 @@ export mutation change(
         and if succeeds {
           is_reserved_or_waits(old db, db, tx.user_id, run_id, station_id, asked)
         }
+    }
+  }
+
+  // What it replaces is the order that the form began from, or else the very one that was typed.
+  spec replaced = waiting_in(old db, run_id, station_id)
+  claim every shown: Order {
+    every asked: Order {
+      if succeeds and identical(change, Edit.of(shown, asked)) {
+        replaced == shown or replaced == asked
+      }
     }
   }
 

@@ -128,7 +128,7 @@ test "5: saving a reservation leaves a station waiting, and giving it up doesn't
     _ = out.ann.send(out.wait_for(out.mulga, crates(5, 4), was: crates(5, 0)))
     _ = out.ann.send(out.reserve(out.mulga, crates(5, 3), was: crates(5, 0)))
     expect out.reserved() == ["BRO 0+9", "MUL 5+3"] and out.waiting_list() == ["MUL 5+4"]
-    out.ann.send(Server.reservations.give_up(out.run, out.mulga, Seen.of(crates(5, 3))))
+    out.ann.send(out.give_up(out.mulga, crates(5, 3)))
     expect out.reserved() == ["BRO 0+9"] and out.waiting_list().is_empty()
   })
 }
@@ -198,7 +198,7 @@ test "8: a waiting order stops its run being deleted and its station being remov
     refusals = refusals_to_ann(out, id)
     _ = keeper.send(out.wait_for(id, crates(0, 21)))
     _ = ann.send(out.reserve(out.mulga, crates(1, 0)))
-    ann.send(Server.reservations.give_up(out.run, out.mulga, Seen.of(crates(1, 0))))
+    ann.send(out.give_up(out.mulga, crates(1, 0)))
     expect refusals_to_ann(out, id) == refusals
 
     if has_missed_out { wait(96h) }
@@ -294,8 +294,7 @@ test "any change that makes room lets an order on, as it was last saved" {
     waiting = full.di.send(Server.runs.sheet(out.run)).waiting
     wait(1h)
     match maker {
-      :giving_up =>
-        out.ann.send(Server.reservations.give_up(out.run, out.mulga, Seen.of(crates(5, 0))))
+      :giving_up => out.ann.send(out.give_up(out.mulga, crates(5, 0)))
       :waiting_for_less =>
         _ = out.ann.send(out.wait_for(out.mulga, crates(4, 0), was: crates(5, 0)))
       :changing_to_less => {

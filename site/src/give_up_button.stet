@@ -1,17 +1,22 @@
-import calls
+import calls { Seen }
 import widgets/dialog
-import ../../src/reservations
+import ../../src/reservations { SavedOrder }
 import ../../src/runs { Entry }
 import ./run_parts { load_text }
 
-pub view GiveUpButton(run_id: Str, entry: Entry, is_waiting: Bool, children: view(), ...button) {
+pub view GiveUpButton(run_id: Str, entry: Entry, awaited: Entry?, children: view(), ...button) {
   live decision = calls.deciding_on(entry.order)
 
   <button
     type="button"
     on.click={
+      shown = awaited.map(it => SavedOrder { order: it.order, saved_at: it.saved_at })
       question = "Give up the space for {entry.station.name}?"
-      also = if is_waiting { " Its waiting order is withdrawn too." } else { "" }
+      also = if shown is some(waiting) {
+        " Its waiting order is withdrawn too. That's for {load_text(waiting.order.load)}."
+      } else {
+        ""
+      }
       detail =
         "That's {load_text(entry.order.load)}. Another station can take it straight away.{also}"
       if await dialog.confirm(
@@ -21,7 +26,8 @@ pub view GiveUpButton(run_id: Str, entry: Entry, is_waiting: Bool, children: vie
         decline: "Keep it",
         is_destructive: true,
       ) {
-        await Server.reservations.give_up(run_id, entry.station_id, @decision.seen)
+        // allow(unchecked-edit): it was kept as the question opened, and the question describes it.
+        await Server.reservations.give_up(run_id, entry.station_id, @decision.seen, Seen.of(shown))
       }
     }
     ...

@@ -32,7 +32,7 @@ pub view Manifest(sheet: RunSheet) {
           "actions" => <EntryButtons
             run_id={sheet.run.id}
             entry={entry}
-            is_waiting={waiting_of(sheet, entry.station_id) is not none}
+            awaited={waiting_of(sheet, entry.station_id)}
             on.change={@chosen = (entry.station_id, entry.station.name)}
           />
           else => <strong>{@table.cell_text(entry, field)}</strong>
@@ -73,7 +73,7 @@ pub view StationCell(entry: Entry) {
   </div>
 }
 
-view EntryButtons(run_id: Str, entry: Entry, is_waiting: Bool, on.change) {
+view EntryButtons(run_id: Str, entry: Entry, awaited: Entry?, on.change) {
   <span class="screen-only">
     <button
       class="ghost icon small"
@@ -86,7 +86,7 @@ view EntryButtons(run_id: Str, entry: Entry, is_waiting: Bool, on.change) {
     <GiveUpButton
       run_id={run_id}
       entry={entry}
-      is_waiting={is_waiting}
+      awaited={awaited}
       class="ghost icon small"
       aria-label="Take off {entry.station.name}"
       data-tip="Take off this run"

@@ -76,7 +76,7 @@ pub view StationSheet(sheet: RunSheet, home: Home) {
                 </button>
               }
               if @entry is some(entry) {
-                <GiveUpButton run_id={sheet.run.id} entry={entry} is_waiting={@awaited is not none}>
+                <GiveUpButton run_id={sheet.run.id} entry={entry} awaited={@awaited}>
                   "Give up this space"
                 </GiveUpButton>
               }
