@@ -20,6 +20,7 @@ None.
 - A waiting order is the whole reservation that a station wants, with its note and at least one crate. A station has at most one on a run. It takes up no room, and may exceed the whole truck.
 - Whenever a change makes room, the first waiting order that fits entirely replaces its station's reservation, and leaves the list. That repeats from the top until none fits, all in the same change.
 - An order that doesn't fit holds up neither those behind it nor new reservations.
+- Nobody removes a waiting order that they haven't seen.
 - The list freezes whenever reservations do. A run that was never closed resumes its list when it's given a new day.
 
 ### Closing
@@ -67,6 +68,7 @@ None.
 - A station keeps its reservation while it waits, and saving one leaves it waiting, unless that lets on an order which makes room for its own. Giving up its space withdraws its waiting order too.
 - A waiting order that's changed keeps its place, unless either count goes up, which sends it to the back.
 - Changing or withdrawing a waiting order is refused if it has got on, or someone else has changed it, since the person looked.
+- "Give up this space" and "Take off" are refused if the station's waiting order isn't the one that it had, if any, when the question opened. One that's been saved again counts as another, even with the same crates. The person can look, and press again.
 - An order that gets on shows as saved by whoever last saved it while it waited, and at that time.
 - Those on a frozen list are shown as having missed out, whether the run is closed, called off or past its day.
 - Keepers see the list on the run's screen, in order, with crates, notes and contacts, and the fewest rows of the truck's width that would carry the load if every order got on. It's never printed. A station's people see their own order there and in their lists of runs.

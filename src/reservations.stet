@@ -125,6 +125,12 @@ export mutation give_up(
 
   saved = db.order_to_change(user, run_id, station_id)
   run = open_run(db, run_id, tx.now)
+  seen_waiting.check_unchanged(
+    db.waiting_order(user, run_id, station_id)
+      .map(it => SavedOrder { order: it.order, saved_at: it.saved_at }),
+    message: "This station's waiting order has changed since you looked. Check it, and try again.",
+  )
+
   if saved.load.total() == 0 { return }
 
   seen.check_unchanged(saved)
