@@ -8,7 +8,7 @@ import ./keeping { march, tanami_run }
 import ./main { play }
 import ./not_emailed { listed_now }
 import ./outback { Outback, crates }
-import ./people { invited }
+import ./people { id_of, invited }
 import ./run_mail { going_on, move_to }
 import ./runs
 import ./waiting { FullTruck }
@@ -199,5 +199,54 @@ test "a mail about the call-off that's held up says what goes in the run's place
     lines = mail.lines().filter(line => not line.is_empty())
     expect lines[0] == "Tanami run won't go on Thursday 4 March 2027. Rain."
     expect lines[1..lines.size - 1] == instead
+  })
+}
+
+test "that mail links to the replacement, and says what the station has on it by then" {
+  has_given_up = each(true, false)
+  play(() => {
+    out = FullTruck().out
+    set_peer("smtp", :down)
+    since = rain_off(out)
+    new = out.replaced(going_on(11))
+    if has_given_up {
+      out.ann.send(new.give_up(out.mulga, crates(5, 0)))
+    } else {
+      _ = out.ann.send(new.reserve(out.mulga, crates(4, 0), was: crates(5, 0)))
+    }
+
+    set_peer("smtp", :ok)
+    wait(15m)
+    mails = mails_to("ann", since)
+    expect mails.size == if has_given_up { 1 } else { 2 }
+    [mail] = mails.filter(it => it.contains("won't go")) else never
+    share = if has_given_up { "no space" } else { "4 chilled crates" }
+    expect mail.lines() == [
+      "Tanami run won't go on Thursday 4 March 2027. Rain.",
+      "",
+      "Tanami run goes in its place on Thursday 11 March 2027.",
+      "",
+      "Your station has {share} on that run: https://app.example/runs/{new.run}",
+    ]
+    expect listed_now(out) == [out.brolga]
+  })
+}
+
+test "that mail doesn't take a station off the replacement's list" {
+  play(() => {
+    out = FullTruck().out
+    set_peer("smtp", :down)
+    since = rain_off(out)
+
+    // Ann is away for the replacement's news, so only the call-off's mail is hers.
+    ann_id = id_of(out.keeper, "ann")
+    out.keeper.send(Server.people.set_station(ann_id, none))
+    new = out.replaced(going_on(11))
+    out.keeper.send(Server.people.set_station(ann_id, out.mulga))
+    set_peer("smtp", :ok)
+    wait(15m)
+    [mail] = mails_to("ann", since) else never
+    expect mail.contains("5 chilled crates on that run")
+    expect listed_now(out) == [out.brolga] and listed_now(new) == [out.brolga, out.mulga]
   })
 }
