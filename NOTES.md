@@ -38,6 +38,7 @@ None.
 ### Telling the stations
 - A station that got on from the waiting list, or had space when its run was moved, called off or posted as a replacement, and still has that space, has either been mailed the latest news or is listed as not emailed.
 - Someone who hasn't accepted their invitation gets no mail about runs. A station that keeps its space leaves that list only for a mail to someone who has accepted or joined.
+- When it's sent, no mail credits a station with space that it doesn't have.
 - Only keepers see that list, or anything that tells who's on it.
 
 ### Who may see and do what
@@ -75,7 +76,7 @@ None.
 - Getting on is news for that station alone. Its people are mailed, unless they've left it by the time the mail is sent, and it's listed as not emailed. Waiting alone brings no mail, even if the run is moved or called off.
 - Every mail about a run that's still going gives its day and that station's crates, as they are when it's sent. A station that had space, and gets on because the run has a new day or a replacement has more room, gets a mail for each.
 - When a run is moved to another day or called off, even a closed one, everyone whose station has space on it gets an email, unless, when it comes to be sent, they haven't accepted their invitation, their account is disabled or they no longer have space. The last one that they get has the run's latest news.
-- A mail about a call-off may be held up until after the mail about the replacement. So if a run is going in its place by then, the mail also gives that run's name and day.
+- A mail about a call-off may be held up until after the mail about the replacement. So if a run is going in its place by then, the mail also gives that run's name and day, links to it, and says what the station has on it: its crates, or no space. It still only counts for the called-off run's "Not emailed".
 - A keeper's screen of a run has a warning headed "Not emailed", with the stations to ring, in loading order and with their present contacts. An empty list shows nothing, and the list is never printed.
 - Each move or call-off starts that list afresh, with every station that has space at that moment. One that reserves later isn't listed, and nor is anyone for a move or a call-off that was made before the app kept the list.
 - A reservation that crosses with a move isn't refused or listed, since the screen then shows the new day.

@@ -188,7 +188,7 @@ test "a mail about the call-off that's held up says what goes in the run's place
     wait(15m)
 
     // The oldest mail is tried the least often, so it may well be the last to go.
-    [mail] = mails_to("ann", since).filter(it => it.contains("/runs/{out.run}")) else never
+    [mail] = mails_to("ann", since).filter(it => it.contains("won't go on Thursday 4")) else never
     instead: List<Str> = match meanwhile {
       :nothing => ["Tanami run goes in its place on Thursday 11 March 2027."]
       :moved => ["Tanami run goes in its place on Friday 12 March 2027."]

@@ -9,6 +9,7 @@ import server/mail
 import server/members
 import ../share/order { in_words }
 import ../share/run { RunDetails, long_day }
+import ../share/truck { Load }
 import ./mail_settings { Mailer }
 import ./people { is_active }
 import ./roles { Role }
@@ -159,8 +160,9 @@ fn send(mailer: Mailer, site_url: Href, notice: Notice) -> Delivery {
 
   address =
     smtp.Address.parse_international(member.name) else fail jobs.give_up(error.other("bad address"))
-  (subject, news) = wording(run, reservation, has_got_on, going_instead(db, notice.run_id))
-  link: Href = "{site_url}/runs/{notice.run_id}"
+  instead = going_instead(db, notice.run_id, member.id)
+  (subject, news) = wording(run, reservation, has_got_on, instead)
+  link: Href = "{site_url}/runs/{instead?.id else notice.run_id}"
   message = smtp.Mail {
     sender: smtp.Mailbox { name: "", address: mailer.sender },
     to: [smtp.Mailbox { name: "", address }],
@@ -203,14 +205,19 @@ fn record(edit db: State, edit tx: Tx, notice: Notice, delivery: Delivery) {
   if db.homes.get(notice.user_id) is some(home) { db.cross_off(notice.run_id, home) }
 }
 
+// `own` is what the person's station has on it, which needn't be what came over.
+data Replacement { id: Text, details: RunDetails, own: Load? }
+
 // The run that's going in this one's place, which may be its replacement's replacement. A mail
 // that's held up can arrive after the one about that, and mustn't read as if nothing is coming.
-fn going_instead(db: State, run_id: Str) -> RunDetails? {
+fn going_instead(db: State, run_id: Str, user_id: Str) -> Replacement? {
   var id = Text(run_id)
   loop {
     id = try db.replacement_of(id)
     run = db.runs.get(id) else never
-    if run.status is not :called_off(_) { return run.details }
+    if run.status is not :called_off(_) {
+      return Replacement { id, details: run.details, own: db.counted_on_by(user_id, id)?.order.load }
+    }
   }
 }
 
@@ -219,16 +226,15 @@ fn wording(
   run: Run,
   reservation: Reservation,
   has_got_on: Bool,
-  instead: RunDetails?,
+  instead: Replacement?,
 ) -> (Text, Text) {
   (name, day) = (run.details.name, long_day(run.details.day))
   if run.status is :called_off(reason) {
-    var news = "{name} won't go on {day}. {reason}"
-    if instead is some(new) {
-      news.add("\n\n{new.name} goes in its place on {long_day(new.day)}.")
-    }
-
-    return ("A truck run has been called off", "{news}\n\nYour station has reserved space on it")
+    (subject, news) = ("A truck run has been called off", "{name} won't go on {day}. {reason}")
+    new = instead else return (subject, "{news}\n\nYour station has reserved space on it")
+    going = "{new.details.name} goes in its place on {long_day(new.details.day)}."
+    space = new.own.map(load => in_words(load)) else "no space"
+    return (subject, "{news}\n\n{going}\n\nYour station has {space} on that run")
   }
 
   share = "Your station has {in_words(reservation.order.load)} on it"
