@@ -14,7 +14,7 @@ import ./replacing { before_the_rain, expect_no_mail, rain_off, run_count }
 import ./reserving { ask_for }
 import ./run_mail { going_on, move_to, news_for }
 import ./runs { diagram }
-import ./stations { mulga }
+import ./stations { column, mulga }
 
 with scenarios, test_tabs
 
@@ -238,5 +238,30 @@ test "a keeper lands on the one replacement, whatever the network does" {
     post_for(tab, "2027-03-11")
     wait(45s)
     expect tab.is_visible("Open") and run_count(out) == 2 and mails_to("ann", since).size == 1
+  })
+}
+
+test "a station that missed out is told that its order was carried over, once it has been" {
+  play(() => {
+    full = before_the_rain()
+    out = full.out
+    _ = rain_off(out)
+    list = full.di.open_tab("/")
+    expect list.is_visible("Your station missed out on 4 dry.")
+
+    office = open_form(out, out.keeper)
+    office.type("Cargo rows", "6")
+    post_for(office, "2027-03-11")
+    wait(5s)
+    expect list.texts(css(".own"))
+      == ["Your station's waiting order for 4 dry was carried over.", "Your station has 4 dry."]
+    expect screen_of(out, full.di).texts(css(".own-waiting h2"))
+      == ["Your waiting order for 4 dry was carried over"]
+    expect screen_of(out, out.keeper).texts(css(".waiting-list h2"))
+      == ["Waiting orders carried over, from the top of the list"]
+
+    wait(96h)
+    expect column(full.di.open_tab("/past"), 4)
+      == ["Nothing (waiting order for 4 dry carried over)"]
   })
 }
