@@ -71,7 +71,7 @@ None.
 - Changing or withdrawing a waiting order is refused if it has got on, or someone else has changed it, since the person looked.
 - "Give up this space" and "Take off" are refused if the station's waiting order isn't the one that it had, if any, when the question opened. One that's been saved again counts as another, even with the same crates. The person can look, and press again.
 - An order that gets on shows as saved by whoever last saved it while it waited, and at that time.
-- Those on a frozen list are shown as having missed out, whether the run is closed, called off or past its day.
+- Those on a frozen list are shown as having missed out, whether the run is closed, called off or past its day. While it has a replacement, even one that's been called off too, every screen says instead that they were carried over.
 - Keepers see the list on the run's screen, in order, with crates, notes and contacts, and the fewest rows of the truck's width that would carry the load if every order got on. It's never printed. A station's people see their own order there and in their lists of runs.
 - Getting on is news for that station alone. Its people are mailed, unless they've left it by the time the mail is sent, and it's listed as not emailed. Waiting alone brings no mail, even if the run is moved or called off.
 - Every mail about a run that's still going gives its day and that station's crates, as they are when it's sent. A station that had space, and gets on because the run has a new day or a replacement has more room, gets a mail for each.

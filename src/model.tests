@@ -428,6 +428,7 @@ fn Roadhouse.expect_shows(self, book: Book, person: Person, trip: Trip) {
   }
 
   expect listing.filter(it => it.run.id == id).map(it => it.waiting) == [awaited]
+  expect listing.filter(it => it.run.id == id).map(it => it.is_replaced) == [page.is_replaced]
   expect not other.any(it => it.run.id == id)
 }
 

@@ -246,20 +246,25 @@ test "a station that missed out is told that its order was carried over, once it
     full = before_the_rain()
     out = full.out
     _ = rain_off(out)
-    list = full.di.open_tab("/")
-    expect list.is_visible("Your station missed out on 4 dry.")
+    homestead = full.di.open_tab("/")
+    expect homestead.is_visible("Your station missed out on 4 dry.")
 
     office = open_form(out, out.keeper)
     office.type("Cargo rows", "6")
     post_for(office, "2027-03-11")
     wait(5s)
-    expect list.texts(css(".own"))
+    expect homestead.texts(css(".own"))
       == ["Your station's waiting order for 4 dry was carried over.", "Your station has 4 dry."]
-    expect screen_of(out, full.di).texts(css(".own-waiting h2"))
+    homestead.visit("/runs/{out.run}")
+    expect homestead.texts(css(".own-waiting h2"))
       == ["Your waiting order for 4 dry was carried over"]
-    expect screen_of(out, out.keeper).texts(css(".waiting-list h2"))
+    office.visit("/runs/{out.run}")
+    expect office.texts(css(".waiting-list h2"))
       == ["Waiting orders carried over, from the top of the list"]
 
+    // An open tab would ask for changes all through the wait.
+    homestead.close()
+    office.close()
     wait(96h)
     expect column(full.di.open_tab("/past"), 4)
       == ["Nothing (waiting order for 4 dry carried over)"]

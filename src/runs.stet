@@ -34,7 +34,7 @@ pub data RunSheet {
 }
 
 // `own` is what the user's station has reserved, and `waiting` is what it's waiting for.
-pub data ListedRun { run: RunSummary, own: Load?, waiting: Load? }
+pub data ListedRun { run: RunSummary, is_replaced: Bool, own: Load?, waiting: Load? }
 
 // The runs from today on, with the soonest first.
 export query upcoming(user: User, db: State, now: Now) -> List<ListedRun> {
@@ -149,9 +149,11 @@ pub fn summary(id: Str, run: Run, now: Moment) -> RunSummary {
 }
 
 fn listed(db: State, user: User, run: RunSummary) -> ListedRun {
-  home = db.home_of(user) else return ListedRun { run, own: none, waiting: none }
+  is_replaced = db.replacement_of(run.id) is not none
+  home = db.home_of(user) else return ListedRun { run, is_replaced, own: none, waiting: none }
   ListedRun {
     run,
+    is_replaced,
     own: db.reservation(user, run.id, home)?.order.load,
     waiting: db.waiting_order(user, run.id, home)?.order.load,
   }

@@ -7,7 +7,7 @@ import ../../share/truck { Load }
 import ../../src/account
 import ../../src/runs { ListedRun }
 import ./layout { Shell }
-import ./run_parts { StageBadge, load_text, stage_label }
+import ./run_parts { StageBadge, fate_of, load_text, stage_label }
 
 // The table searches a row's fields, so these hold the words that its cells show.
 data PastRow {
@@ -46,7 +46,11 @@ fn describe(load: Load) -> Text {
 fn describe_share(listed: ListedRun) -> Text {
   own = describe(listed.own else Load {})
   wanted = listed.waiting else return own
-  "{own} (missed out on {load_text(wanted)})"
+  if fate_of(listed.run.stage, listed.is_replaced) is :carried_over {
+    "{own} (waiting order for {load_text(wanted)} carried over)"
+  } else {
+    "{own} (missed out on {load_text(wanted)})"
+  }
 }
 
 view PastRunsScreen() at "/past" in Shell {

@@ -28,6 +28,15 @@ pub fn waiting_of(sheet: RunSheet, station_id: Str) -> Entry? {
   sheet.waiting.first_where(entry => entry.station_id == station_id)
 }
 
+// What has become of the orders on a run's waiting list.
+pub type Fate = waiting | missed_out | carried_over
+
+pub table fate_of(stage: Stage, is_replaced: Bool) -> Fate {
+  :open | _     => :waiting
+  _     | true  => :carried_over
+  _     | false => :missed_out
+}
+
 // Whether to offer "Wait for room". Like the form's verdict, this is only a forecast.
 pub fn wont_fit(sheet: RunSheet, station_id: Str, typed: Load?) -> Bool {
   wanted = typed else return false

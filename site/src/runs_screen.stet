@@ -5,7 +5,7 @@ import ../../src/account
 import ../../src/people
 import ../../src/runs { ListedRun }
 import ./layout { Shell }
-import ./run_parts { RoomLeft, StageBadge, load_text }
+import ./run_parts { RoomLeft, StageBadge, fate_of, load_text }
 import ./truck_picture { TruckPicture }
 
 view RunsScreen() at "/" in Shell {
@@ -90,7 +90,11 @@ view RunCard(listed: ListedRun, has_station: Bool) {
     if listed.waiting is some(wanted) {
       <p class="own warning">
         <Icon name={icons.hourglass}/>
-        "Your station {if @run.stage is :open { "is waiting for" } else { "missed out on" }} {load_text(wanted)}."
+        match fate_of(@run.stage, listed.is_replaced) {
+          :waiting => "Your station is waiting for {load_text(wanted)}."
+          :missed_out => "Your station missed out on {load_text(wanted)}."
+          :carried_over => "Your station's waiting order for {load_text(wanted)} was carried over."
+        }
       </p>
     }
     if listed.own is some(own) and @run.stage is not :called_off(_) {

@@ -13,7 +13,7 @@ import ./give_up_button { GiveUpButton }
 import ./load_summary { LoadSummary }
 import ./loading_diagram { LoadingDiagram, Share }
 import ./order_form { OrderFields }
-import ./run_parts { entry_of, load_besides, load_text, order_of, waiting_of, wont_fit }
+import ./run_parts { entry_of, fate_of, load_besides, load_text, order_of, waiting_of, wont_fit }
 import ./runs_screen { NotLinked }
 import ./waiting_parts { WaitingDialog, WithdrawButton }
 
@@ -109,12 +109,17 @@ view Standing(station: Str, entry: Entry?) {
 
 view OwnWaitingOrder(sheet: RunSheet, entry: Entry) {
   live is_open = sheet.run.stage is :open
+  live wanted = load_text(entry.order.load)
   var is_changing = false
 
   <div class="card stack own-waiting" role="status">
     <hgroup>
       <h2>
-        "{if @is_open { "Waiting for" } else { "Missed out on" }} {load_text(entry.order.load)}"
+        match fate_of(sheet.run.stage, sheet.replacement is not none) {
+          :waiting => "Waiting for {@wanted}"
+          :missed_out => "Missed out on {@wanted}"
+          :carried_over => "Your waiting order for {@wanted} was carried over"
+        }
       </h2>
       <p>"Saved by {entry.saved_by}, {locale.date_time(entry.saved_at)}"</p>
     </hgroup>

@@ -4,12 +4,16 @@ import extra/data_table { Query }
 import ../../share/truck { Swap }
 import ../../src/runs { Entry, RunSheet }
 import ./manifest { StationCell, manifest_columns }
-import ./run_parts { order_of }
+import ./run_parts { fate_of, order_of }
 import ./waiting_parts { WaitingDialog, WithdrawButton }
 
 pub view WaitingList(sheet: RunSheet) {
   live is_open = sheet.run.stage is :open
-  live title = if @is_open { "Waiting for room" } else { "Missed out" }
+  live title = match fate_of(sheet.run.stage, sheet.replacement is not none) {
+    :waiting => "Waiting for room"
+    :missed_out => "Missed out"
+    :carried_over => "Waiting orders carried over"
+  }
   live columns = manifest_columns(@is_open)
   live table = data_table.table(sheet.waiting, entry => entry.station_id, @columns, Query {
     page_size: data_table.max_server_page_size,
