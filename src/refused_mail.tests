@@ -3,7 +3,8 @@ import server/scenarios { Behavior, checkpoint, set_peer, set_peer_behavior, wai
 import ./got_on_mail { mails_to }
 import ./main { play }
 import ./not_emailed { listed_now }
-import ./people { id_of }
+import ./people { id_of, invited }
+import ./run_mail { move_to }
 import ./waiting { FullTruck }
 
 with scenarios
@@ -37,5 +38,47 @@ test "a mail goes once the relay is put right, and one to a bad address is dropp
     wait(118h)
     expect not is_being_tried("bo") and listed_now(out) == [out.brolga]
     expect since.outgoing_calls("MAIL").size == 1
+  })
+}
+
+// These say that the relay is closing, busy, full or confused, that it wants a login, and that the
+// address or the mail is bad.
+const refusals = [421, 450, 451, 452, 500, 501, 503, 530, 535, 550, 551, 552, 553, 554]
+
+test "whatever the refusal, a mail is tried for three days, and no longer" {
+  set_time_limit(3m)
+  (status, is_mended_in_time) = (refusals[each(0..refusals.size)], each(true, false))
+  play(() => {
+    (out, since) = (FullTruck().out, checkpoint())
+    set_peer("smtp", :status(status))
+    out.keeper.send(out.calling_off("Rain."))
+    wait(1m)
+    wait(if is_mended_in_time { 71h } else { 73h })
+    set_peer("smtp", :ok)
+    wait(1h)
+    expect mails_to("ann", since).size == if is_mended_in_time { 1 } else { 0 }
+    expect listed_now(out).has(out.mulga) == not is_mended_in_time
+  })
+}
+
+test "whatever the refusal, it holds up nobody else's mail" {
+  set_time_limit(3m)
+  status = refusals[each(0..refusals.size)]
+  play(() => {
+    out = FullTruck().out
+
+    // These are more than the queue tries at once.
+    for number in 0..10 {
+      _ = invited("hand{number}", station_id: out.brolga)
+      refuse("hand{number}", status)
+    }
+
+    for day in 5..10 {
+      since = checkpoint()
+      _ = out.keeper.send(move_to(out, day, from: day - 1))
+      wait(2s)
+      expect mails_to("ann", since).size == 1 and listed_now(out) == [out.brolga]
+      wait(10s)
+    }
   })
 }
