@@ -81,7 +81,8 @@ None.
 - Each move or call-off starts that list afresh, with every station that has space at that moment. One that reserves later isn't listed, and nor is anyone for a move or a call-off that was made before the app kept the list.
 - A reservation that crosses with a move isn't refused or listed, since the screen then shows the new day.
 - A station leaves the list when it gives up its space, or when the relay accepts a mail with all the latest news for someone who then belongs to it, has accepted or joined, and isn't disabled. If it has got on, that mail must have been worded for it since. Changing its reservation, gaining a person or having an invitation accepted doesn't take it off.
-- A mail waits while the mail settings are wrong, and is dropped after three days of failing.
+- A mail about a run waits while the mail settings are wrong. Whatever the relay's refusal, it's tried again until it has failed for three days, and holds up nobody else's.
+- A code to join, an invitation or a link to reset a password is dropped at once if the relay says that the address is bad. It can be asked for again.
 - The closing dialog says how many stations are waiting. Closing is refused if the run, a reservation, the waiting list or one of their stations has changed since the keeper looked. Calling off is refused if the run has been edited since then. They can look, and press again.
 - A truck has 1 to 40 rows of 1 to 60 crates, which is as much as the diagram can draw.
 - No two stations have the same name or crate mark, whatever their capitals.

@@ -25,11 +25,8 @@ import ./waiting
 claim never uses state.State.counted_on_by except [run_mail.send, run_mail.record]
 
 // Every mail about a run goes through `send`, whose claims say who may get one.
-claim never uses mail.try_send except [
-  run_mail.send,
-  account_mail.send_codes,
-  account_mail.send_links,
-]
+claim never uses mail.send except [run_mail.send, account_mail.send_codes, account_mail.send_links]
+claim never uses mail.try_send except [account_mail.send_codes, account_mail.send_links]
 
 // No order gets on without its station's people being mailed.
 claim never uses state.State.let_on except [waiting.let_on]

@@ -73,12 +73,12 @@ test "whatever the refusal, it holds up nobody else's mail" {
       refuse("hand{number}", status)
     }
 
-    for day in 5..10 {
+    for i, pause in [1s, 10s, 1m, 1h, 1s] {
+      wait(pause)
       since = checkpoint()
-      _ = out.keeper.send(move_to(out, day, from: day - 1))
+      _ = out.keeper.send(move_to(out, 5 + i, from: 4 + i))
       wait(2s)
       expect mails_to("ann", since).size == 1 and listed_now(out) == [out.brolga]
-      wait(10s)
     }
   })
 }

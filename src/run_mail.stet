@@ -118,7 +118,7 @@ fn people_with_space(db: State, user: User, run_id: Str) -> List<Text> {
 // Runs until the server stops. account_mail logs what's wrong with the settings.
 pub fn send_notices() {
   (mailer, site_url) = (mail_settings.mailer(), mail_settings.site_url()) catch _ { return }
-  in_turn = jobs.Options { max_concurrent_per_owner: 1 }
+  in_turn = jobs.Options { max_concurrent_per_owner: 1, give_up: :after(72h) }
   Notices {}.run(
     database,
     :one_peer,
@@ -133,7 +133,7 @@ type Delivery = dropped | accepted(news_number: Int, ticket: Int)
 // If this fails, it's called again later.
 fn send(mailer: Mailer, site_url: Href, notice: Notice) -> Delivery {
   // An invitation may have gone to a mistyped address, so only accepting it shows who's there.
-  claim before mail.try_send(_, _) {
+  claim before mail.send(_, _, _) {
     any members.Members.get(_, id) returned some(person) {
       id == notice.user_id and not person.invited and not person.disabled
     }
@@ -142,7 +142,7 @@ fn send(mailer: Mailer, site_url: Href, notice: Notice) -> Delivery {
   // The numbers are those of the very run and reservation that the mail describes, however long the
   // relay takes.
   claim if succeeds and result is :accepted(number, ticket) {
-    (mail.try_send returned :done(_))
+    (mail.send returned :accepted(_))
       and (any told: Run { (wording(run: told) called) and told.news_number == number })
       and any held: Reservation {
         (wording(reservation: held) called) and held.ticket == ticket
@@ -170,8 +170,21 @@ fn send(mailer: Mailer, site_url: Href, notice: Notice) -> Delivery {
     text: "{news}: {link}\n",
   }
 
-  with mail.Transport = mailer.relay { jobs.require_sent(mail.try_send("", message)) }
+  require_accepted(mail.send(mailer.relay, message, mail.Options {}))
   :accepted(run.news_number, reservation.ticket)
+}
+
+// Every failure is tried again, since a wrong setting can read just like a bad address.
+// `jobs.require_sent` would give up on that at once.
+fn require_accepted(take sent: mail.SendResult) {
+  had_address =
+    sent is :retry(receipt) and receipt.stage is :recipients | :data | :body | :end_of_data
+  match mail.verdict(sent) {
+    :done(_) => {}
+    // This may be for one person alone, and `e` itself would pause the whole queue.
+    :busy(e) if had_address => fail error.other("{e}")
+    :give_up(e, _) | :retry(e) | :busy(e) | :outcome_unknown(e) => fail e
+  }
 }
 
 // The run and the person may both have changed while the relay had the mail, so this looks again.
@@ -216,7 +229,11 @@ fn going_instead(db: State, run_id: Str, user_id: Str) -> Replacement? {
     id = try db.replacement_of(id)
     run = db.runs.get(id) else never
     if run.status is not :called_off(_) {
-      return Replacement { id, details: run.details, own: db.counted_on_by(user_id, id)?.order.load }
+      return Replacement {
+        id,
+        details: run.details,
+        own: db.counted_on_by(user_id, id)?.order.load,
+      }
     }
   }
 }
