@@ -84,6 +84,7 @@ None.
 - A mail about a run waits while the mail settings are wrong. Whatever the relay's refusal, it's tried again until it has failed for three days, and holds up nobody else's.
 - A code to join, an invitation or a link to reset a password is dropped at once if the relay says that the address is bad. It can be asked for again.
 - The closing dialog says how many stations are waiting. Closing is refused if the run, a reservation, the waiting list or one of their stations has changed since the keeper looked. Calling off is refused if the run has been edited since then. They can look, and press again.
+- Whatever people type wraps inside its box, on every screen. In a window that's narrower than about 1,000 pixels, the top bar has the person's initials without their name.
 - A truck has 1 to 40 rows of 1 to 60 crates, which is as much as the diagram can draw.
 - No two stations have the same name or crate mark, whatever their capitals.
 - Names that only look alike aren't refused. "Mulga Downs" with two spaces is another station, and a member can take a keeper's name.

@@ -23,11 +23,23 @@
   --goods-text: light-dark(#74490a, #f2cf8f);
 }
 
-main { overflow-wrap: break-word }
+/* Whatever people type wraps inside its box. Unlike break-word, this lets a flex or grid item shrink. */
+body { overflow-wrap: anywhere }
+
+/* The look keeps a button or a menu on one line, which won't do for one that shows a name. */
+.shows-name { height: auto; max-width: 100%; white-space: normal; text-align: start }
+[role=menu], [role=listbox] { max-width: min(30rem, 100vw - 1rem) }
+[role=menuitem], [role=option] { height: auto; white-space: normal }
+
 main > .alert { max-width: none }
 
-.shell > header { border-top: 4px solid var(--primary) }
+.shell > header { height: auto; min-height: 3.25rem; border-top: 4px solid var(--primary) }
+.shell > header > :not(.brand) { flex-shrink: 0 }
 .brand { font-family: var(--font-heading); font-size: clamp(0.8rem, 3.7vw, 1.05rem) }
+
+/* The person's name wraps in the room that the links leave, and is left out if there's too little. */
+.account-name { max-width: min(16rem, 100vw - 56rem) }
+@media (max-width: 62rem) { .account-name { display: none } }
 
 .sign-in { width: 100%; max-width: 24rem; margin-inline: auto }
 .signed-out { visibility: hidden }

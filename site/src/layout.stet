@@ -66,9 +66,9 @@ view Sections(me: Me) {
 
 view AccountMenu(name: Str) {
   <div class="row">
-    <menus.Menu class="ghost" aria-label="Account menu">
+    <menus.Menu class="ghost shows-name" aria-label="Account menu">
       view label() {
-        <Avatar name={name}/><span class="wide-only">{name}</span>
+        <Avatar name={name}/><span class="account-name">{name}</span>
       }
       <menus.MenuLink href="/account">"Your account"</menus.MenuLink>
       <menus.MenuItem on.click={Server.sign_out("/")}>"Sign out"</menus.MenuItem>

@@ -1,2 +1,2 @@
-.person { display: grid; overflow-wrap: anywhere }
+.person { display: grid }
 .person small { font-weight: 400 }

@@ -87,7 +87,7 @@ view Standing(person: Person, badge: Str) {
 }
 
 view StationMenu(person: Person, current: Str, choices: List<ListedStation>) {
-  <menus.Select class="small" aria-label="Station of {person.email}">
+  <menus.Select class="small shows-name" aria-label="Station of {person.email}">
     view label() { {current} }
     for station in choices {
       <menus.Option

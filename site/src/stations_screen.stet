@@ -12,7 +12,7 @@ view StationsScreen() at "/stations" in Shell {
   live columns = [
     data_table.column("details.name", "Station", cell_class: "wrap"),
     data_table.column("details.mark", "Crate mark"),
-    data_table.column("details.contact", "Phone or radio", sortable: false),
+    data_table.column("details.contact", "Phone or radio", sortable: false, cell_class: "wrap"),
     data_table.column("details.km", "Distance"),
     data_table.actions_column("Actions", width: 170),
   ]

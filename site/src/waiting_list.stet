@@ -14,6 +14,7 @@ pub view WaitingList(sheet: RunSheet) {
     :missed_out => "Missed out"
     :carried_over => "Waiting orders carried over"
   }
+
   live columns = manifest_columns(@is_open)
   live table = data_table.table(sheet.waiting, entry => entry.station_id, @columns, Query {
     page_size: data_table.max_server_page_size,
