@@ -58,7 +58,7 @@ None.
 - A run takes reservations to the end of its own day. It can't be posted for, or moved to, a day that has passed.
 - A closed run can still be renamed, moved to another day, given a new note or called off, since roads flood.
 - Contact details are always the present ones. So are the names, marks and distances on a run that was never closed, or was closed before the app kept them, and the name of a station that has neither a reservation nor a waiting order on the run.
-- A run whose day has passed can still be moved or called off, since roads stay flooded for weeks. One that was never closed takes changes again once it has a new day.
+- A run whose day has passed can still be moved or called off, since roads stay flooded for weeks. One that was never closed takes changes again once it has a new day. It can't be moved back to the day that passed.
 - A run that's called off stays in the book with its reason and its reservations. A run can only be deleted if it has no reservations and no waiting orders, even ones that missed out, and hasn't been closed or called off.
 - "Post a replacement" opens the form for posting a run, with the old run's name, truck and note, and no day. The keeper can change any of it, but a truck that's too small for the old run's reservations is refused.
 - A replacement is an ordinary open run, with the stations' present names, marks and distances. Any waiting order that fits its truck gets on as it's posted.
@@ -70,6 +70,7 @@ None.
 - A waiting order that's changed keeps its place, unless either count goes up, which sends it to the back.
 - Changing or withdrawing a waiting order is refused if it has got on, or someone else has changed it, since the person looked.
 - "Give up this space" and "Take off" are refused if the station's waiting order isn't the one that it had, if any, when the question opened. One that's been saved again counts as another, even with the same crates. The person can look, and press again.
+- Getting on replaces even a reservation that was saved later. Orders get on one at a time, so two that only fit together go on waiting.
 - An order that gets on shows as saved by whoever last saved it while it waited, and at that time.
 - Those on a frozen list are shown as having missed out, whether the run is closed, called off or past its day. While it has a replacement, even one that's been called off too, every screen says instead that they were carried over.
 - Keepers see the list on the run's screen, in order, with crates, notes and contacts, and the fewest rows of the truck's width that would carry the load if every order got on. It's never printed. A station's people see their own order there and in their lists of runs.
