@@ -39,6 +39,8 @@ claim never uses state.State.remove_waiting except [
   waiting.withdraw,
 ]
 
+claim never uses state.State.put_waiting except [waiting.join, waiting.change]
+
 // A station that keeps its space only stops being listed as not emailed when its mail has gone.
 claim never uses state.State.cross_off except [run_mail.record]
 
