@@ -5,16 +5,17 @@ import server/scenarios { Reply, TestClient, anonymous, wait }
 import server/two_worlds
 import ../share/order { Order }
 import ../share/station { StationDetails }
-import ./account { joined, signed_in }
-import ./keeping { tanami_run }
+import ./account
+import ./keeping
 import ./main { play }
-import ./outback { Outback, crates }
-import ./people { id_of, invited }
-import ./stations { ListedStation, dingo, mulga }
+import ./people
 import ./reservations
-import ./run_mail { going_on, move_to }
 import ./runs
+import ./stations { ListedStation }
 import ./waiting
+import ./helpers/accounts { id_of, invited, joined, signed_in }
+import ./helpers/outback { Outback, move_to }
+import ./helpers/samples { crates, dingo, going_on, mulga, tanami_run }
 
 // This fails if a user can see or change what's another's, or use what's only for staff. It finds
 // each export by itself. What the app is meant to share is listed here.

@@ -4,11 +4,12 @@ import test_tabs { BrowserTab, css }
 import server/scenarios { kill, start, wait }
 import ../share/run { RunDetails }
 import ../share/station { StationDetails }
-import ./keeping { march, tanami_run }
+import ./keeping
 import ./main { play }
-import ./outback { Outback, crates }
-import ./runs { diagram }
-import ./stations { brolga, column, mulga }
+import ./stations
+import ./helpers/outback { Outback }
+import ./helpers/samples { brolga, crates, march, mulga, tanami_run }
+import ./helpers/screens { column, diagram }
 
 with scenarios
 

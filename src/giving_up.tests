@@ -2,9 +2,10 @@
 import test_tabs { BrowserTab, css }
 import server/scenarios { wait }
 import ./main { play }
-import ./outback { Outback, crates }
 import ./runs
-import ./waiting { FullTruck }
+import ./helpers/full_truck { FullTruck }
+import ./helpers/outback { Outback }
+import ./helpers/samples { crates }
 
 with scenarios, test_tabs
 

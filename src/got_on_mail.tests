@@ -1,19 +1,15 @@
 // Telling a station that its waiting order has got on.
-import calls { Seen }
-import server/scenarios { Checkpoint, checkpoint, kill, last_as_reply, set_peer, start, wait }
+import server/scenarios { checkpoint, kill, last_as_reply, set_peer, start, wait }
 import ./main { play }
-import ./not_emailed { listed_now }
-import ./outback { crates }
-import ./people { id_of, invited, send_invitation }
-import ./run_mail { move_to, news_for }
+import ./people
 import ./runs
-import ./waiting { FullTruck }
+import ./helpers/accounts { id_of, invited, send_invitation }
+import ./helpers/full_truck { FullTruck }
+import ./helpers/mails { mails_to, news_for }
+import ./helpers/outback { listed_now, move_to }
+import ./helpers/samples { crates }
 
 with scenarios
-
-pub fn mails_to(name: Str, since: Checkpoint) -> List<Text> {
-  since.outgoing_calls("MAIL {name}@example.com").map(mail => last_as_reply([mail]).body)
-}
 
 test "1: a station that gets on is listed until its own people have been mailed" {
   play(() => {

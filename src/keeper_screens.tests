@@ -5,13 +5,14 @@ import server/scenarios { wait }
 import ../share/run { RunDetails }
 import ../share/station { StationDetails }
 import ../share/truck { Truck }
-import ./keeping { march, tanami_run }
+import ./keeping
 import ./main { play }
-import ./outback { Outback, crates }
-import ./people { invited }
-import ./reserving { ask_for }
 import ./runs
-import ./stations { column }
+import ./stations
+import ./helpers/accounts { invited }
+import ./helpers/outback { Outback }
+import ./helpers/samples { crates, march, tanami_run }
+import ./helpers/screens { ask_for, column }
 
 with scenarios
 

@@ -4,18 +4,12 @@ import test_tabs { css }
 import server/scenarios { wait }
 import ../share/station { StationDetails }
 import ../share/truck { Truck }
-import ./account { joined, signed_in }
 import ./main { play }
-import ./outback { Outback, crates }
-import ./stations { mulga }
-
-// A scene starts on the evening of Monday 1 March 2027, by the roadhouse's clock.
-pub fn march(day: Int) -> time.Date { time.Date.of(2027, 3, day) else never }
-
-// A truck of five rows of four crates, which goes on the scene's Thursday.
-pub fn tanami_run() -> RunDetails {
-  RunDetails { name: "Tanami run", day: march(4), truck: Truck { rows: 5, crates_per_row: 4 } }
-}
+import ./runs
+import ./stations
+import ./helpers/accounts { joined, signed_in }
+import ./helpers/outback { Outback }
+import ./helpers/samples { crates, march, mulga, tanami_run }
 
 test "posted runs are listed with the soonest first" with scenarios, test_tabs {
   play(() => {

@@ -3,13 +3,15 @@ import calls { Edit }
 import server/scenarios { checkpoint, set_peer, wait }
 import ../share/order { Order, in_words }
 import ../share/run { RunDetails, long_day }
-import ./got_on_mail { mails_to }
-import ./main { play }
-import ./outback { Outback, crates }
-import ./people { id_of }
-import ./runs
-import ./waiting { FullTruck }
 import ./keeping
+import ./main { play }
+import ./people
+import ./runs
+import ./helpers/accounts { id_of }
+import ./helpers/full_truck { FullTruck }
+import ./helpers/mails { mails_to }
+import ./helpers/outback { Outback }
+import ./helpers/samples { crates }
 
 with scenarios
 

@@ -4,10 +4,9 @@ import test_tabs
 import server/scenarios { TestClient, wait }
 import ./keeping
 import ./main { play }
-import ./outback { Outback, crates }
-import ./replacing { rain_off }
-import ./run_mail { going_on }
 import ./runs
+import ./helpers/outback { Outback, rain_off }
+import ./helpers/samples { crates, going_on }
 
 with scenarios, test_tabs
 

@@ -6,16 +6,17 @@ import server/scenarios { Checkpoint, Reply, TestClient, checkpoint, kill, start
 import ../share/order { Order }
 import ../share/run { RunDetails }
 import ../share/station { StationDetails }
-import ../share/truck { Load, Truck }
-import ./account { signed_in }
-import ./keeping { march, tanami_run }
+import ../share/truck { Truck }
+import ./keeping
 import ./main { play }
-import ./outback { Outback, crates, seen_waiting }
-import ./people { id_of }
+import ./people
 import ./reservations
 import ./runs
-import ./stations { brolga, dingo, mulga }
+import ./stations
 import ./waiting
+import ./helpers/accounts { id_of, signed_in }
+import ./helpers/outback { Outback, seen_waiting }
+import ./helpers/samples { brolga, crates, dingo, march, mulga, tanami_run }
 
 type Person = keeper | ann | bo
 type Place = mulga | brolga | dingo

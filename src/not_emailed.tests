@@ -1,5 +1,5 @@
 // The warning that tells a keeper which stations to ring.
-import calls { Edit, Seen }
+import calls { Edit }
 import tasks
 import test_tabs { BrowserTab, css }
 import server/scenarios { Reply, checkpoint, kill, last_as_reply, set_peer, start, wait }
@@ -8,11 +8,13 @@ import ../share/run { RunDetails }
 import ../share/station { StationDetails }
 import ./keeping
 import ./main { play }
-import ./outback { Outback, crates }
-import ./people { id_of, invited }
-import ./run_mail { going_on, latest_news, move_to, news_for }
+import ./people
 import ./runs
 import ./stations
+import ./helpers/accounts { id_of, invited }
+import ./helpers/mails { latest_news, news_for }
+import ./helpers/outback { Outback, listed_now, move_to }
+import ./helpers/samples { crates, going_on, mulga }
 
 with scenarios
 
@@ -123,7 +125,7 @@ test "a closed run's list has its names and order, the present contacts, and no 
     out.keeper.send(out.calling_off("Rain."))
     tab = keepers_tab(out)
     plains = StationDetails { name: "Mulga Plains", mark: "MD", km: 300, contact: "UHF 5" }
-    _ = out.keeper.send(Server.stations.change(out.mulga, Edit.of(stations.mulga(), plains)))
+    _ = out.keeper.send(Server.stations.change(out.mulga, Edit.of(mulga(), plains)))
     expect to_ring(tab) == [ring_brolga, "Mulga Downs UHF 5"]
     tab.visit("/runs/{other.run}")
     expect to_ring(tab).is_empty()
@@ -138,11 +140,6 @@ test "the call-off dialog doesn't promise an email, and mentions the list" with 
     expect tab.has_text(css("dialog"), "tries to email")
     expect tab.has_text(css("dialog"), "“Not emailed”")
   })
-}
-
-// The ids of the stations that are listed at this moment.
-pub fn listed_now(out: Outback) -> List<Text> {
-  out.keeper.send(Server.keeping.not_emailed(out.run)).map(entry => entry.station_id)
 }
 
 // Ann is Mulga Downs' only person, and the relay has just begun on her mail about a move.

@@ -1,37 +1,17 @@
 import calls { Seen }
-import test_tabs { open_tab }
-import server/scenarios { TestClient, anonymous, checkpoint, wait }
-import ./account { joined, mailed_code, signed_in }
+import test_tabs
+import server/scenarios { anonymous, checkpoint, wait }
+import ./account
 import ./main { play }
-import ./outback { Outback, crates }
 import ./people
 import ./reset
 import ./roles { Role }
 import ./runs
-import ./stations { column, mulga }
-
-// Returns someone whom the admin has invited, and their account's id.
-pub fn invited(name: Str, role: Role = :member, station_id: Text? = none) -> (TestClient, Text) {
-  admin = signed_in("admin")
-  accept(send_invitation(admin, name, role, station_id))
-  (signed_in(name), id_of(admin, name))
-}
-
-// Returns the code that's mailed to them.
-pub fn send_invitation(staff: TestClient, name: Str, role: Role, station_id: Text?) -> Text {
-  since = checkpoint()
-  staff.send(Server.people.invite(name, "{name}@example.com", role, station_id))
-  mailed_code(name, since)
-}
-
-pub fn accept(code: Str) {
-  anonymous().send(Server.reset.set_password(code, "a-password"))
-}
-
-pub fn id_of(staff: TestClient, name: Str) -> Text {
-  everyone = staff.send(Server.people.list())
-  copy (everyone.first_where(it => it.email == "{name}@example.com") else panic("not listed")).id
-}
+import ./stations
+import ./helpers/accounts { id_of, invited, joined, mailed_code, signed_in }
+import ./helpers/outback { Outback }
+import ./helpers/samples { crates, mulga }
+import ./helpers/screens { column }
 
 test "an admin invites someone as a keeper, demotes them, and disables them"
     with scenarios, test_tabs {

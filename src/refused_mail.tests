@@ -1,11 +1,11 @@
 // Mails about a run that the relay refuses.
 import server/scenarios { Behavior, checkpoint, set_peer, set_peer_behavior, wait }
-import ./got_on_mail { mails_to }
 import ./main { play }
-import ./not_emailed { listed_now }
-import ./people { id_of, invited }
-import ./run_mail { move_to }
-import ./waiting { FullTruck }
+import ./people
+import ./helpers/accounts { id_of, invited }
+import ./helpers/full_truck { FullTruck }
+import ./helpers/mails { mails_to }
+import ./helpers/outback { listed_now, move_to }
 
 with scenarios
 

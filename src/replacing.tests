@@ -1,44 +1,18 @@
 // Posting a replacement for a run that's called off. These scenes call the server directly.
 import tasks
-import server/scenarios { Checkpoint, checkpoint, last_as_reply, set_peer, wait }
+import server/scenarios { last_as_reply, set_peer, wait }
 import ../share/run { RunDetails }
 import ../share/truck { Truck }
-import ./got_on_mail { mails_to }
-import ./keeping { march, tanami_run }
 import ./main { play }
-import ./not_emailed { listed_now }
-import ./outback { Outback, crates }
-import ./people { id_of, invited }
-import ./run_mail { going_on, move_to }
+import ./people
 import ./runs
-import ./waiting { FullTruck }
+import ./helpers/accounts { id_of, invited }
+import ./helpers/full_truck { FullTruck, before_the_rain }
+import ./helpers/mails { expect_no_mail, mails_to }
+import ./helpers/outback { Outback, listed_now, move_to, rain_off, run_count }
+import ./helpers/samples { crates, going_on }
 
 with scenarios
-
-// The full truck, with Ann's note on Mulga Downs' crates, and Dingo Well waiting for 4 dry.
-pub fn before_the_rain() -> FullTruck {
-  full = FullTruck()
-  out = full.out
-  _ = out.ann.send(out.reserve(out.mulga, crates(5, 0, "Eggs on top"), was: crates(5, 0)))
-  full.di_waits(0, 4)
-  full
-}
-
-// Calls the run off, and waits for the mail about that.
-pub fn rain_off(out: Outback, shown: RunDetails = tanami_run()) -> Checkpoint {
-  out.keeper.send(out.calling_off("Rain.", shown: shown))
-  wait(30s)
-  checkpoint()
-}
-
-pub fn run_count(out: Outback) -> Int {
-  out.keeper.send(Server.runs.upcoming()).size + out.keeper.send(Server.runs.past()).size
-}
-
-pub fn expect_no_mail(since: Checkpoint) {
-  wait(30s)
-  expect since.outgoing_calls("MAIL").is_empty()
-}
 
 fn with_truck(rows: Int, crates_per_row: Int) -> RunDetails {
   RunDetails { ..going_on(11), truck: Truck { rows, crates_per_row } }

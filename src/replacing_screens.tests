@@ -4,17 +4,15 @@ import test_tabs { BrowserTab, css }
 import server/scenarios { TestClient, kill, set_peer, start, wait }
 import ../share/run { RunDetails }
 import ../share/station { StationDetails }
-import ./account { joined }
-import ./got_on_mail { mails_to }
-import ./keeping { tanami_run }
+import ./keeping
 import ./main { play }
-import ./outback { Outback, crates }
-import ./people { invited }
-import ./replacing { before_the_rain, expect_no_mail, rain_off, run_count }
-import ./reserving { ask_for }
-import ./run_mail { going_on, move_to, news_for }
-import ./runs { diagram }
-import ./stations { column, mulga }
+import ./stations
+import ./helpers/accounts { invited, joined }
+import ./helpers/full_truck { before_the_rain }
+import ./helpers/mails { expect_no_mail, mails_to, news_for }
+import ./helpers/outback { Outback, move_to, rain_off, run_count }
+import ./helpers/samples { crates, going_on, mulga, tanami_run }
+import ./helpers/screens { ask_for, column, diagram }
 
 with scenarios, test_tabs
 

@@ -1,10 +1,12 @@
 // These scenes call the server directly, as anyone could.
 import tasks
 import server/scenarios { anonymous, kill, start, wait }
-import ./account { joined }
 import ./main { play }
-import ./outback { Outback, crates }
-import ./people { invited }
+import ./people
+import ./runs
+import ./helpers/accounts { invited, joined }
+import ./helpers/outback { Outback }
+import ./helpers/samples { crates }
 
 with scenarios
 

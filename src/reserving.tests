@@ -1,18 +1,13 @@
 // A station's people reserve through the page.
-import test_tabs { BrowserTab, css }
+import test_tabs { css }
 import server/scenarios { becomes_true, wait }
-import ./account { joined }
 import ./main { play }
-import ./outback { Outback, crates }
-import ./people { invited }
-import ./runs { diagram }
+import ./helpers/accounts { invited, joined }
+import ./helpers/outback { Outback }
+import ./helpers/samples { crates }
+import ./helpers/screens { ask_for, diagram }
 
 with scenarios
-
-pub fn ask_for(tab: BrowserTab, chilled: Int, dry: Int) {
-  tab.type("Chilled crates", "{chilled}")
-  tab.type("Dry crates", "{dry}")
-}
 
 test "someone tries a reservation, saves it, changes it and gives it up" with test_tabs {
   play(() => {

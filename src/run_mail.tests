@@ -1,22 +1,15 @@
-import calls { Edit, Seen }
+import calls { Edit }
 import server/scenarios { Checkpoint, checkpoint, kill, last_as_reply, set_peer, start, wait }
 import ../share/run { RunDetails }
-import ./got_on_mail { mails_to }
-import ./keeping { march, tanami_run }
+import ./keeping
 import ./main { play }
-import ./not_emailed { listed_now }
-import ./outback { Outback, crates }
-import ./people { accept, id_of, invited, send_invitation }
-import ./runs
-import ./stations { dingo }
-import ./waiting { FullTruck }
-
-// The first line of the latest mail to this person, or "" if they've had none.
-pub fn news_for(name: Str, since: Checkpoint) -> Text {
-  wait(30s)
-  mails = since.outgoing_calls("MAIL {name}@example.com")
-  if mails.is_empty() { "" } else { last_as_reply(mails).body.lines()[0] }
-}
+import ./people
+import ./stations
+import ./helpers/accounts { accept, id_of, invited, send_invitation }
+import ./helpers/full_truck { FullTruck }
+import ./helpers/mails { latest_news, mails_to, news_for }
+import ./helpers/outback { Outback, listed_now, move_to }
+import ./helpers/samples { crates, dingo, going_on, march, tanami_run }
 
 test "only the stations with space on a run hear that it's moved or called off" with scenarios {
   play(() => {
@@ -65,12 +58,6 @@ fn mailed(since: Checkpoint) -> Text {
   )
   expect since.outgoing_calls("MAIL").size == names.size
   names.join(" ")
-}
-
-pub fn going_on(day: Int) -> RunDetails { RunDetails { ..tanami_run(), day: march(day) } }
-
-pub fn move_to(out: Outback, day: Int, from: Int = 4) -> calls.ExportCall<RunDetails> {
-  Server.keeping.change(out.run, Edit.of(going_on(from), going_on(day)))
 }
 
 test "all the people of each station with space get one mail, even if the run is closed or past"
@@ -195,14 +182,6 @@ test "whatever goes wrong, the last mail that someone gets has the run's latest 
     wait(15m)
     for name in ["ann", "bo"] { expect news_for(name, since) == latest_news(out) }
   })
-}
-
-// What a mail should say of the run as it now stands, or "" if it's as it was posted.
-pub fn latest_news(out: Outback) -> Text {
-  run = out.keeper.send(Server.runs.sheet(out.run)).run
-  day = long_day(run.details.day)
-  if run.stage is :called_off(reason) { return "Tanami run won't go on {day}. {reason}" }
-  if run.details == tanami_run() { "" } else { "Tanami run now goes on {day}." }
 }
 
 test "a mail that's held up doesn't tell a station that has given up that it has space"

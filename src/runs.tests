@@ -3,11 +3,14 @@ import test_tabs { BrowserTab, css }
 import server/scenarios
 import ../share/run { RunDetails }
 import ../share/truck { Truck }
-import ./account { joined, signed_in }
-import ./keeping { march, tanami_run }
+import ./keeping
 import ./main { play }
-import ./outback { Outback, crates }
-import ./people { id_of }
+import ./people
+import ./stations
+import ./helpers/accounts { id_of, joined, signed_in }
+import ./helpers/outback { Outback }
+import ./helpers/samples { crates, dingo, march, tanami_run }
+import ./helpers/screens { diagram }
 
 with scenarios
 
@@ -58,9 +61,6 @@ test "a newcomer is told to wait for the keeper, who is told about them" with te
     expect out.keeper.open_tab("/").count(css(".alert")) == 0
   })
 }
-
-// The diagram from front to back, with each row's number and the marks on its crates.
-pub fn diagram(tab: BrowserTab) -> List<Text> { tab.texts(css(".hold > *")) }
 
 test "the keeper's diagram has every crate, with the farthest station's first" with test_tabs {
   play(() => {
@@ -131,9 +131,9 @@ test "neighbours differ in shade, even if a station between them has nothing chi
     with test_tabs {
   play(() => {
     out = Outback()
-    dingo = out.keeper.send(Server.stations.add(stations.dingo()))
+    dingo_id = out.keeper.send(Server.stations.add(dingo()))
     _ = out.bo.send(out.reserve(out.brolga, crates(1, 1)))
-    _ = out.keeper.send(out.reserve(dingo, crates(0, 1)))
+    _ = out.keeper.send(out.reserve(dingo_id, crates(0, 1)))
     _ = out.ann.send(out.reserve(out.mulga, crates(1, 1)))
     expect out.keeper.open_tab("/runs/{out.run}").texts(css(".alternate")) == ["MUL", "DW"]
   })

@@ -1,9 +1,7 @@
 // These tests break each rule in rules.stet on purpose. The mutations never do, so nothing else
 // would notice if a rule were weakened or removed.
-import ./keeping { march, tanami_run }
-import ./outback { crates }
 import ./runs
-import ./stations { brolga, dingo, mulga }
+import ./helpers/samples { brolga, crates, dingo, march, mulga, tanami_run }
 
 // Ann is from Mulga Downs, and Bo is from Brolga Creek, which has 5 chilled and 3 dry crates on a
 // run. It also has a crate on one that was moved, and hasn't been emailed about that. And it fills

@@ -1,20 +1,9 @@
-import test_tabs { BrowserTab, css }
+import test_tabs
 import server/scenarios
-import ./account { joined, signed_in }
 import ./main { play }
-
-pub fn mulga() -> StationDetails { StationDetails { name: "Mulga Downs", mark: "MUL", km: 40 } }
-
-pub fn dingo() -> StationDetails { StationDetails { name: "Dingo Well", mark: "DW", km: 90 } }
-
-pub fn brolga() -> StationDetails {
-  StationDetails { name: "Brolga Creek", mark: "BRO", km: 180, contact: "UHF 12" }
-}
-
-// The texts in one column of the page's table, counting from 1.
-pub fn column(tab: BrowserTab, number: Int) -> List<Text> {
-  tab.texts(css("tbody tr > :nth-child({number})"))
-}
+import ./helpers/accounts { signed_in }
+import ./helpers/samples { brolga, dingo, mulga }
+import ./helpers/screens { column }
 
 test "a keeper adds, edits and removes a station" with scenarios, test_tabs {
   play(() => {

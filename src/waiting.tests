@@ -1,40 +1,19 @@
 // These scenes call the server directly. Those that are numbered are the owner's cases.
 import tasks
-import server/scenarios { TestClient, checkpoint, last_as_reply, wait }
+import server/scenarios { checkpoint, last_as_reply, wait }
 import ../share/run { RunDetails }
 import ../share/station { StationDetails }
-import ../share/truck { Truck }
-import ./account { joined }
-import ./keeping { march, tanami_run }
+import ./keeping
 import ./main { play }
-import ./outback { Outback, crates, in_brief }
-import ./people { id_of, invited }
-import ./run_mail { move_to, news_for }
 import ./runs
-import ./stations { ListedStation, dingo }
+import ./stations { ListedStation }
+import ./helpers/accounts { joined }
+import ./helpers/full_truck { FullTruck }
+import ./helpers/mails { news_for }
+import ./helpers/outback { Outback, in_brief, move_to }
+import ./helpers/samples { crates, dingo, march, tanami_run }
 
 with scenarios
-
-// Mulga Downs has 5 chilled crates on the run, and Brolga Creek, which has no people, has 9 dry. So
-// every row is in use. Dingo Well has Di, and nothing on the run.
-pub data FullTruck { out: Outback, di: TestClient, dingo: Text }
-
-pub fn FullTruck.new() -> FullTruck {
-  out = Outback()
-  out.keeper.send(Server.people.set_station(id_of(out.keeper, "bo"), none))
-  dingo_id = out.keeper.send(Server.stations.add(dingo()))
-  _ = out.ann.send(out.reserve(out.mulga, crates(5, 0)))
-  _ = out.keeper.send(out.reserve(out.brolga, crates(0, 9)))
-  FullTruck { di: invited("di", station_id: dingo_id).0, dingo: dingo_id, out }
-}
-
-pub fn FullTruck.di_waits(self, chilled: Int, dry: Int, note: Str = "") {
-  _ = @di.send(@out.wait_for(@dingo, crates(chilled, dry, note: note)))
-}
-
-pub fn FullTruck.brolga_waits(self, dry: Int) {
-  _ = @out.keeper.send(@out.wait_for(@out.brolga, crates(0, dry), was: crates(0, 9)))
-}
 
 test "a waiting order takes up no room, and only its own people and the keeper see it" {
   play(() => {
@@ -223,16 +202,6 @@ fn refusals_to_ann(out: Outback, station_id: Str) -> List<Text> {
   ]
   expect replies.all(reply => reply.status() == 403)
   replies.map(reply => reply.body)
-}
-
-// This frees a row.
-pub fn FullTruck.ann_cuts(self) {
-  _ = @out.ann.send(@out.reserve(@out.mulga, crates(4, 0), was: crates(5, 0)))
-}
-
-pub fn FullTruck.swap_truck(self, rows: Int) -> RunDetails {
-  bigger = RunDetails { ..tanami_run(), truck: Truck { rows, crates_per_row: 4 } }
-  @out.keeper.send(Server.keeping.change(@out.run, Edit.of(tanami_run(), bigger)))
 }
 
 test "2: an order that doesn't fit holds up nobody, and gets on when the truck is bigger" {

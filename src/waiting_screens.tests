@@ -2,10 +2,10 @@
 import test_tabs { BrowserTab, css }
 import server/scenarios { wait }
 import ./main { play }
-import ./outback { Outback, crates }
-import ./reserving { ask_for }
-import ./stations { column }
-import ./waiting { FullTruck }
+import ./helpers/full_truck { FullTruck }
+import ./helpers/outback { Outback }
+import ./helpers/samples { crates }
+import ./helpers/screens { ask_for, column }
 
 with scenarios
 

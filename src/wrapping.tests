@@ -5,14 +5,14 @@ import server/scenarios { set_peer, wait }
 import ../share/run { RunDetails }
 import ../share/station { StationDetails }
 import ../share/truck { Truck }
-import ./keeping { tanami_run }
-import ./main { play }
-import ./outback { Outback, crates }
-import ./run_mail { going_on }
-import ./stations { mulga }
-import ./waiting { FullTruck }
 import ./account
+import ./keeping
+import ./main { play }
 import ./people
+import ./stations
+import ./helpers/full_truck { FullTruck }
+import ./helpers/outback { Outback }
+import ./helpers/samples { crates, going_on, mulga, tanami_run }
 
 with scenarios, test_tabs
 

@@ -1,16 +1,15 @@
 // The people, stations and run that most scenes start from.
 import calls { Edit, ExportCall, Seen }
-import server/scenarios { TestClient }
-import ../share/order { Order }
-import ../share/run { RunDetails }
-import ../share/truck { Load }
-import ./account { signed_in }
-import ./keeping { tanami_run }
-import ./people { invited }
-import ./reservations { SavedOrder }
-import ./runs { Entry }
-import ./stations { brolga, mulga }
-import ./waiting
+import server/scenarios { Checkpoint, TestClient, checkpoint, wait }
+import ../../share/order { Order }
+import ../../share/run { RunDetails }
+import ../keeping
+import ../reservations { SavedOrder }
+import ../runs { Entry }
+import ../stations
+import ../waiting
+import ./accounts { invited, signed_in }
+import ./samples { brolga, going_on, mulga, tanami_run }
 
 pub data Outback {
   keeper: TestClient,
@@ -33,10 +32,6 @@ pub fn Outback.new() -> Outback {
     run: keeper.send(Server.keeping.post(tanami_run())),
     keeper,
   }
-}
-
-pub fn crates(chilled: Int, dry: Int, note: Str = "") -> Order {
-  Order { load: Load { chilled, dry }, note }
 }
 
 // The call that saves a station's reservation, from a screen that showed `was`.
@@ -117,4 +112,24 @@ pub fn Outback.replaced(self, details: RunDetails) -> Outback {
 // The call that calls the run off, from a screen that showed `shown`.
 pub fn Outback.calling_off(self, reason: Str, shown: RunDetails = tanami_run()) -> ExportCall<()> {
   Server.keeping.call_off(@run, Seen.of(shown), reason)
+}
+
+pub fn move_to(out: Outback, day: Int, from: Int = 4) -> calls.ExportCall<RunDetails> {
+  Server.keeping.change(out.run, Edit.of(going_on(from), going_on(day)))
+}
+
+// Calls the run off, and waits for the mail about that.
+pub fn rain_off(out: Outback, shown: RunDetails = tanami_run()) -> Checkpoint {
+  out.keeper.send(out.calling_off("Rain.", shown: shown))
+  wait(30s)
+  checkpoint()
+}
+
+pub fn run_count(out: Outback) -> Int {
+  out.keeper.send(Server.runs.upcoming()).size + out.keeper.send(Server.runs.past()).size
+}
+
+// The ids of the stations that are listed at this moment.
+pub fn listed_now(out: Outback) -> List<Text> {
+  out.keeper.send(Server.keeping.not_emailed(out.run)).map(entry => entry.station_id)
 }
