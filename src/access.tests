@@ -14,7 +14,7 @@ import ./runs
 import ./stations { ListedStation }
 import ./waiting
 import ./helpers/accounts { id_of, invited, joined, signed_in }
-import ./helpers/outback { Outback, move_to }
+import ./helpers/outback { Fate, Outback }
 import ./helpers/samples { crates, dingo, going_on, mulga, tanami_run }
 
 // This fails if a user can see or change what's another's, or use what's only for staff. It finds
@@ -47,9 +47,6 @@ test "only keepers can tell what a member's email address is" with scenarios {
   })
 }
 
-// What becomes of the run once the secret is in the book.
-type Fate = stays_open | closed | called_off | closed_and_called_off | lapsed | closed_and_gone
-
 test "nobody else can tell which station has reserved, or its note, whatever becomes of the run"
     with scenarios {
   set_time_limit(5m)
@@ -66,7 +63,7 @@ test "nobody else can tell which station has reserved, or its note, whatever bec
       () => out.keeper.post_call(out.reserve(out.mulga, crates(5, 3, "Insulin"))),
       () => out.keeper.post_call(out.reserve(dingo_id, crates(5, 3, "Rum"))),
     )
-    bring_about(out, fate)
+    out.bring_about(fate)
     pry(out, out.bo)
     pry(out, newcomer)
   })
@@ -87,7 +84,7 @@ test "nobody else can tell how many stations share a load, or how it's split" wi
         out.keeper.post_call(out.reserve(out.mulga, crates(1, 2)))
       },
     )
-    bring_about(out, fate)
+    out.bring_about(fate)
     pry(out, out.bo)
     pry(out, newcomer)
   })
@@ -106,7 +103,7 @@ test "nobody else can tell whether a station is waiting, and no station can tell
       () => out.keeper.post_call(out.wait_for(out.mulga, crates(5, 30, "Insulin"))),
     )
     _ = out.bo.send(out.wait_for(out.brolga, crates(0, 25), was: crates(1, 1)))
-    bring_about(out, fate)
+    out.bring_about(fate)
     pry(out, out.bo)
     pry(out, newcomer)
   })
@@ -127,7 +124,7 @@ test "nobody else can tell whose orders have come over to a replacement" with sc
         out.keeper.post_call(out.reserve(out.mulga, crates(5, 3, "Insulin")))
       },
     )
-    bring_about(out, :called_off)
+    out.bring_about(:called_off)
     new = out.replaced(going_on(11))
     for outsider in [copy out.bo, newcomer] {
       _ = outsider.post_call(out.replacing(going_on(12)))
@@ -177,19 +174,10 @@ test "only keepers can tell who is listed as not emailed, even at a station that
 // Moves the run while this person is unlinked, which leaves just their station listed.
 fn move_while_away(out: Outback, user_id: Text, home: Text) -> Reply {
   out.keeper.send(Server.people.set_station(user_id, none))
-  _ = out.keeper.send(move_to(out, 9))
+  _ = out.keeper.send(out.move_to(9))
   wait(30s)
-  expect out.keeper.send(Server.keeping.not_emailed(out.run)).map(it => it.station_id) == [home]
+  expect out.not_emailed() == [home]
   out.keeper.post_call(Server.people.set_station(user_id, home))
-}
-
-fn bring_about(out: Outback, fate: Fate) {
-  if fate is :closed | :closed_and_called_off | :closed_and_gone { out.keeper.send(out.closing()) }
-  if fate is :called_off | :closed_and_called_off {
-    out.keeper.send(out.calling_off("The creek is up."))
-  }
-
-  if fate is :lapsed | :closed_and_gone { wait(96h) }
 }
 
 // Sends the calls whose arguments two_worlds can't make up, so that it compares their replies too.

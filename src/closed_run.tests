@@ -2,13 +2,12 @@
 import calls { Edit }
 import test_tabs { BrowserTab, css }
 import server/scenarios { kill, start, wait }
-import ../share/run { RunDetails }
 import ../share/station { StationDetails }
 import ./keeping
 import ./main { play }
 import ./stations
 import ./helpers/outback { Outback }
-import ./helpers/samples { brolga, crates, march, mulga, tanami_run }
+import ./helpers/samples { brolga, crates, mulga, tanami_run }
 import ./helpers/screens { column, diagram }
 
 with scenarios
@@ -52,7 +51,7 @@ test "a closed run keeps a mark that's given to another station, but an open run
     reserve_both(still_open)
     out.keeper.send(out.closing())
     hand_over_mark(out)
-    tab = out.keeper.open_tab("/runs/{out.run}")
+    tab = out.screen_of(out.keeper)
     expect_as_chalked(tab)
 
     out.keeper.send(out.calling_off("Rain."))
@@ -105,16 +104,13 @@ test "no new name, mark or distance changes anyone's screen of a closed run" wit
     out.keeper.send(out.closing())
     match later {
       :nothing | :restarted => {}
-      :moved => {
-        moved = RunDetails { ..tanami_run(), day: march(9) }
-        _ = out.keeper.send(Server.keeping.change(out.run, Edit.of(tanami_run(), moved)))
-      }
+      :moved => _ = out.keeper.send(out.move_to(9))
       :called_off => out.keeper.send(out.calling_off("Rain."))
       :gone => wait(96h)
     }
 
     wait(30s)
-    tabs = [copy out.ann, copy out.bo, copy out.keeper].map(it => it.open_tab("/runs/{out.run}"))
+    tabs = [copy out.ann, copy out.bo, copy out.keeper].map(it => out.screen_of(it))
     before = tabs.map(all_shown)
     for (id, was) in [(copy out.mulga, mulga()), (copy out.brolga, brolga())] {
       renamed = StationDetails { ..was, name: "New {was.name}", mark: "{was.km}", km: 500 - was.km }

@@ -16,7 +16,7 @@ fn is_refused(tab: BrowserTab) -> Bool {
 test "giving up is refused if the station began waiting while the question was open" {
   play(() => {
     out = FullTruck().out
-    tab = out.ann.open_tab("/runs/{out.run}")
+    tab = out.screen_of(out.ann)
     tab.click("Give up this space")
     _ = out.keeper.send(out.wait_for(out.mulga, crates(0, 13, "Stock feed"), was: crates(5, 0)))
     wait(10s)
@@ -36,7 +36,7 @@ test "taking a station off is refused if its waiting order has changed, but not 
     full = FullTruck()
     out = full.out
     _ = out.ann.send(out.wait_for(out.mulga, crates(5, 4), was: crates(5, 0)))
-    tab = out.keeper.open_tab("/runs/{out.run}")
+    tab = out.screen_of(out.keeper)
     tab.click("Take off Mulga Downs")
     _ = out.ann.send(out.change_wait(out.mulga, crates(5, 6), crates(5, 4)))
     before = out.keeper.send(Server.runs.sheet(out.run))
@@ -75,11 +75,9 @@ fn about_to_give_up(out: Outback, meddling: Meddling, is_keeper: Bool) -> (Brows
   }
 
   wait(1s)
-  if is_keeper {
-    return (out.keeper.open_tab("/runs/{out.run}"), "Take off Mulga Downs")
-  }
+  if is_keeper { return (out.screen_of(out.keeper), "Take off Mulga Downs") }
 
-  (out.ann.open_tab("/runs/{out.run}"), "Give up this space")
+  (out.screen_of(out.ann), "Give up this space")
 }
 
 test "whatever is done to the waiting order once the question is open, giving up changes nothing" {

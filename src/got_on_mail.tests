@@ -6,7 +6,6 @@ import ./runs
 import ./helpers/accounts { id_of, invited, send_invitation }
 import ./helpers/full_truck { FullTruck }
 import ./helpers/mails { mails_to, news_for }
-import ./helpers/outback { listed_now, move_to }
 import ./helpers/samples { crates }
 
 with scenarios
@@ -30,11 +29,11 @@ test "1: a station that gets on is listed until its own people have been mailed"
     wait(30s)
     entries = full.di.send(Server.runs.sheet(out.run)).entries
     expect entries.map(it => (copy it.order, copy it.saved_by)) == [(crates(0, 4), "di")]
-    expect listed_now(out) == [full.dingo]
+    expect out.not_emailed() == [full.dingo]
 
     set_peer("smtp", :ok)
     wait(15m)
-    expect listed_now(out).is_empty() and since.outgoing_calls("MAIL").size == 2
+    expect out.not_emailed().is_empty() and since.outgoing_calls("MAIL").size == 2
     for name in ["di", "dot"] {
       mail = last_as_reply(since.outgoing_calls("MAIL {name}@example.com"))
       expect mail.header("subject") == "Room has come up on a truck run"
@@ -53,7 +52,7 @@ test "a station with no people stays listed once it has got on" {
     full.brolga_waits(13)
     full.ann_cuts()
     wait(30s)
-    expect listed_now(full.out) == [full.out.brolga] and since.outgoing_calls("MAIL").is_empty()
+    expect full.out.not_emailed() == [full.out.brolga] and since.outgoing_calls("MAIL").is_empty()
   })
 }
 
@@ -67,7 +66,7 @@ test "so does one whose only person hasn't accepted their invitation" {
     full.ann_cuts()
     wait(30s)
     expect out.reserved() == ["BRO 0+13", "MUL 4+0"]
-    expect since.outgoing_calls("MAIL").is_empty() and listed_now(out) == [out.brolga]
+    expect since.outgoing_calls("MAIL").is_empty() and out.not_emailed() == [out.brolga]
   })
 }
 
@@ -78,15 +77,15 @@ test "a mail about a move doesn't count if the station got on while the relay ha
     _ = full.di.send(out.reserve(full.dingo, crates(1, 0)))
     _ = full.di.send(out.wait_for(full.dingo, crates(1, 4), was: crates(1, 0)))
     set_peer("smtp", :slow(20s))
-    _ = out.keeper.send(move_to(out, 9))
+    _ = out.keeper.send(out.move_to(9))
     wait(5s)
     _ = out.ann.send(out.reserve(out.mulga, crates(3, 0), was: crates(5, 0)))
 
     // The first mails have gone, and the relay has Di's second. Ann's still had all her news.
     wait(25s)
-    expect listed_now(out) == [out.brolga, full.dingo]
+    expect out.not_emailed() == [out.brolga, full.dingo]
     wait(20s)
-    expect listed_now(out) == [out.brolga]
+    expect out.not_emailed() == [out.brolga]
     [first, second] = mails_to("di", since) else never
     expect first.contains("has 1 chilled crate on it")
     expect second.contains("9 March") and second.contains("1 chilled crate and 4 dry crates")
@@ -106,7 +105,7 @@ test "a mail about getting on counts unless there's been more news while the rel
     wait(5s)
     match meanwhile {
       :changed => _ = di.send(out.reserve(full.dingo, crates(0, 3), was: crates(0, 4)))
-      :moved => _ = out.keeper.send(move_to(out, 9))
+      :moved => _ = out.keeper.send(out.move_to(9))
       :got_on_again => _ = di.send(out.wait_for(full.dingo, crates(0, 8), was: crates(0, 4)))
       :gave_up_and_got_on_again => {
         di.send(out.give_up(full.dingo, crates(0, 4)))
@@ -116,9 +115,9 @@ test "a mail about getting on counts unless there's been more news while the rel
 
     if meanwhile is :got_on_again | :gave_up_and_got_on_again { _ = full.swap_truck(6) }
     wait(25s)
-    expect listed_now(out).has(full.dingo) == (meanwhile is not :changed)
+    expect out.not_emailed().has(full.dingo) == (meanwhile is not :changed)
     wait(20s)
-    expect not listed_now(out).has(full.dingo)
+    expect not out.not_emailed().has(full.dingo)
   })
 }
 
@@ -133,7 +132,7 @@ test "a mail that was worded for another station doesn't count for one that has 
     wait(5s)
     out.keeper.send(Server.people.set_station(id_of(out.keeper, "di"), out.brolga))
     wait(1m)
-    expect listed_now(out) == [out.brolga, full.dingo]
+    expect out.not_emailed() == [out.brolga, full.dingo]
   })
 }
 
@@ -155,7 +154,7 @@ test "a mail that's held up has the latest news, and only goes to the station th
     wait(15m)
     mails = mails_to("di", since)
     expect mails.size == (if has_left { 0 } else { 2 }) and mails.all(it => it.contains("won't go"))
-    expect listed_now(out).has(full.dingo) == has_left
+    expect out.not_emailed().has(full.dingo) == has_left
   })
 }
 
@@ -177,11 +176,11 @@ test "whatever goes wrong, an order gets on with the cut that made room, and its
     wait(2m)
     has_got_on = out.waiting_list().is_empty()
     expect out.load() == if has_got_on { (4, 13) } else { (5, 9) }
-    expect has_got_on == (listed_now(out) == [full.dingo] or not mails_to("di", since).is_empty())
+    expect has_got_on == (out.not_emailed() == [full.dingo] or not mails_to("di", since).is_empty())
 
     set_peer("smtp", :ok)
     wait(15m)
-    expect listed_now(out).is_empty() and news_for("di", since).contains("got on") == has_got_on
+    expect out.not_emailed().is_empty() and news_for("di", since).contains("got on") == has_got_on
     expect mails_to("ann", since).is_empty()
   })
 }

@@ -1,5 +1,4 @@
 // A keeper looks after runs through the page.
-import calls { Edit }
 import test_tabs { BrowserTab, css }
 import server/scenarios { wait }
 import ../share/run { RunDetails }
@@ -21,7 +20,7 @@ test "the keeper reserves for a station that has radioed in, changes that, and t
   play(() => {
     out = Outback()
     _ = out.ann.send(out.reserve(out.mulga, crates(2, 4, "Eggs on top")))
-    tab = out.keeper.open_tab("/runs/{out.run}")
+    tab = out.screen_of(out.keeper)
     tab.click("Reserve for a station")
     expect tab.texts(css("[role=menuitem]")) == ["Brolga Creek"]
     tab.click("Brolga Creek")
@@ -49,7 +48,7 @@ test "the keeper reserves for a station that has radioed in, changes that, and t
 test "closing stops once if a reservation came in while the keeper was deciding" with test_tabs {
   play(() => {
     out = Outback()
-    tab = out.keeper.open_tab("/runs/{out.run}")
+    tab = out.screen_of(out.keeper)
     tab.click("Close the run")
     _ = out.ann.send(out.reserve(out.mulga, crates(5, 4)))
     wait(5s)
@@ -69,8 +68,7 @@ test "closing stops once if a reservation came in while the keeper was deciding"
 test "a station's open screen shows that the keeper has called the run off" with test_tabs {
   play(() => {
     out = Outback()
-    (office, homestead) =
-      (out.keeper.open_tab("/runs/{out.run}"), out.ann.open_tab("/runs/{out.run}"))
+    (office, homestead) = (out.screen_of(out.keeper), out.screen_of(out.ann))
     expect not homestead.is_visible("More") and not homestead.is_visible("Close the run")
     office.click("More")
     office.click("Call off the run")
@@ -132,7 +130,7 @@ test "a run whose day has passed offers no room and no changes, but can be close
     out = Outback()
     _ = out.ann.send(out.reserve(out.mulga, crates(2, 4)))
     wait(96h)
-    tab = out.keeper.open_tab("/runs/{out.run}")
+    tab = out.screen_of(out.keeper)
     expect tab.is_visible("Never closed") and tab.count(css(".room")) == 0
     expect not tab.is_visible("Change Mulga Downs") and not tab.is_visible("Reserve for a station")
     tab.click("Close the run")
@@ -162,7 +160,7 @@ test "the printout has every station, with the list and the diagram in the same 
     }
 
     out.keeper.send(out.closing())
-    tab = out.keeper.open_tab("/runs/{out.run}")
+    tab = out.screen_of(out.keeper)
     marks = List.filled_by(60, i => "B{60 - i}")
     expect tab.texts(css(".manifest .mark")) == marks and tab.texts(css(".crate")) == marks
     expect tab.attribute(css(".crate", text: "B59"), "data-tip") == "Bore 59"
@@ -172,12 +170,11 @@ test "the printout has every station, with the list and the diagram in the same 
 test "calling off stops once if another keeper has moved the run meanwhile" with test_tabs {
   play(() => {
     (out, (other_keeper, _)) = (Outback(), invited("di", :keeper))
-    tab = out.keeper.open_tab("/runs/{out.run}")
+    tab = out.screen_of(out.keeper)
     tab.click("More")
     tab.click("Call off the run")
     tab.type("What should the stations be told?", "The creek is up.")
-    later = RunDetails { ..tanami_run(), day: march(18) }
-    _ = other_keeper.send(Server.keeping.change(out.run, Edit.of(tanami_run(), later)))
+    _ = other_keeper.send(out.move_to(18))
     wait(5s)
     tab.click("Call it off")
     expect tab.screen().contains("changed since") and tab.is_visible("Open")
@@ -220,8 +217,8 @@ test "nothing that's final is done to a run that was edited while the keeper was
   has_reached_screen = each(false, true)
   play(() => {
     (out, (other_keeper, _)) = (Outback(), invited("di", :keeper))
-    editing = Server.keeping.change(out.run, Edit.of(tanami_run(), edited))
-    tab = out.keeper.open_tab("/runs/{out.run}")
+    editing = out.editing(edited)
+    tab = out.screen_of(out.keeper)
     last_button = begin(tab, step)
     if has_reached_screen {
       _ = other_keeper.send(editing)

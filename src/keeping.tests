@@ -102,17 +102,12 @@ test "a closed run keeps its loading order, even if a distance is corrected" wit
   })
 }
 
-fn moving(out: Outback, to: RunDetails) -> calls.ExportCall<RunDetails> {
-  Server.keeping.change(out.run, Edit.of(tanami_run(), to))
-}
-
 test "a lapsed run takes reservations again once it's given a new day" with scenarios {
   play(() => {
     out = Outback()
     wait(120h)
-    expect out.keeper.send(moving(out, RunDetails { ..tanami_run(), day: march(5) })) fails e
-      and e.message == "That day has already passed."
-    _ = out.keeper.send(moving(out, RunDetails { ..tanami_run(), day: march(9) }))
+    expect out.keeper.send(out.move_to(5)) fails e and e.message == "That day has already passed."
+    _ = out.keeper.send(out.move_to(9))
     _ = out.ann.send(out.reserve(out.mulga, crates(2, 2)))
   })
 }
@@ -123,8 +118,8 @@ test "a closed run can be delayed, but stays closed and keeps its truck" with sc
     _ = out.ann.send(out.reserve(out.mulga, crates(2, 2)))
     out.keeper.send(out.closing())
     bigger = RunDetails { ..tanami_run(), truck: Truck { rows: 9, crates_per_row: 4 } }
-    expect out.keeper.send(moving(out, bigger)) fails e and e.message.contains("truck can't change")
-    _ = out.keeper.send(moving(out, RunDetails { ..tanami_run(), day: march(9) }))
+    expect out.keeper.send(out.editing(bigger)) fails e and e.message.contains("truck can't change")
+    _ = out.keeper.send(out.move_to(9))
     expect_frozen(out, "has closed this run")
   })
 }
@@ -145,7 +140,7 @@ test "a station's people can't change, close, call off or delete a run" with sce
   play(() => {
     out = Outback()
     shown = out.ann.send(Server.runs.sheet(out.run)).run
-    expect out.ann.post_call(moving(out, RunDetails { ..tanami_run(), name: "Mine" })).status()
+    expect out.ann.post_call(out.editing(RunDetails { ..tanami_run(), name: "Mine" })).status()
       == 403
     expect out.ann.post_call(out.closing()).status() == 403
     expect out.ann.post_call(out.calling_off("Ha")).status() == 403
@@ -157,7 +152,7 @@ test "a run isn't deleted if it's closed, or has changed since the keeper looked
   play(() => {
     out = Outback()
     shown = out.keeper.send(Server.runs.sheet(out.run)).run
-    _ = out.keeper.send(moving(out, RunDetails { ..tanami_run(), day: march(9) }))
+    _ = out.keeper.send(out.move_to(9))
     expect out.keeper.send(Server.keeping.delete(Seen.of(shown))) fails e
       and e.code == "changed_elsewhere"
 
@@ -173,7 +168,7 @@ test "a closed run can be renamed and given a new note" with scenarios {
     out = Outback()
     out.keeper.send(out.closing())
     renamed = RunDetails { ..tanami_run(), name: "Wet run", note: "By the top road." }
-    _ = out.keeper.send(moving(out, renamed))
+    _ = out.keeper.send(out.editing(renamed))
     shown = out.ann.send(Server.runs.sheet(out.run)).run
     expect shown.details == renamed and shown.stage is :closed
   })
@@ -193,7 +188,7 @@ test "a run on the calendar's last day can be posted, reserved on and shown"
     with scenarios, test_tabs {
   play(() => {
     out = Outback()
-    _ = out.keeper.send(moving(out, RunDetails {
+    _ = out.keeper.send(out.editing(RunDetails {
       ..tanami_run(),
       day: time.Date.of(9999, 12, 31) else never,
     }))

@@ -1,9 +1,7 @@
 // Reads each mail as its station would, and compares that with the book as the mail is sent.
-import calls { Edit }
 import server/scenarios { checkpoint, set_peer, wait }
 import ../share/order { Order, in_words }
 import ../share/run { RunDetails, long_day }
-import ./keeping
 import ./main { play }
 import ./people
 import ./runs
@@ -31,7 +29,7 @@ type Event =
 
 type Events = List<Event> where it.size <= 8
 
-fn bring_about(edit out: Outback, event: Event) {
+fn take_step(edit out: Outback, event: Event) {
   keeper = copy out.keeper
   sheet = keeper.send(Server.runs.sheet(out.run))
   shown = sheet.run.details
@@ -40,7 +38,7 @@ fn bring_about(edit out: Outback, event: Event) {
   // No two runs share a day, so a day tells which one a mail means.
   later = RunDetails { ..shown, day: shown.day.plus_days(1) else never }
   match event {
-    :move => _ = keeper.post_call(Server.keeping.change(out.run, Edit.of(shown, later)))
+    :move => _ = keeper.post_call(out.editing(later, shown: shown))
     :call_off => _ = keeper.post_call(out.calling_off("Rain.", shown: shown))
     :replace => if sheet.run.stage is :called_off(_) { out = out.replaced(later) }
     :reserve(chilled) => _ = keeper.post_call(out.reserve(out.mulga, crates(chilled, 0), was: held))
@@ -85,7 +83,7 @@ test "whatever happens, a mail links to the run that it ends on, and gives the s
     var out = FullTruck().out
     for event in [Event.relay(false)] + first + events + [Event.relay(true)] {
       since = checkpoint()
-      bring_about(edit out, event)
+      take_step(edit out, event)
       wait(5s)
       for mail in mails_to("ann", since) { expect_true(out, mail) }
     }

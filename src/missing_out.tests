@@ -5,7 +5,7 @@ import server/scenarios { TestClient, wait }
 import ./keeping
 import ./main { play }
 import ./runs
-import ./helpers/outback { Outback, rain_off }
+import ./helpers/outback { Outback }
 import ./helpers/samples { crates, going_on }
 
 with scenarios, test_tabs
@@ -26,13 +26,13 @@ test "every screen says carried over just while the run has a replacement, and e
     out = Outback()
     _ = out.ann.send(out.wait_for(out.mulga, crates(0, 21)))
     if was_closed { out.keeper.send(out.closing()) }
-    _ = rain_off(out)
+    _ = out.rain_off()
     if replacement is not :never_posted {
       new = out.replaced(going_on(11))
 
       // Then only the old run has a waiting order to describe.
       out.ann.send(new.withdraw(out.mulga, crates(0, 21)))
-      if replacement is :called_off { _ = rain_off(new, shown: going_on(11)) }
+      if replacement is :called_off { _ = new.rain_off(shown: going_on(11)) }
       if replacement is :deleted {
         shown = out.keeper.send(Server.runs.sheet(new.run)).run
         out.keeper.send(Server.keeping.delete(Seen.of(shown)))

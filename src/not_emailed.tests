@@ -1,7 +1,7 @@
 // The warning that tells a keeper which stations to ring.
 import calls { Edit }
 import tasks
-import test_tabs { BrowserTab, css }
+import test_tabs { css }
 import server/scenarios { Reply, checkpoint, kill, last_as_reply, set_peer, start, wait }
 import ../share/order { Order }
 import ../share/run { RunDetails }
@@ -12,39 +12,25 @@ import ./people
 import ./runs
 import ./stations
 import ./helpers/accounts { id_of, invited }
+import ./helpers/full_truck { FullTruck }
 import ./helpers/mails { latest_news, news_for }
-import ./helpers/outback { Outback, listed_now, move_to }
+import ./helpers/outback { Outback }
 import ./helpers/samples { crates, going_on, mulga }
+import ./helpers/screens { ring_brolga, ring_mulga, to_ring }
 
 with scenarios
 
-// Mulga Downs has Ann and Al, and 5 chilled crates on the run. Brolga Creek has 9 dry, and nobody.
-fn one_station_radios_in() -> Outback {
-  out = Outback()
+// The full truck, with Al at Mulga Downs beside Ann. Brolga Creek still has nobody to email.
+fn full_truck_with_al() -> Outback {
+  out = FullTruck().out
   _ = invited("al", station_id: out.mulga)
-  out.keeper.send(Server.people.set_station(id_of(out.keeper, "bo"), none))
-  _ = out.ann.send(out.reserve(out.mulga, crates(5, 0)))
-  _ = out.keeper.send(out.reserve(out.brolga, crates(0, 9)))
   out
-}
-
-const ring_brolga = "Brolga Creek UHF 12"
-const ring_mulga = "Mulga Downs No phone or radio in the book"
-
-fn keepers_tab(out: Outback) -> BrowserTab { out.keeper.open_tab("/runs/{out.run}") }
-
-// The warning's lines, once any mail that can go has gone.
-fn to_ring(tab: BrowserTab) -> List<Text> {
-  wait(30s)
-  lines = tab.texts(css(".not-emailed li"))
-  expect tab.is_visible("Not emailed") == not lines.is_empty()
-  lines
 }
 
 test "a station with nobody to email is listed, and only the keeper sees that" with test_tabs {
   play(() => {
-    (out, since) = (one_station_radios_in(), checkpoint())
-    (office, homestead) = (keepers_tab(out), out.ann.open_tab("/runs/{out.run}"))
+    (out, since) = (full_truck_with_al(), checkpoint())
+    (office, homestead) = (out.screen_of(out.keeper), out.screen_of(out.ann))
     expect to_ring(office).is_empty()
     out.keeper.send(out.calling_off("Rain."))
     for name in ["ann", "al"] { expect news_for(name, since).ends_with("Rain.") }
@@ -56,42 +42,42 @@ test "a station with nobody to email is listed, and only the keeper sees that" w
 test "the list outlasts a restart, and shortens once the mail settings are put right"
     with test_tabs {
   play(() => {
-    (out, since) = (one_station_radios_in(), checkpoint())
+    (out, since) = (full_truck_with_al(), checkpoint())
     kill()
     start(["MAIL_FROM=nobody"])
-    _ = out.keeper.send(move_to(out, 9))
-    expect to_ring(keepers_tab(out)) == [ring_brolga, ring_mulga]
+    _ = out.keeper.send(out.move_to(9))
+    expect to_ring(out.screen_of(out.keeper)) == [ring_brolga, ring_mulga]
 
     kill()
     start(["MAIL_FROM=nobody"])
-    expect to_ring(keepers_tab(out)) == [ring_brolga, ring_mulga]
+    expect to_ring(out.screen_of(out.keeper)) == [ring_brolga, ring_mulga]
     expect since.outgoing_calls("MAIL").is_empty()
 
     kill()
     start(["MAIL_FROM=app@example.com"])
-    expect to_ring(keepers_tab(out)) == [ring_brolga]
+    expect to_ring(out.screen_of(out.keeper)) == [ring_brolga]
     expect since.outgoing_calls("MAIL").size == 2
   })
 }
 
 test "a mail that's dropped doesn't count" with test_tabs {
   play(() => {
-    (out, since) = (one_station_radios_in(), checkpoint())
+    (out, since) = (full_truck_with_al(), checkpoint())
     set_peer("smtp", :down)
     out.keeper.send(out.calling_off("Rain."))
     wait(96h)
     set_peer("smtp", :ok)
     wait(1h)
     expect since.outgoing_calls("MAIL").is_empty()
-    expect to_ring(keepers_tab(out)) == [ring_brolga, ring_mulga]
+    expect to_ring(out.screen_of(out.keeper)) == [ring_brolga, ring_mulga]
   })
 }
 
 test "a call-off lists a station again, though it was mailed about a move" with test_tabs {
   play(() => {
-    out = one_station_radios_in()
-    tab = keepers_tab(out)
-    _ = out.keeper.send(move_to(out, 9))
+    out = full_truck_with_al()
+    tab = out.screen_of(out.keeper)
+    _ = out.keeper.send(out.move_to(9))
     expect to_ring(tab) == [ring_brolga]
     set_peer("smtp", :down)
     out.keeper.send(out.calling_off("Rain.", shown: going_on(9)))
@@ -102,10 +88,10 @@ test "a call-off lists a station again, though it was mailed about a move" with 
 test "one person's mail is enough, and a station that's taken off isn't listed again"
     with test_tabs {
   play(() => {
-    out = one_station_radios_in()
-    tab = keepers_tab(out)
+    out = full_truck_with_al()
+    tab = out.screen_of(out.keeper)
     out.keeper.send(Server.people.set_disabled(id_of(out.keeper, "al"), true))
-    _ = out.keeper.send(move_to(out, 9))
+    _ = out.keeper.send(out.move_to(9))
     expect to_ring(tab) == [ring_brolga]
     out.keeper.send(out.give_up(out.brolga, crates(0, 9)))
     expect to_ring(tab).is_empty()
@@ -117,13 +103,13 @@ test "one person's mail is enough, and a station that's taken off isn't listed a
 test "a closed run's list has its names and order, the present contacts, and no other run's stations"
     with test_tabs {
   play(() => {
-    out = one_station_radios_in()
+    out = full_truck_with_al()
     other = Outback { ..out, run: out.keeper.send(Server.keeping.post(going_on(4))) }
     _ = out.keeper.send(other.reserve(out.brolga, crates(1, 0)))
     out.keeper.send(out.closing())
     set_peer("smtp", :down)
     out.keeper.send(out.calling_off("Rain."))
-    tab = keepers_tab(out)
+    tab = out.screen_of(out.keeper)
     plains = StationDetails { name: "Mulga Plains", mark: "MD", km: 300, contact: "UHF 5" }
     _ = out.keeper.send(Server.stations.change(out.mulga, Edit.of(mulga(), plains)))
     expect to_ring(tab) == [ring_brolga, "Mulga Downs UHF 5"]
@@ -134,7 +120,8 @@ test "a closed run's list has its names and order, the present contacts, and no 
 
 test "the call-off dialog doesn't promise an email, and mentions the list" with test_tabs {
   play(() => {
-    tab = keepers_tab(one_station_radios_in())
+    out = full_truck_with_al()
+    tab = out.screen_of(out.keeper)
     tab.click("More")
     tab.click("Call off the run")
     expect tab.has_text(css("dialog"), "tries to email")
@@ -147,7 +134,7 @@ fn mail_on_its_way() -> Outback {
   out = Outback()
   _ = out.ann.send(out.reserve(out.mulga, crates(5, 0)))
   set_peer("smtp", :slow(20s))
-  _ = out.keeper.send(move_to(out, 9))
+  _ = out.keeper.send(out.move_to(9))
   wait(5s)
   out
 }
@@ -159,13 +146,13 @@ test "a mail with older news doesn't count, though the relay accepts it afterwar
     if is_called_off {
       out.keeper.send(out.calling_off("Rain.", shown: going_on(9)))
     } else {
-      _ = out.keeper.send(move_to(out, 16, from: 9))
+      _ = out.keeper.send(out.move_to(16, from: 9))
     }
 
     wait(25s)  // The first mail has gone, and the relay has the second.
-    expect listed_now(out) == [out.mulga]
+    expect out.not_emailed() == [out.mulga]
     wait(20s)
-    expect listed_now(out).is_empty()
+    expect out.not_emailed().is_empty()
   })
 }
 
@@ -176,18 +163,18 @@ test "a mail that's on its way counts unless its person has left the station or 
   play(() => {
     out = mail_on_its_way()
     ann_id = id_of(out.keeper, "ann")
-    renaming = Edit.of(going_on(9), RunDetails { ..going_on(9), name: "Wet run" })
+    renamed = RunDetails { ..going_on(9), name: "Wet run" }
     match meanwhile {
-      :renamed => _ = out.keeper.send(Server.keeping.change(out.run, renaming))
+      :renamed => _ = out.keeper.send(out.editing(renamed, shown: going_on(9)))
       :closed => out.keeper.send(out.closing())
       :unlinked => out.keeper.send(Server.people.set_station(ann_id, none))
       :moved_to_brolga => out.keeper.send(Server.people.set_station(ann_id, out.brolga))
       :disabled => out.keeper.send(Server.people.set_disabled(ann_id, true))
     }
 
-    expect listed_now(out) == [out.mulga]
+    expect out.not_emailed() == [out.mulga]
     wait(1m)
-    expect listed_now(out).has(out.mulga) == (meanwhile is not :renamed | :closed)
+    expect out.not_emailed().has(out.mulga) == (meanwhile is not :renamed | :closed)
   })
 }
 
@@ -196,21 +183,21 @@ test "a mail that goes while the keeper is deciding doesn't stop the closing" {
     out = mail_on_its_way()
     closing = out.closing()
     wait(1m)
-    expect listed_now(out).is_empty()
+    expect out.not_emailed().is_empty()
     out.keeper.send(closing)
   })
 }
 
 test "a station whose mail was dropped leaves the list when the next one goes" {
   play(() => {
-    out = one_station_radios_in()
+    out = full_truck_with_al()
     set_peer("smtp", :down)
-    _ = out.keeper.send(move_to(out, 9))
+    _ = out.keeper.send(out.move_to(9))
     wait(96h)
     set_peer("smtp", :ok)
-    _ = out.keeper.send(move_to(out, 16, from: 9))
+    _ = out.keeper.send(out.move_to(16, from: 9))
     wait(15m)
-    expect listed_now(out) == [out.brolga]
+    expect out.not_emailed() == [out.brolga]
   })
 }
 
@@ -221,7 +208,7 @@ test "whatever goes wrong, a station is only off the list if it's been mailed th
     _ = out.ann.send(out.reserve(out.mulga, crates(5, 0)))
     since = checkpoint()
     simulate(() => {
-      _ = out.keeper.post_call(move_to(out, 9))
+      _ = out.keeper.post_call(out.move_to(9))
       _ = tasks.all(
         () => other_keeper.post_call(out.calling_off("Rain.", shown: going_on(9))),
         () => out.ann.post_call(out.reserve(out.mulga, crates(6, 0), was: crates(5, 0))),
@@ -236,11 +223,11 @@ test "whatever goes wrong, a station is only off the list if it's been mailed th
     mails = since.outgoing_calls("MAIL ann@example.com")
     news = latest_news(out)
     is_told = news == "" or mails.any(mail => last_as_reply([mail]).body.lines()[0] == news)
-    expect is_told or listed_now(out) == [out.mulga]
+    expect is_told or out.not_emailed() == [out.mulga]
 
     set_peer("smtp", :ok)
     wait(15m)
-    expect listed_now(out).is_empty() and news_for("ann", since) == news
+    expect out.not_emailed().is_empty() and news_for("ann", since) == news
   })
 }
 
@@ -278,7 +265,7 @@ fn Onlooker.watch(edit self, out: Outback, event: Event) {
       // Each move is to a new day, so that no two pieces of news read alike.
       later = RunDetails { ..shown, day: shown.day.plus_days(1) else never }
       reply = if event is :move {
-        keeper.post_call(Server.keeping.change(out.run, Edit.of(shown, later)))
+        keeper.post_call(out.editing(later, shown: shown))
       } else {
         keeper.post_call(out.calling_off("Rain.", shown: shown))
       }
@@ -288,7 +275,7 @@ fn Onlooker.watch(edit self, out: Outback, event: Event) {
     :close => _ = is_taken(keeper.post_call(out.closing()))
     :new_note => {
       noted = RunDetails { ..shown, note: "{shown.note}!" }
-      _ = is_taken(keeper.post_call(Server.keeping.change(out.run, Edit.of(shown, noted))))
+      _ = is_taken(keeper.post_call(out.editing(noted, shown: shown)))
     }
     :reserve(place) => {
       id = station_ids[Int(place)]
@@ -335,8 +322,8 @@ fn order_on(sheet: runs.RunSheet, station_id: Str) -> Order {
 
 fn expect_untold_are_listed(events: [Event]) {
   play(() => {
-    out = one_station_radios_in()
-    tab = keepers_tab(out)
+    out = full_truck_with_al()
+    tab = out.screen_of(out.keeper)
     var onlooker = Onlooker {}
     for event in events {
       since = checkpoint()

@@ -5,7 +5,6 @@ import ./people
 import ./helpers/accounts { id_of, invited }
 import ./helpers/full_truck { FullTruck }
 import ./helpers/mails { mails_to }
-import ./helpers/outback { listed_now, move_to }
 
 with scenarios
 
@@ -27,16 +26,16 @@ test "a mail goes once the relay is put right, and one to a bad address is dropp
     set_peer("smtp", :status(550))
     out.keeper.send(out.calling_off("Rain."))
     wait(1m)
-    expect listed_now(out) == [out.brolga, out.mulga]
+    expect out.not_emailed() == [out.brolga, out.mulga]
 
     set_peer("smtp", :ok)
     refuse("bo", 550)
     wait(1h)
-    expect mails_to("ann", since).size == 1 and listed_now(out) == [out.brolga]
+    expect mails_to("ann", since).size == 1 and out.not_emailed() == [out.brolga]
     expect is_being_tried("bo")
 
     wait(118h)
-    expect not is_being_tried("bo") and listed_now(out) == [out.brolga]
+    expect not is_being_tried("bo") and out.not_emailed() == [out.brolga]
     expect since.outgoing_calls("MAIL").size == 1
   })
 }
@@ -57,7 +56,7 @@ test "whatever the refusal, a mail is tried for three days, and no longer" {
     set_peer("smtp", :ok)
     wait(1h)
     expect mails_to("ann", since).size == if is_mended_in_time { 1 } else { 0 }
-    expect listed_now(out).has(out.mulga) == not is_mended_in_time
+    expect out.not_emailed().has(out.mulga) == not is_mended_in_time
   })
 }
 
@@ -76,9 +75,9 @@ test "whatever the refusal, it holds up nobody else's mail" {
     for i, pause in [1s, 10s, 1m, 1h, 1s] {
       wait(pause)
       since = checkpoint()
-      _ = out.keeper.send(move_to(out, 5 + i, from: 4 + i))
+      _ = out.keeper.send(out.move_to(5 + i, from: 4 + i))
       wait(2s)
-      expect mails_to("ann", since).size == 1 and listed_now(out) == [out.brolga]
+      expect mails_to("ann", since).size == 1 and out.not_emailed() == [out.brolga]
     }
   })
 }

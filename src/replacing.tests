@@ -9,7 +9,7 @@ import ./runs
 import ./helpers/accounts { id_of, invited }
 import ./helpers/full_truck { FullTruck, before_the_rain }
 import ./helpers/mails { expect_no_mail, mails_to }
-import ./helpers/outback { Outback, listed_now, move_to, rain_off, run_count }
+import ./helpers/outback { Outback }
 import ./helpers/samples { crates, going_on }
 
 with scenarios
@@ -25,7 +25,7 @@ test "a replacement has each order just as it was saved, and the old run stays a
     out = full.out
     full.brolga_waits(13)
     if is_closed { out.keeper.send(out.closing()) }
-    _ = rain_off(out)
+    _ = out.rain_off()
     wait(if is_past { 120h } else { 1h })
     was = out.keeper.send(Server.runs.sheet(out.run))
     details = RunDetails { ..going_on(11), name: "Top road run", note: "Bring your empties." }
@@ -36,7 +36,7 @@ test "a replacement has each order just as it was saved, and the old run stays a
 
     still = out.keeper.send(Server.runs.sheet(out.run))
     expect still.run == was.run and still.entries == was.entries and still.waiting == was.waiting
-    expect listed_now(out) == [out.brolga]
+    expect out.not_emailed() == [out.brolga]
   })
 }
 
@@ -44,10 +44,10 @@ test "the stations with space are told as of a move, even if the day is the same
   (day, in_words) = each((11, "Thursday 11 March 2027"), (4, "Thursday 4 March 2027"))
   play(() => {
     out = before_the_rain().out
-    since = rain_off(out)
+    since = out.rain_off()
     new = out.replaced(going_on(day))
     wait(30s)
-    expect since.outgoing_calls("MAIL").size == 1 and listed_now(new) == [out.brolga]
+    expect since.outgoing_calls("MAIL").size == 1 and new.not_emailed() == [out.brolga]
     mail = last_as_reply(since.outgoing_calls("MAIL ann@example.com"))
     expect mail.header("subject") == "A truck run has a new day"
     expect mail.body.lines() == [
@@ -63,11 +63,11 @@ test "a truck that's too small is refused, and nothing is posted or mailed" {
   too_small = each(with_truck(4, 4), with_truck(2, 7))
   play(() => {
     out = before_the_rain().out
-    since = rain_off(out)
+    since = out.rain_off()
     expect out.keeper.send(out.replacing(too_small)) fails e
       and e.message == "That truck is too small for what's already reserved."
     expect_no_mail(since)
-    expect run_count(out) == 1
+    expect out.run_count() == 1
 
     smaller = out.replaced(with_truck(3, 5))
     expect smaller.load() == (5, 9) and smaller.waiting_list() == ["DW 0+4"]
@@ -79,16 +79,16 @@ test "on a bigger truck, the waiting orders that fit get on from the top, and ar
     full = before_the_rain()
     out = full.out
     full.brolga_waits(13)
-    since = rain_off(out)
+    since = out.rain_off()
     set_peer("smtp", :down)
     new = out.replaced(with_truck(6, 4))
     expect new.reserved() == ["BRO 0+9", "DW 0+4", "MUL 5+0"] and new.waiting_list() == ["BRO 0+13"]
-    expect listed_now(new) == [out.brolga, full.dingo, out.mulga]
+    expect new.not_emailed() == [out.brolga, full.dingo, out.mulga]
     expect out.waiting_list() == ["DW 0+4", "BRO 0+13"]
 
     set_peer("smtp", :ok)
     wait(15m)
-    expect listed_now(new) == [out.brolga] and mails_to("ann", since).size == 1
+    expect new.not_emailed() == [out.brolga] and mails_to("ann", since).size == 1
     [mail] = mails_to("di", since) else never
     expect mail.contains("has got on") and mail.contains("11 March") and mail.contains("4 dry")
   })
@@ -97,7 +97,7 @@ test "on a bigger truck, the waiting orders that fit get on from the top, and ar
 test "an order that waits on a replacement goes behind those that came over" {
   play(() => {
     out = before_the_rain().out
-    _ = rain_off(out)
+    _ = out.rain_off()
     new = out.replaced(going_on(11))
     _ = out.keeper.send(new.wait_for(out.brolga, crates(0, 13), was: crates(0, 9)))
     expect new.waiting_list() == ["DW 0+4", "BRO 0+13"] and out.waiting_list() == ["DW 0+4"]
@@ -108,7 +108,7 @@ test "of keepers who post a replacement at once, just one succeeds" {
   play(() => {
     out = before_the_rain().out
     keepers = [copy out.keeper, invited("kim", :keeper).0, invited("lee", :keeper).0]
-    since = rain_off(out)
+    since = out.rain_off()
     simulate(only: [], () => {
       replies = tasks.map_index(3, i => keepers[i].post_call(out.replacing(going_on(11 + i))))
       expect replies.count(reply => reply.status() == 200) == 1
@@ -116,7 +116,7 @@ test "of keepers who post a replacement at once, just one succeeds" {
     })
 
     wait(30s)
-    expect run_count(out) == 2 and since.outgoing_calls("MAIL").size == 1
+    expect out.run_count() == 2 and since.outgoing_calls("MAIL").size == 1
   })
 }
 
@@ -124,7 +124,7 @@ test "whatever goes wrong, there's one replacement with every order, or none and
   set_time_limit(3m)
   play(() => {
     out = before_the_rain().out
-    since = rain_off(out)
+    since = out.rain_off()
     simulate(() => {
       _ = tasks.map_index(2, _ => out.keeper.post_call(out.replacing(going_on(11))))
       wait(1s)
@@ -136,7 +136,7 @@ test "whatever goes wrong, there's one replacement with every order, or none and
     for listed in posted {
       new = Outback { ..out, run: listed.run.id }
       expect new.reserved() == ["BRO 0+9", "MUL 5+0"] and new.waiting_list() == ["DW 0+4"]
-      expect listed_now(new) == [out.brolga]
+      expect new.not_emailed() == [out.brolga]
     }
   })
 }
@@ -149,11 +149,11 @@ test "a mail about the call-off that's held up says what goes in the run's place
   play(() => {
     out = before_the_rain().out
     set_peer("smtp", :down)
-    since = rain_off(out)
+    since = out.rain_off()
     wait(1h)
     new = out.replaced(going_on(11))
-    if meanwhile is :moved { _ = out.keeper.send(move_to(new, 12, from: 11)) }
-    if meanwhile is :called_off | :replaced { _ = rain_off(new, shown: going_on(11)) }
+    if meanwhile is :moved { _ = out.keeper.send(new.move_to(12, from: 11)) }
+    if meanwhile is :called_off | :replaced { _ = new.rain_off(shown: going_on(11)) }
     if meanwhile is :replaced {
       _ = new.replaced(RunDetails { ..going_on(18), name: "Dry run" })
     }
@@ -181,7 +181,7 @@ test "that mail links to the replacement, and says what the station has on it by
   play(() => {
     out = FullTruck().out
     set_peer("smtp", :down)
-    since = rain_off(out)
+    since = out.rain_off()
     new = out.replaced(going_on(11))
     if has_given_up {
       out.ann.send(new.give_up(out.mulga, crates(5, 0)))
@@ -202,7 +202,7 @@ test "that mail links to the replacement, and says what the station has on it by
       "",
       "Your station has {share} on that run: https://app.example/runs/{new.run}",
     ]
-    expect listed_now(out) == [out.brolga]
+    expect out.not_emailed() == [out.brolga]
   })
 }
 
@@ -210,7 +210,7 @@ test "that mail doesn't take a station off the replacement's list" {
   play(() => {
     out = FullTruck().out
     set_peer("smtp", :down)
-    since = rain_off(out)
+    since = out.rain_off()
 
     // Ann is away for the replacement's news, so only the call-off's mail is hers.
     ann_id = id_of(out.keeper, "ann")
@@ -221,6 +221,6 @@ test "that mail doesn't take a station off the replacement's list" {
     wait(15m)
     [mail] = mails_to("ann", since) else never
     expect mail.contains("5 chilled crates on that run")
-    expect listed_now(out) == [out.brolga] and listed_now(new) == [out.brolga, out.mulga]
+    expect out.not_emailed() == [out.brolga] and new.not_emailed() == [out.brolga, out.mulga]
   })
 }

@@ -10,19 +10,17 @@ import ./stations
 import ./helpers/accounts { invited, joined }
 import ./helpers/full_truck { before_the_rain }
 import ./helpers/mails { expect_no_mail, mails_to, news_for }
-import ./helpers/outback { Outback, move_to, rain_off, run_count }
+import ./helpers/outback { Outback }
 import ./helpers/samples { crates, going_on, mulga, tanami_run }
-import ./helpers/screens { ask_for, column, diagram }
+import ./helpers/screens { ask_for, column, diagram, ring_brolga, ring_mulga, to_ring }
 
 with scenarios, test_tabs
 
 const button = "Post a replacement"
 const link_to_11th = "Replaced by Tanami run, Thursday 11 March 2027"
 
-fn screen_of(out: Outback, person: TestClient) -> BrowserTab { person.open_tab("/runs/{out.run}") }
-
 fn open_form(out: Outback, keeper: TestClient) -> BrowserTab {
-  tab = screen_of(out, keeper)
+  tab = out.screen_of(keeper)
   tab.click(button)
   tab
 }
@@ -37,15 +35,10 @@ fn shown_in(out: Outback, tab: BrowserTab) -> Outback {
   Outback { ..out, run: tab.address().strip_prefix("/runs/") else never }
 }
 
-fn to_ring(tab: BrowserTab) -> List<Text> {
-  wait(30s)
-  tab.texts(css(".not-emailed li strong"))
-}
-
 test "1: the keeper posts a replacement from a form that's filled in" {
   play(() => {
     out = before_the_rain().out
-    since = rain_off(out)
+    since = out.rain_off()
     tab = open_form(out, out.keeper)
     expect ["Name", "Cargo rows", "Crates in a row", "Day it goes"].map(field => tab.value(field))
       == ["Tanami run", "5", "4", ""]
@@ -60,7 +53,7 @@ test "1: the keeper posts a replacement from a form that's filled in" {
     expect tab.has_text(css(".waiting-list h2"), "Waiting for room")
     expect shown_in(out, tab).waiting_list() == ["DW 0+4"]
 
-    expect to_ring(tab) == ["Brolga Creek"] and mails_to("di", since).is_empty()
+    expect to_ring(tab) == [ring_brolga] and mails_to("di", since).is_empty()
     [mail] = mails_to("ann", since) else never
     expect mail.contains("11 March") and mail.contains("5 chilled crates")
   })
@@ -71,11 +64,11 @@ test "2: after a restart, Ann follows the link, and her cut lets on the first wh
     full = before_the_rain()
     out = full.out
     full.brolga_waits(13)
-    _ = rain_off(out)
+    _ = out.rain_off()
     new = out.replaced(going_on(11))
     kill()
     start([])
-    tab = screen_of(out, out.ann)
+    tab = out.screen_of(out.ann)
     tab.click(link_to_11th)
     ask_for(tab, 4, 0)
     tab.click("Save changes")
@@ -87,14 +80,14 @@ test "2: after a restart, Ann follows the link, and her cut lets on the first wh
 test "3: the second of two keepers is told that the run has already been replaced" {
   play(() => {
     (out, (kim, _)) = (before_the_rain().out, invited("kim", :keeper))
-    since = rain_off(out)
+    since = out.rain_off()
     (first, second) = (open_form(out, out.keeper), open_form(out, kim))
     post_for(first, "2027-03-11")
     wait(5s)
     post_for(second, "2027-03-12")
     expect second.has_text(css(".form-error"), "This run has already been replaced.")
     wait(30s)
-    expect run_count(out) == 2 and mails_to("ann", since).size == 1
+    expect out.run_count() == 2 and mails_to("ann", since).size == 1
     second.click("Cancel")
     expect second.is_visible(link_to_11th) and not second.is_visible(button)
   })
@@ -105,7 +98,7 @@ test "4: a day that has passed, a member, and a run that isn't called off are re
     out = before_the_rain().out
     other = Outback { ..out, run: out.keeper.send(Server.keeping.post(tanami_run())) }
     _ = out.ann.send(other.reserve(out.mulga, crates(1, 0)))
-    since = rain_off(out)
+    since = out.rain_off()
     tab = open_form(out, out.keeper)
     post_for(tab, "2027-02-28")
     expect tab.has_text(css(".field-error"), "That day has already passed.")
@@ -116,12 +109,12 @@ test "4: a day that has passed, a member, and a run that isn't called off are re
       if is_closed { out.keeper.send(other.closing()) }
       expect out.keeper.send(other.replacing(going_on(11))) fails e
         and e.message == "Only a run that's been called off can be replaced."
-      expect not screen_of(other, out.keeper).is_visible(button)
+      expect not other.screen_of(out.keeper).is_visible(button)
     }
 
     expect_no_mail(since)
-    expect run_count(out) == 2 and screen_of(out, out.keeper).is_visible(button)
-    expect not screen_of(out, out.ann).is_visible(button)
+    expect out.run_count() == 2 and out.screen_of(out.keeper).is_visible(button)
+    expect not out.screen_of(out.ann).is_visible(button)
   })
 }
 
@@ -130,49 +123,49 @@ test "5: a closed run's replacement is open, with the present marks and a list t
     full = before_the_rain()
     out = full.out
     out.keeper.send(out.closing())
-    _ = rain_off(out)
+    _ = out.rain_off()
     remarked = Edit.of(mulga(), StationDetails { ..mulga(), mark: "MD" })
     _ = out.keeper.send(Server.stations.change(out.mulga, remarked))
     wait(120h)
     tab = open_form(out, out.keeper)
     post_for(tab, "2027-03-11")
     expect tab.is_visible("Open") and diagram(tab)[..2] == ["1 MD MD MD MD", "2 MD"]
-    expect screen_of(shown_in(out, tab), full.di).is_visible("Waiting for 4 dry")
-    expect diagram(screen_of(out, out.keeper))[..2] == ["1 MUL MUL MUL MUL", "2 MUL"]
+    expect shown_in(out, tab).screen_of(full.di).is_visible("Waiting for 4 dry")
+    expect diagram(out.screen_of(out.keeper))[..2] == ["1 MUL MUL MUL MUL", "2 MUL"]
   })
 }
 
 test "6: with the relay down, the stations stay listed, and the link follows a move" {
   play(() => {
     out = before_the_rain().out
-    since = rain_off(out)
+    since = out.rain_off()
     set_peer("smtp", :down)
     new = out.replaced(going_on(11))
-    (old_tab, new_tab) = (screen_of(out, out.keeper), screen_of(new, out.keeper))
-    expect to_ring(new_tab) == ["Brolga Creek", "Mulga Downs"] and old_tab.is_visible(link_to_11th)
-    _ = out.keeper.send(move_to(new, 12, from: 11))
+    (old_tab, new_tab) = (out.screen_of(out.keeper), new.screen_of(out.keeper))
+    expect to_ring(new_tab) == [ring_brolga, ring_mulga] and old_tab.is_visible(link_to_11th)
+    _ = out.keeper.send(new.move_to(12, from: 11))
     wait(5s)
     expect old_tab.is_visible("Replaced by Tanami run, Friday 12 March 2027")
 
     set_peer("smtp", :ok)
     wait(15m)
     expect news_for("ann", since) == "Tanami run now goes on Friday 12 March 2027."
-    expect to_ring(new_tab) == ["Brolga Creek"]
+    expect to_ring(new_tab) == [ring_brolga]
   })
 }
 
 test "7: a replacement is called off and replaced in its turn, and each run links to the next" {
   play(() => {
     out = before_the_rain().out
-    _ = rain_off(out)
+    _ = out.rain_off()
     second = out.replaced(going_on(11))
     _ = out.ann.send(second.reserve(out.mulga, crates(4, 0), was: crates(5, 0, "Eggs on top")))
-    _ = rain_off(second, shown: going_on(11))
+    _ = second.rain_off(shown: going_on(11))
     third = second.replaced(going_on(18))
     expect third.load() == (4, 13) and third.waiting_list().is_empty()
-    expect to_ring(screen_of(third, out.keeper)) == ["Brolga Creek"]
+    expect to_ring(third.screen_of(out.keeper)) == [ring_brolga]
 
-    tab = screen_of(out, joined("mal"))
+    tab = out.screen_of(joined("mal"))
     tab.click(link_to_11th)
     expect tab.address() == "/runs/{second.run}"
     tab.click("Replaced by Tanami run, Thursday 18 March 2027")
@@ -183,12 +176,12 @@ test "7: a replacement is called off and replaced in its turn, and each run link
 test "8: the button comes back when an empty run's replacement is deleted" {
   play(() => {
     out = before_the_rain().out
-    since = rain_off(out)
+    since = out.rain_off()
     empty = Outback { ..out, run: out.keeper.send(Server.keeping.post(tanami_run())) }
-    _ = rain_off(empty)
+    _ = empty.rain_off()
     tab = open_form(empty, out.keeper)
     post_for(tab, "2027-03-11")
-    expect not screen_of(empty, out.keeper).is_visible(button)
+    expect not empty.screen_of(out.keeper).is_visible(button)
     tab.click("More")
     tab.click("Delete the run")
     tab.click("Delete it")
@@ -197,9 +190,9 @@ test "8: the button comes back when an empty run's replacement is deleted" {
     expect not tab.screen().contains("Replaced by")
     tab.click(button)
     post_for(tab, "2027-03-12")
-    expect screen_of(empty, out.ann).is_visible("Replaced by Tanami run, Friday 12 March 2027")
+    expect empty.screen_of(out.ann).is_visible("Replaced by Tanami run, Friday 12 March 2027")
     expect_no_mail(since)
-    expect run_count(out) == 3
+    expect out.run_count() == 3
   })
 }
 
@@ -207,9 +200,9 @@ test "the form starts from the old run and not the last one posted, and any of i
   play(() => {
     out = before_the_rain().out
     noted = RunDetails { ..tanami_run(), note: "Bring your empties." }
-    _ = out.keeper.send(Server.keeping.change(out.run, Edit.of(tanami_run(), noted)))
+    _ = out.keeper.send(out.editing(noted))
     _ = out.keeper.send(Server.keeping.post(RunDetails { ..tanami_run(), name: "Mail run" }))
-    _ = rain_off(out, shown: noted)
+    _ = out.rain_off(shown: noted)
     tab = open_form(out, out.keeper)
     expect tab.value("Name") == "Tanami run"
     expect tab.value("Note for the stations") == "Bring your empties."
@@ -223,19 +216,19 @@ test "the form starts from the old run and not the last one posted, and any of i
     tab.type("Cargo rows", "6")
     tab.click("Post it")
     expect tab.is_visible("Leaving at dawn.") and shown_in(out, tab).load() == (5, 13)
-    expect screen_of(out, out.ann).is_visible("Replaced by Top road run, Thursday 11 March 2027")
+    expect out.screen_of(out.ann).is_visible("Replaced by Top road run, Thursday 11 March 2027")
   })
 }
 
 test "a keeper lands on the one replacement, whatever the network does" {
   play(() => {
     out = before_the_rain().out
-    since = rain_off(out)
+    since = out.rain_off()
     tab = open_form(out, out.keeper)
     tab.set_network(each(:lost_request(1), :lost_reply(1), :repeat(5s)))
     post_for(tab, "2027-03-11")
     wait(45s)
-    expect tab.is_visible("Open") and run_count(out) == 2 and mails_to("ann", since).size == 1
+    expect tab.is_visible("Open") and out.run_count() == 2 and mails_to("ann", since).size == 1
   })
 }
 
@@ -243,7 +236,7 @@ test "a station that missed out is told that its order was carried over, once it
   play(() => {
     full = before_the_rain()
     out = full.out
-    _ = rain_off(out)
+    _ = out.rain_off()
     homestead = full.di.open_tab("/")
     expect homestead.is_visible("Your station missed out on 4 dry.")
 

@@ -13,7 +13,7 @@ test "someone tries a reservation, saves it, changes it and gives it up" with te
   play(() => {
     out = Outback()
     _ = out.bo.send(out.reserve(out.brolga, crates(3, 1)))
-    tab = out.ann.open_tab("/runs/{out.run}")
+    tab = out.screen_of(out.ann)
     ask_for(tab, 2, 1)
     expect tab.is_visible("That fits, with the wall between rows 2 and 3.")
     expect diagram(tab) == ["1 MUL MUL", "2", "Insulated wall", "3 MUL", "4", "5"]
@@ -39,7 +39,7 @@ test "someone tries a reservation, saves it, changes it and gives it up" with te
 test "mistakes are explained, and what was typed stays" with test_tabs {
   play(() => {
     out = Outback()
-    tab = out.ann.open_tab("/runs/{out.run}")
+    tab = out.screen_of(out.ann)
     tab.click("Reserve space")
     expect tab.is_visible("A reservation needs at least one crate.")
     ask_for(tab, -1, 2)
@@ -60,7 +60,7 @@ test "mistakes are explained, and what was typed stays" with test_tabs {
 test "someone whose request is overtaken is told that the room has gone" with test_tabs {
   play(() => {
     out = Outback()
-    tab = out.ann.open_tab("/runs/{out.run}")
+    tab = out.screen_of(out.ann)
     ask_for(tab, 1, 0)
     tab.set_network(:late_request(2s))
     tab.click("Reserve space")
@@ -74,7 +74,7 @@ test "someone whose request is overtaken is told that the room has gone" with te
 test "a request that arrives after the closing is refused, and the form goes" with test_tabs {
   play(() => {
     out = Outback()
-    tab = out.ann.open_tab("/runs/{out.run}")
+    tab = out.screen_of(out.ann)
     ask_for(tab, 1, 0)
     tab.set_network(:late_request(2s))
     tab.click("Reserve space")
@@ -89,7 +89,7 @@ test "a request that arrives after the closing is refused, and the form goes" wi
 test "two people from one station don't overwrite each other unawares" with test_tabs {
   play(() => {
     out = Outback()
-    tab = invited("cy", station_id: out.mulga).0.open_tab("/runs/{out.run}")
+    tab = out.screen_of(invited("cy", station_id: out.mulga).0)
     ask_for(tab, 3, 0)
     _ = out.ann.send(out.reserve(out.mulga, crates(5, 0)))
     tab.press_in("Chilled crates", "enter")
@@ -103,7 +103,7 @@ test "two people from one station don't overwrite each other unawares" with test
 test "space is reserved once, whatever the network does" with test_tabs {
   play(() => {
     out = Outback()
-    tab = out.ann.open_tab("/runs/{out.run}")
+    tab = out.screen_of(out.ann)
     ask_for(tab, 12, 3)
     tab.set_network(each(:lost_request(1), :lost_reply(1), :repeat(5s)))
     tab.click("Reserve space")
@@ -116,7 +116,7 @@ test "space is reserved once, whatever the network does" with test_tabs {
 test "a newcomer sees the room that's left, but no form" with test_tabs {
   play(() => {
     out = Outback()
-    tab = joined("cy").open_tab("/runs/{out.run}")
+    tab = out.screen_of(joined("cy"))
     expect tab.texts(css(".room p")) == ["20 more chilled", "20 more dry"]
     expect not tab.is_visible("Reserve space")
   })

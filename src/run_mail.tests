@@ -1,4 +1,3 @@
-import calls { Edit }
 import server/scenarios { Checkpoint, checkpoint, kill, last_as_reply, set_peer, start, wait }
 import ../share/run { RunDetails }
 import ./keeping
@@ -8,7 +7,7 @@ import ./stations
 import ./helpers/accounts { accept, id_of, invited, send_invitation }
 import ./helpers/full_truck { FullTruck }
 import ./helpers/mails { latest_news, mails_to, news_for }
-import ./helpers/outback { Outback, listed_now, move_to }
+import ./helpers/outback { Outback }
 import ./helpers/samples { crates, dingo, going_on, march, tanami_run }
 
 test "only the stations with space on a run hear that it's moved or called off" with scenarios {
@@ -20,11 +19,11 @@ test "only the stations with space on a run hear that it's moved or called off" 
     since = checkpoint()
 
     noted = RunDetails { ..tanami_run(), note: "Bring your empties." }
-    _ = out.keeper.send(Server.keeping.change(out.run, Edit.of(tanami_run(), noted)))
+    _ = out.keeper.send(out.editing(noted))
     expect news_for("ann", since) == ""
 
     later = RunDetails { ..noted, day: march(9) }
-    _ = out.keeper.send(Server.keeping.change(out.run, Edit.of(noted, later)))
+    _ = out.keeper.send(out.editing(later, shown: noted))
     expect news_for("ann", since) == "Tanami run now goes on Tuesday 9 March 2027."
 
     out.keeper.send(out.calling_off("The creek is up.", shown: later))
@@ -71,7 +70,7 @@ test "all the people of each station with space get one mail, even if the run is
     expect mailed(since) == ""
 
     (subject, news) = if is_moved {
-      _ = out.keeper.send(move_to(out, 9))
+      _ = out.keeper.send(out.move_to(9))
       ("A truck run has a new day", "Tanami run now goes on Tuesday 9 March 2027.")
     } else {
       out.keeper.send(out.calling_off("Rain."))
@@ -93,9 +92,9 @@ test "a run that's brought forward is news too, but a change that's refused isn'
   play(() => {
     (out, since) = (crowded_outback(), checkpoint())
     wait(24h)
-    expect out.keeper.send(move_to(out, 1)) fails e and e.message.contains("already passed")
+    expect out.keeper.send(out.move_to(1)) fails e and e.message.contains("already passed")
     expect mailed(since) == ""
-    _ = out.keeper.send(move_to(out, 2))
+    _ = out.keeper.send(out.move_to(2))
     expect mailed(since) == "ann bo cy di"
   })
 }
@@ -114,7 +113,7 @@ test "a mail that's held up is sent later, with the run's latest news" with scen
   play(() => {
     (out, since) = (crowded_outback(), checkpoint())
     set_peer("smtp", :down)
-    _ = out.keeper.send(move_to(out, 9))
+    _ = out.keeper.send(out.move_to(9))
     expect mailed(since) == ""
     out.keeper.send(out.calling_off("Rain.", shown: going_on(9)))
     set_peer("smtp", :ok)
@@ -130,15 +129,15 @@ test "someone who is invited isn't told, and their station stays listed, until t
     out = FullTruck().out
     code = send_invitation(out.keeper, "cy", :member, out.brolga)
     since = checkpoint()
-    _ = out.keeper.send(move_to(out, 6))
-    expect mailed(since) == "ann" and listed_now(out) == [out.brolga]
+    _ = out.keeper.send(out.move_to(6))
+    expect mailed(since) == "ann" and out.not_emailed() == [out.brolga]
 
     accept(code)
     wait(15m)
-    expect mailed(since) == "ann" and listed_now(out) == [out.brolga]
+    expect mailed(since) == "ann" and out.not_emailed() == [out.brolga]
 
-    _ = out.keeper.send(move_to(out, 7, from: 6))
-    expect mailed(since) == "ann ann cy" and listed_now(out).is_empty()
+    _ = out.keeper.send(out.move_to(7, from: 6))
+    expect mailed(since) == "ann ann cy" and out.not_emailed().is_empty()
     [mail] = mails_to("cy", since) else never
     expect mail.contains("Sunday 7 March") and mail.contains("9 dry crates")
   })
@@ -150,7 +149,7 @@ test "a slow mail about a new day doesn't arrive after the run's been called off
     _ = out.ann.send(out.reserve(out.mulga, crates(2, 2)))
     since = checkpoint()
     simulate(replay: "slow(smtp_request, 1)", () => {
-      _ = out.keeper.send(move_to(out, 9))
+      _ = out.keeper.send(out.move_to(9))
       out.keeper.send(out.calling_off("Rain.", shown: going_on(9)))
       wait(2m)
     })
@@ -169,11 +168,11 @@ test "whatever goes wrong, the last mail that someone gets has the run's latest 
     _ = out.bo.send(out.reserve(out.brolga, crates(1, 0)))
     since = checkpoint()
     simulate(() => {
-      _ = out.keeper.post_call(move_to(out, 9))
+      _ = out.keeper.post_call(out.move_to(9))
       _ = if is_called_off {
         out.keeper.post_call(out.calling_off("Rain.", shown: going_on(9)))
       } else {
-        out.keeper.post_call(move_to(out, 16, from: 9))
+        out.keeper.post_call(out.move_to(16, from: 9))
       }
 
       wait(2m)
@@ -189,7 +188,7 @@ test "a mail that's held up doesn't tell a station that has given up that it has
   play(() => {
     (out, since) = (crowded_outback(), checkpoint())
     set_peer("smtp", :down)
-    _ = out.keeper.send(move_to(out, 9))
+    _ = out.keeper.send(out.move_to(9))
     out.ann.send(out.give_up(out.mulga, crates(2, 0, "Insulin")))
     set_peer("smtp", :ok)
     wait(15m)
@@ -212,7 +211,7 @@ test "a mail that's held up goes to just those who still have space, whatever ha
   play(() => {
     (out, since) = (crowded_outback(), checkpoint())
     set_peer("smtp", :down)
-    _ = out.keeper.send(move_to(out, 9))
+    _ = out.keeper.send(out.move_to(9))
 
     ann_id = id_of(out.keeper, "ann")
     stations = out.keeper.send(Server.stations.list())

@@ -87,7 +87,7 @@ test "a station's diagram marks only its own crates" with test_tabs {
     out = Outback()
     _ = out.ann.send(out.reserve(out.mulga, crates(2, 1)))
     _ = out.bo.send(out.reserve(out.brolga, crates(3, 2)))
-    tab = out.ann.open_tab("/runs/{out.run}")
+    tab = out.screen_of(out.ann)
     expect diagram(tab) == ["1 MUL MUL", "2", "Insulated wall", "3 MUL", "4", "5"]
     expect tab.count(css(".chilled .faint")) == 3 and tab.count(css(".dry .faint")) == 2
     expect tab.has_text(css(".spare-rows"), "2 rows are empty.")
@@ -100,7 +100,7 @@ test "a station's diagram marks only its own crates" with test_tabs {
 test "the wall is stowed at one end when the truck is empty or all chilled" with test_tabs {
   play(() => {
     out = Outback()
-    tab = out.bo.open_tab("/runs/{out.run}")
+    tab = out.screen_of(out.bo)
     expect diagram(tab)[0] == "Wall, against the front" and tab.is_visible("against the front")
     _ = out.ann.send(out.reserve(out.mulga, crates(20, 0)))
     tab.reload()
@@ -135,7 +135,7 @@ test "neighbours differ in shade, even if a station between them has nothing chi
     _ = out.bo.send(out.reserve(out.brolga, crates(1, 1)))
     _ = out.keeper.send(out.reserve(dingo_id, crates(0, 1)))
     _ = out.ann.send(out.reserve(out.mulga, crates(1, 1)))
-    expect out.keeper.open_tab("/runs/{out.run}").texts(css(".alternate")) == ["MUL", "DW"]
+    expect out.screen_of(out.keeper).texts(css(".alternate")) == ["MUL", "DW"]
   })
 }
 
@@ -153,7 +153,7 @@ test "the largest truck is drawn in full, with a count under each wide row" with
     out.run = out.keeper.send(Server.keeping.post(road_train))
     _ = out.ann.send(out.reserve(out.mulga, crates(25, 2340)))
     _ = out.bo.send(out.reserve(out.brolga, crates(35, 0)))
-    tab = out.keeper.open_tab("/runs/{out.run}")
+    tab = out.screen_of(out.keeper)
     expect tab.count(css(".crate")) == 2400
     expect tab.is_visible("35 chilled for Brolga Creek, 25 chilled for Mulga Downs")
   })

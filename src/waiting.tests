@@ -10,7 +10,7 @@ import ./stations { ListedStation }
 import ./helpers/accounts { joined }
 import ./helpers/full_truck { FullTruck }
 import ./helpers/mails { news_for }
-import ./helpers/outback { Outback, in_brief, move_to }
+import ./helpers/outback { Outback, in_brief }
 import ./helpers/samples { crates, dingo, march, tanami_run }
 
 with scenarios
@@ -48,7 +48,7 @@ test "an order that fits is simply reserved, whether it's new, replaces one or h
     expect out.load() == (5, 12) and out.waiting_list().is_empty()
     wait(30s)
     expect since.outgoing_calls("MAIL").is_empty()
-    expect out.keeper.send(Server.keeping.not_emailed(out.run)).is_empty()
+    expect out.not_emailed().is_empty()
   })
 }
 
@@ -134,7 +134,7 @@ test "6: closing is refused if the list has changed, and then freezes it" {
     expect out.keeper.send(old_screen) fails e and e.code == "changed_elsewhere"
     out.keeper.send(out.closing())
     expect_frozen(full, "has closed this run")
-    _ = out.keeper.send(move_to(out, 9))
+    _ = out.keeper.send(out.move_to(9))
     wait(30s)
     expect since.outgoing_calls("MAIL di@example.com").is_empty()
     expect_frozen(full, "has closed this run")
@@ -286,7 +286,7 @@ test "7: nobody gets on a run whose day has passed, until it has a new one" {
     bigger = full.swap_truck(6)
     expect out.load() == (5, 9) and out.waiting_list() == ["DW 0+4"]
     later = RunDetails { ..bigger, day: march(9) }
-    _ = out.keeper.send(Server.keeping.change(out.run, Edit.of(bigger, later)))
+    _ = out.keeper.send(out.editing(later, shown: bigger))
     expect out.load() == (5, 13) and out.waiting_list().is_empty()
     expect news_for("di", since).ends_with("Tanami run goes on Tuesday 9 March 2027.")
     expect last_as_reply(since.outgoing_calls("MAIL di@example.com")).body
@@ -303,7 +303,7 @@ test "a run that's closed after its day has passed lets nobody on, even with a n
     bigger = full.swap_truck(6)
     out.keeper.send(out.closing())
     later = RunDetails { ..bigger, day: march(9) }
-    _ = out.keeper.send(Server.keeping.change(out.run, Edit.of(bigger, later)))
+    _ = out.keeper.send(out.editing(later, shown: bigger))
     expect out.load() == (5, 9) and out.waiting_list() == ["DW 0+4"]
   })
 }

@@ -3,7 +3,7 @@ import test_tabs { BrowserTab, css }
 import server/scenarios { wait }
 import ./main { play }
 import ./helpers/full_truck { FullTruck }
-import ./helpers/outback { Outback }
+import ./helpers/outback { Fate, Outback }
 import ./helpers/samples { crates }
 import ./helpers/screens { ask_for, column }
 
@@ -15,7 +15,7 @@ test "someone who is refused waits for room, and sees their order get on" with t
   play(() => {
     full = FullTruck()
     out = full.out
-    (tab, neighbour) = (full.di.open_tab("/runs/{out.run}"), out.ann.open_tab("/runs/{out.run}"))
+    (tab, neighbour) = (out.screen_of(full.di), out.screen_of(out.ann))
     before = neighbour.screen()
     ask_for(tab, 0, 3)
     expect not tab.is_visible("Wait for room")
@@ -42,7 +42,7 @@ test "someone who is refused waits for room, and sees their order get on" with t
 test "an order that fits by the time that the request arrives is simply reserved" with test_tabs {
   play(() => {
     full = FullTruck()
-    tab = full.di.open_tab("/runs/{full.out.run}")
+    tab = full.out.screen_of(full.di)
     ask_for(tab, 0, 4)
     tab.set_network(:late_request(2s))
     tab.click("Wait for room")
@@ -56,7 +56,7 @@ test "a station takes what fits while it waits, and giving that up withdraws its
     with test_tabs {
   play(() => {
     out = FullTruck().out
-    tab = out.ann.open_tab("/runs/{out.run}")
+    tab = out.screen_of(out.ann)
     ask_for(tab, 5, 4)
     tab.click("Wait for room")
     ask_for(tab, 5, 3)
@@ -84,7 +84,7 @@ test "a cut can let on an order that makes room for the station's own" with test
     _ = full.di.send(out.reserve(full.dingo, crates(1, 0)))
     _ = out.ann.send(out.wait_for(out.mulga, crates(0, 9), was: crates(3, 8)))
     _ = full.di.send(out.wait_for(full.dingo, crates(0, 1), was: crates(1, 0)))
-    tab = out.ann.open_tab("/runs/{out.run}")
+    tab = out.screen_of(out.ann)
     ask_for(tab, 3, 7)
     tab.click("Save changes")
     wait(5s)
@@ -99,7 +99,7 @@ test "a station changes its waiting order, withdraws it, and cuts another until 
   play(() => {
     full = FullTruck()
     full.di_waits(0, 8)
-    tab = full.di.open_tab("/runs/{full.out.run}")
+    tab = full.out.screen_of(full.di)
     tab.click("Change the waiting order")
     tab.type(css("#waiting-dry"), "6")
     tab.click("Save")
@@ -122,7 +122,7 @@ test "someone doesn't replace a waiting order that came while they were typing u
     with test_tabs {
   play(() => {
     full = FullTruck()
-    tab = full.di.open_tab("/runs/{full.out.run}")
+    tab = full.out.screen_of(full.di)
     ask_for(tab, 0, 8)
     _ = full.out.keeper.send(full.out.wait_for(full.dingo, crates(0, 5)))
     wait(5s)
@@ -139,7 +139,7 @@ test "someone who withdraws an order just as it gets on is told so" with test_ta
   play(() => {
     full = FullTruck()
     full.di_waits(0, 4)
-    tab = full.di.open_tab("/runs/{full.out.run}")
+    tab = full.out.screen_of(full.di)
     tab.click("Withdraw")
     if has_reached_screen {
       full.ann_cuts()
@@ -158,7 +158,7 @@ test "someone who withdraws an order just as it gets on is told so" with test_ta
 test "a station waits once, whatever the network does" with test_tabs {
   play(() => {
     full = FullTruck()
-    tab = full.di.open_tab("/runs/{full.out.run}")
+    tab = full.out.screen_of(full.di)
     ask_for(tab, 0, 4)
     tab.set_network(each(:lost_request(1), :lost_reply(1), :repeat(5s)))
     tab.click("Wait for room")
@@ -167,26 +167,16 @@ test "a station waits once, whatever the network does" with test_tabs {
   })
 }
 
-type Ending = closed | called_off | lapsed
-
-fn bring_about(full: FullTruck, ending: Ending) {
-  match ending {
-    :closed => full.out.keeper.send(full.out.closing())
-    :called_off => full.out.keeper.send(full.out.calling_off("Rain."))
-    :lapsed => wait(96h)
-  }
-}
-
 test "a station that's on a frozen list is shown that it missed out" with test_tabs {
-  ending = Ending.all[each(0..Ending.all.size)]
+  fate = each(Fate.closed, Fate.called_off, Fate.lapsed)
   play(() => {
     full = FullTruck()
     full.di_waits(0, 4)
-    bring_about(full, ending)
-    tab = full.di.open_tab("/runs/{full.out.run}")
+    full.out.bring_about(fate)
+    tab = full.out.screen_of(full.di)
     expect own_order(tab) == ["Missed out on 4 dry"]
     expect not tab.is_visible("Withdraw") and not tab.is_visible("Change the waiting order")
-    if ending is not :lapsed {
+    if fate is not :lapsed {
       expect full.di.open_tab("/").is_visible("Your station missed out on 4 dry.")
       wait(96h)
     }
@@ -209,7 +199,7 @@ test "the keeper sees the list in order, and has a station wait, change its orde
     with test_tabs {
   play(() => {
     full = FullTruck()
-    tab = full.out.keeper.open_tab("/runs/{full.out.run}")
+    tab = full.out.screen_of(full.out.keeper)
     expect tab.count(css(".waiting-list")) == 0
     full.di_waits(0, 4, note: "Flour")
     wait(5s)
@@ -243,7 +233,7 @@ test "the keeper sees the list in order, and has a station wait, change its orde
 test "the closing dialog says how many are waiting, and stops once if that changes" with test_tabs {
   play(() => {
     full = FullTruck()
-    tab = full.out.keeper.open_tab("/runs/{full.out.run}")
+    tab = full.out.screen_of(full.out.keeper)
     tab.click("Close the run")
     expect tab.has_text(css("dialog"), "No station is waiting.")
     full.di_waits(0, 4)
@@ -259,12 +249,12 @@ test "the closing dialog says how many are waiting, and stops once if that chang
 }
 
 test "the keeper is shown who missed out, and can't change that" with test_tabs {
-  ending = Ending.all[each(0..Ending.all.size)]
+  fate = each(Fate.closed, Fate.called_off, Fate.lapsed)
   play(() => {
     full = FullTruck()
     full.di_waits(0, 4)
-    bring_about(full, ending)
-    tab = full.out.keeper.open_tab("/runs/{full.out.run}")
+    full.out.bring_about(fate)
+    tab = full.out.screen_of(full.out.keeper)
     expect tab.has_text(css(".waiting-list h2"), "Missed out")
     expect listed(tab, 1) == ["DW Dingo Well 90 km · saved by di"]
     expect tab.count(css(".waiting-list tbody button")) == 0
@@ -274,7 +264,7 @@ test "the keeper is shown who missed out, and can't change that" with test_tabs 
 test "an empty run that has a waiting list isn't offered for deleting" with test_tabs {
   play(() => {
     out = Outback()
-    tab = out.keeper.open_tab("/runs/{out.run}")
+    tab = out.screen_of(out.keeper)
     tab.click("Reserve for a station")
     tab.click("Brolga Creek")
     ask_for(tab, 0, 21)

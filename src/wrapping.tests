@@ -25,7 +25,7 @@ test "a web address in a reason or a note stays inside its box" {
   play(() => {
     out = FullTruck().out
     noted = RunDetails { ..tanami_run(), note: road_report }
-    _ = out.keeper.send(Server.keeping.change(out.run, Edit.of(tanami_run(), noted)))
+    _ = out.keeper.send(out.editing(noted))
     out.keeper.send(out.calling_off("Road shut, see {road_report}", shown: noted))
     _ = out.keeper.send(Server.keeping.post(going_on(11)))
     for person in [copy out.keeper, copy out.ann] {
@@ -56,7 +56,7 @@ fn long_winded() -> (Outback, Outback) {
   station = StationDetails { name: word(60), mark: word(3), km: 9_999, contact: word(60) }
   _ = keeper.send(Server.stations.change(out.mulga, Edit.of(mulga(), station)))
   _ = keeper.send(Server.stations.add(StationDetails { ..station, name: "M{word(59)}", mark: "M" }))
-  _ = keeper.send(Server.keeping.change(out.run, Edit.of(tanami_run(), long_run(4))))
+  _ = keeper.send(out.editing(long_run(4)))
   _ = keeper.send(Server.account.rename(Edit.of("Admin", word(100))))
   _ = out.ann.send(Server.account.rename(Edit.of("ann", word(100))))
   keeper.send(Server.people.invite(word(100), "{word(64)}@{word(63)}.com", :member, none))

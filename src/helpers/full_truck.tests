@@ -1,9 +1,7 @@
 // The run that scenes about waiting, mail and replacements start from.
-import calls { Edit }
 import server/scenarios { TestClient }
 import ../../share/run { RunDetails }
 import ../../share/truck { Truck }
-import ../keeping
 import ../people
 import ../stations
 import ./accounts { id_of, invited }
@@ -38,7 +36,7 @@ pub fn FullTruck.ann_cuts(self) {
 
 pub fn FullTruck.swap_truck(self, rows: Int) -> RunDetails {
   bigger = RunDetails { ..tanami_run(), truck: Truck { rows, crates_per_row: 4 } }
-  @out.keeper.send(Server.keeping.change(@out.run, Edit.of(tanami_run(), bigger)))
+  @out.keeper.send(@out.editing(bigger))
 }
 
 // The full truck, with Ann's note on Mulga Downs' crates, and Dingo Well waiting for 4 dry.

@@ -1,5 +1,6 @@
 // The people, stations and run that most scenes start from.
 import calls { Edit, ExportCall, Seen }
+import test_tabs { BrowserTab }
 import server/scenarios { Checkpoint, TestClient, checkpoint, wait }
 import ../../share/order { Order }
 import ../../share/run { RunDetails }
@@ -94,6 +95,32 @@ pub fn Outback.reserved(self) -> List<Text> {
   in_brief(@keeper.send(Server.runs.sheet(@run)).entries)
 }
 
+// The ids of the stations that are under "Not emailed" at this moment.
+pub fn Outback.not_emailed(self) -> List<Text> {
+  @keeper.send(Server.keeping.not_emailed(@run)).map(entry => entry.station_id)
+}
+
+pub fn Outback.run_count(self) -> Int {
+  @keeper.send(Server.runs.upcoming()).size + @keeper.send(Server.runs.past()).size
+}
+
+// Opens the run's screen for this person.
+pub fn Outback.screen_of(self, person: TestClient) -> BrowserTab { person.open_tab("/runs/{@run}") }
+
+// The call that gives the run these details, from a screen that showed `shown`.
+pub fn Outback.editing(
+  self,
+  details: RunDetails,
+  shown: RunDetails = tanami_run(),
+) -> ExportCall<RunDetails> {
+  Server.keeping.change(@run, Edit.of(shown, details))
+}
+
+// The same, for a run that only changes from one day of March to another.
+pub fn Outback.move_to(self, day: Int, from: Int = 4) -> ExportCall<RunDetails> {
+  @editing(going_on(day), shown: going_on(from))
+}
+
 // The call that closes the run as it stands now.
 pub fn Outback.closing(self) -> ExportCall<()> {
   Server.keeping.close(Seen.of(@keeper.send(Server.runs.sheet(@run))))
@@ -114,22 +141,18 @@ pub fn Outback.calling_off(self, reason: Str, shown: RunDetails = tanami_run()) 
   Server.keeping.call_off(@run, Seen.of(shown), reason)
 }
 
-pub fn move_to(out: Outback, day: Int, from: Int = 4) -> calls.ExportCall<RunDetails> {
-  Server.keeping.change(out.run, Edit.of(going_on(from), going_on(day)))
-}
-
 // Calls the run off, and waits for the mail about that.
-pub fn rain_off(out: Outback, shown: RunDetails = tanami_run()) -> Checkpoint {
-  out.keeper.send(out.calling_off("Rain.", shown: shown))
+pub fn Outback.rain_off(self, shown: RunDetails = tanami_run()) -> Checkpoint {
+  @keeper.send(@calling_off("Rain.", shown: shown))
   wait(30s)
   checkpoint()
 }
 
-pub fn run_count(out: Outback) -> Int {
-  out.keeper.send(Server.runs.upcoming()).size + out.keeper.send(Server.runs.past()).size
-}
+// What can become of a run.
+pub type Fate = stays_open | closed | called_off | closed_and_called_off | lapsed | closed_and_gone
 
-// The ids of the stations that are listed at this moment.
-pub fn listed_now(out: Outback) -> List<Text> {
-  out.keeper.send(Server.keeping.not_emailed(out.run)).map(entry => entry.station_id)
+pub fn Outback.bring_about(self, fate: Fate) {
+  if fate is :closed | :closed_and_called_off | :closed_and_gone { @keeper.send(@closing()) }
+  if fate is :called_off | :closed_and_called_off { @keeper.send(@calling_off("Rain.")) }
+  if fate is :lapsed | :closed_and_gone { wait(96h) }
 }
