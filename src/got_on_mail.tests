@@ -10,7 +10,7 @@ import ./helpers/samples { crates }
 
 with scenarios
 
-test "1: a station that gets on is listed until its own people have been mailed" {
+test "a station that gets on is listed until its own people have been mailed" {
   play(() => {
     full = FullTruck()
     out = full.out
@@ -56,7 +56,7 @@ test "a station with no people stays listed once it has got on" {
   })
 }
 
-test "so does one whose only person hasn't accepted their invitation" {
+test "a station that has got on stays listed if its only person hasn't accepted their invitation" {
   play(() => {
     full = FullTruck()
     out = full.out

@@ -176,7 +176,7 @@ test "a mail about the call-off that's held up says what goes in the run's place
   })
 }
 
-test "that mail links to the replacement, and says what the station has on it by then" {
+test "a late call-off mail links to the replacement, and says what the station has on it by then" {
   has_given_up = each(true, false)
   play(() => {
     out = FullTruck().out
@@ -206,7 +206,7 @@ test "that mail links to the replacement, and says what the station has on it by
   })
 }
 
-test "that mail doesn't take a station off the replacement's list" {
+test "a late call-off mail doesn't take a station off the replacement's list" {
   play(() => {
     out = FullTruck().out
     set_peer("smtp", :down)

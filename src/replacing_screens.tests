@@ -1,4 +1,4 @@
-// Posting a replacement through the page. The scenes that are numbered are the owner's cases.
+// Posting a replacement through the page.
 import calls { Edit }
 import test_tabs { BrowserTab, css }
 import server/scenarios { TestClient, kill, set_peer, start, wait }
@@ -35,7 +35,7 @@ fn shown_in(out: Outback, tab: BrowserTab) -> Outback {
   Outback { ..out, run: tab.address().strip_prefix("/runs/") else never }
 }
 
-test "1: the keeper posts a replacement from a form that's filled in" {
+test "the keeper posts a replacement from a form that's filled in" {
   play(() => {
     out = before_the_rain().out
     since = out.rain_off()
@@ -59,7 +59,7 @@ test "1: the keeper posts a replacement from a form that's filled in" {
   })
 }
 
-test "2: after a restart, Ann follows the link, and her cut lets on the first who was waiting" {
+test "after a restart, Ann follows the link, and her cut lets on the first who was waiting" {
   play(() => {
     full = before_the_rain()
     out = full.out
@@ -77,7 +77,7 @@ test "2: after a restart, Ann follows the link, and her cut lets on the first wh
   })
 }
 
-test "3: the second of two keepers is told that the run has already been replaced" {
+test "the second of two keepers is told that the run has already been replaced" {
   play(() => {
     (out, (kim, _)) = (before_the_rain().out, invited("kim", :keeper))
     since = out.rain_off()
@@ -93,7 +93,7 @@ test "3: the second of two keepers is told that the run has already been replace
   })
 }
 
-test "4: a day that has passed, a member, and a run that isn't called off are refused" {
+test "a day that has passed, a member, and a run that isn't called off are refused" {
   play(() => {
     out = before_the_rain().out
     other = Outback { ..out, run: out.keeper.send(Server.keeping.post(tanami_run())) }
@@ -118,7 +118,7 @@ test "4: a day that has passed, a member, and a run that isn't called off are re
   })
 }
 
-test "5: a closed run's replacement is open, with the present marks and a list that waits again" {
+test "a closed run's replacement is open, with the present marks and a list that waits again" {
   play(() => {
     full = before_the_rain()
     out = full.out
@@ -135,7 +135,7 @@ test "5: a closed run's replacement is open, with the present marks and a list t
   })
 }
 
-test "6: with the relay down, the stations stay listed, and the link follows a move" {
+test "with the relay down, the stations stay listed, and the link follows a move" {
   play(() => {
     out = before_the_rain().out
     since = out.rain_off()
@@ -154,7 +154,7 @@ test "6: with the relay down, the stations stay listed, and the link follows a m
   })
 }
 
-test "7: a replacement is called off and replaced in its turn, and each run links to the next" {
+test "a replacement is called off and replaced in its turn, and each run links to the next" {
   play(() => {
     out = before_the_rain().out
     _ = out.rain_off()
@@ -173,7 +173,7 @@ test "7: a replacement is called off and replaced in its turn, and each run link
   })
 }
 
-test "8: the button comes back when an empty run's replacement is deleted" {
+test "an empty run can be replaced again once its replacement is deleted" {
   play(() => {
     out = before_the_rain().out
     since = out.rain_off()

@@ -1,4 +1,4 @@
-// These scenes call the server directly. Those that are numbered are the owner's cases.
+// Waiting for room, and getting on. These scenes call the server directly.
 import tasks
 import server/scenarios { checkpoint, last_as_reply, wait }
 import ../share/run { RunDetails }
@@ -98,7 +98,7 @@ test "a waiting order needs a crate, and isn't touched from a screen that's out 
   })
 }
 
-test "5: saving a reservation leaves a station waiting, and giving it up doesn't" {
+test "saving a reservation leaves a station waiting, and giving it up doesn't" {
   play(() => {
     out = FullTruck().out
     expect out.ann.send(out.reserve(out.mulga, crates(5, 4), was: crates(5, 0))) fails e
@@ -126,7 +126,7 @@ fn expect_frozen(full: FullTruck, why: Str) {
   }
 }
 
-test "6: closing is refused if the list has changed, and then freezes it" {
+test "closing is refused if the list has changed, and then freezes it" {
   play(() => {
     (full, since) = (FullTruck(), checkpoint())
     (out, old_screen) = (full.out, full.out.closing())
@@ -166,7 +166,7 @@ test "a closed run keeps the name, mark and distance of a station that missed ou
   })
 }
 
-test "8: a waiting order stops its run being deleted and its station being removed" {
+test "a waiting order stops its run being deleted and its station being removed" {
   has_missed_out = each(false, true)
   play(() => {
     first = FullTruck().out
@@ -204,7 +204,7 @@ fn refusals_to_ann(out: Outback, station_id: Str) -> List<Text> {
   replies.map(reply => reply.body)
 }
 
-test "2: an order that doesn't fit holds up nobody, and gets on when the truck is bigger" {
+test "an order that doesn't fit holds up nobody, and gets on when the truck is bigger" {
   play(() => {
     full = FullTruck()
     full.di_waits(0, 8)
@@ -216,7 +216,7 @@ test "2: an order that doesn't fit holds up nobody, and gets on when the truck i
   })
 }
 
-test "3: the room goes to the first order that fits" {
+test "the room goes to the first order that fits" {
   is_lowered = each(true, false)
   play(() => {
     full = FullTruck()
@@ -236,7 +236,7 @@ test "3: the room goes to the first order that fits" {
   })
 }
 
-test "4: an order that frees a row lets on one that was ahead of it" {
+test "an order that frees a row lets on one that was ahead of it" {
   play(() => {
     full = FullTruck()
     out = full.out
@@ -277,7 +277,7 @@ test "any change that makes room lets an order on, as it was last saved" {
   })
 }
 
-test "7: nobody gets on a run whose day has passed, until it has a new one" {
+test "nobody gets on a run whose day has passed, until it has a new one" {
   play(() => {
     (full, since) = (FullTruck(), checkpoint())
     out = full.out
