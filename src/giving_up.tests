@@ -1,9 +1,10 @@
 // Giving up a station's space while someone else changes its waiting order.
 import test_tabs { BrowserTab, css }
-import server/scenarios { wait }
+import server/scenarios { checkpoint, wait }
 import ./main { play }
 import ./runs
 import ./helpers/full_truck { FullTruck }
+import ./helpers/mails { expect_no_mail }
 import ./helpers/outback { Outback }
 import ./helpers/samples { crates }
 
@@ -115,5 +116,21 @@ test "a change to the waiting order from before the question opened doesn't stop
     expect tab.has_text(css("dialog"), "waiting order") == (meddling is not :withdrawn)
     tab.click("Give it up")
     expect out.reserved() == ["BRO 0+9"] and out.waiting_list().is_empty()
+  })
+}
+
+test "an order that comes and goes while the question is open doesn't stop it, and nobody is told" {
+  play(() => {
+    (out, since) = (FullTruck().out, checkpoint())
+    tab = out.screen_of(out.keeper)
+    tab.click("Take off Mulga Downs")
+    _ = out.ann.send(out.wait_for(out.mulga, crates(0, 13), was: crates(5, 0)))
+    wait(5s)
+    out.ann.send(out.withdraw(out.mulga, crates(0, 13)))
+    wait(5s)
+    tab.click("Give it up")
+    expect out.reserved() == ["BRO 0+9"] and out.waiting_list().is_empty()
+    expect_no_mail(since)
+    expect out.not_emailed().is_empty()
   })
 }

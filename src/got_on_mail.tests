@@ -184,3 +184,18 @@ test "whatever goes wrong, an order gets on with the cut that made room, and its
     expect mails_to("ann", since).is_empty()
   })
 }
+
+test "getting on replaces even a reservation that was saved later, and the mail gives the result" {
+  play(() => {
+    (full, since) = (FullTruck(), checkpoint())
+    out = full.out
+    full.di_waits(0, 4)
+    _ = full.di.send(out.reserve(full.dingo, crates(2, 0, "Insulin")))
+    _ = out.keeper.send(out.reserve(out.brolga, crates(0, 8), was: crates(0, 9)))
+    expect full.di.send(Server.runs.sheet(out.run)).entries.map(it => it.order) == [crates(0, 4)]
+    expect out.load() == (5, 12)
+    wait(30s)
+    [mail] = mails_to("di", since) else never
+    expect mail.contains("Your station has 4 dry crates on it")
+  })
+}

@@ -1,13 +1,15 @@
 import calls { Edit }
 import tasks
 import test_tabs { css }
-import server/scenarios { wait }
+import server/scenarios { checkpoint, wait }
 import ../share/station { StationDetails }
 import ../share/truck { Truck }
 import ./main { play }
 import ./runs
 import ./stations
 import ./helpers/accounts { joined, signed_in }
+import ./helpers/full_truck { FullTruck }
+import ./helpers/mails { mails_to, news_for }
 import ./helpers/outback { Outback }
 import ./helpers/samples { crates, march, mulga, tanami_run }
 
@@ -121,6 +123,22 @@ test "a closed run can be delayed, but stays closed and keeps its truck" with sc
     expect out.keeper.send(out.editing(bigger)) fails e and e.message.contains("truck can't change")
     _ = out.keeper.send(out.move_to(9))
     expect_frozen(out, "has closed this run")
+  })
+}
+
+test "a closed run that has gone can be moved to a new day, but not back" with scenarios {
+  play(() => {
+    (out, since) = (FullTruck().out, checkpoint())
+    out.keeper.send(out.closing())
+    wait(240h)
+    expect out.ann.send(Server.runs.past()).size == 1
+    _ = out.keeper.send(out.move_to(18))
+    expect out.ann.send(Server.runs.past()).is_empty()
+    expect out.ann.send(Server.runs.upcoming()).map(it => it.run.stage) == [:closed]
+    expect out.keeper.send(out.move_to(4, from: 18)) fails e
+      and e.message == "That day has already passed."
+    expect news_for("ann", since) == "Tanami run now goes on Thursday 18 March 2027."
+    expect mails_to("ann", since).size == 1
   })
 }
 

@@ -1,8 +1,10 @@
 // Posting a replacement for a run that's called off. These scenes call the server directly.
+import calls { Seen }
 import tasks
 import server/scenarios { last_as_reply, set_peer, wait }
 import ../share/run { RunDetails }
 import ../share/truck { Truck }
+import ./keeping
 import ./main { play }
 import ./people
 import ./runs
@@ -101,6 +103,36 @@ test "an order that waits on a replacement goes behind those that came over" {
     new = out.replaced(going_on(11))
     _ = out.keeper.send(new.wait_for(out.brolga, crates(0, 13), was: crates(0, 9)))
     expect new.waiting_list() == ["DW 0+4", "BRO 0+13"] and out.waiting_list() == ["DW 0+4"]
+  })
+}
+
+test "a second replacement starts from the old run's orders, whatever was given up on the first" {
+  play(() => {
+    out = FullTruck().out
+    _ = out.rain_off()
+    first = out.replaced(going_on(11))
+    out.ann.send(first.give_up(out.mulga, crates(5, 0)))
+    out.keeper.send(first.give_up(out.brolga, crates(0, 9)))
+    shown = out.keeper.send(Server.runs.sheet(first.run)).run
+    out.keeper.send(Server.keeping.delete(Seen.of(shown)))
+    expect out.replaced(going_on(12)).reserved() == ["BRO 0+9", "MUL 5+0"]
+  })
+}
+
+test "a station that had space, and gets on a bigger replacement, gets a mail for each" {
+  play(() => {
+    out = FullTruck().out
+    _ = out.ann.send(out.wait_for(out.mulga, crates(5, 4), was: crates(5, 0)))
+    since = out.rain_off()
+    new = out.replaced(with_truck(6, 4))
+    wait(30s)
+    mails = mails_to("ann", since)
+    expect mails.size == 2 and mails.count(it => it.contains("has got on")) == 1
+    for mail in mails {
+      expect mail.contains("11 March") and mail.contains("5 chilled crates and 4 dry crates")
+    }
+
+    expect new.not_emailed() == [out.brolga]
   })
 }
 

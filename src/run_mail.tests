@@ -143,6 +143,25 @@ test "someone who is invited isn't told, and their station stays listed, until t
   })
 }
 
+test "someone who accepts while their mail is held up gets it, and it counts" with scenarios {
+  play(() => {
+    out = FullTruck().out
+    code = send_invitation(out.keeper, "cy", :member, out.brolga)
+    since = checkpoint()
+    kill()
+    start(["MAIL_FROM=nobody"])
+    _ = out.keeper.send(out.move_to(6))
+    accept(code)
+    expect mailed(since) == "" and out.not_emailed() == [out.brolga, out.mulga]
+
+    kill()
+    start(["MAIL_FROM=app@example.com"])
+    expect mailed(since) == "ann cy" and out.not_emailed().is_empty()
+    [mail] = mails_to("cy", since) else never
+    expect mail.contains("Saturday 6 March") and mail.contains("9 dry crates")
+  })
+}
+
 test "a slow mail about a new day doesn't arrive after the run's been called off" with scenarios {
   play(() => {
     out = Outback()

@@ -230,6 +230,28 @@ test "the keeper sees the list in order, and has a station wait, change its orde
   })
 }
 
+test "two orders that only fit together go on waiting, until one of them fits alone"
+    with test_tabs {
+  play(() => {
+    out = FullTruck().out
+    _ = out.ann.send(out.reserve(out.mulga, crates(8, 0), was: crates(5, 0)))
+    _ = out.keeper.send(out.reserve(out.brolga, crates(0, 12), was: crates(0, 9)))
+    _ = out.ann.send(out.wait_for(out.mulga, crates(6, 2), was: crates(8, 0)))
+    _ = out.keeper.send(out.wait_for(out.brolga, crates(2, 10), was: crates(0, 12)))
+    tab = out.screen_of(out.keeper)
+    expect out.waiting_list() == ["MUL 6+2", "BRO 2+10"] and says_rows(tab, 5)
+
+    tab.click("More")
+    tab.click("Edit the run")
+    tab.type("Cargo rows", "6")
+    tab.click("Save")
+    expect out.reserved() == ["BRO 2+10", "MUL 6+2"] and out.waiting_list().is_empty()
+    expect tab.texts(css(".figures dd"))
+      == ["8 crates in 2 rows", "12 crates in 3 rows", "between rows 2 and 3"]
+    expect tab.has_text(css(".spare-rows"), "One row is empty.")
+  })
+}
+
 test "the closing dialog says how many are waiting, and stops once if that changes" with test_tabs {
   play(() => {
     full = FullTruck()
