@@ -13,11 +13,11 @@ pub spec fn State.could_get_on(self, run_id: Str, station_id: Str) -> Bool {
 pub spec fn State.is_same_or_got_on(self, before: State, run_id: Str, station_id: Str) -> Bool {
   if @awaited(run_id, station_id) == before.awaited(run_id, station_id) {
     @booked(run_id, station_id) == before.booked(run_id, station_id)
-      and @is_listed(run_id, station_id) == before.is_listed(run_id, station_id)
+      and @is_not_emailed(run_id, station_id) == before.is_not_emailed(run_id, station_id)
   } else {
     @awaited(run_id, station_id) is none
       and @booked(run_id, station_id) == before.awaited(run_id, station_id)
-      and @is_listed(run_id, station_id)
+      and @is_not_emailed(run_id, station_id)
   }
 }
 

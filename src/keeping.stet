@@ -31,12 +31,12 @@ export query not_emailed(staff: Staff, db: State, now: Now, id: Text) -> List<En
   claim if succeeds and staff.role >= Role.keeper.rank() {
     every station_id: Text {
       result.any(entry => entry.station_id == station_id)
-        == (db.is_listed(id, station_id) and db.booked(id, station_id) is not none)
+        == (db.is_not_emailed(id, station_id) and db.booked(id, station_id) is not none)
     }
   }
 
   sheet = runs.sheet_for(db, User.of_staff(staff), id, now)
-  sheet.entries.filter(entry => db.is_not_emailed(staff, id, entry.station_id))
+  sheet.entries.filter(entry => db.is_not_emailed_for(staff, id, entry.station_id))
 }
 
 export mutation post(_: Staff, edit db: State, edit tx: Tx, details: RunDetails) -> Text {
@@ -113,7 +113,7 @@ export mutation post_replacement(
   }
 
   prove every station_id: Text {
-    db.booked(id, station_id) is none or db.is_listed(id, station_id)
+    db.booked(id, station_id) is none or db.is_not_emailed(id, station_id)
   }
 
   prove every station_id: Text { state.has_come_over(old db, db, old_id, id, station_id) }
@@ -142,7 +142,7 @@ export mutation change(
         now.news_number == was.news_number
       } else {
         now.news_number > was.news_number and every station_id: Text {
-          db.booked(id, station_id) is none or db.is_listed(id, station_id)
+          db.booked(id, station_id) is none or db.is_not_emailed(id, station_id)
         }
       }
   }
@@ -271,11 +271,11 @@ export mutation call_off(
 // until their mail has gone.
 fn announce(edit db: State, edit tx: Tx, staff: Staff, id: Str, run: Run) {
   claim every station_id: Text {
-    db.booked(id, station_id) is none or db.is_listed(id, station_id)
+    db.booked(id, station_id) is none or db.is_not_emailed(id, station_id)
   }
 
   db.runs.put(id, Run { ..run, news_number: run.news_number + 1 })
-  db.list_stations(id)
+  db.mark_all_not_emailed(id)
   run_mail.tell_stations(db, edit tx, staff, id)
 }
 

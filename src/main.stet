@@ -42,7 +42,7 @@ claim never uses state.State.remove_waiting except [
 claim never uses state.State.put_waiting except [waiting.join, waiting.change]
 
 // A station that keeps its space only stops being listed as not emailed when its mail has gone.
-claim never uses state.State.cross_off except [run_mail.record]
+claim never uses state.State.mark_emailed except [run_mail.record]
 
 fn main() {
   system.private_file_modes()  // so that this machine's other users can't read what it saves

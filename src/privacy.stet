@@ -21,7 +21,7 @@ pub type Secret =
   | took_ticket
   | reordered(run_id: Text, loading_order: List<Text>)
   | labelled(station_id: Text, run_id: Text, label: Label)
-  | listed(run_id: Text)
+  | not_emailed(run_id: Text)
   | emailed(station_id: Text, run_id: Text)
 
 fn apply(edit db: State, secret: Secret) {
@@ -37,8 +37,8 @@ fn apply(edit db: State, secret: Secret) {
     :labelled(station_id, run_id, label) => {
       _ = db.runs.update(run_id, run => { run.labels[station_id] = label })
     }
-    :listed(run_id) => db.list_stations(run_id)
-    :emailed(station_id, run_id) => db.cross_off(run_id, station_id)
+    :not_emailed(run_id) => db.mark_all_not_emailed(run_id)
+    :emailed(station_id, run_id) => db.mark_emailed(run_id, station_id)
   }
 }
 
@@ -48,7 +48,7 @@ fn may_know(db: State, user: User, secret: Secret) -> Bool {
     :reserved(station_id, _) | :given_up(station_id, _) | :labelled(station_id, _, _) =>
       db.homes.get(user.id) == station_id
     :waits(station_id, _) | :withdrawn(station_id, _) => db.homes.get(user.id) == station_id
-    :took_ticket | :reordered(_, _) | :listed(_) | :emailed(_, _) => false
+    :took_ticket | :reordered(_, _) | :not_emailed(_) | :emailed(_, _) => false
   }
 }
 

@@ -148,7 +148,7 @@ pub State is saved_state.Stored {
         return true
       }
 
-      after.lists_all_on(id)
+      after.are_all_not_emailed(id)
     })
 
     kept_listed =
@@ -288,8 +288,8 @@ fn State.has_just_these(self, run_id: Str, station_ids: [Text]) -> Bool {
     and @reservations.keys_in(:under(run_id)).all(key => station_ids.has(key.1))
 }
 
-fn State.lists_all_on(self, run_id: Str) -> Bool {
-  claim result == every id: Text { @booked(run_id, id) is none or @is_listed(run_id, id) }
+fn State.are_all_not_emailed(self, run_id: Str) -> Bool {
+  claim result == every id: Text { @booked(run_id, id) is none or @is_not_emailed(run_id, id) }
 
   @reservations.keys_in(:under(run_id)).all(key => @not_emailed.has(key))
 }

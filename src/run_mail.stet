@@ -203,7 +203,8 @@ fn record(edit db: State, edit tx: Tx, notice: Notice, delivery: Delivery) {
         and tx.members.get(notice.user_id) is some(person)
         and not person.invited
         and not person.disabled
-      db.is_listed(run_id, station_id) == ((old db).is_listed(run_id, station_id) and not is_told)
+      db.is_not_emailed(run_id, station_id)
+        == ((old db).is_not_emailed(run_id, station_id) and not is_told)
     }
   }
 
@@ -215,7 +216,7 @@ fn record(edit db: State, edit tx: Tx, notice: Notice, delivery: Delivery) {
   // A station that has got on has news of its own.
   reservation = db.counted_on_by(notice.user_id, notice.run_id) else return
   if reservation.ticket != 0 and reservation.ticket != ticket { return }
-  if db.homes.get(notice.user_id) is some(home) { db.cross_off(notice.run_id, home) }
+  if db.homes.get(notice.user_id) is some(home) { db.mark_emailed(notice.run_id, home) }
 }
 
 // `own` is what the person's station has on it, which needn't be what came over.

@@ -4,6 +4,7 @@ part access
 part bringing_over
 part getting_on
 part rules
+part storage
 
 import calls
 import time
@@ -127,7 +128,8 @@ pub type State {
   pub homes: store.Table<Text, Text, store.InMemory, HomeIndexes> = store.Table(),
   pub runs: store.Table<Text, Run, store.InMemory, RunIndexes> = store.Table(),
 
-  // Other modules can't read this, or even its keys, which say who has reserved. See access.stet.
+  // Other modules can't read this, or even its keys, which say who has reserved. They have to go
+  // through access.stet or storage.stet.
   reservations: store.Table<ReservationKey, Reservation, store.InMemory, ReservationIndexes> =
     store.Table(),
 

@@ -62,7 +62,7 @@ fn amend(edit db: State, run_id: Str, details: RunDetails) {
   alter(edit db, run_id, it => { it.details = details })
   if is_moved {
     alter(edit db, run_id, it => { it.news_number += 1 })
-    db.list_stations(run_id)
+    db.mark_all_not_emailed(run_id)
   }
 }
 
@@ -267,8 +267,9 @@ test "only a move, a call-off, a replacement or getting on lists a station" {
 }
 
 test "no user unlists a station that keeps its space" {
-  expect broken_by("", db => db.cross_off("moved", "brolga")) == ""
-  expect broken_by(each("bo", "keeper"), db => db.cross_off("moved", "brolga")).contains("unlists")
+  expect broken_by("", db => db.mark_emailed("moved", "brolga")) == ""
+  expect broken_by(each("bo", "keeper"), db => db.mark_emailed("moved", "brolga"))
+    .contains("unlists")
 }
 
 test "a listed station has space" {
@@ -361,7 +362,7 @@ test "someone else only changes a station's reservation to exactly what it was w
       "note" => row.order.note = "Rum"
       "saver" => row.saved_by = "bo"
       "still waiting" => db.put_waiting("well", row)
-      "unlisted" => db.cross_off("queued", "well")
+      "unlisted" => db.mark_emailed("queued", "well")
       else => {}
     }
 
@@ -454,7 +455,7 @@ test "a replacement has just the old run's orders, and its stations are listed" 
     }
 
     if slip == "extra reservation" { force(edit db, "new", "mulga", crates(0, 1)) }
-    if slip != "unlisted" { db.list_stations("new") }
+    if slip != "unlisted" { db.mark_all_not_emailed("new") }
   })
 
   expect if rule == "" { broken == "" } else { broken.contains(rule) }
