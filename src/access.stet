@@ -63,14 +63,14 @@ fn State.own_reservation_on(self, user: User, run_id: Str) -> Map<Text, Reservat
 }
 
 // This refuses before it looks, so that nobody can learn which other stations have reserved.
-pub fn State.order_to_change(self, user: User, run_id: Str, station_id: Str) -> Order {
+pub fn State.reservation_to_change(self, user: User, run_id: Str, station_id: Str) -> Reservation? {
   if not @may_act_for(user, station_id) {
     fail calls.forbidden("You can only reserve for a station that the keeper has linked you to.")
   }
 
-  saved = @reservation(user, run_id, station_id) else return Order {}
+  saved = try @reservation(user, run_id, station_id)
   if saved.run_id != run_id { panic("a reservation is filed under its own run") }
-  saved.order
+  saved
 }
 
 // Returns none if the station isn't waiting, or if the user may not know.

@@ -5,12 +5,12 @@ import server/backend { Now, Staff, Tx, User }
 import ../share/run { Reason, RunDetails }
 import ../share/station { StationDetails }
 import ../share/truck { Load, Truck }
+import ./booking
 import ./calendar
 import ./roles { Role }
 import ./run_mail
 import ./runs { Entry, RunSheet, RunSummary }
 import ./state { Label, Run, State }
-import ./waiting
 
 export query last_posted(_: Staff, db: State) -> RunDetails? {
   db.runs.all().reversed().limit(1).values().first()?.details
@@ -105,7 +105,7 @@ export mutation post_replacement(
   announce(edit db, edit tx, staff, id, runs.find(db, id))
 
   // The new truck may have room that the old one didn't.
-  waiting.let_on(edit db, edit tx, id)
+  booking.let_on_and_tell(edit db, edit tx, id)
 
   // These are what the rules ask of a replacement.
   prove every other: Text {
@@ -168,7 +168,7 @@ export mutation change(
   }
 
   // A bigger truck makes room, and a new day resumes a list that froze when the old one passed.
-  waiting.let_on(edit db, edit tx, id)
+  booking.let_on_and_tell(edit db, edit tx, id)
   details
 }
 

@@ -13,6 +13,7 @@ import server/http
 import server/mail
 import server/saved_state
 import ./account_mail
+import ./booking
 import ./people
 import ./privacy  // so that it's proved
 import ./reservations
@@ -29,7 +30,7 @@ claim never uses mail.send except [run_mail.send, account_mail.send_codes, accou
 claim never uses mail.try_send except [account_mail.send_codes, account_mail.send_links]
 
 // No order gets on without its station's people being mailed.
-claim never uses state.State.let_on except [waiting.let_on]
+claim never uses state.State.let_on except [booking.let_on_and_tell]
 
 // Each of these claims that the person has seen the waiting order that it removes or replaces.
 claim never uses state.State.remove_waiting except [

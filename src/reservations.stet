@@ -1,36 +1,9 @@
 // Making, changing and giving up a station's reservation on a run.
 import calls { Edit, Seen }
 import server/backend { Tx, User }
-import ../share/order { Order, explain_misfit }
-import ./calendar
-import ./roles { Role }
-import ./runs
+import ../share/order { Order }
+import ./booking { has_room, may_change, order_in, others_only_get_on }
 import ./state { Reservation, Run, State }
-import ./stations
-import ./waiting
-
-pub spec fn order_in(db: State, run_id: Str, station_id: Str) -> Order {
-  db.booked(run_id, station_id)?.order else Order {}
-}
-
-pub spec fn may_change(db: State, user: User, now: Moment, run_id: Str, station_id: Str) -> Bool {
-  (user.role >= Role.keeper.rank() or db.homes.row(user.id) == station_id)
-    and db.runs.row(run_id) is some(run)
-    and run.status is :open
-    and run.details.day >= calendar.today(now)
-}
-
-pub spec fn has_room(db: State, run_id: Str, was: Order, asked: Order) -> Bool {
-  db.runs.row(run_id) is some(run) and run.has_room_for(was.load, asked.load)
-}
-
-// Nobody is bumped to make room, not even by a keeper. All that can happen to another station is
-// that it gets exactly what it was waiting for.
-pub spec fn others_only_get_on(before: State, after: State, run_id: Str, station_id: Str) -> Bool {
-  every key: (Text, Text) {
-    (key.0 == run_id and key.1 == station_id) or after.is_same_or_got_on(before, key.0, key.1)
-  }
-}
 
 // A new reservation is an edit of the empty order. So if two of a station's people both make one,
 // the second is shown the first's, and doesn't overwrite it.
@@ -71,19 +44,13 @@ export mutation save(
       }
   }
 
-  saved = db.order_to_change(user, run_id, station_id)
-  run = open_run(db, run_id, tx.now)
-  _ = stations.find(db, station_id)
-
-  wanted = change.over(saved)
+  space = booking.space_to_fill(db, user, tx.now, run_id, station_id)
+  wanted = change.over(space.held())
   if wanted.load.total() == 0 {
     fail calls.invalid("A reservation needs at least one crate.")
   }
 
-  load = run.load_with(saved.load, wanted.load) else fail calls.invalid(
-    explain_misfit(run.details.truck, run.load_besides(saved.load), wanted.load)
-  )
-  reserve(edit db, edit tx, user, run_id, station_id, wanted, Run { ..run, load })
+  booking.reserve(edit db, edit tx, space, wanted)
   wanted
 }
 
@@ -123,49 +90,19 @@ export mutation give_up(
 
   claim if succeeds { db.loads_follow(old db) }
 
-  saved = db.order_to_change(user, run_id, station_id)
-  run = open_run(db, run_id, tx.now)
+  space = booking.space_to_change(db, user, tx.now, run_id, station_id)
   seen_waiting.check_unchanged(
-    db.waiting_order(user, run_id, station_id)
-      .map(it => SavedOrder { order: it.order, saved_at: it.saved_at }),
+    space.awaited.map(it => SavedOrder { order: it.order, saved_at: it.saved_at }),
     message: "This station's waiting order has changed since you looked. Check it, and try again.",
   )
 
-  if saved.load.total() == 0 { return }
+  // If someone else has just given the space up, the person has what they asked for, so they aren't
+  // refused. A waiting order is only withdrawn along with a reservation, so any here stays.
+  held = space.reserved?.order else return
 
-  seen.check_unchanged(saved)
+  seen.check_unchanged(held)
   db.remove_reservation(run_id, station_id)
   db.remove_waiting(run_id, station_id)
-  db.runs.put(run_id, Run { ..run, load: run.load_besides(saved.load) })
-  waiting.let_on(edit db, edit tx, run_id)
-}
-
-pub fn open_run(db: State, id: Str, now: Moment) -> Run {
-  run = runs.find(db, id)
-  if runs.stage(run, now).refusal() is some(why) { fail calls.invalid(why) }
-  run
-}
-
-// Saves an order that fits, which may make room for others. `run` already has it in its load.
-pub fn reserve(
-  edit db: State,
-  edit tx: Tx,
-  user: User,
-  run_id: Str,
-  station_id: Str,
-  wanted: Order,
-  run: Run,
-) {
-  ticket = db.reservation(user, run_id, station_id)?.ticket else 0
-  reservation = Reservation {
-    run_id,
-    order: wanted,
-    saved_by: tx.user_id,
-    saved_at: tx.now,
-    ticket,
-  }
-
-  db.put_reservation(station_id, reservation)
-  db.runs.put(run_id, run)
-  waiting.let_on(edit db, edit tx, run_id)
+  db.runs.put(run_id, Run { ..space.run, load: space.run.load_besides(held.load) })
+  booking.let_on_and_tell(edit db, edit tx, run_id)
 }

@@ -2,10 +2,8 @@
 import calls { Edit, Seen }
 import server/backend { Tx, User }
 import ../share/order { Order }
-import ./reservations { has_room, may_change, order_in, others_only_get_on }
-import ./run_mail
-import ./state { Reservation, Run, State }
-import ./stations
+import ./booking { Space, has_room, may_change, order_in, others_only_get_on }
+import ./state { Reservation, State }
 
 spec fn waiting_in(db: State, run_id: Str, station_id: Str) -> Order {
   db.awaited(run_id, station_id)?.order else Order {}
@@ -74,14 +72,11 @@ export mutation join(
   claim if succeeds { others_only_get_on(old db, db, run_id, station_id) }
   claim if succeeds { db.loads_follow(old db) }
 
-  saved = db.order_to_change(user, run_id, station_id)
-  run = reservations.open_run(db, run_id, tx.now)
-  _ = stations.find(db, station_id)
-
-  seen.check_unchanged(db.waiting_order(user, run_id, station_id)?.order else Order {})
-  wanted = change.over(saved)
-  is_reserved = reserve_or_wait(edit db, edit tx, user, run_id, run, station_id, saved, wanted)
-  if is_reserved { wanted } else { saved }
+  space = booking.space_to_fill(db, user, tx.now, run_id, station_id)
+  seen.check_unchanged(space.awaited?.order else Order {})
+  wanted = change.over(space.held())
+  is_reserved = reserve_or_wait(edit db, edit tx, space, wanted)
+  if is_reserved { wanted } else { space.held() }
 }
 
 export mutation change(
@@ -115,12 +110,9 @@ export mutation change(
   claim if succeeds { others_only_get_on(old db, db, run_id, station_id) }
   claim if succeeds { db.loads_follow(old db) }
 
-  saved = db.order_to_change(user, run_id, station_id)
-  run = reservations.open_run(db, run_id, tx.now)
-  _ = stations.find(db, station_id)
-
-  wanted = change.over(still_waiting(db, user, run_id, station_id))
-  _ = reserve_or_wait(edit db, edit tx, user, run_id, run, station_id, saved, wanted)
+  space = booking.space_to_fill(db, user, tx.now, run_id, station_id)
+  wanted = change.over(still_waiting(space))
+  _ = reserve_or_wait(edit db, edit tx, space, wanted)
   wanted
 }
 
@@ -145,55 +137,30 @@ export mutation withdraw(
       and others_only_get_on(old db, db, run_id, station_id)
   }
 
-  _ = db.order_to_change(user, run_id, station_id)
-  _ = reservations.open_run(db, run_id, tx.now)
-  seen.check_unchanged(still_waiting(db, user, run_id, station_id))
+  space = booking.space_to_change(db, user, tx.now, run_id, station_id)
+  seen.check_unchanged(still_waiting(space))
   db.remove_waiting(run_id, station_id)
 }
 
-// Call this at the end of any change that may have made room.
-pub fn let_on(edit db: State, edit tx: Tx, run_id: Str) {
-  // The people of just the stations that get on are told.
-  claim before run_mail.tell_got_on(after, _, about, station_ids) {
-    about == run_id and every id: Text {
-      station_ids.has(id) == (after.awaited(run_id, id) != (old db).awaited(run_id, id))
-    }
-  }
-
-  claim run_mail.tell_got_on called
-
-  got_on = db.let_on(run_id, tx.now)
-  run_mail.tell_got_on(db, edit tx, run_id, got_on)
-}
-
 // Someone who withdraws an order just as it gets on has to be told that they were too late.
-fn still_waiting(db: State, user: User, run_id: Str, station_id: Str) -> Order {
-  db.waiting_order(user, run_id, station_id)?.order
+fn still_waiting(space: Space) -> Order {
+  space.awaited?.order
     else fail calls.invalid("That order is no longer waiting. It has got on, or been withdrawn.")
 }
 
-// Returns true if `wanted` fits, and so has taken the place of `saved`.
-fn reserve_or_wait(
-  edit db: State,
-  edit tx: Tx,
-  user: User,
-  run_id: Str,
-  run: Run,
-  station_id: Str,
-  saved: Order,
-  wanted: Order,
-) -> Bool {
+// Returns true if `wanted` fits, and so has been reserved.
+fn reserve_or_wait(edit db: State, edit tx: Tx, space: Space, wanted: Order) -> Bool {
   if wanted.load.total() == 0 {
     fail calls.invalid("A waiting order needs at least one crate.")
   }
 
-  if run.load_with(saved.load, wanted.load) is some(load) {
-    db.remove_waiting(run_id, station_id)
-    reservations.reserve(edit db, edit tx, user, run_id, station_id, wanted, Run { ..run, load })
+  if space.would_fit(wanted) {
+    db.remove_waiting(space.run_id, space.station_id)
+    booking.reserve(edit db, edit tx, space, wanted)
     return true
   }
 
-  ticket = if db.waiting_order(user, run_id, station_id) is some(was)
+  ticket = if space.awaited is some(was)
       and wanted.load.chilled <= was.order.load.chilled
       and wanted.load.dry <= was.order.load.dry {
     was.ticket
@@ -201,7 +168,13 @@ fn reserve_or_wait(
     db.take_ticket()
   }
 
-  waiting = Reservation { run_id, order: wanted, saved_by: tx.user_id, saved_at: tx.now, ticket }
-  db.put_waiting(station_id, waiting)
+  db.put_waiting(space.station_id, Reservation {
+    run_id: space.run_id,
+    order: wanted,
+    saved_by: tx.user_id,
+    saved_at: tx.now,
+    ticket,
+  })
+
   false
 }
