@@ -3,13 +3,14 @@ import calls { Edit, Seen }
 import time
 import server/backend { Now, Staff, Tx, User }
 import ../share/run { Reason, RunDetails }
+import ../share/sheet { Entry, RunSheet, RunSummary }
 import ../share/station { StationDetails }
 import ../share/truck { Load, Truck }
 import ./booking
 import ./calendar
 import ./roles { Role }
 import ./run_mail
-import ./runs { Entry, RunSheet, RunSummary }
+import ./runs
 import ./state { Label, Run, State }
 
 export query last_posted(_: Staff, db: State) -> RunDetails? {
@@ -218,7 +219,7 @@ export mutation close(staff: Staff, edit db: State, edit tx: Tx, seen: Seen<RunS
   claim if succeeds {
     db.runs.row(seen.value.run.id) is some(closed)
       and every entry in seen.value.entries + seen.value.waiting {
-        closed.labels.get(entry.station_id) is some(label) and entry.has_label(label)
+        closed.labels.get(entry.station_id) is some(label) and runs.has_label(entry, label)
       }
   }
 

@@ -1,6 +1,6 @@
 // Reads each mail as its station would, and compares that with the book as the mail is sent.
 import server/scenarios { checkpoint, set_peer, wait }
-import ../share/order { Order, in_words }
+import ../share/order { in_words }
 import ../share/run { RunDetails, long_day }
 import ./main { play }
 import ./people
@@ -33,7 +33,7 @@ fn take_step(edit out: Outback, event: Event) {
   keeper = copy out.keeper
   sheet = keeper.send(Server.runs.sheet(out.run))
   shown = sheet.run.details
-  held = sheet.entries.first_where(it => it.station_id == out.mulga)?.order else Order {}
+  held = sheet.order_of(out.mulga)
 
   // No two runs share a day, so a day tells which one a mail means.
   later = RunDetails { ..shown, day: shown.day.plus_days(1) else never }

@@ -297,7 +297,7 @@ fn Roadhouse.take_step(edit self, book: Book, step: Step) -> Bool {
     :give_up(person, trip, place) => {
       (run_id, station_id) = (@run_ids[Int(trip)], @station_ids[Int(place)])
       seen = Seen.of(book.pages[Int(trip)].order(place))
-      waiting = seen_waiting(keeper.send(Server.runs.sheet(run_id)).waiting, station_id)
+      waiting = seen_waiting(keeper.send(Server.runs.sheet(run_id)), station_id)
       @people[Int(person)].post_call(Server.reservations.give_up(run_id, station_id, seen, waiting))
     }
     :wait_for(person, trip, place, chilled, dry) => @people[Int(person)].post_call(

@@ -3,7 +3,6 @@ import calls { Edit }
 import tasks
 import test_tabs { css }
 import server/scenarios { Reply, checkpoint, kill, last_as_reply, set_peer, start, wait }
-import ../share/order { Order }
 import ../share/run { RunDetails }
 import ../share/station { StationDetails }
 import ./keeping
@@ -279,13 +278,13 @@ fn Onlooker.watch(edit self, out: Outback, event: Event) {
     }
     :reserve(place) => {
       id = station_ids[Int(place)]
-      was = order_on(sheet, id)
+      was = sheet.order_of(id)
       wanted = crates(1, 1, "{was.note}!")
       if is_taken(keeper.post_call(out.reserve(id, wanted, was: was))) { @with_space.push(place) }
     }
     :give_up(place) => {
       id = station_ids[Int(place)]
-      giving_up = out.give_up(id, order_on(sheet, id))
+      giving_up = out.give_up(id, sheet.order_of(id))
       if is_taken(keeper.post_call(giving_up)) {
         @with_space.retain(it => it != place)
         @untold.retain(it => it != place)
@@ -314,10 +313,6 @@ fn Onlooker.watch(edit self, out: Outback, event: Event) {
 fn is_taken(reply: Reply) -> Bool {
   expect reply.status() < 500
   reply.status() == 200
-}
-
-fn order_on(sheet: runs.RunSheet, station_id: Str) -> Order {
-  sheet.entries.first_where(entry => entry.station_id == station_id)?.order else Order {}
 }
 
 fn expect_untold_are_listed(events: [Event]) {

@@ -5,8 +5,9 @@
 import calls { Edit, Seen }
 import server/backend { Now, Tx, User }
 import ../share/order { Order }
+import ../share/sheet { SavedOrder }
 import ./account
-import ./reservations { SavedOrder }
+import ./reservations
 import ./roles { Role }
 import ./runs
 import ./state { Label, Reservation, Run, State }

@@ -2,6 +2,7 @@
 import calls { Edit, Seen }
 import server/backend { Tx, User }
 import ../share/order { Order }
+import ../share/sheet { SavedOrder }
 import ./booking { has_room, may_change, order_in, others_only_get_on }
 import ./state { Reservation, Run, State }
 
@@ -54,9 +55,6 @@ export mutation save(
   wanted
 }
 
-// With the time, an order that's been withdrawn and made again isn't taken for the one before it.
-pub data SavedOrder { order: Order, saved_at: Moment }
-
 // This withdraws the station's waiting order too, which `seen_waiting` is, or none if it had none.
 export mutation give_up(
   user: User,
@@ -92,7 +90,7 @@ export mutation give_up(
 
   space = booking.space_to_change(db, user, tx.now, run_id, station_id)
   seen_waiting.check_unchanged(
-    space.awaited.map(it => SavedOrder { order: it.order, saved_at: it.saved_at }),
+    space.awaited.map(it => it.saved_order()),
     message: "This station's waiting order has changed since you looked. Check it, and try again.",
   )
 

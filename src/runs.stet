@@ -1,37 +1,14 @@
 // The runs, as anyone who has joined sees them.
 import calls
-import fields
 import server/backend { Now, User }
-import ../share/order { Order }
-import ../share/run { RunDetails, Stage }
+import ../share/run { Stage }
+import ../share/sheet { Entry, RunSheet, RunSummary }
 import ../share/station { StationDetails }
 import ../share/truck { Load }
 import ./account
 import ./calendar
 import ./state { Label, Reservation, Run, State }
 import ./stations
-
-pub data RunSummary { id: Text, details: RunDetails, stage: Stage, load: Load }
-
-// One station's reservation or waiting order. `saved_by` is a person's name.
-pub data Entry {
-  key station_id: Text,
-  station: StationDetails,
-  order: Order,
-  saved_by: Text,
-  saved_at: Moment,
-}
-
-pub Entry is fields.Fields
-
-// A run, with those of its reservations that the user may see, in the order that they're loaded.
-// `waiting` has the waiting orders that they may see, from the top of the list.
-pub data RunSheet {
-  run: RunSummary,
-  entries: List<Entry>,
-  waiting: List<Entry>,
-  replacement: RunSummary?,  // the run that was posted in its place
-}
 
 // `own` is what the user's station has reserved, and `waiting` is what it's waiting for.
 pub data ListedRun { run: RunSummary, is_replaced: Bool, own: Load?, waiting: Load? }
@@ -85,11 +62,13 @@ spec fn is_shown_rightly(entry: Entry, db: State, run_id: Str) -> Bool {
   present = db.stations.row(entry.station_id)?.details else return false
   run = db.runs.row(run_id) else return false
   label = run.labels.get(entry.station_id) else return entry.station == present
-  entry.has_label(label) and entry.station.contact == present.contact
+  has_label(entry, label) and entry.station.contact == present.contact
 }
 
-pub spec fn Entry.has_label(self, label: Label) -> Bool {
-  @station.name == label.name and @station.mark == label.mark and @station.km == label.km
+pub spec fn has_label(entry: Entry, label: Label) -> Bool {
+  entry.station.name == label.name
+    and entry.station.mark == label.mark
+    and entry.station.km == label.km
 }
 
 spec fn is_loaded_before(loading_order: [Text], first: Entry, next: Entry) -> Bool {

@@ -15,6 +15,7 @@ import server/saved_state
 import server/store
 import ../share/order { Order }
 import ../share/run { Reason, RunDetails }
+import ../share/sheet { SavedOrder }
 import ../share/station { Kilometres, Mark, StationDetails, StationName }
 import ../share/truck { Kind, Load }
 import ./calendar
@@ -93,6 +94,11 @@ pub data Reservation {
   // tells a mail that was worded since then from an older one.
   ticket: Int = 0,
 } where order.load.total() > 0
+
+// What a person has to have seen of a waiting order, to withdraw it along with their space.
+pub fn Reservation.saved_order(self) -> SavedOrder {
+  SavedOrder { order: @order, saved_at: @saved_at }
+}
 
 // A run's id and a station's, so a station can't have two reservations on one run.
 pub type ReservationKey = (Text, Text)

@@ -1,7 +1,7 @@
 import calls { Seen }
 import widgets/dialog
-import ../../src/reservations { SavedOrder }
-import ../../src/runs { Entry }
+import ../../share/sheet { Entry }
+import ../../src/reservations
 import ./run_parts { load_text }
 
 pub view GiveUpButton(run_id: Str, entry: Entry, awaited: Entry?, children: view(), ...button) {
@@ -10,7 +10,7 @@ pub view GiveUpButton(run_id: Str, entry: Entry, awaited: Entry?, children: view
   <button
     type="button"
     on.click={
-      shown = awaited.map(it => SavedOrder { order: it.order, saved_at: it.saved_at })
+      shown = awaited.map(it => it.saved_order())
       question = "Give up the space for {entry.station.name}?"
       also = if shown is some(waiting) {
         " Its waiting order is withdrawn too. That's for {load_text(waiting.order.load)}."

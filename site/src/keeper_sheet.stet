@@ -1,5 +1,5 @@
 // A run as the keeper sees it.
-import ../../src/runs { RunSheet }
+import ../../share/sheet { RunSheet }
 import ./load_summary { LoadSummary }
 import ./loading_diagram { LoadingDiagram, Share }
 import ./manifest { Manifest }

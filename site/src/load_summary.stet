@@ -1,6 +1,6 @@
 // A run's figures: what's reserved, where the wall goes, and what else would fit.
+import ../../share/sheet { RunSummary }
 import ../../share/truck { Kind, Load, Truck }
-import ../../src/runs { RunSummary }
 import ./run_parts { RoomLeft }
 
 pub view LoadSummary(run: RunSummary) {

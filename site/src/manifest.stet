@@ -2,11 +2,10 @@
 import icons { Icon }
 import extra/data_table { Query }
 import widgets/menus
-import ../../src/runs { Entry, RunSheet }
+import ../../share/sheet { Entry, RunSheet }
 import ../../src/stations
 import ./give_up_button { GiveUpButton }
 import ./order_dialog { OrderDialog }
-import ./run_parts { entry_of, waiting_of }
 
 pub view Manifest(sheet: RunSheet) {
   live is_open = sheet.run.stage is :open
@@ -32,7 +31,7 @@ pub view Manifest(sheet: RunSheet) {
           "actions" => <EntryButtons
             run_id={sheet.run.id}
             entry={entry}
-            awaited={waiting_of(sheet, entry.station_id)}
+            awaited={sheet.waiting_of(entry.station_id)}
             on.change={@chosen = (entry.station_id, entry.station.name)}
           />
           else => <strong>{@table.cell_text(entry, field)}</strong>
@@ -99,7 +98,7 @@ view EntryButtons(run_id: Str, entry: Entry, awaited: Entry?, on.change) {
 // Offers the stations that have nothing on this run yet.
 view StationPicker(sheet: RunSheet, on.pick: (Text, Text)) {
   live all_stations = Server.stations.list()
-  live choices = @all_stations?.filter(station => entry_of(sheet, station.id) is none) else []
+  live choices = @all_stations?.filter(station => sheet.entry_of(station.id) is none) else []
 
   if not @choices.is_empty() {
     <menus.Menu class="end small screen-only">

@@ -3,15 +3,14 @@ import calls
 import editing { Draft }
 import widgets/dialog
 import ../../share/order { Order }
+import ../../share/sheet { RunSheet }
 import ../../src/reservations
-import ../../src/runs { RunSheet }
 import ../../src/waiting
 import ./order_form { OrderFields }
-import ./run_parts { load_besides, order_of, waiting_of, wont_fit }
 
 pub view OrderDialog(sheet: RunSheet, station_id: Text, station_name: Str, on.close) {
-  live saved = order_of(sheet, station_id)
-  live replacing = calls.deciding_on(waiting_of(sheet, station_id)?.order else Order {})
+  live saved = sheet.order_of(station_id)
+  live replacing = calls.deciding_on(sheet.waiting_of(station_id)?.order else Order {})
   var draft = Draft.of(@saved)
 
   <dialog.Dialog class="form-dialog" aria-label="Reservation" on.close={on.close()}>
@@ -27,12 +26,12 @@ pub view OrderDialog(sheet: RunSheet, station_id: Text, station_name: Str, on.cl
       <OrderFields
         draft={edit @draft}
         truck={sheet.run.details.truck}
-        others={load_besides(sheet, station_id)}
+        others={sheet.load_besides(station_id)}
         saved={@saved.load}
       />
       <footer>
         <button class="primary">"Save"</button>
-        if wont_fit(sheet, station_id, @draft.load.value()) {
+        if @draft.load.value() is some(typed) and not sheet.would_fit(station_id, typed) {
           <button
             type="button"
             on.click={

@@ -5,8 +5,8 @@ import router
 import widgets/dialog
 import widgets/menus
 import ../../share/run { RunDetails }
+import ../../share/sheet { RunSheet, RunSummary }
 import ../../src/keeping
-import ../../src/runs { RunSheet, RunSummary }
 import ./layout { Field, FormButtons }
 import ./load_summary { wall_place }
 import ./run_parts { load_text }

@@ -1,9 +1,7 @@
 // Small pieces that several screens use to describe a run.
 import icons { Icon }
-import ../../share/order { Order }
 import ../../share/run { Stage }
 import ../../share/truck { Kind, Load, Truck }
-import ../../src/runs { Entry, RunSheet }
 
 pub fn truck_size(truck: Truck) -> Text {
   "{truck.rows.with_noun("row", "rows")} of {truck.crates_per_row.with_noun("crate", "crates")}"
@@ -16,18 +14,6 @@ pub fn load_text(load: Load) -> Text {
     .join(" and ")
 }
 
-pub fn entry_of(sheet: RunSheet, station_id: Str) -> Entry? {
-  sheet.entries.first_where(entry => entry.station_id == station_id)
-}
-
-pub fn order_of(sheet: RunSheet, station_id: Str) -> Order {
-  entry_of(sheet, station_id)?.order else Order {}
-}
-
-pub fn waiting_of(sheet: RunSheet, station_id: Str) -> Entry? {
-  sheet.waiting.first_where(entry => entry.station_id == station_id)
-}
-
 // What has become of the orders on a run's waiting list.
 pub type Fate = waiting | missed_out | carried_over
 
@@ -35,18 +21,6 @@ pub table fate_of(stage: Stage, is_replaced: Bool) -> Fate {
   :open | _     => :waiting
   _     | true  => :carried_over
   _     | false => :missed_out
-}
-
-// Whether to offer "Wait for room". Like the form's verdict, this is only a forecast.
-pub fn wont_fit(sheet: RunSheet, station_id: Str, typed: Load?) -> Bool {
-  wanted = typed else return false
-  sheet.run.details.truck.add(load_besides(sheet, station_id), wanted) is none
-}
-
-// The crates of every station but this one.
-pub fn load_besides(sheet: RunSheet, station_id: Str) -> Load {
-  sheet.run.load.without(order_of(sheet, station_id).load)
-    else panic("a run's load is the sum of its reservations")
 }
 
 pub table stage_label(stage: Stage) -> Str {

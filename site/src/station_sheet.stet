@@ -4,16 +4,16 @@ import editing { Draft }
 import locale
 import widgets/toasts
 import ../../share/order { Order }
+import ../../share/sheet { Entry, RunSheet }
 import ../../share/truck { Load, Truck }
 import ../../src/account { Home }
 import ../../src/reservations
-import ../../src/runs { Entry, RunSheet }
 import ../../src/waiting
 import ./give_up_button { GiveUpButton }
 import ./load_summary { LoadSummary }
 import ./loading_diagram { LoadingDiagram, Share }
 import ./order_form { OrderFields }
-import ./run_parts { entry_of, fate_of, load_besides, load_text, order_of, waiting_of, wont_fit }
+import ./run_parts { fate_of, load_text }
 import ./runs_screen { NotLinked }
 import ./waiting_parts { WaitingDialog, WithdrawButton }
 
@@ -24,10 +24,10 @@ pub view NewcomerSheet(sheet: RunSheet) {
 
 pub view StationSheet(sheet: RunSheet, home: Home) {
   live truck = sheet.run.details.truck
-  live entry = entry_of(sheet, home.id)
-  live saved = order_of(sheet, home.id)
-  live others = load_besides(sheet, home.id)
-  live awaited = waiting_of(sheet, home.id)
+  live entry = sheet.entry_of(home.id)
+  live saved = sheet.order_of(home.id)
+  live others = sheet.load_besides(home.id)
+  live awaited = sheet.waiting_of(home.id)
   live replacing = calls.deciding_on(@awaited?.order else Order {})
   var draft = Draft.of(@saved)
 
@@ -67,7 +67,7 @@ pub view StationSheet(sheet: RunSheet, home: Home) {
               <button class="primary">
                 if @entry is none { "Reserve space" } else { "Save changes" }
               </button>
-              if wont_fit(sheet, home.id, @draft.load.value()) {
+              if @draft.load.value() is some(typed) and not sheet.would_fit(home.id, typed) {
                 <button
                   type="button"
                   on.click={await Server.waiting.join(sheet.run.id, home.id, @replacing.seen, form)}

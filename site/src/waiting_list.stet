@@ -1,10 +1,10 @@
 // The keeper's table of the orders that are waiting for room.
 import icons { Icon }
 import extra/data_table { Query }
+import ../../share/sheet { Entry, RunSheet }
 import ../../share/truck { Swap }
-import ../../src/runs { Entry, RunSheet }
 import ./manifest { StationCell, manifest_columns }
-import ./run_parts { fate_of, order_of }
+import ./run_parts { fate_of }
 import ./waiting_parts { WaitingDialog, WithdrawButton }
 
 pub view WaitingList(sheet: RunSheet) {
@@ -41,7 +41,7 @@ pub view WaitingList(sheet: RunSheet) {
 fn explain_rows(sheet: RunSheet) -> Text {
   truck = sheet.run.details.truck
   swaps = sheet.waiting.map(entry => Swap {
-    held: order_of(sheet, entry.station_id).load,
+    held: sheet.order_of(entry.station_id).load,
     wanted: entry.order.load,
   })
 

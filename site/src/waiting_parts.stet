@@ -2,11 +2,11 @@
 import calls
 import editing { Draft }
 import widgets/dialog
-import ../../src/runs { Entry, RunSheet }
+import ../../share/sheet { Entry, RunSheet }
 import ../../src/waiting
 import ./layout { FormButtons }
 import ./order_form { OrderFields }
-import ./run_parts { load_besides, load_text }
+import ./run_parts { load_text }
 
 pub view WaitingDialog(sheet: RunSheet, entry: Entry, on.close) {
   var draft = Draft.of(entry.order)
@@ -26,7 +26,7 @@ pub view WaitingDialog(sheet: RunSheet, entry: Entry, on.close) {
         id="waiting"
         draft={edit @draft}
         truck={sheet.run.details.truck}
-        others={load_besides(sheet, entry.station_id)}
+        others={sheet.load_besides(entry.station_id)}
         saved={entry.order.load}
       />
       <FormButtons submit="Save" on.cancel={on.close()}/>

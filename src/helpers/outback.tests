@@ -4,9 +4,10 @@ import test_tabs { BrowserTab }
 import server/scenarios { Checkpoint, TestClient, checkpoint, wait }
 import ../../share/order { Order }
 import ../../share/run { RunDetails }
+import ../../share/sheet { Entry, RunSheet, SavedOrder }
 import ../keeping
-import ../reservations { SavedOrder }
-import ../runs { Entry }
+import ../reservations
+import ../runs
 import ../stations
 import ../waiting
 import ./accounts { invited, signed_in }
@@ -48,13 +49,12 @@ pub fn Outback.reserve(
 // The call that gives up the space, from a screen that showed `shown` and the present waiting
 // order.
 pub fn Outback.give_up(self, station_id: Str, shown: Order) -> ExportCall<()> {
-  waiting = @keeper.send(Server.runs.sheet(@run)).waiting
-  Server.reservations.give_up(@run, station_id, Seen.of(shown), seen_waiting(waiting, station_id))
+  waiting = seen_waiting(@keeper.send(Server.runs.sheet(@run)), station_id)
+  Server.reservations.give_up(@run, station_id, Seen.of(shown), waiting)
 }
 
-pub fn seen_waiting(waiting: [Entry], station_id: Str) -> Seen<SavedOrder?> {
-  entry = waiting.first_where(it => it.station_id == station_id)
-  Seen.of(entry.map(it => SavedOrder { order: it.order, saved_at: it.saved_at }))
+pub fn seen_waiting(sheet: RunSheet, station_id: Str) -> Seen<SavedOrder?> {
+  Seen.of(sheet.waiting_of(station_id).map(it => it.saved_order()))
 }
 
 // The call that "Wait for room" makes, from a screen that showed the reservation `was`.
