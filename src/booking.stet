@@ -4,10 +4,10 @@ import server/backend { Tx, User }
 import ../share/order { Order, explain_misfit }
 import ./calendar
 import ./roles { Role }
-import ./run_mail
 import ./runs
 import ./state { Reservation, Run, State }
 import ./stations
+import ./telling
 
 pub spec fn order_in(db: State, run_id: Str, station_id: Str) -> Order {
   db.booked(run_id, station_id)?.order else Order {}
@@ -83,14 +83,14 @@ pub fn reserve(edit db: State, edit tx: Tx, space: Space, wanted: Order) {
 // Call this at the end of any change that may have made room.
 pub fn let_on_and_tell(edit db: State, edit tx: Tx, run_id: Str) {
   // The people of just the stations that get on are told.
-  claim before run_mail.tell_got_on(after, _, about, station_ids) {
+  claim before telling.tell_got_on(after, _, about, station_ids) {
     about == run_id and every id: Text {
       station_ids.has(id) == (after.awaited(run_id, id) != (old db).awaited(run_id, id))
     }
   }
 
-  claim run_mail.tell_got_on called
+  claim telling.tell_got_on called
 
   got_on = db.let_on(run_id, tx.now)
-  run_mail.tell_got_on(db, edit tx, run_id, got_on)
+  telling.tell_got_on(db, edit tx, run_id, got_on)
 }

@@ -9,9 +9,9 @@ import ../share/truck { Load, Truck }
 import ./booking
 import ./calendar
 import ./roles { Role }
-import ./run_mail
 import ./runs
 import ./state { Label, Run, State }
+import ./telling
 
 export query last_posted(_: Staff, db: State) -> RunDetails? {
   db.runs.all().reversed().limit(1).values().first()?.details
@@ -74,8 +74,8 @@ export mutation post_replacement(
   }
 
   // The stations are told once their reservations have come over, and not while the run is empty.
-  claim if succeeds { run_mail.tell_stations(run_id: result) called }
-  claim before run_mail.tell_stations(told, _, _, about) {
+  claim if succeeds { telling.tell_stations(run_id: result) called }
+  claim before telling.tell_stations(told, _, _, about) {
     every station_id: Text {
       told.booked(about, station_id)?.order == (old db).booked(old_id, station_id)?.order
     }
@@ -130,7 +130,7 @@ export mutation change(
 ) -> RunDetails {
   // The stations are told just when the day changes, whether or not the run is closed.
   claim if succeeds {
-    (run_mail.tell_stations(run_id: id) called)
+    (telling.tell_stations(run_id: id) called)
       == (db.runs.row(id)?.details.day != (old db).runs.row(id)?.details.day)
   }
 
@@ -254,7 +254,7 @@ export mutation call_off(
   seen: Seen<RunDetails>,
   reason: Reason,
 ) {
-  claim if succeeds { run_mail.tell_stations(run_id: id) called }
+  claim if succeeds { telling.tell_stations(run_id: id) called }
 
   // What's called off is the run that the keeper saw, on the day that they saw.
   claim if succeeds {
@@ -277,7 +277,7 @@ fn announce(edit db: State, edit tx: Tx, staff: Staff, id: Str, run: Run) {
 
   db.runs.put(id, Run { ..run, news_number: run.news_number + 1 })
   db.mark_all_not_emailed(id)
-  run_mail.tell_stations(db, edit tx, staff, id)
+  telling.tell_stations(db, edit tx, staff, id)
 }
 
 fn run_to_change(db: State, id: Str) -> Run {

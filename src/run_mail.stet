@@ -1,9 +1,8 @@
-// Tells the people who are counting on a run that it's been moved, called off or posted as a
-// replacement, or that their waiting order has got on.
+// Sends the mails about runs that telling.stet has queued, and records which ones have gone.
 import error
 import json { Json }
 import smtp
-import server/backend { Staff, Tx, User }
+import server/backend { Tx }
 import server/jobs
 import server/mail
 import server/members
@@ -12,7 +11,6 @@ import ../share/run { RunDetails, long_day }
 import ../share/truck { Load }
 import ./mail_settings { Mailer }
 import ./people { is_active }
-import ./roles { Role }
 import ./state { database, Reservation, Run, State }
 
 // The run is read when the mail is sent, and each person's mails are sent one at a time. So the
@@ -29,90 +27,8 @@ Notices is jobs.Queue {
   Value = Notice
 }
 
-spec fn has_space(db: State, user_id: Str, run_id: Str) -> Bool {
-  db.homes.row(user_id) is some(home) and db.booked(run_id, home) is not none
-}
-
-// Queues a mail to everyone whose station has space on the run.
-pub fn tell_stations(db: State, edit tx: Tx, staff: Staff, run_id: Str) {
-  claim before queue(_, user_id, about) { about == run_id and has_space(db, user_id, run_id) }
-  claim if staff.role >= Role.keeper.rank() {
-    every user_id: Text {
-      if has_space(db, user_id, run_id) { queue(_, user_id, run_id) called }
-    }
-  }
-
-  people = people_with_space(db, User.of_staff(staff), run_id)
-  for done, user_id in people {
-    invariant every i in 0..done { queue(_, people[i], run_id) called }
-
-    queue(edit tx, user_id, run_id)
-  }
-}
-
-fn queue(edit tx: Tx, user_id: Str, run_id: Str) {
-  Notices {}.add(edit tx, user_id, Notice { user_id, run_id })
-}
-
-spec fn is_from(db: State, user_id: Str, station_ids: [Text]) -> Bool {
-  db.homes.row(user_id) is some(home) and station_ids.has(home)
-}
-
-// Queues a mail to each of these stations' people.
-pub fn tell_got_on(db: State, edit tx: Tx, run_id: Str, station_ids: [Text]) {
-  claim before queue_got_on(_, _, user_id, about) {
-    about == run_id and is_from(db, user_id, station_ids)
-  }
-
-  claim every user_id: Text {
-    if is_from(db, user_id, station_ids) { queue_got_on(_, _, user_id, run_id) called }
-  }
-
-  people = people_from(db, station_ids)
-  for done, user_id in people {
-    invariant every i in 0..done { queue_got_on(_, _, people[i], run_id) called }
-
-    queue_got_on(db, edit tx, user_id, run_id)
-  }
-}
-
-fn people_from(db: State, station_ids: [Text]) -> List<Text> {
-  claim every user_id: Text { result.has(user_id) == is_from(db, user_id, station_ids) }
-
-  var people = List<Text>()
-  for done, station_id in station_ids {
-    invariant every user_id: Text {
-      people.has(user_id) == is_from(db, user_id, station_ids[..done])
-    }
-
-    people.append(db.homes.all_with_key(it => it.station, station_id).keys())
-  }
-
-  people
-}
-
-fn queue_got_on(db: State, edit tx: Tx, user_id: Str, run_id: Str) {
-  Notices {}.add(edit tx, user_id, Notice { user_id, run_id, got_on: db.homes.get(user_id) })
-}
-
-fn people_with_space(db: State, user: User, run_id: Str) -> List<Text> {
-  claim every user_id in result { has_space(db, user_id, run_id) }
-  claim if state.is_keeper(user) {
-    every user_id: Text { result.has(user_id) == has_space(db, user_id, run_id) }
-  }
-
-  var people = List<Text>()
-  reserved = db.reservations_on(user, run_id)
-  for station_id, _ in reserved {
-    invariant every user_id: Text {
-      people.has(user_id)
-        == (db.homes.row(user_id) is some(home) and reserved.has(home) and not _rest.has(home))
-    }
-
-    people.append(db.homes.all_with_key(it => it.station, station_id).keys())
-  }
-
-  people
+pub fn add_notice(edit tx: Tx, user_id: Str, run_id: Str, got_on: Text?) {
+  Notices {}.add(edit tx, user_id, Notice { user_id, run_id, got_on })
 }
 
 // Runs until the server stops. account_mail logs what's wrong with the settings.
