@@ -6,12 +6,10 @@ import server/backend { Tx }
 import server/jobs
 import server/mail
 import server/members
-import ../share/order { in_words }
-import ../share/run { RunDetails, long_day }
-import ../share/truck { Load }
 import ./mail_settings { Mailer }
 import ./people { is_active }
 import ./state { database, Reservation, Run, State }
+import ./wording { Letter, News, Replacement }
 
 // The run is read when the mail is sent, and each person's mails are sent one at a time. So the
 // last one that they get has the latest news, however long any was held up.
@@ -58,36 +56,74 @@ fn send(mailer: Mailer, site_url: Href, notice: Notice) -> Delivery {
   // The numbers are those of the very run and reservation that the mail describes, however long the
   // relay takes.
   claim if succeeds and result is :accepted(number, ticket) {
-    (mail.send returned :accepted(_))
-      and (any told: Run { (wording(run: told) called) and told.news_number == number })
-      and any held: Reservation {
-        (wording(reservation: held) called) and held.ticket == ticket
-      }
+    (mail.send returned :accepted(_)) and any told: Due {
+      (letter_for(due: told) called)
+        and told.run.news_number == number
+        and told.reservation.ticket == ticket
+    }
   }
 
   db = database.state()
-  run = db.runs.get(notice.run_id) else return :dropped
-  member = database.members().get(notice.user_id) else return :dropped
-  reservation = db.counted_on_by(member.id, notice.run_id) else return :dropped
-  has_got_on = notice.got_on is not none
-  if not is_active(member) or (has_got_on and db.homes.get(member.id) != notice.got_on) {
-    return :dropped
+  due = still_due(db, notice) else return :dropped
+  deliver(mailer, due.address, letter_for(db, site_url, notice, due))
+  :accepted(due.run.news_number, due.reservation.ticket)
+}
+
+// Whom a mail is for, and what it's about, as it comes to be sent.
+data Due { address: Text, run: Run, reservation: Reservation }
+
+// Returns none if the mail is to be dropped, since it's no longer this person's news.
+fn still_due(db: State, notice: Notice) -> Due? {
+  run = try db.runs.get(notice.run_id)
+  member = try database.members().get(notice.user_id)
+  reservation = try db.counted_on_by(member.id, notice.run_id)
+  has_left_station = notice.got_on is not none and db.homes.get(member.id) != notice.got_on
+  if not is_active(member) or has_left_station { return none }
+  Due { address: member.name, run, reservation }
+}
+
+// Whichever news it was queued for, a mail has the latest.
+fn letter_for(db: State, site_url: Href, notice: Notice, due: Due) -> Letter {
+  own = due.reservation.order.load
+  news: News = match due.run.status {
+    :called_off(reason) => match going_instead(db, notice.run_id, notice.user_id) {
+      some(replacement) => :replaced(reason, replacement)
+      none => :called_off(reason)
+    }
+    :open | :closed => if notice.got_on is none { :new_day(own) } else { :got_on(own) }
   }
 
-  address =
-    smtp.Address.parse_international(member.name) else fail jobs.give_up(error.other("bad address"))
-  instead = going_instead(db, notice.run_id, member.id)
-  (subject, news) = wording(run, reservation, has_got_on, instead)
-  link: Href = "{site_url}/runs/{instead?.id else notice.run_id}"
+  wording.letter(site_url, notice.run_id, due.run.details, news)
+}
+
+// The run that's going in this one's place, which may be its replacement's replacement. A mail
+// that's held up can arrive after the one about that, and mustn't read as if nothing is coming.
+fn going_instead(db: State, run_id: Str, user_id: Str) -> Replacement? {
+  var id = Text(run_id)
+  loop {
+    id = try db.replacement_of(id)
+    run = db.runs.get(id) else never
+    if run.status is not :called_off(_) {
+      return Replacement {
+        id,
+        details: run.details,
+        own: db.counted_on_by(user_id, id)?.order.load,
+      }
+    }
+  }
+}
+
+// Fails unless the relay accepts the mail. Only an address that can't even be read ends the tries.
+fn deliver(mailer: Mailer, to: Str, letter: Letter) {
+  address = smtp.Address.parse_international(to) else fail jobs.give_up(error.other("bad address"))
   message = smtp.Mail {
     sender: smtp.Mailbox { name: "", address: mailer.sender },
     to: [smtp.Mailbox { name: "", address }],
-    subject,
-    text: "{news}: {link}\n",
+    subject: letter.subject,
+    text: letter.text,
   }
 
   require_accepted(mail.send(mailer.relay, message, mail.Options {}))
-  :accepted(run.news_number, reservation.ticket)
 }
 
 // Every failure is tried again, since a wrong setting can read just like a bad address.
@@ -133,49 +169,4 @@ fn record(edit db: State, edit tx: Tx, notice: Notice, delivery: Delivery) {
   reservation = db.counted_on_by(notice.user_id, notice.run_id) else return
   if reservation.ticket != 0 and reservation.ticket != ticket { return }
   if db.homes.get(notice.user_id) is some(home) { db.mark_emailed(notice.run_id, home) }
-}
-
-// `own` is what the person's station has on it, which needn't be what came over.
-data Replacement { id: Text, details: RunDetails, own: Load? }
-
-// The run that's going in this one's place, which may be its replacement's replacement. A mail
-// that's held up can arrive after the one about that, and mustn't read as if nothing is coming.
-fn going_instead(db: State, run_id: Str, user_id: Str) -> Replacement? {
-  var id = Text(run_id)
-  loop {
-    id = try db.replacement_of(id)
-    run = db.runs.get(id) else never
-    if run.status is not :called_off(_) {
-      return Replacement {
-        id,
-        details: run.details,
-        own: db.counted_on_by(user_id, id)?.order.load,
-      }
-    }
-  }
-}
-
-// The subject, and the text up to the link. Whichever news it was queued for, it has all of it.
-fn wording(
-  run: Run,
-  reservation: Reservation,
-  has_got_on: Bool,
-  instead: Replacement?,
-) -> (Text, Text) {
-  (name, day) = (run.details.name, long_day(run.details.day))
-  if run.status is :called_off(reason) {
-    (subject, news) = ("A truck run has been called off", "{name} won't go on {day}. {reason}")
-    new = instead else return (subject, "{news}\n\nYour station has reserved space on it")
-    going = "{new.details.name} goes in its place on {long_day(new.details.day)}."
-    space = new.own.map(load => in_words(load)) else "no space"
-    return (subject, "{news}\n\n{going}\n\nYour station has {space} on that run")
-  }
-
-  share = "Your station has {in_words(reservation.order.load)} on it"
-  if has_got_on {
-    news = "Your station's waiting order has got on. {name} goes on {day}."
-    ("Room has come up on a truck run", "{news}\n\n{share}")
-  } else {
-    ("A truck run has a new day", "{name} now goes on {day}.\n\n{share}")
-  }
 }
