@@ -4,6 +4,12 @@ part access
 part bringing_over
 part getting_on
 part rules
+part rules/closing
+part rules/load
+part rules/replacing
+part rules/telling
+part rules/waiting
+part rules/who
 part storage
 
 import calls
@@ -11,7 +17,7 @@ import time
 import unicode
 import server/backend { Staff, User }
 import server/members
-import server/saved_state
+import server/saved_state { Checks, Tx }
 import server/store
 import ../share/order { Order }
 import ../share/run { Reason, RunDetails }
