@@ -1,9 +1,8 @@
 // The keeper's table of the orders that are waiting for room.
 import icons { Icon }
-import extra/data_table { Query }
 import ../../share/sheet { Entry, RunSheet }
 import ../../share/truck { Swap }
-import ./manifest { StationCell, manifest_columns }
+import ./entry_table { EntryTable, RowButtons }
 import ./run_parts { fate_of }
 import ./waiting_parts { WaitingDialog, WithdrawButton }
 
@@ -15,26 +14,14 @@ pub view WaitingList(sheet: RunSheet) {
     :carried_over => "Waiting orders carried over"
   }
 
-  live columns = manifest_columns(@is_open)
-  live table = data_table.table(sheet.waiting, entry => entry.station_id, @columns, Query {
-    page_size: data_table.max_server_page_size,
-  })
-
   <div class="stack waiting-list screen-only">
     <hgroup>
       <h2>"{@title}, from the top of the list"</h2>
       <p>{explain_rows(sheet)}</p>
     </hgroup>
-    <data_table.Table table={@table} label={@title}>
-      view cell(entry, field) {
-        match field {
-          "station.name" => <StationCell entry={entry}/>
-          "actions" => <WaitingButtons sheet={sheet} entry={entry}/>
-          else => <strong>{@table.cell_text(entry, field)}</strong>
-        }
-      }
-    </data_table.Table>
-    if @table.page_count > 1 { <data_table.Footer table={@table}/> }
+    <EntryTable entries={sheet.waiting} label={@title} is_open={@is_open} has_pages={true}>
+      view buttons(entry) { <WaitingButtons sheet={sheet} entry={entry}/> }
+    </EntryTable>
   </div>
 }
 
@@ -52,15 +39,10 @@ fn explain_rows(sheet: RunSheet) -> Text {
 view WaitingButtons(sheet: RunSheet, entry: Entry) {
   var is_changing = false
 
-  <span>
-    <button
-      class="ghost icon small"
-      aria-label="Change the waiting order for {entry.station.name}"
-      data-tip="Change"
-      on.click={@is_changing = true}
-    >
-      <Icon name={icons.pencil}/>
-    </button>
+  <RowButtons
+    change_label="Change the waiting order for {entry.station.name}"
+    on.change={@is_changing = true}
+  >
     <WithdrawButton
       run_id={sheet.run.id}
       entry={entry}
@@ -70,7 +52,7 @@ view WaitingButtons(sheet: RunSheet, entry: Entry) {
     >
       <Icon name={icons.x}/>
     </WithdrawButton>
-  </span>
+  </RowButtons>
   if @is_changing {
     <WaitingDialog sheet={sheet} entry={entry} on.close={@is_changing = false}/>
   }
