@@ -52,6 +52,21 @@ test "an order that fits by the time that the request arrives is simply reserved
   })
 }
 
+test "the keeper's dialog closes if an order that was sent to wait is simply reserved"
+    with test_tabs {
+  play(() => {
+    full = FullTruck()
+    tab = full.out.screen_of(full.out.keeper)
+    tab.click("Change Brolga Creek")
+    ask_for(tab, 0, 13)
+    tab.set_network(:late_request(5s))
+    tab.click("Wait for room")
+    full.ann_cuts()
+    wait(15s)
+    expect full.out.reserved() == ["BRO 0+13", "MUL 4+0"] and tab.count(css("dialog")) == 0
+  })
+}
+
 test "a station takes what fits while it waits, and giving that up withdraws its order too"
     with test_tabs {
   play(() => {

@@ -7,10 +7,11 @@ import ../../share/sheet { RunSheet }
 import ../../src/reservations
 import ../../src/waiting
 import ./order_form { OrderFields }
+import ./waiting_parts { WaitButton }
 
 pub view OrderDialog(sheet: RunSheet, station_id: Text, station_name: Str, on.close) {
   live saved = sheet.order_of(station_id)
-  live replacing = calls.deciding_on(sheet.waiting_of(station_id)?.order else Order {})
+  live shown_wait = calls.deciding_on(sheet.waiting_of(station_id)?.order else Order {})
   var draft = Draft.of(@saved)
 
   <dialog.Dialog class="form-dialog" aria-label="Reservation" on.close={on.close()}>
@@ -31,17 +32,15 @@ pub view OrderDialog(sheet: RunSheet, station_id: Text, station_name: Str, on.cl
       />
       <footer>
         <button class="primary">"Save"</button>
-        if @draft.load.value() is some(typed) and not sheet.would_fit(station_id, typed) {
-          <button
-            type="button"
-            on.click={
-              await Server.waiting.join(sheet.run.id, station_id, @replacing.seen, form)
-              await on.close()
-            }
-          >
-            "Wait for room"
-          </button>
-        }
+        <WaitButton
+          sheet={sheet}
+          station_id={station_id}
+          typed={@draft.load.value()}
+          on.click={
+            await Server.waiting.join(sheet.run.id, station_id, @shown_wait.seen, form)
+            await on.close()
+          }
+        />
         <button type="button" on.click={on.close()}>"Cancel"</button>
       </footer>
     </form>

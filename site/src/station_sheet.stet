@@ -15,7 +15,7 @@ import ./loading_diagram { LoadingDiagram, Share }
 import ./order_form { OrderFields }
 import ./run_parts { fate_of, load_text }
 import ./runs_screen { NotLinked }
-import ./waiting_parts { WaitingDialog, WithdrawButton }
+import ./waiting_parts { WaitButton, WaitingDialog, WithdrawButton }
 
 pub view NewcomerSheet(sheet: RunSheet) {
   <NotLinked/>
@@ -28,7 +28,7 @@ pub view StationSheet(sheet: RunSheet, home: Home) {
   live saved = sheet.order_of(home.id)
   live others = sheet.load_besides(home.id)
   live awaited = sheet.waiting_of(home.id)
-  live replacing = calls.deciding_on(@awaited?.order else Order {})
+  live shown_wait = calls.deciding_on(@awaited?.order else Order {})
   var draft = Draft.of(@saved)
 
   // The sheet's name and mark come first, since a closed run keeps those that it was closed with.
@@ -67,14 +67,12 @@ pub view StationSheet(sheet: RunSheet, home: Home) {
               <button class="primary">
                 if @entry is none { "Reserve space" } else { "Save changes" }
               </button>
-              if @draft.load.value() is some(typed) and not sheet.would_fit(home.id, typed) {
-                <button
-                  type="button"
-                  on.click={await Server.waiting.join(sheet.run.id, home.id, @replacing.seen, form)}
-                >
-                  "Wait for room"
-                </button>
-              }
+              <WaitButton
+                sheet={sheet}
+                station_id={home.id}
+                typed={@draft.load.value()}
+                on.click={await Server.waiting.join(sheet.run.id, home.id, @shown_wait.seen, form)}
+              />
               if @entry is some(entry) {
                 <GiveUpButton run_id={sheet.run.id} entry={entry} awaited={@awaited}>
                   "Give up this space"

@@ -1,12 +1,21 @@
-// Changing and withdrawing a waiting order, which a station's people and the keeper both do.
+// Starting, changing and withdrawing a waiting order, for a station's people and the keeper.
 import calls
 import editing { Draft }
 import widgets/dialog
 import ../../share/sheet { Entry, RunSheet }
+import ../../share/truck { Load }
 import ../../src/waiting
 import ./layout { FormButtons }
 import ./order_form { OrderFields }
 import ./run_parts { load_text }
+
+// This goes in a reservation's form, and shows while what's `typed` there won't fit. Only the
+// form's own view can send its draft, so that gives the `on.click`.
+pub view WaitButton(sheet: RunSheet, station_id: Str, typed: Load?, ...button) {
+  if typed is some(wanted) and not sheet.would_fit(station_id, wanted) {
+    <button type="button" ...>"Wait for room"</button>
+  }
+}
 
 pub view WaitingDialog(sheet: RunSheet, entry: Entry, on.close) {
   var draft = Draft.of(entry.order)
