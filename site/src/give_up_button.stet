@@ -2,7 +2,7 @@ import calls { Seen }
 import widgets/dialog
 import ../../share/sheet { Entry }
 import ../../src/reservations
-import ./run_parts { load_text }
+import ./run_words { load_text }
 
 pub view GiveUpButton(run_id: Str, entry: Entry, awaited: Entry?, children: view(), ...button) {
   live decision = calls.deciding_on(entry.order)

@@ -2,6 +2,7 @@
 import ../../share/sheet { RunSummary }
 import ../../share/truck { Kind, Load, Truck }
 import ./run_parts { RoomLeft }
+import ./run_words { wall_place }
 
 pub view LoadSummary(run: RunSummary) {
   live truck = run.details.truck
@@ -28,13 +29,6 @@ pub view LoadSummary(run: RunSummary) {
       </div>
     }
   </div>
-}
-
-pub fn wall_place(truck: Truck, load: Load) -> Text {
-  wall = truck.wall(load)
-  if wall == 0 { return "against the front" }
-  if wall == truck.rows { return "against the doors" }
-  "between rows {wall} and {wall + 1}"
 }
 
 fn explain_spare_rows(truck: Truck, load: Load) -> Text {

@@ -4,8 +4,8 @@ import icons { Icon }
 import ../../share/order { Order, explain_misfit }
 import ../../share/truck { CrateCount, Kind, Load, Truck }
 import ./layout { Field }
-import ./load_summary { wall_place }
 import ./run_parts { KindIcon }
+import ./run_words { wall_place }
 
 // `id` tells its fields from those of another form on the same screen.
 pub view OrderFields(

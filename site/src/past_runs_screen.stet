@@ -7,7 +7,8 @@ import ../../share/truck { Load }
 import ../../src/account
 import ../../src/runs { ListedRun }
 import ./layout { Shell }
-import ./run_parts { StageBadge, fate_of, load_text, stage_label }
+import ./run_parts { StageBadge }
+import ./run_words { fate_of, load_text, stage_label }
 
 // The table searches a row's fields, so these hold the words that its cells show.
 data PastRow {

@@ -8,8 +8,7 @@ import ../../share/run { RunDetails }
 import ../../share/sheet { RunSheet, RunSummary }
 import ../../src/keeping
 import ./layout { Field, FormButtons }
-import ./load_summary { wall_place }
-import ./run_parts { load_text }
+import ./run_words { load_text, wall_place }
 
 pub view RunActions(sheet: RunSheet) {
   <div class="row screen-only">

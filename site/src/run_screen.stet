@@ -6,7 +6,8 @@ import ./keeper_sheet { KeeperSheet }
 import ./layout { Shell }
 import ./not_emailed { NotEmailed }
 import ./run_actions { RunActions }
-import ./run_parts { StageBadge, truck_size }
+import ./run_parts { StageBadge }
+import ./run_words { truck_size }
 import ./station_sheet { NewcomerSheet, StationSheet }
 
 view RunScreen(id: Text) at "/runs/{id}" in Shell {

@@ -5,7 +5,8 @@ import ../../src/account
 import ../../src/people
 import ../../src/runs { ListedRun }
 import ./layout { Shell }
-import ./run_parts { RoomLeft, StageBadge, fate_of, load_text }
+import ./run_parts { RoomLeft, StageBadge }
+import ./run_words { fate_of, load_text }
 import ./truck_picture { TruckPicture }
 
 view RunsScreen() at "/" in Shell {

@@ -13,7 +13,7 @@ import ./give_up_button { GiveUpButton }
 import ./load_summary { LoadSummary }
 import ./loading_diagram { LoadingDiagram, Share }
 import ./order_form { OrderFields }
-import ./run_parts { fate_of, load_text }
+import ./run_words { fate_of, load_text }
 import ./runs_screen { NotLinked }
 import ./waiting_parts { WaitButton, WaitingDialog, WithdrawButton }
 

@@ -3,7 +3,7 @@ import icons { Icon }
 import ../../share/sheet { Entry, RunSheet }
 import ../../share/truck { Swap }
 import ./entry_table { EntryTable, RowButtons }
-import ./run_parts { fate_of }
+import ./run_words { fate_of }
 import ./waiting_parts { WaitingDialog, WithdrawButton }
 
 pub view WaitingList(sheet: RunSheet) {

@@ -7,7 +7,7 @@ import ../../share/truck { Load }
 import ../../src/waiting
 import ./layout { FormButtons }
 import ./order_form { OrderFields }
-import ./run_parts { load_text }
+import ./run_words { load_text }
 
 // This goes in a reservation's form, and shows while what's `typed` there won't fit. Only the
 // form's own view can send its draft, so that gives the `on.click`.
