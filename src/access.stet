@@ -106,6 +106,12 @@ fn State.own_waiting_on(self, user: User, run_id: Str) -> List<(Text, Reservatio
   [(home, own)]
 }
 
+pub fn State.stations_with_space(self, _: Staff, run_id: Str) -> List<Text> {
+  claim every id: Text { result.has(id) == (@booked(run_id, id) is not none) }
+
+  @reservations.keys_in(:under(run_id)).map(key => key.1)
+}
+
 pub fn State.has_reservations(self, _: Staff, station_id: Str) -> Bool {
   @reservations.count_by(it => it.station, station_id) > 0
 }

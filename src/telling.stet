@@ -1,7 +1,6 @@
 // Picks out whom to tell that a run has been moved, called off or posted as a replacement, or that
 // their waiting order has got on. run_mail.stet then sends the mails.
-import server/backend { Staff, Tx, User }
-import ./roles { Role }
+import server/backend { Staff, Tx }
 import ./run_mail
 import ./state { State }
 
@@ -22,14 +21,11 @@ pub fn tell_stations(db: State, edit tx: Tx, staff: Staff, run_id: Str) {
     about == run_id and occasion is :whole_run and has_space(db, user_id, run_id)
   }
 
-  claim if staff.role >= Role.keeper.rank() {
-    every user_id: Text {
-      if has_space(db, user_id, run_id) { queue(_, _, user_id, run_id) called }
-    }
+  claim every user_id: Text {
+    if has_space(db, user_id, run_id) { queue(_, _, user_id, run_id) called }
   }
 
-  with_space = db.reservations_on(User.of_staff(staff), run_id).keys()
-  tell(db, edit tx, run_id, with_space, :whole_run)
+  tell(db, edit tx, run_id, db.stations_with_space(staff, run_id), :whole_run)
 }
 
 // Queues a mail to each of these stations' people.
